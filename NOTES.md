@@ -1,0 +1,42 @@
+# Notes
+
+## Open questions
+- **Are two buskers enough?** With two, every hat is split between the same pair, so only the odd coins separate them. A day may start with two, but the corner says so, and offers house buskers to make up a third.
+- **When has someone "already seen it twice"?** We count the act that drew them in as their first look, and only count acts that they watch from the ring. So they stay for an act's second showing and leave at its third, even if it's their favorite.
+- **May a crowd pay at sunset?** The brief lets only the current player collect, so whoever is still in the ring after the last turn goes home without paying.
+
+## Rules that always hold
+- Only the busker whose turn it is can play a card or pass the hat, and they get one move.
+- Nobody passes your hat for you.
+- You can only play a card that's in your hand, and nobody else can see your hand.
+- An act draws in all of its fans from the line, and nobody else.
+- An act sends away everyone in the ring who has already seen it twice, and nobody else. They don't pay.
+- Passing the hat collects every purse in the ring, and leaves the ring empty.
+- Nobody pays twice, and every coin that a busker has came from a purse.
+- A hat is split equally between its collector and the last other busker to perform. The odd coin goes to the collector.
+- Nobody loses coins that they've earned.
+- A day lasts as long as the host chose before it began, and a day that's over never changes.
+- Only a corner's host sets its day, starts it, adds house buskers or removes someone.
+- Only a corner's buskers can see it. Its invitation shows an outsider just its name, its host and how many are there.
+
+## Who may do what
+- A visitor can read how to play, create an account and sign in.
+- Anyone who is signed in can open a corner, which makes them its host, or join one by its invitation.
+- A corner's buskers can watch its days, take their own turns, talk, pass on its invitation and leave.
+- Staff and admins look after accounts. That gives them no view of any corner.
+
+## Other rules
+- A corner has up to 6 buskers, and a person can be on up to 20 corners.
+- The order of play is shuffled for each day. Everyone gets one turn in each round.
+- The line always has 6 passersby. Each likes any of the three acts with equal chance, and has 1 to 6 coins, or now and then 9.
+- A hand always has 3 cards. A card that's played is replaced by a new one, of any act with equal chance.
+- The hat can't be passed round an empty ring.
+- The most coins wins the day, and a tie is a shared win.
+- A move is refused if the turn that the person was looking at has passed.
+- The host gives each turn 30 seconds, 5 minutes or a day. Someone who runs out of time is put on a break, and anyone can take one.
+- During a break a stand-in plays that person's cards, but never passes their hat. They still get their share of other people's hats. Making a move ends the break.
+- House buskers are played by the server, which looks only at the street and that busker's own hand.
+- Someone who joins during a day watches it, and plays in the next. Nobody who is playing can leave or be removed until it's over.
+- Removing a person changes the corner's invitation, so that they can't come back with the old one.
+- When the host leaves, whoever has been there longest takes over. When the last person leaves, the corner and its history are deleted.
+- A corner keeps the last 50 things that were said on it.
