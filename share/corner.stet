@@ -12,3 +12,7 @@ pub table DayLength | label: Str   | rounds: Int {
   afternoon         | "Afternoon"  | 8
   all_day           | "All day"    | 12
 }
+
+// An invitation's code is in capitals, with no letter or digit that looks like another.
+pub const code_alphabet = "ABCDEFGHJKMNPQRSTUVWXYZ23456789"
+pub const code_length = 8

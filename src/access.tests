@@ -2,17 +2,21 @@ import server/access_test { Customer }
 import server/scenarios { anonymous }
 import server/two_worlds
 import ./account { joined, signed_in }
+import ./corners { code_of, id_of }
 import ./main { play }
 import ./people { invited }
 
 // This fails if a user can see or change what's another's, or use what's only for staff. It finds
-// each export by itself, so keep it when you replace the example. If the app is meant to share
-// something, list that here.
+// each export by itself. What the app is meant to share is listed here.
 test "each route keeps users apart" with scenarios {
   set_time_limit(5m)
   access_test.run(play, set_up_users, [
     :shared("/_calls/account/join"),
     :shared("/_calls/reset/*"),
+
+    // An invitation works for whoever has it.
+    :shared_input("POST /_calls/corners/invitation", "code"),
+    :shared_input("POST /_calls/corners/join", "code"),
   ])
 }
 
@@ -45,6 +49,9 @@ fn set_up_users(name: Str) -> Customer {
   expect signed_out.post("/_calls/sign_out", "").status() == 204
   ((clerk, _), (leaver, leaver_id)) =
     (invited("clerk-{name}", :staff), invited("left-{name}", :staff))
+  id = user.send(Server.corners.open("{name}'s corner"))
+  _ = joined("guest-{name}").send(Server.corners.join(code_of(user, id)))
+  user.send(Server.corners.remove_person(id, id_of(user, id, "guest-{name}")))
   Customer {
     people: [user],
     staff: [copy admin, copy clerk],  // They may see every user's data.

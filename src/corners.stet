@@ -1,9 +1,10 @@
-// Opening a corner, and finding one's own.
+// Opening a corner, joining one and leaving it.
 import calls
 import server/backend { Tx, User }
 import ../share/corner { CornerName }
 import ./access
 import ./account
+import ./luck
 import ./state { Corner, State }
 
 const max_corners_each = 20
@@ -22,8 +23,63 @@ export query mine(user: User, db: State) -> List<ListedCorner> {
 export mutation open(user: User, edit db: State, edit tx: Tx, name: CornerName) -> Text {
   check_has_room_for_a_corner(db, user)
   id = tx.new_id()
-  db.corners.insert(id, Corner { name, host_id: user.id, people: [user.id] })
+  db.corners.insert(id, Corner {
+    name,
+    code: unused_code(db, edit tx),
+    host_id: user.id,
+    people: [user.id],
+  })
+
   id
+}
+
+// What someone sees of a corner before they join. `joined_id` is its id, if they already have.
+pub data Invitation { name: Text, host: Text, buskers: Int, is_full: Bool, joined_id: Text? }
+
+export query invitation(user: User, db: State, code: Text) -> Invitation {
+  (id, corner) = access.invited_corner(db, code)
+  Invitation {
+    name: corner.name,
+    host: account.name_of(db, corner.host_id),
+    buskers: corner.people.size,
+    is_full: corner.is_full(),
+    joined_id: if corner.people.has(user.id) { id } else { none },
+  }
+}
+
+// Returns the corner's id.
+export mutation join(user: User, edit db: State, code: Text) -> Text {
+  (id, corner) = access.invited_corner(db, code)
+  if corner.people.has(user.id) { return id }
+  if corner.is_full() { fail calls.invalid("That corner is full.") }
+  check_has_room_for_a_corner(db, user)
+  db.corners.put(id, Corner { ..corner, people: corner.people + [user.id] })
+  id
+}
+
+export mutation leave(user: User, edit db: State, id: Text) {
+  var corner = access.corner(db, user, id)
+  corner.people.retain(person_id => person_id != user.id)
+  longest_there = corner.people.first() else return db.corners.remove(id)
+  if corner.host_id == user.id { corner.host_id = longest_there }
+  db.corners.put(id, corner)
+}
+
+// The code changes too, so that they can't come straight back.
+export mutation remove_person(user: User, edit db: State, edit tx: Tx, id: Text, person_id: Text) {
+  var corner = access.hosted_corner(db, user, id)
+  if person_id == user.id { fail calls.invalid("To go yourself, leave the corner.") }
+  if not corner.people.has(person_id) { fail calls.invalid("They've already left.") }
+  corner.people.retain(other => other != person_id)
+  corner.code = unused_code(db, edit tx)
+  db.corners.put(id, corner)
+}
+
+fn unused_code(db: State, edit tx: Tx) -> Text {
+  loop {
+    code = luck.invitation_code(edit tx)
+    if db.corners.find(it => it.code, code) is none { return code }
+  }
 }
 
 fn check_has_room_for_a_corner(db: State, user: User) {

@@ -1,9 +1,26 @@
+import tasks
 import test_tabs { css, open_tab }
-import server/scenarios { anonymous, kill, start }
+import server/scenarios { TestClient, anonymous, kill, start }
 import ./account { join_by_form, joined }
+import ./lobby
 import ./main { play }
 
 with scenarios
+
+// Signs these people up, and puts them on a corner that the first one hosts. Returns its id too.
+pub fn gathered(names: [Str]) -> (Text, List<TestClient>) {
+  people = names.map(joined)
+  id = people[0].send(Server.corners.open("Market Square"))
+  for guest in people[1..] { _ = guest.send(Server.corners.join(code_of(people[0], id))) }
+  (id, people)
+}
+
+pub fn code_of(member: TestClient, id: Str) -> Text { member.send(Server.lobby.show(id)).code }
+
+pub fn id_of(member: TestClient, id: Str, name: Str) -> Text {
+  people = member.send(Server.lobby.show(id)).people
+  copy (people.first_where(person => person.name == name) else panic("they aren't there")).id
+}
 
 test "a newcomer opens corners, and sees the newest first" with test_tabs {
   play(() => {
@@ -41,5 +58,71 @@ test "nobody is on more than 20 corners" {
     for number in 1..=20 { _ = ann.send(Server.corners.open("Corner {number}")) }
     expect ann.send(Server.corners.open("One more")) fails e
       and e.message == "You're already on 20 corners. Leave one first."
+    (id, people) = gathered(["bo"])
+    expect ann.send(Server.corners.join(code_of(people[0], id))) fails e
+      and e.message.contains("20 corners")
+  })
+}
+
+test "an outsider sees only the invitation, and joining twice takes one place" {
+  play(() => {
+    ((id, people), bo) = (gathered(["ann"]), joined("bo"))
+    code = code_of(people[0], id)
+    expect bo.send(Server.lobby.show(id)) fails e and e.kind is :not_found
+    expect bo.send(Server.corners.leave(id)) fails e and e.kind is :not_found
+    expect bo.send(Server.corners.join("WRONG222")) fails e
+      and e.message.starts_with("No corner has")
+    expect bo.send(Server.corners.invitation(code)) == Invitation {
+      name: "Market Square",
+      host: "ann",
+      buskers: 1,
+      is_full: false,
+      joined_id: none,
+    }
+
+    for typed in [" {code.lower_ascii()} ", copy code] {
+      expect bo.send(Server.corners.join(typed)) == id
+    }
+
+    expect bo.send(Server.lobby.show(id)).people.map(person => person.name) == ["ann", "bo"]
+  })
+}
+
+test "three people race for the last two places, and two get them" {
+  play(() => {
+    simulate(only: [], () => {
+      (id, people) = gathered(["ann", "bo", "cy", "di"])
+      (code, latecomers) = (code_of(people[0], id), ["ed", "flo", "gus"].map(joined))
+      replies = tasks.map_index(3, i => latecomers[i].post_call(Server.corners.join(code)))
+      expect replies.count(reply => reply.status() == 200) == 2
+      expect replies.count(reply => reply.contains("That corner is full.")) == 1
+    })
+  })
+}
+
+test "only the host removes someone, whose invitation then stops working" {
+  play(() => {
+    (id, people) = gathered(["ann", "bo", "cy"])
+    [ann, bo, cy] = people else never
+    (code, removing_cy) = (code_of(cy, id), Server.corners.remove_person(id, id_of(ann, id, "cy")))
+    expect bo.send(removing_cy) fails e and e.message == "Only the corner's host can do that."
+    ann.send(removing_cy)
+    expect cy.send(Server.lobby.show(id)) fails e and e.kind is :not_found
+    expect cy.send(Server.corners.join(code)) fails e and e.kind is :not_found
+    expect ann.send(removing_cy) fails e and e.message == "They've already left."
+    expect ann.send(Server.corners.remove_person(id, id_of(ann, id, "ann"))) fails e
+      and e.kind is :invalid
+  })
+}
+
+test "whoever has been there longest takes over from the host, and an empty corner goes" {
+  play(() => {
+    (id, people) = gathered(["ann", "bo", "cy"])
+    [ann, bo, cy] = people else never
+    code = code_of(ann, id)
+    ann.send(Server.corners.leave(id))
+    expect bo.send(Server.lobby.show(id)).is_host and not cy.send(Server.lobby.show(id)).is_host
+    for last in [copy cy, copy bo] { last.send(Server.corners.leave(id)) }
+    expect ann.send(Server.corners.join(code)) fails e and e.kind is :not_found
   })
 }

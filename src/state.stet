@@ -3,7 +3,7 @@
 import server/members
 import server/saved_state
 import server/store
-import ../share/corner { CornerName, DayLength }
+import ../share/corner { CornerName, DayLength, max_buskers }
 import ./roles { Role }
 
 // A form shows the message that follows each `where`.
@@ -13,15 +13,19 @@ pub type UserName = Text
 // A place where friends meet to play. `people` has their account ids, in the order that they came.
 pub data Corner {
   name: CornerName,
+  code: Text,  // Whoever has this may join.
   host_id: Text,
   people: List<Text>,
   length: DayLength = :morning,
 }
 
-pub data CornerIndexes { person: store.Index<Text> }
+pub fn Corner.is_full(self) -> Bool { @people.size >= max_buskers }
+
+pub data CornerIndexes { person: store.Index<Text>, code: store.Index<Text> }
 
 pub CornerIndexes is store.Indexes<Text, Corner> {
   fn add_keys(edit self, _id: Text, corner: Corner) {
+    @code.add_unique(corner.code)
     for person_id in corner.people { @person.add(person_id) }
   }
 }
@@ -64,11 +68,24 @@ pub State is saved_state.Stored {
       only_own_name or tx.role >= Role.staff.rank(),
     )
 
-    host_is_there = corners.all_changes(before.corners, (_, _, changed) => {
+    is_well_formed = corners.all_changes(before.corners, (_, _, changed) => {
       corner = changed else return true
-      corner.people.has(corner.host_id)
+      corner.people.has(corner.host_id) and corner.people.size <= max_buskers
     })
 
-    tx.guard_rule("a corner's host is one of its people", host_is_there)
+    tx.guard_rule("a corner has its host on it, and isn't overfull", is_well_formed)
+
+    host_decides = corners.all_changes(before.corners, (_, old_corner, new_corner) => {
+      was = old_corner else return new_corner?.host_id == tx.user_id
+      was.host_id == tx.user_id
+        or (new_corner is some(now) and only_comes_or_goes(was, now, tx.user_id))
+    })
+
+    tx.guard_rule("only its host can change a corner, though anyone can come or go", host_decides)
   }
+}
+
+fn only_comes_or_goes(was: Corner, now: Corner, person_id: Str) -> Bool {
+  now == Corner { ..was, people: now.people }
+    and now.people.filter(id => id != person_id) == was.people.filter(id => id != person_id)
 }

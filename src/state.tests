@@ -2,11 +2,11 @@
 // would notice if a rule were weakened or removed. The same works for a rule that you add.
 
 fn anns_corner() -> Corner {
-  Corner { name: "Market Square", host_id: "ann", people: ["ann"] }
+  Corner { name: "Market Square", code: "MARKET22", host_id: "ann", people: ["ann", "bo"] }
 }
 
-// Returns whether the rules let `user_id` make this edit, starting from a State in which Ann has
-// one corner.
+// Returns whether the rules let `user_id` make this edit, starting from a State in which Ann
+// hosts a corner that Bo is on.
 fn is_allowed(user_id: Str, role: Int = 0, make_edit: fn(edit State)) -> Bool {
   var before = State {}
   before.corners.insert("1", anns_corner())
@@ -22,10 +22,31 @@ test "only staff can set someone else's name" {
   expect is_allowed("bo", Role.staff.rank(), current => current.names.put("ann", "Ann"))
 }
 
-test "a corner's host is one of its people" {
-  expect is_allowed("ann", current => current.corners.put("2", anns_corner()))
-  expect not is_allowed("ann", current => current.corners.put("2", Corner {
+fn may_save(user_id: Str, corner: Corner) -> Bool {
+  is_allowed(user_id, current => current.corners.put("1", corner))
+}
+
+test "a corner has its host on it, and isn't overfull" {
+  expect may_save("ann", Corner { ..anns_corner(), people: ["ann", "b", "c", "d", "e", "f"] })
+  expect not may_save("ann", Corner {
     ..anns_corner(),
-    people: ["bo"],
+    people: ["ann", "b", "c", "d", "e", "f", "g"],
+  })
+
+  expect not may_save("ann", Corner { ..anns_corner(), people: ["bo"] })
+}
+
+test "only its host can change a corner, though anyone can come or go" {
+  expect may_save("ann", Corner { ..anns_corner(), length: :all_day })
+  expect not may_save("bo", Corner { ..anns_corner(), length: :all_day })
+  expect not may_save("bo", Corner { ..anns_corner(), host_id: "bo" })
+  expect not is_allowed("bo", current => current.corners.remove("1"))
+  expect not is_allowed("bo", current => current.corners.put("2", Corner {
+    ..anns_corner(),
+    code: "ANOTHER2",
   }))
+
+  expect may_save("bo", Corner { ..anns_corner(), people: ["ann"] })
+  expect may_save("cy", Corner { ..anns_corner(), people: ["ann", "bo", "cy"] })
+  expect not may_save("cy", Corner { ..anns_corner(), people: ["ann", "cy"] })
 }
