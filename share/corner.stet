@@ -13,6 +13,20 @@ pub table DayLength | label: Str   | rounds: Int {
   all_day           | "All day"    | 12
 }
 
+// How long someone has for a turn. There's always a limit, so that no day is stuck for good.
+pub table Pace | label: Str   | limit: Duration {
+  brisk        | "30 seconds" | 30s
+  easy         | "5 minutes"  | 5m
+  by_post      | "A day"      | 24h
+}
+
+// The buskers that the server plays. One passes the hat once the ring has `enough` coins in it.
+pub table HouseBusker | title: Str       | manner: Str               | enough: Int {
+  pip                 | "Penny Pip"      | "takes what's there"      | 8
+  marlo               | "Steady Marlo"   | "waits for a fair crowd"  | 14
+  zora                | "Zora the Great" | "holds out for a fortune" | 21
+}
+
 // An invitation's code is in capitals, with no letter or digit that looks like another.
 pub const code_alphabet = "ABCDEFGHJKMNPQRSTUVWXYZ23456789"
 pub const code_length = 8

@@ -15,7 +15,8 @@ export query mine(user: User, db: State) -> List<ListedCorner> {
   access.own_corners(db, user).map(((id, corner)) => ListedCorner {
     id,
     name: corner.name,
-    buskers: corner.people.map(person_id => account.name_of(db, person_id)),
+    buskers: corner.people.map(person_id => account.name_of(db, person_id))
+      + corner.house.map(busker => Text(busker.title)),
   })
 }
 
@@ -41,7 +42,7 @@ export query invitation(user: User, db: State, code: Text) -> Invitation {
   Invitation {
     name: corner.name,
     host: account.name_of(db, corner.host_id),
-    buskers: corner.people.size,
+    buskers: corner.busker_count(),
     is_full: corner.is_full(),
     joined_id: if corner.people.has(user.id) { id } else { none },
   }

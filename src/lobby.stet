@@ -1,12 +1,22 @@
 // A corner between days: who is there, and what the host has chosen.
+import calls
 import server/backend { User }
+import ../share/corner { DayLength, HouseBusker, Pace }
 import ./access
 import ./account
-import ./state { State }
+import ./state { Corner, State }
 
 pub data Person { key id: Text, name: Text, is_host: Bool, is_you: Bool }
 
-pub data Lobby { name: Text, code: Text, is_host: Bool, people: List<Person> }
+pub data Lobby {
+  name: Text,
+  code: Text,
+  is_host: Bool,
+  people: List<Person>,
+  house: List<HouseBusker>,
+  length: DayLength,
+  pace: Pace,
+}
 
 export query show(user: User, db: State, id: Text) -> Lobby {
   corner = access.corner(db, user, id)
@@ -20,5 +30,30 @@ export query show(user: User, db: State, id: Text) -> Lobby {
       is_host: person_id == corner.host_id,
       is_you: person_id == user.id,
     }),
+    house: corner.house,
+    length: corner.length,
+    pace: corner.pace,
   }
+}
+
+export mutation set_length(user: User, edit db: State, id: Text, length: DayLength) {
+  db.corners.put(id, Corner { ..access.hosted_corner(db, user, id), length })
+}
+
+export mutation set_pace(user: User, edit db: State, id: Text, pace: Pace) {
+  db.corners.put(id, Corner { ..access.hosted_corner(db, user, id), pace })
+}
+
+export mutation add_house_busker(user: User, edit db: State, id: Text, busker: HouseBusker) {
+  var corner = access.hosted_corner(db, user, id)
+  if corner.house.has(busker) { return }
+  if corner.is_full() { fail calls.invalid("The corner is full.") }
+  corner.house.push(busker)
+  db.corners.put(id, corner)
+}
+
+export mutation remove_house_busker(user: User, edit db: State, id: Text, busker: HouseBusker) {
+  var corner = access.hosted_corner(db, user, id)
+  corner.house.retain(other => other != busker)
+  db.corners.put(id, corner)
 }

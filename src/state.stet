@@ -3,7 +3,7 @@
 import server/members
 import server/saved_state
 import server/store
-import ../share/corner { CornerName, DayLength, max_buskers }
+import ../share/corner { CornerName, DayLength, HouseBusker, Pace, max_buskers }
 import ./roles { Role }
 
 // A form shows the message that follows each `where`.
@@ -16,10 +16,13 @@ pub data Corner {
   code: Text,  // Whoever has this may join.
   host_id: Text,
   people: List<Text>,
+  house: List<HouseBusker> = [],
   length: DayLength = :morning,
+  pace: Pace = :easy,
 }
 
-pub fn Corner.is_full(self) -> Bool { @people.size >= max_buskers }
+pub fn Corner.busker_count(self) -> Int { @people.size + @house.size }
+pub fn Corner.is_full(self) -> Bool { @busker_count() >= max_buskers }
 
 pub data CornerIndexes { person: store.Index<Text>, code: store.Index<Text> }
 
@@ -70,7 +73,7 @@ pub State is saved_state.Stored {
 
     is_well_formed = corners.all_changes(before.corners, (_, _, changed) => {
       corner = changed else return true
-      corner.people.has(corner.host_id) and corner.people.size <= max_buskers
+      corner.people.has(corner.host_id) and corner.busker_count() <= max_buskers
     })
 
     tx.guard_rule("a corner has its host on it, and isn't overfull", is_well_formed)

@@ -33,6 +33,12 @@ test "a corner has its host on it, and isn't overfull" {
     people: ["ann", "b", "c", "d", "e", "f", "g"],
   })
 
+  expect not may_save("ann", Corner {
+    ..anns_corner(),
+    people: ["ann", "b", "c", "d"],
+    house: [:pip, :marlo, :zora],
+  })
+
   expect not may_save("ann", Corner { ..anns_corner(), people: ["bo"] })
 }
 
