@@ -1,6 +1,7 @@
-import server/scenarios
+import test_tabs { css, open_tab }
+import server/scenarios { becomes_true, wait }
 import ./corners { code_of, gathered }
-import ./account { joined }
+import ./account { join_by_form, joined }
 import ./main { play }
 
 with scenarios
@@ -37,5 +38,61 @@ test "a house busker takes one of the six places, however often it's added" {
       and e.message == "The corner is full."
     expect joined("ed").send(Server.corners.join(code_of(ann, id))) fails e
       and e.message == "That corner is full."
+  })
+}
+
+// ## Through the page
+
+test "a friend follows the host's link, signs up, and watches the host set the day" with test_tabs {
+  play(() => {
+    host = joined("ann").open_tab("/")
+    host.type("Name your corner", "The Pier")
+    host.click("Open a corner")
+    host.click("Copy the link")
+    code = copy host.texts(css(".invitation-code"))[0]
+    link = host.copied() else ""
+    expect link.starts_with("http")
+      and link.ends_with("/join/{code}")
+      and not link.contains("corners")
+
+    friend = open_tab("/join/{code}", browser: "phone")
+    join_by_form(friend, "bo")
+    expect friend.is_visible("It's ann's corner, with 1 busker so far.")
+    friend.click("Join the corner")
+    wait(2s)
+    host.click("All day")
+    host.click("30 seconds")
+    host.click("Add Penny Pip")
+    expect becomes_true(2s, () => friend.texts(css(".troupe strong")) == ["ann", "bo", "Penny Pip"])
+    expect friend.is_checked("All day")
+      and friend.is_checked("30 seconds")
+      and friend.is_visible("3 of 6")
+    expect friend.is_disabled("Morning") and not friend.is_visible("Remove Penny Pip")
+  })
+}
+
+test "a wrong code is explained, and the right one leads to the corner" with test_tabs {
+  play(() => {
+    ((id, people), tab) = (gathered(["ann"]), joined("bo").open_tab("/"))
+    tab.type("Their corner's code", "nonsense")
+    tab.click("Join a corner")
+    expect tab.is_visible("No corner has that code. Check it, or ask for a new invitation.")
+    tab.type("Their corner's code", code_of(people[0], id))
+    tab.click("Join a corner")
+    expect tab.address() == "/corners/{id}"
+  })
+}
+
+test "someone who is removed is told, and the last to leave is warned" with test_tabs {
+  play(() => {
+    (id, people) = gathered(["ann", "bo"])
+    (ann, bo) = (people[0].open_tab("/corners/{id}"), people[1].open_tab("/corners/{id}"))
+    ann.click("Remove bo")
+    ann.click("Remove")
+    expect becomes_true(2s, () => bo.has_text(css("h1"), "You aren't on that corner."))
+    ann.click("Leave the corner")
+    expect ann.has_text(css("dialog"), "the corner and its history will be deleted")
+    ann.click("Leave")
+    expect ann.address() == "/" and ann.count(css(".corner-card")) == 0
   })
 }

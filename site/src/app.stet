@@ -4,7 +4,9 @@ import calls { CallError }
 import site
 import ./layout { Narrow }
 import ./account_screen
+import ./corner_screen
 import ./home_screen
+import ./invitation_screen
 import ./people_screen
 import ./reset_screens
 import ./sign_in { SignInForm }

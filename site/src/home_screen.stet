@@ -1,4 +1,5 @@
-// The first screen: the corners that someone is on, and the way to another.
+// The first screen: the corners that someone is on, and the ways to another.
+import router
 import ../../src/corners { ListedCorner }
 import ./layout { Field, Shell }
 
@@ -8,28 +9,48 @@ view HomeScreen() at "/" in Shell {
   <main class="flow">
     <h1>"Your corners"</h1>
     if @mine.is_empty() {
-      <p class="empty">"You aren't on a corner yet. Open one, and invite your friends."</p>
+      <p class="empty">
+        "You aren't on a corner yet. Open one, and invite your friends or play against the house."
+      </p>
     } else {
       <ul class="corner-cards">
         for corner in @mine { <CornerCard corner={corner}/> }
       </ul>
     }
-    <form
-      class="card"
-      on.submit={
-        _ = await Server.corners.open(form)
-        form.reset()
-      }
-    >
-      <Field label="Name your corner" name="name" placeholder="Market Square" required/>
-      <button class="primary">"Open a corner"</button>
-    </form>
+    <div class="columns">
+      <form class="card" on.submit={go_to(await Server.corners.open(form))}>
+        <h2>"Host a game"</h2>
+        <Field
+          label="Name your corner"
+          name="name"
+          placeholder="Market Square"
+          required
+          autocomplete="off"
+        />
+        <button class="primary">"Open a corner"</button>
+      </form>
+      <form class="card" on.submit={go_to(await Server.corners.join(form))}>
+        <h2>"Join your friends"</h2>
+        <Field
+          label="Their corner's code"
+          name="code"
+          required
+          autocomplete="off"
+          autocapitalize="characters"
+        />
+        <button>"Join a corner"</button>
+      </form>
+    </div>
   </main>
 }
 
+fn go_to(corner_id: Str) { router.push("/corners/{corner_id}") }
+
 view CornerCard(corner: ListedCorner) {
-  <li class="card corner-card">
-    <h3>{corner.name}</h3>
-    <p class="muted">{corner.buskers.join(", ")}</p>
+  <li>
+    <a class="card corner-card" href="/corners/{corner.id}" aria-label={corner.name}>
+      <h3>{corner.name}</h3>
+      <p class="muted">{corner.buskers.join(", ")}</p>
+    </a>
   </li>
 }

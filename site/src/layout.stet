@@ -1,6 +1,9 @@
 // What the screens share.
 import avatar { Avatar }
+import widgets/dialog
+import widgets/toasts
 import ../../src/account
+import ./drawings { TopHat }
 import ./sign_in { SignInAgain }
 
 // Goes around every screen.
@@ -23,7 +26,7 @@ pub view Shell(children: view()) in Layout {
 
   <div class="shell">
     <header>
-      <a class="brand" href="/">"Pass the Hat"</a>
+      <a class="brand" href="/"><TopHat/>"Pass the Hat"</a>
       <div class="row end">
         <a class="account-link" href="/account" aria-label="Your account">
           <Avatar name={@name}/>
@@ -35,6 +38,8 @@ pub view Shell(children: view()) in Layout {
     </header>
     children()
   </div>
+  <dialog.ConfirmDialog/>
+  <toasts.ToastList/>
 }
 
 // Goes around the screens that are just a form or a short list.

@@ -1,0 +1,82 @@
+// A corner between days, where its buskers gather.
+import browser
+import icons { Icon }
+import router
+import widgets/dialog
+import widgets/toasts
+import ../../src/corners
+import ../../src/lobby { Lobby }
+import ./day_settings { DaySettings }
+import ./layout { Shell }
+import ./troupe { Troupe }
+
+view CornerScreen(id: Text) at "/corners/{id}" in Shell {
+  live corner = await Server.lobby.show(id)
+
+  <title>"{@corner.name} · Pass the Hat"</title>
+  <main class="flow">
+    <header>
+      <h1>{@corner.name}</h1>
+      <LeaveButton id={id} corner={@corner}/>
+    </header>
+    <div class="corner-layout">
+      <div class="stack">
+        <section class="card stack">
+          <h2>"The next day"</h2>
+          <DaySettings id={id} corner={@corner}/>
+        </section>
+      </div>
+      <div class="stack">
+        <Troupe id={id} corner={@corner}/>
+        <InviteCard code={@corner.code}/>
+      </div>
+    </div>
+  </main>
+}
+
+view InviteCard(code: Str) {
+  <section class="card stack">
+    <h2>"Invite your friends"</h2>
+    <p class="muted">"Send them the link, or have them type this code on their first screen."</p>
+    <div class="row">
+      <strong class="invitation-code">{code}</strong>
+      <button class="end" on.click={await copy_link(code)}>
+        <Icon name={icons.link}/>"Copy the link"
+      </button>
+    </div>
+  </section>
+}
+
+fn copy_link(code: Str) {
+  if await Clipboard.write("{window.location.origin}/join/{code}") {
+    toasts.show("The link has been copied.", kind: :success)
+  } else {
+    toasts.show("This browser wouldn't copy it. Give them the code instead.", kind: :warning)
+  }
+}
+
+view LeaveButton(id: Str, corner: Lobby) {
+  live detail = if corner.people.size == 1 {
+    "You're the last person here, so the corner and its history will be deleted."
+  } else {
+    "You'll need an invitation to come back."
+  }
+
+  <button
+    class="ghost"
+    on.click={
+      if await dialog.confirm(
+        "Leave {corner.name}?",
+        detail: @detail,
+        accept: "Leave",
+        is_destructive: true,
+      ) {
+        await Server.corners.leave(id)
+        router.replace("/")
+      }
+    }
+  >
+    <Icon name={icons.door_open}/>
+    "Leave the corner"
+  </button>
+}
