@@ -2,6 +2,9 @@
 // test the user themselves.
 import calls
 import server/backend { User }
+import server/private_rows
+import ./day { Day }
+import ./hand { Hand }
 import ./state { Corner, State }
 
 // The corners that `user` is on, each with its id, newest first.
@@ -30,4 +33,34 @@ pub fn hosted_corner(db: State, user: User, id: Str) -> Corner {
 pub fn invited_corner(db: State, code: Str) -> (Text, Corner) {
   db.corners.find(it => it.code, code.trim().upper_ascii())
     else fail calls.not_found("No corner has that code. Check it, or ask for a new invitation.")
+}
+
+// Everyone on a corner may watch its days.
+pub fn day(db: State, user: User, id: Str, number: Int) -> Day {
+  _ = corner(db, user, id)
+  db.days.get((id, number)) else fail calls.not_found("That corner has had no such day.")
+}
+
+// Returns the day if it's waiting for a move from `user`. `turn` is how many turns they had seen
+// played, so that a screen that's out of date can't make a move on a street that it hasn't shown.
+pub fn day_to_play(db: State, user: User, id: Str, number: Int, turn: Int) -> Day {
+  claim if succeeds {
+    result.is_turn_of(user.id) and result.game.turns.size == turn
+  }
+
+  found = day(db, user, id, number)
+  if found.game.is_over() { fail calls.invalid("The day is over.") }
+  if found.game.turns.size != turn { fail calls.invalid("That turn has already been played.") }
+  if not found.is_turn_of(user.id) { fail calls.forbidden("It isn't your turn.") }
+  found
+}
+
+// Returns none if that seat's hand is someone else's.
+pub fn own_hand(db: State, user: User, id: Str, seat: Int) -> Hand? {
+  claim if result is not none {
+    db.hands.row((id, seat)) is some(saved) and saved.owner == user.id
+  }
+
+  stored = try db.hands.get((id, seat))
+  try stored.read(private_rows.read_as(user.id))
 }

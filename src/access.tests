@@ -1,8 +1,9 @@
 import server/access_test { Customer }
-import server/scenarios { anonymous }
+import server/scenarios { TestClient, anonymous }
 import server/two_worlds
 import ./account { joined, signed_in }
 import ./corners { code_of, id_of }
+import ./days
 import ./main { play }
 import ./people { invited }
 
@@ -49,14 +50,25 @@ fn set_up_users(name: Str) -> Customer {
   expect signed_out.post("/_calls/sign_out", "").status() == 204
   ((clerk, _), (leaver, leaver_id)) =
     (invited("clerk-{name}", :staff), invited("left-{name}", :staff))
-  id = user.send(Server.corners.open("{name}'s corner"))
-  _ = joined("guest-{name}").send(Server.corners.join(code_of(user, id)))
-  user.send(Server.corners.remove_person(id, id_of(user, id, "guest-{name}")))
+  friend = set_up_a_day(user, name)
   Customer {
-    people: [user],
+    people: [user, friend],
     staff: [copy admin, copy clerk],  // They may see every user's data.
     staff_only: ["/_calls/people/*"],
     refused: [(signed_out, "/_calls/account/my_name"), (clerk, only_for_admins)],
     leavers: [(leaver, admin.new_call(Server.people.set_disabled(leaver_id, true)))],
   }
+}
+
+// Gives `host` a corner with a day under way, and returns the friend who is playing with them.
+fn set_up_a_day(host: TestClient, name: Str) -> TestClient {
+  id = host.send(Server.corners.open("{name}'s corner"))
+  (friend, guest) = (joined("friend-{name}"), joined("guest-{name}"))
+  for invitee in [copy friend, guest] { _ = invitee.send(Server.corners.join(code_of(host, id))) }
+  host.send(Server.corners.remove_person(id, id_of(host, id, "guest-{name}")))
+  _ = host.send(Server.days.start(id))
+  scene = days.scene_of(id, [copy host, copy friend])
+  scene.draw_a_crowd()
+  scene.seated[scene.current_seat()].send(scene.move(:pass_hat))
+  friend
 }

@@ -60,8 +60,12 @@ export mutation join(user: User, edit db: State, code: Text) -> Text {
 
 export mutation leave(user: User, edit db: State, id: Text) {
   var corner = access.corner(db, user, id)
+  if is_playing(db, id, user.id) {
+    fail calls.invalid("You're in today's game. You can leave once it's over.")
+  }
+
   corner.people.retain(person_id => person_id != user.id)
-  longest_there = corner.people.first() else return db.corners.remove(id)
+  longest_there = corner.people.first() else return close(edit db, id)
   if corner.host_id == user.id { corner.host_id = longest_there }
   db.corners.put(id, corner)
 }
@@ -71,9 +75,23 @@ export mutation remove_person(user: User, edit db: State, edit tx: Tx, id: Text,
   var corner = access.hosted_corner(db, user, id)
   if person_id == user.id { fail calls.invalid("To go yourself, leave the corner.") }
   if not corner.people.has(person_id) { fail calls.invalid("They've already left.") }
+  if is_playing(db, id, person_id) {
+    fail calls.invalid("They're in today's game. You can remove them once it's over.")
+  }
+
   corner.people.retain(other => other != person_id)
   corner.code = unused_code(db, edit tx)
   db.corners.put(id, corner)
+}
+
+fn is_playing(db: State, id: Str, person_id: Str) -> Bool {
+  db.day_in_play(id) is some(day) and day.seat_of(person_id) is not none
+}
+
+fn close(edit db: State, id: Str) {
+  db.corners.remove(id)
+  _ = db.days.remove_range(:under(id))
+  _ = db.hands.remove_range(:under(id))
 }
 
 fn unused_code(db: State, edit tx: Tx) -> Text {

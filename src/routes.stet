@@ -3,7 +3,9 @@ import server/backend
 import server/http
 import ./account
 import ./account_mail
+import ./board
 import ./corners
+import ./days
 import ./lobby
 import ./people
 import ./reset
@@ -19,7 +21,9 @@ pub fn config() -> http.Config {
 // A file's add_routes serves its queries and mutations.
 pub fn add(edit router: backend.Router) {
   account.add_routes(edit router)
+  board.add_routes(edit router)
   corners.add_routes(edit router)
+  days.add_routes(edit router)
   lobby.add_routes(edit router)
   people.add_routes(edit router)
   reset.add_routes(edit router)

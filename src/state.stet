@@ -1,9 +1,12 @@
 // What the server saves, and the rules that it follows. Rows are held in memory, and each change is
 // synced to a log on disk before the reply is sent.
 import server/members
+import server/private_rows { Private }
 import server/saved_state
 import server/store
 import ../share/corner { CornerName, DayLength, HouseBusker, Pace, max_buskers }
+import ./day { Day, DayKey }
+import ./hand { Hand }
 import ./roles { Role }
 
 // A form shows the message that follows each `where`.
@@ -37,9 +40,21 @@ pub type State {
   // By user id. Show these to others, and not email addresses.
   pub names: store.Table<Text, UserName> = store.Table(),
   pub corners: store.Table<Text, Corner, store.InMemory, CornerIndexes> = store.Table(),  // by id
+  pub days: store.Table<DayKey, Day> = store.Table(),
+
+  // By the corner's id and the seat. Each day's deal replaces the one before.
+  pub hands: store.Table<(Text, Int), Private<Hand>> = store.Table(),
 }
 
 pub State is store.Tables
+
+// This is also the number of the corner's latest day.
+pub fn State.days_started(self, corner_id: Str) -> Int { @days.count_under(corner_id) }
+
+pub fn State.day_in_play(self, corner_id: Str) -> Day? {
+  latest = try @days.get((corner_id, @days_started(corner_id)))
+  if latest.game.is_over() { none } else { latest }
+}
 
 pub const database = saved_state.Database<State>.new()
 
@@ -63,7 +78,7 @@ pub State is saved_state.Stored {
   // nothing is saved. To add a rule, copy one of these, and test it in state.tests.
   fn rules(before: State, after: State, edit tx: saved_state.Tx) {
     // A new table won't compile until it's listed here. Give it a rule, or write `name: _`.
-    State { names, corners } = after
+    State { names, corners, days: _, hands: _ } = after
 
     only_own_name = names.all_changes(before.names, (member_id, _, _) => member_id == tx.user_id)
     tx.guard_rule(

@@ -1,0 +1,79 @@
+// What a busker sees of a day.
+import server/backend { User }
+import ../share/street { Act, Passerby }
+import ../share/turn { Turn }
+import ./access
+import ./account
+import ./day { Day, Player }
+import ./state { State }
+
+pub data Busker { key seat: Int, name: Text, coins: Int, place: Int }
+
+// `number` is their place among everyone who has come along today.
+pub data Onlooker { key number: Int, person: Passerby }
+
+// The turn that's waiting to be played. `partner` is the seat that would get half of a hat.
+pub data OpenTurn { seat: Int, partner: Int? }
+
+pub data Board {
+  corner_name: Text,
+  rounds: Int,
+  buskers: List<Busker>,      // in the order of play
+  onlookers: List<Onlooker>,  // those in the line or the ring
+  turns: List<Turn>,
+  open_turn: OpenTurn?,  // none once the day is over
+  my_seat: Int?,         // none for someone who is only watching
+  my_cards: List<Act>,
+}
+
+export query show(user: User, db: State, id: Text, number: Int) -> Board {
+  day = access.day(db, user, id, number)
+  Board {
+    corner_name: access.corner(db, user, id).name,
+    rounds: day.game.rounds,
+    buskers: buskers(db, day),
+    onlookers: onlookers(day),
+    turns: day.game.turns,
+    open_turn: open_turn(day),
+    my_seat: day.seat_of(user.id),
+    my_cards: my_cards(db, user, id, day),
+  }
+}
+
+fn buskers(db: State, day: Day) -> List<Busker> {
+  List.filled_by(day.seats.size, seat => Busker {
+    seat,
+    name: name_of(db, day.seats[seat].player),
+    coins: day.game.coins[seat],
+    place: day.game.place_of(seat),
+  })
+}
+
+pub fn name_of(db: State, player: Player) -> Text {
+  match player {
+    :person(id) => account.name_of(db, id)
+    :house(busker) => busker.title
+  }
+}
+
+fn onlookers(day: Day) -> List<Onlooker> {
+  var found = List<Onlooker>()
+  for number, person in day.game.people {
+    if person.place is :in_line | :in_ring(_) { found.push(Onlooker { number, person }) }
+  }
+
+  found
+}
+
+fn open_turn(day: Day) -> OpenTurn? {
+  if day.game.is_over() { return none }
+  seat = day.game.current_seat()
+  OpenTurn { seat, partner: day.game.partner_of(seat) }
+}
+
+fn my_cards(db: State, user: User, id: Str, day: Day) -> List<Act> {
+  if day.game.is_over() { return [] }
+  seat = day.seat_of(user.id) else return []
+  hand = access.own_hand(db, user, id, seat) else return []
+  hand.cards[..]
+}

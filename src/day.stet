@@ -1,0 +1,37 @@
+// A day on a corner: its game, and who is in each seat.
+import ../share/corner { HouseBusker, Pace }
+import ./game { Game }
+
+// The corner's id, and the day's number there, from 1.
+pub type DayKey = (Text, Int)
+
+pub type Player = person(id: Text) | house(HouseBusker)
+
+// The owner of this player's hand. No account's id has a space in it.
+pub fn Player.owner(self) -> Text {
+  match self {
+    :person(id) => id
+    :house(busker) => "house {busker.name}"
+  }
+}
+
+pub data Seat { player: Player }
+
+// `turn_began` is when the last move was made, so for a day that's over, it's when that ended.
+pub data Day { seats: List<Seat>, pace: Pace, game: Game, turn_began: Moment }
+  where seats.size == game.coins.size
+
+pub fn Day.seat_of(self, person_id: Str) -> Int? {
+  @seats.find_where(seat => seat.player is :person(id) and id == person_id)
+}
+
+pub fn Day.is_turn_of(self, person_id: Str) -> Bool {
+  claim result
+    == (@game.turns.size < @game.rounds * @seats.size
+      and @seats[@game.turns.size % @seats.size].player is :person(id)
+      and id == person_id)
+
+  not @game.is_over() and @current().player is :person(id) and id == person_id
+}
+
+pub fn Day.current(self) -> read Seat { @seats[@game.current_seat()] }

@@ -1,0 +1,80 @@
+// Starting a day, and taking a turn in it.
+import calls
+import server/backend { Tx, User }
+import server/private_rows { Private }
+import ../share/street
+import ../share/turn { Move }
+import ./access
+import ./day { Day, DayKey, Player, Seat }
+import ./game { Game, Rounds, Seats }
+import ./hand { Hand }
+import ./luck
+import ./state { Corner, State }
+
+// Returns the new day's number.
+export mutation start(user: User, edit db: State, edit tx: Tx, id: Text) -> Int {
+  corner = access.hosted_corner(db, user, id)
+  if db.day_in_play(id) is not none { fail calls.invalid("A day has already started.") }
+  seats = shuffled_seats(corner, edit tx)
+  seat_count = Seats.of(seats.size)
+    else fail calls.invalid("A day needs two buskers. Invite a friend, or add a house busker.")
+
+  deal(edit db, edit tx, id, seats)
+  game = Game(seat_count, Rounds(corner.length.rounds), luck.arrivals(edit tx))
+  number = db.days_started(id) + 1
+  db.days.insert((id, number), Day { seats, pace: corner.pace, game, turn_began: tx.now })
+  number
+}
+
+fn shuffled_seats(corner: Corner, edit tx: Tx) -> List<Seat> {
+  var seats = corner.people.map(id => Seat { player: :person(id) })
+  seats += corner.house.map(busker => Seat { player: :house(busker) })
+  luck.shuffle(edit tx, edit seats)
+  seats
+}
+
+fn deal(edit db: State, edit tx: Tx, id: Str, seats: [Seat]) {
+  _ = db.hands.remove_range(:under(id))
+  for number, seat in seats {
+    hand = Hand { cards: [luck.card(edit tx), luck.card(edit tx), luck.card(edit tx)] }
+    db.hands.put((id, number), Private(seat.player.owner(), hand))
+  }
+}
+
+// `turn` is how many turns the person had seen played.
+export mutation take_turn(
+  user: User,
+  edit db: State,
+  edit tx: Tx,
+  id: Text,
+  number: Int,
+  turn: Int,
+  move: Move,
+) {
+  day = access.day_to_play(db, user, id, number, turn)
+  hand =
+    access.own_hand(db, user, id, day.game.current_seat()) else panic("every seat is dealt a hand")
+  make_move(edit db, edit tx, (id, number), day, hand, move)
+}
+
+// Makes the current seat's move, and saves the day. `hand` is that seat's.
+pub fn make_move(edit db: State, edit tx: Tx, key: DayKey, take day: Day, hand: Hand, move: Move) {
+  var game = day.game
+  match move {
+    :perform(act) => {
+      next_hand = hand.after_playing(act, luck.card(edit tx))
+        else fail calls.invalid("You don't have that card.")
+      db.hands.put((key.0, game.current_seat()), Private(day.current().player.owner(), next_hand))
+      game.perform(act, luck.arrivals(edit tx))
+    }
+    :pass_hat => {
+      if street.coins_in_ring(game.people) == 0 {
+        fail calls.invalid("There's nobody in the ring to pay. Play a card to draw a crowd.")
+      }
+
+      game.pass_hat()
+    }
+  }
+
+  db.days.put(key, Day { ..day, game, turn_began: tx.now })
+}

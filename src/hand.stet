@@ -1,0 +1,23 @@
+// A busker's cards. They're saved apart from the day, as a private row.
+import ../share/street { Act }
+
+pub const hand_size = 3
+
+pub data Hand { cards: [Act; hand_size] }
+
+// Returns the hand with one `act` card swapped for `drawn`, or none if it has no such card.
+pub fn Hand.after_playing(self, act: Act, drawn: Act) -> Hand? {
+  claim (result is not none) == @cards.has(act)
+  claim if result is some(next) { is_permutation(next.cards + [act], @cards + [drawn]) }
+
+  [first, second, third] = @cards
+  if first == act { return Hand { cards: [second, third, drawn] } }
+  if second == act { return Hand { cards: [first, third, drawn] } }
+  if third == act { return Hand { cards: [first, second, drawn] } }
+  none
+}
+
+expect Hand { cards: [:music, :magic, :music] }.after_playing(:music, :juggling)
+  == Hand { cards: [:magic, :music, :juggling] }
+
+expect Hand { cards: [:music, :magic, :music] }.after_playing(:juggling, :music) is none
