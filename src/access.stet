@@ -3,7 +3,7 @@
 import calls
 import server/backend { User }
 import server/private_rows
-import ./day { Day }
+import ./day { Day, DayKey }
 import ./hand { Hand }
 import ./state { Corner, State }
 
@@ -63,4 +63,14 @@ pub fn own_hand(db: State, user: User, id: Str, seat: Int) -> Hand? {
 
   stored = try db.hands.get((id, seat))
   try stored.read(private_rows.read_as(user.id))
+}
+
+// The server may look at the current seat's hand, but only once it has to play that turn.
+pub fn overdue_hand(db: State, key: DayKey, now: Moment) -> Hand? {
+  claim if result is not none { db.days.row(key) is some(saved) and saved.is_overdue(now) }
+
+  waiting = try db.days.get(key)
+  if not waiting.is_overdue(now) { return none }
+  stored = try db.hands.get((key.0, waiting.game.current_seat()))
+  try stored.read(private_rows.read_as(stored.owner))
 }

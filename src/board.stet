@@ -7,13 +7,20 @@ import ./account
 import ./day { Day, Player }
 import ./state { State }
 
-pub data Busker { key seat: Int, name: Text, coins: Int, place: Int }
+pub data Busker {
+  key seat: Int,
+  name: Text,
+  coins: Int,
+  place: Int,
+  is_house: Bool,
+  is_on_break: Bool,
+}
 
 // `number` is their place among everyone who has come along today.
 pub data Onlooker { key number: Int, person: Passerby }
 
 // The turn that's waiting to be played. `partner` is the seat that would get half of a hat.
-pub data OpenTurn { seat: Int, partner: Int? }
+pub data OpenTurn { seat: Int, partner: Int?, due: Moment }
 
 pub data Board {
   corner_name: Text,
@@ -46,6 +53,8 @@ fn buskers(db: State, day: Day) -> List<Busker> {
     name: name_of(db, day.seats[seat].player),
     coins: day.game.coins[seat],
     place: day.game.place_of(seat),
+    is_house: day.seats[seat].player is :house(_),
+    is_on_break: day.seats[seat].is_on_break,
   })
 }
 
@@ -66,9 +75,9 @@ fn onlookers(day: Day) -> List<Onlooker> {
 }
 
 fn open_turn(day: Day) -> OpenTurn? {
-  if day.game.is_over() { return none }
+  due = try day.due()
   seat = day.game.current_seat()
-  OpenTurn { seat, partner: day.game.partner_of(seat) }
+  OpenTurn { seat, partner: day.game.partner_of(seat), due }
 }
 
 fn my_cards(db: State, user: User, id: Str, day: Day) -> List<Act> {

@@ -15,7 +15,7 @@ pub fn Player.owner(self) -> Text {
   }
 }
 
-pub data Seat { player: Player }
+pub data Seat { player: Player, is_on_break: Bool = false }
 
 // `turn_began` is when the last move was made, so for a day that's over, it's when that ended.
 pub data Day { seats: List<Seat>, pace: Pace, game: Game, turn_began: Moment }
@@ -33,5 +33,17 @@ pub fn Day.is_turn_of(self, person_id: Str) -> Bool {
 
   not @game.is_over() and @current().player is :person(id) and id == person_id
 }
+
+// This gives people time to see the last move before the server makes the next.
+const server_pause = 3s
+
+// When the server will take the current turn, unless its busker does first.
+pub fn Day.due(self) -> Moment? {
+  if @game.is_over() { return none }
+  is_present = @current().player is :person(_) and not @current().is_on_break
+  @turn_began + if is_present { @pace.limit } else { server_pause }
+}
+
+pub fn Day.is_overdue(self, now: Moment) -> Bool { @due() is some(due) and due <= now }
 
 pub fn Day.current(self) -> read Seat { @seats[@game.current_seat()] }

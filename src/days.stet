@@ -51,29 +51,36 @@ export mutation take_turn(
   turn: Int,
   move: Move,
 ) {
-  day = access.day_to_play(db, user, id, number, turn)
-  hand =
-    access.own_hand(db, user, id, day.game.current_seat()) else panic("every seat is dealt a hand")
+  var day = access.day_to_play(db, user, id, number, turn)
+  seat = day.game.current_seat()
+  hand = access.own_hand(db, user, id, seat) else panic("every seat is dealt a hand")
+  if refusal(move, hand, day.game) is some(reason) { fail calls.invalid(reason) }
+  day.seats[seat].is_on_break = false
   make_move(edit db, edit tx, (id, number), day, hand, move)
+}
+
+// Says why the current busker can't make `move`, or returns none if they can.
+fn refusal(move: Move, hand: Hand, game: Game) -> Str? {
+  match move {
+    :perform(act) if not hand.cards.has(act) => "You don't have that card."
+    :pass_hat if street.coins_in_ring(game.people) == 0 =>
+      "There's nobody in the ring to pay. Play a card to draw a crowd."
+    else => none
+  }
 }
 
 // Makes the current seat's move, and saves the day. `hand` is that seat's.
 pub fn make_move(edit db: State, edit tx: Tx, key: DayKey, take day: Day, hand: Hand, move: Move) {
+  proved require refusal(move, hand, day.game) is none
+
   var game = day.game
   match move {
     :perform(act) => {
-      next_hand = hand.after_playing(act, luck.card(edit tx))
-        else fail calls.invalid("You don't have that card.")
+      next_hand = hand.after_playing(act, luck.card(edit tx)) else never
       db.hands.put((key.0, game.current_seat()), Private(day.current().player.owner(), next_hand))
       game.perform(act, luck.arrivals(edit tx))
     }
-    :pass_hat => {
-      if street.coins_in_ring(game.people) == 0 {
-        fail calls.invalid("There's nobody in the ring to pay. Play a card to draw a crowd.")
-      }
-
-      game.pass_hat()
-    }
+    :pass_hat => game.pass_hat()
   }
 
   db.days.put(key, Day { ..day, game, turn_began: tx.now })

@@ -10,13 +10,17 @@ const opening_line: [Arrival; line_length] = [
 
 const magic_fans: [Arrival; line_length] = [fan(:magic, 1); line_length]
 
-pub fn sample_game(seats: Seats = 3, rounds: Rounds = 3) -> Game {
-  Game(seats, rounds, opening_line)
-}
+fn sample_game(seats: Seats = 3, rounds: Rounds = 3) -> Game { Game(seats, rounds, opening_line) }
 
 // Whoever joins the line meanwhile likes magic, and has one coin.
 fn Game.perform_all(edit self, acts: [Act]) {
   for act in acts { @perform(act, magic_fans) }
+}
+
+pub fn played(acts: [Act], seats: Seats = 3, rounds: Rounds = 3) -> Game {
+  var game = sample_game(seats, rounds)
+  game.perform_all(acts)
+  game
 }
 
 test "a hat is split with the last other busker to perform, and the odd coin is the collector's" {

@@ -15,10 +15,12 @@ import server/saved_state
 import ./access
 import ./people
 import ./routes
+import ./stand_in
 import ./state { database }
 
-// Nothing else can look at a hand.
-claim never uses private_rows.read_as except [access.own_hand]
+// A hand is seen only by its owner, and by the job that plays for them.
+claim never uses private_rows.read_as except [access.own_hand, access.overdue_hand]
+claim never uses access.overdue_hand except [stand_in.take_turns]
 
 fn main() {
   system.private_file_modes()  // so that this machine's other users can't read what it saves

@@ -9,6 +9,7 @@ import ./days
 import ./lobby
 import ./people
 import ./reset
+import ./stand_in
 import ./state { database }
 
 // To keep one user from filling the server, add `calls_per_tenant` (`stet doc OVERLOAD`).
@@ -27,7 +28,9 @@ pub fn add(edit router: backend.Router) {
   lobby.add_routes(edit router)
   people.add_routes(edit router)
   reset.add_routes(edit router)
+  stand_in.add_routes(edit router)
   backend.add_sign_out(edit router, database)
+  router.background(() => stand_in.take_turns())
   router.background(() => account_mail.send_codes(database))
   router.background(() => account_mail.send_links(database))
 }

@@ -36,11 +36,17 @@ pub CornerIndexes is store.Indexes<Text, Corner> {
   }
 }
 
+pub data DayIndexes { due: store.Due }
+
+pub DayIndexes is store.Indexes<DayKey, Day> {
+  fn add_keys(edit self, _key: DayKey, day: Day) { @due.add(day.due()) }
+}
+
 pub type State {
   // By user id. Show these to others, and not email addresses.
   pub names: store.Table<Text, UserName> = store.Table(),
   pub corners: store.Table<Text, Corner, store.InMemory, CornerIndexes> = store.Table(),  // by id
-  pub days: store.Table<DayKey, Day> = store.Table(),
+  pub days: store.Table<DayKey, Day, store.InMemory, DayIndexes> = store.Table(),
 
   // By the corner's id and the seat. Each day's deal replaces the one before.
   pub hands: store.Table<(Text, Int), Private<Hand>> = store.Table(),

@@ -1,0 +1,92 @@
+import server/scenarios { kill, start, wait }
+import ../share/corner { HouseBusker }
+import ./account { joined }
+import ./corners { code_of, gathered }
+import ./days { Scene, started }
+import ./lobby
+import ./main { play }
+import ./board
+
+with scenarios
+
+fn breaks(scene: Scene) -> List<Bool> { scene.board().buskers.map(busker => busker.is_on_break) }
+
+test "when time runs out a card is played, and that busker is on a break until they move" {
+  play(() => {
+    scene = started(["ann", "bo"])
+    late_move = scene.move(:perform(scene.board().my_cards[0]))
+    wait(295s)
+    expect scene.board().turns.is_empty()
+    wait(10s)
+    expect scene.board().turns.size == 1 and breaks(scene) == [true, false]
+    expect scene.seated[0].send(late_move) fails e
+      and e.message == "That turn has already been played."
+
+    scene.perform()
+    wait(4s)
+    expect scene.board().turns.size == 3
+    scene.perform()
+    scene.perform()
+    expect breaks(scene) == [false, false]
+  })
+}
+
+test "a stand-in never passes the hat, but its busker still gets their half" {
+  play(() => {
+    scene = started(["ann", "bo"])
+    scene.seated[0].send(Server.stand_in.set_on_break(scene.id, 1, true))
+    wait(4s)
+    while scene.ring_coins() == 0 {
+      scene.perform()
+      wait(4s)
+    }
+
+    takings = scene.ring_coins()
+    scene.seated[1].send(scene.move(:pass_hat))
+    wait(1h)
+    expect scene.board().open_turn is none
+    expect scene.board().buskers.map(busker => busker.coins) == [takings / 2, (takings + 1) / 2]
+  })
+}
+
+test "a break doesn't restart the clock, and is only for someone who is playing" {
+  play(() => {
+    (scene, cy) = (started(["ann", "bo"]), joined("cy"))
+    due = scene.board().open_turn?.due
+    for is_on_break in [true, false] {
+      scene.seated[0].send(Server.stand_in.set_on_break(scene.id, 1, is_on_break))
+    }
+
+    expect scene.board().open_turn?.due == due
+
+    resting = Server.stand_in.set_on_break(scene.id, 1, true)
+    _ = cy.send(Server.corners.join(code_of(scene.host, scene.id)))
+    expect cy.send(resting) fails e and e.message == "You're only watching this day."
+    scene.play_to_the_end()
+    expect scene.host.send(resting) fails e and e.message == "The day is over."
+  })
+}
+
+test "a server that was down for hours costs just one turn" {
+  play(() => {
+    scene = started(["ann", "bo", "cy"])
+    kill()
+    wait(5h)
+    start([])
+    wait(1m)
+    expect scene.board().turns.size == 1 and breaks(scene) == [true, false, false]
+  })
+}
+
+test "house buskers play a whole day" {
+  play(() => {
+    (id, people) = gathered(["ann"])
+    ann = people[0]
+    for busker in HouseBusker.all { ann.send(Server.lobby.add_house_busker(id, busker)) }
+    ann.send(Server.stand_in.set_on_break(id, ann.send(Server.days.start(id)), true))
+    wait(2m)
+    board = ann.send(Server.board.show(id, 1))
+    expect board.turns.size == 20 and board.open_turn is none
+    expect board.buskers.sum(busker => busker.coins) > 0
+  })
+}

@@ -1,0 +1,26 @@
+import ./game { played }
+
+const mixed = Hand { cards: [:music, :juggling, :magic] }
+
+test "the server plays the card that leaves the most coins in the ring" {
+  expect choose(:house(:pip), mixed, played([])) == :perform(:juggling)
+
+  // Only juggling has been seen twice, and magic's fans have more than music's.
+  expect choose(:person("ann"), mixed, played([:juggling, :juggling])) == :perform(:magic)
+}
+
+test "each house busker has their own idea of enough" {
+  nine_coins = played([:juggling])
+  expect choose(:house(:pip), mixed, nine_coins) == :pass_hat
+  expect choose(:house(:marlo), mixed, nine_coins) == :perform(:magic)
+
+  fifteen_coins = played([:juggling, :music])
+  expect choose(:house(:marlo), mixed, fifteen_coins) == :pass_hat
+  expect choose(:house(:zora), mixed, fifteen_coins) == :perform(:magic)
+}
+
+test "a house busker collects before it would spoil the crowd, and on the last turn" {
+  expect choose(:house(:zora), Hand { cards: [:juggling; 3] }, played([:juggling, :juggling]))
+    == :pass_hat
+  expect choose(:house(:zora), mixed, played([:music], seats: 2, rounds: 1)) == :pass_hat
+}
