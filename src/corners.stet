@@ -65,8 +65,10 @@ export mutation leave(user: User, edit db: State, id: Text) {
   }
 
   corner.people.retain(person_id => person_id != user.id)
-  longest_there = corner.people.first() else return close(edit db, id)
-  if corner.host_id == user.id { corner.host_id = longest_there }
+  if corner.host_id == user.id {
+    corner.host_id = corner.people.first() else return close(edit db, id)
+  }
+
   db.corners.put(id, corner)
 }
 

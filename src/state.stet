@@ -6,6 +6,7 @@ import server/saved_state
 import server/store
 import ../share/corner { CornerName, DayLength, HouseBusker, Pace, max_buskers }
 import ./day { Day, DayKey }
+import ./day_rules
 import ./hand { Hand }
 import ./roles { Role }
 
@@ -81,10 +82,9 @@ pub State is saved_state.Stored {
   staff_role = Role.staff.rank()  // The lowest rank for an export that takes `Staff`.
 
   // This runs after every change, whichever mutation, job or sign-up made it. If a rule is broken,
-  // nothing is saved. To add a rule, copy one of these, and test it in state.tests.
+  // nothing is saved. `stet prove` shows that no change breaks one that has a `proved require`.
   fn rules(before: State, after: State, edit tx: saved_state.Tx) {
-    // A new table won't compile until it's listed here. Give it a rule, or write `name: _`.
-    State { names, corners, days: _, hands: _ } = after
+    State { names, corners, days, hands } = after
 
     only_own_name = names.all_changes(before.names, (member_id, _, _) => member_id == tx.user_id)
     tx.guard_rule(
@@ -105,8 +105,64 @@ pub State is saved_state.Stored {
         or (new_corner is some(now) and only_comes_or_goes(was, now, tx.user_id))
     })
 
-    tx.guard_rule("only its host can change a corner, though anyone can come or go", host_decides)
+    kept_corners =
+      tx.keeps_rule("only its host can change a corner, though anyone can come or go", host_decides)
+    proved require kept_corners
+
+    host_starts = days.all_changes(before.days, (key, was, now) => match (was, now) {
+      (none, some(day)) => day_rules.is_started_by_host(before, key, day, tx.user_id)
+      (some(_), none) => not corners.has(key.0)
+      else => true
+    })
+
+    kept_starts =
+      tx.keeps_rule("only the host starts a day, and it's kept as long as its corner", host_starts)
+    proved require kept_starts
+
+    in_turn = after.all_day_edits(
+      before,
+      (was, now) => day_rules.is_moved_in_turn(was, now, tx.user_id, tx.now),
+    )
+    kept_turns =
+      tx.keeps_rule("only the current busker moves, or the server once it's due", in_turn)
+    proved require kept_turns
+
+    own_hat = after.all_day_edits(
+      before,
+      (was, now) => day_rules.is_collected_by_its_busker(was, now, tx.user_id),
+    )
+    kept_hats = tx.keeps_rule("nobody passes your hat for you", own_hat)
+    proved require kept_hats
+
+    pays_once = after.all_day_edits(before, day_rules.keeps_payments)
+    kept_payments = tx.keeps_rule("nobody pays twice, and nobody loses coins", pays_once)
+    proved require kept_payments
+
+    same_terms = after.all_day_edits(before, day_rules.keeps_its_terms)
+    kept_terms = tx.keeps_rule(
+      "a day keeps its length and its buskers, and is fixed once it's over",
+      same_terms,
+    )
+    proved require kept_terms
+
+    hands_in_turn = hands.all_changes(before.hands, ((corner_id, seat), was, now) => {
+      day = before.day_in_play(corner_id) else return true
+      not corners.has(corner_id)
+        or (seat == day.game.current_seat()
+          and now?.owner == was?.owner
+          and (day.is_turn_of(tx.user_id) or (tx.user_id == "" and day.is_overdue(tx.now))))
+    })
+
+    tx.guard_rule("during a day, a hand changes only on its own turn", hands_in_turn)
   }
+}
+
+// Tests each day that a change has edited, as it was and as it is now.
+fn State.all_day_edits(self, before: State, rule: fn(Day, Day) -> Bool) -> Bool {
+  @days.all_changes(before.days, (_, old_day, new_day) => {
+    (some(was), some(now)) = (old_day, new_day) else return true
+    rule(was, now)
+  })
 }
 
 fn only_comes_or_goes(was: Corner, now: Corner, person_id: Str) -> Bool {

@@ -1,0 +1,136 @@
+// These tests break each rule about a day on purpose, since no mutation does.
+import server/private_rows { Private }
+import server/saved_state
+import ../share/street { Act }
+import ./day { Seat }
+import ./game { Game, played }
+import ./hand { Hand }
+import ./state { Corner }
+
+const first_day: DayKey = ("corner", 1)
+
+// The seats are Ann's, Bo's and Penny Pip's, and each turn may take five minutes.
+fn day_of(game: Game) -> Day {
+  seats: List<Seat> = [
+    Seat { player: :person("ann") },
+    Seat { player: :person("bo") },
+    Seat { player: :house(:pip) },
+  ]
+  Day { seats, pace: :easy, game, turn_began: Moment.epoch() }
+}
+
+fn collected(acts: [Act]) -> Game {
+  var game = played(acts)
+  game.pass_hat()
+  game
+}
+
+fn hand_of(owner: Str, act: Act) -> Private<Hand> { Private(owner, Hand { cards: [act; 3] }) }
+
+// Returns the name of the rule that stops this edit. Ann hosts a corner whose first day has `game`.
+fn broken(game: Game?, user_id: Str, after_waiting: Duration, make_edit: fn(edit State)) -> Text? {
+  var before = State {}
+  before.corners.put("corner", Corner {
+    name: "Pier",
+    code: "PIERPIER",
+    host_id: "ann",
+    people: ["ann", "bo"],
+    length: :lunch_hour,
+  })
+
+  if game is some(so_far) { before.days.put(first_day, day_of(so_far)) }
+  for seat, owner in ["ann", "bo"] { before.hands.put(("corner", seat), hand_of(owner, :music)) }
+  var after = copy before, tx = saved_state.fake_tx(user_id, Moment.epoch() + after_waiting)
+  make_edit(edit after)
+  saved_state.run_rules(before, after, edit tx)
+  tx.broken_rule.map(error => "{error.text()}")
+}
+
+fn broken_by_move(was: Game, now: Game, user_id: Str, after_waiting: Duration = 0s) -> Text? {
+  broken(was, user_id, after_waiting, db => db.days.put(first_day, day_of(now)))
+}
+
+test "only the current busker moves, or the server once it's due" {
+  rule = "only the current busker moves, or the server once it's due"
+  (was, now) = (played([:music]), played([:music, :magic]))
+  expect broken_by_move(was, now, "bo") is none
+  expect broken_by_move(was, now, "", after_waiting: 5m) is none
+  expect broken_by_move(was, now, "", after_waiting: 299s) == rule
+  expect broken_by_move(was, now, each("ann", "cy"), after_waiting: each(0s, 1h)) == rule
+  expect broken_by_move(was, collected([:music]), "ann") == rule
+  expect broken_by_move(was, played([:music, :magic, :magic]), "bo") == rule
+}
+
+test "nobody passes your hat for you" {
+  expect broken_by_move(played([:music]), collected([:music]), "bo") is none
+  expect broken_by_move(played([:music]), collected([:music]), "", after_waiting: 1h)
+    == "nobody passes your hat for you"
+  expect broken_by_move(
+    played([:music, :magic]),
+    collected([:music, :magic]),
+    "",
+    after_waiting: 3s,
+  ) is none
+}
+
+test "a crowd that has paid can't be put back in the ring, or swapped for a richer one" {
+  rule = "nobody pays twice, and nobody loses coins"
+  expect broken_by_move(
+    collected([:music]),
+    played([:music, :music, :magic]),
+    "",
+    after_waiting: 3s,
+  ) == rule
+
+  var richer = collected([:juggling])
+  richer.pass_hat()
+  expect broken_by_move(collected([:music]), richer, "", after_waiting: 3s) == rule
+}
+
+test "a day keeps its length and its buskers, and is fixed once it's over" {
+  rule = "a day keeps its length and its buskers, and is fixed once it's over"
+  expect broken_by_move(played([]), played([:music], rounds: 4), "ann") == rule
+
+  var day = day_of(played([]))
+  day.seats.swap(0, 1)
+  expect broken(played([]), "ann", 0s, db => db.days.put(first_day, day)) == rule
+
+  finished = played([:music; 9])
+  reopened = Day { ..day_of(finished), turn_began: Moment.epoch() + 1h }
+  expect broken(finished, "ann", 0s, db => db.days.put(first_day, reopened)) == rule
+}
+
+test "only the host starts a day, and it's kept as long as its corner" {
+  rule = "only the host starts a day, and it's kept as long as its corner"
+  fresh = day_of(played([]))
+  expect broken(none, "ann", 0s, db => db.days.put(first_day, fresh)) is none
+  expect broken(none, "bo", 0s, db => db.days.put(first_day, fresh)) == rule
+  expect broken(
+    none,
+    "ann",
+    0s,
+    db => db.days.put(first_day, day_of(each(played([], rounds: 4), collected([:music])))),
+  ) == rule
+  expect broken(played([]), "ann", 0s, db => db.days.put(("corner", 2), fresh)) == rule
+  expect broken(played([]), "ann", 0s, db => db.days.remove(first_day)) == rule
+}
+
+test "during a day, a hand changes only on its own turn" {
+  rule = "during a day, a hand changes only on its own turn"
+  expect broken(played([]), "ann", 0s, db => db.hands.put(("corner", 0), hand_of("ann", :magic)))
+    is none
+  expect broken(
+    played([]),
+    each("ann", "bo"),
+    0s,
+    db => db.hands.put(("corner", 1), hand_of("bo", :magic)),
+  ) == rule
+  expect broken(
+    played([]),
+    each("bo", ""),
+    0s,
+    db => db.hands.put(("corner", 0), hand_of("ann", :magic)),
+  ) == rule
+  expect broken(played([]), "ann", 0s, db => db.hands.put(("corner", 0), hand_of("bo", :music)))
+    == rule
+}
