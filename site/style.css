@@ -6,8 +6,14 @@
 :root {
   --radius: 0.75rem;
   --font-heading: "Iowan Old Style", "Palatino Linotype", Palatino, Georgia, serif;
+  --gold: #f2b632;
   --paper: light-dark(#fbf5ea, #1b1715);
 }
+
+/* Each act has one color, on its cards and on its fans. */
+.act-juggling { --act: #c9560f }
+.act-music { --act: #13797f }
+.act-magic { --act: #7446bd }
 
 body { background: var(--paper) }
 
@@ -47,6 +53,21 @@ body { background: var(--paper) }
 .choice:has(:checked) { border-color: var(--primary); background: var(--selected); box-shadow: 0 0 0 1px var(--primary); color: var(--foreground); opacity: 1 }
 .choice:has(:focus-visible) { outline: 2px solid var(--ring); outline-offset: 2px }
 
+.coin {
+  display: inline-grid;
+  place-items: center;
+  min-width: 1.7em;
+  height: 1.7em;
+  padding-inline: 0.3em;
+  border-radius: 1em;
+  background: var(--gold);
+  box-shadow: inset 0 0 0 2px #ffd978, 0 0 0 1px #a86f0c;
+  color: #402a00;
+  font-weight: 700;
+  line-height: 1;
+}
+.day-banner { display: flex; gap: 1rem; align-items: center; justify-content: space-between }
+
 /* Signing in. */
 .sign-in { width: 100%; max-width: 24rem; margin-inline: auto }
 .signed-out { visibility: hidden }
@@ -55,3 +76,20 @@ body { background: var(--paper) }
 .sign-in-again > .row { order: -1 }
 .sign-in-again::backdrop { background: var(--background) }
 fieldset[name=code] { display: contents }
+
+/* Pointing at a card lifts the fans that it would draw, and fades those that it would send away. */
+@media (hover: hover) {
+  .pitch:has(.act-card.act-juggling:is(:hover, :focus-visible)) .waiting.act-juggling .body,
+  .pitch:has(.act-card.act-music:is(:hover, :focus-visible)) .waiting.act-music .body,
+  .pitch:has(.act-card.act-magic:is(:hover, :focus-visible)) .waiting.act-magic .body {
+    translate: 0 -0.6rem;
+    filter: drop-shadow(0 0 2px #fff) drop-shadow(0 0 7px var(--gold));
+  }
+
+  .pitch:has(.act-card.act-juggling:is(:hover, :focus-visible)) .tired-of-juggling .body,
+  .pitch:has(.act-card.act-music:is(:hover, :focus-visible)) .tired-of-music .body,
+  .pitch:has(.act-card.act-magic:is(:hover, :focus-visible)) .tired-of-magic .body {
+    opacity: 0.4;
+    filter: grayscale(1);
+  }
+}

@@ -23,7 +23,6 @@ pub data Onlooker { key number: Int, person: Passerby }
 pub data OpenTurn { seat: Int, partner: Int?, due: Moment }
 
 pub data Board {
-  corner_name: Text,
   rounds: Int,
   buskers: List<Busker>,      // in the order of play
   onlookers: List<Onlooker>,  // those in the line or the ring
@@ -36,7 +35,6 @@ pub data Board {
 export query show(user: User, db: State, id: Text, number: Int) -> Board {
   day = access.day(db, user, id, number)
   Board {
-    corner_name: access.corner(db, user, id).name,
     rounds: day.game.rounds,
     buskers: buskers(db, day),
     onlookers: onlookers(day),

@@ -1,6 +1,7 @@
 import calls { ExportCall }
 import tasks
 import server/scenarios { TestClient, kill, start }
+import ../share/corner { DayLength }
 import ../share/street { Act }
 import ./account { joined }
 import ./board { Board }
@@ -14,10 +15,9 @@ with scenarios
 // `seated` has the people in their order of play.
 pub data Scene { id: Text, host: TestClient, seated: List<TestClient> }
 
-// Starts a day of three rounds.
-pub fn started(names: [Str]) -> Scene {
+pub fn started(names: [Str], length: DayLength = :lunch_hour) -> Scene {
   (id, people) = gathered(names)
-  people[0].send(Server.lobby.set_length(id, :lunch_hour))
+  people[0].send(Server.lobby.set_length(id, length))
   _ = people[0].send(Server.days.start(id))
   scene_of(id, people)
 }

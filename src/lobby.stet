@@ -16,6 +16,8 @@ pub data Lobby {
   house: List<HouseBusker>,
   length: DayLength,
   pace: Pace,
+  days_started: Int,
+  is_day_in_play: Bool,
 }
 
 export query show(user: User, db: State, id: Text) -> Lobby {
@@ -33,6 +35,8 @@ export query show(user: User, db: State, id: Text) -> Lobby {
     house: corner.house,
     length: corner.length,
     pace: corner.pace,
+    days_started: db.days_started(id),
+    is_day_in_play: db.day_in_play(id) is not none,
   }
 }
 

@@ -5,6 +5,7 @@ import site
 import ./layout { Narrow }
 import ./account_screen
 import ./corner_screen
+import ./day_screen
 import ./home_screen
 import ./invitation_screen
 import ./people_screen

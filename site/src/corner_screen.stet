@@ -8,6 +8,7 @@ import ../../src/corners
 import ../../src/lobby { Lobby }
 import ./day_settings { DaySettings }
 import ./layout { Shell }
+import ./next_day { FollowNewDays, StartDay }
 import ./troupe { Troupe }
 
 view CornerScreen(id: Text) at "/corners/{id}" in Shell {
@@ -19,11 +20,13 @@ view CornerScreen(id: Text) at "/corners/{id}" in Shell {
       <h1>{@corner.name}</h1>
       <LeaveButton id={id} corner={@corner}/>
     </header>
+    <FollowNewDays id={id} corner={@corner}/>
     <div class="corner-layout">
       <div class="stack">
         <section class="card stack">
           <h2>"The next day"</h2>
           <DaySettings id={id} corner={@corner}/>
+          if not @corner.is_day_in_play { <StartDay id={id} corner={@corner}/> }
         </section>
       </div>
       <div class="stack">

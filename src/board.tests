@@ -1,0 +1,155 @@
+// These play through the page, and check what it shows against a score sheet that the test keeps
+// for itself. The sheet learns only who is in the line, and shares no code with the game.
+import test_tabs { BrowserTab, css }
+import server/scenarios { becomes_true, wait }
+import ./corners { gathered }
+import ./days { Scene, started }
+import ./main { play }
+
+with scenarios, test_tabs
+
+const acts: [Str] = ["juggling", "music", "magic"]
+
+data Fan { favorite: Text, purse: Int, has_seen: List<Text> = [] }
+data Sheet { ring: List<Fan> = [], coins: List<Int> = [0, 0, 0] }
+
+fn line_on(tab: BrowserTab) -> List<Fan> {
+  tab.texts(css(".line .description")).map(text => {
+    ["Likes", favorite, "has", purse, ..] =
+      text.replace(",", "").words().list() else panic("odd words")
+    Fan { favorite, purse: purse.to_int() else panic("no purse") }
+  })
+}
+
+fn worth(fans: [Fan]) -> Int { fans.sum(fan => fan.purse) }
+
+fn in_coins(count: Int) -> Text {
+  if count == 1 { "1 coin" } else { "{count} coins" }
+}
+
+fn Fan.times(self, act: Str) -> Int { @has_seen.count(seen => seen == act) }
+
+fn Fan.description(self) -> Text {
+  seen =
+    acts.filter(act => @times(act) > 0).map(act => "{act} {["once", "twice"][@times(act) - 1]}")
+  "Likes {@favorite}, has {in_coins(@purse)}, has seen {seen.join(" and ")}"
+}
+
+// Checks a card's forecast, and plays it.
+fn Sheet.perform(edit self, tab: BrowserTab, act: Str) {
+  drawn = line_on(tab).filter(fan => fan.favorite == act)
+  lost = @ring.filter(fan => fan.times(act) == 2)
+  card = ".act-card.act-{act}"
+  expect tab.texts(css("{card} .draws"))[0]
+    == if drawn.is_empty() {
+      "Draws nobody"
+    } else {
+      "Draws {drawn.size}: +{in_coins(worth(drawn))}"
+    }
+
+  expect tab.texts(css("{card} .loses")).first()
+    == if lost.is_empty() { none } else { "Loses {lost.size}: −{in_coins(worth(lost))}" }
+
+  tab.click(css("{card}:not({card} ~ {card})"))
+  @ring = @ring.filter(fan => fan.times(act) < 2) + drawn
+  for edit fan in @ring { fan.has_seen.push(act) }
+}
+
+fn Sheet.pass_hat(edit self, tab: BrowserTab, seat: Int, names: [Text]) {
+  (half, before) = (worth(@ring) / 2, (seat + 2) % 3)
+  expect tab.texts(css(".hat .forecast span"))
+    == ["{worth(@ring) - half} for you", "{half} for {names[before]}"]
+  expect tab.texts(css(".busker small"))[before] == "Would get half"
+  tab.click(css(".hat"))
+  @coins[seat] += worth(@ring) - half
+  @coins[before] += half
+  @ring.clear()
+}
+
+fn Sheet.check(self, tab: BrowserTab) {
+  expect tab.texts(css(".ring .description")).sorted()
+    == @ring.map(fan => fan.description()).sorted()
+  expect tab.count(css(".ring .tally .times-2"))
+    == @ring.sum(fan => acts.count(act => fan.times(act) == 2))
+  expect tab.texts(css(".ring .purse")).sorted() == @ring.map(fan => "{fan.purse}").sorted()
+  expect tab.has_text(css(".crowd"), "{@ring.size} pe")
+    and tab.has_text(css(".crowd"), " {in_coins(worth(@ring))}")
+  expect tab.texts(css(".busker .coin")) == @coins.map(count => "{count}")
+  expect line_on(tab).size == 6
+}
+
+pub fn open_tabs(scene: Scene) -> List<BrowserTab> {
+  scene.seated.map(person => person.open_tab("/corners/{scene.id}/days/1"))
+}
+
+test "three friends play a whole day, and every screen agrees with the score sheet" {
+  set_time_limit(2m)
+  play(() => {
+    scene = started(["ann", "bo", "cy"], length: :morning)
+    (tabs, names) = (open_tabs(scene), scene.board().buskers.map(busker => busker.name))
+    var sheet = Sheet {}
+    for turn in 0..15 {
+      (seat, next) = (turn % 3, (turn + 1) % 3)
+      expect tabs[next].is_visible("It's {names[seat]}'s turn.")
+        and tabs[next].is_disabled(css(".hat"))
+      expect tabs[seat].is_visible("Day 1 · Round {turn / 3 + 1} of 5")
+      expect tabs[seat].title().starts_with("Your turn")
+        and not tabs[next].title().starts_with("Your")
+      cards = tabs[seat].texts(css(".act-card strong")).map(label => label.lower_ascii())
+      expect cards == scene.board(seat).my_cards.map(card => Text(card.name))
+
+      // Seven acts in a row are all but sure to send someone away.
+      if turn >= 7 and turn % 2 == 0 and not sheet.ring.is_empty() {
+        sheet.pass_hat(tabs[seat], seat, names)
+      } else {
+        sheet.perform(tabs[seat], cards[0])
+      }
+
+      wait(1s)
+      for tab in tabs { sheet.check(tab) }
+    }
+
+    expect tabs[0].is_visible("Day 1 · Sunset") and tabs[0].count(css(".act-card")) == 0
+  })
+}
+
+test "the host starts the day, and everyone who is waiting is taken to the street" {
+  play(() => {
+    (id, people) = gathered(["ann", "bo"])
+    (ann, bo) = (people[0].open_tab("/corners/{id}"), people[1].open_tab("/corners/{id}"))
+    expect bo.is_visible("Waiting for ann to start the day.") and not bo.is_visible("Start the day")
+    ann.click("Start the day")
+    street = "/corners/{id}/days/1"
+    expect becomes_true(2s, () => ann.address() == street and bo.address() == street)
+    expect bo.count(css(".act-card")) == 3 and bo.is_disabled(css(".hat"))
+
+    bo.click("Back to the corner")
+    expect bo.is_visible("Day 1 is under way.") and bo.address() == "/corners/{id}"
+  })
+}
+
+test "a hat is passed once, whatever the network does" {
+  play(() => {
+    scene = started(["ann", "bo"])
+    scene.draw_a_crowd()
+    (takings, turns) = (scene.ring_coins(), scene.board().turns.size)
+    tab = open_tabs(scene)[scene.current_seat()]
+    tab.set_network(each(:lost_request(1), :lost_reply(1), :repeat(5s)))
+    tab.click(css(".hat"))
+    wait(45s)
+    expect scene.board().turns.size == turns + 1
+    expect scene.board().buskers.sum(busker => busker.coins) == takings
+  })
+}
+
+test "someone whose other device has just moved is told so" {
+  play(() => {
+    scene = started(["ann", "bo"])
+    tab = open_tabs(scene)[0]
+    tab.set_network(:late_request(2s))
+    tab.click(css(".act-card:first-child"))
+    scene.perform()
+    expect becomes_true(10s, () => tab.is_visible("That turn has already been played."))
+    expect scene.board().turns.size == 1
+  })
+}
