@@ -66,7 +66,9 @@ body { background: var(--paper) }
   font-weight: 700;
   line-height: 1;
 }
-.day-banner { display: flex; gap: 1rem; align-items: center; justify-content: space-between }
+.day-banner { display: flex; gap: 1rem; align-items: center; justify-content: space-between; padding: 0.6rem 1rem; border-color: var(--gold) }
+.day-banner > :last-child { flex: none }
+.countdown { flex: none; font-size: 0.9rem; font-variant-numeric: tabular-nums }
 
 /* Signing in. */
 .sign-in { width: 100%; max-width: 24rem; margin-inline: auto }

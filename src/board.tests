@@ -51,6 +51,9 @@ fn Sheet.perform(edit self, tab: BrowserTab, act: Str) {
     == if lost.is_empty() { none } else { "Loses {lost.size}: −{in_coins(worth(lost))}" }
 
   tab.click(css("{card}:not({card} ~ {card})"))
+  caption = copy tab.texts(css(".latest p"))[0]
+  expect caption.contains("drew nobody") == drawn.is_empty()
+  expect caption.ends_with("left with {in_coins(worth(lost))}.") == not lost.is_empty()
   @ring = @ring.filter(fan => fan.times(act) < 2) + drawn
   for edit fan in @ring { fan.has_seen.push(act) }
 }
@@ -61,6 +64,8 @@ fn Sheet.pass_hat(edit self, tab: BrowserTab, seat: Int, names: [Text]) {
     == ["{worth(@ring) - half} for you", "{half} for {names[before]}"]
   expect tab.texts(css(".busker small"))[before] == "Would get half"
   tab.click(css(".hat"))
+  expect tab.texts(css(".latest p"))[0]
+    .ends_with("{worth(@ring) - half} to {names[seat]} and {half} to {names[before]}.")
   @coins[seat] += worth(@ring) - half
   @coins[before] += half
   @ring.clear()
@@ -107,6 +112,8 @@ test "three friends play a whole day, and every screen agrees with the score she
 
       wait(1s)
       for tab in tabs { sheet.check(tab) }
+      diary = tabs[next].texts(css(".diary p"))
+      expect diary.size == turn + 1 and diary[0].starts_with(names[seat])
     }
 
     expect tabs[0].is_visible("Day 1 · Sunset") and tabs[0].count(css(".act-card")) == 0
@@ -151,5 +158,23 @@ test "someone whose other device has just moved is told so" {
     scene.perform()
     expect becomes_true(10s, () => tab.is_visible("That turn has already been played."))
     expect scene.board().turns.size == 1
+  })
+}
+
+test "the clock counts down, and someone who misses it can come back from their break" {
+  play(() => {
+    scene = started(["ann", "bo"])
+    tab = open_tabs(scene)[0]
+    wait(100s)
+    expect tab.has_text(css(".countdown"), "3:2") or tab.has_text(css(".countdown"), "3:1")
+    wait(201s)
+    expect tab.has_text(css(".day-banner"), "You're on a break.")
+    expect tab.texts(css(".busker small"))[0].ends_with("On a break")
+    tab.click("I'm back")
+    scene.perform()
+    wait(1m)
+    expect tab.has_text(css(".prompt"), "Your turn.")
+    tab.click("Take a break")
+    expect becomes_true(5s, () => scene.board().turns.size == 3)
   })
 }

@@ -1,6 +1,6 @@
 // The turns that the server takes: a house busker's, and those of someone who isn't there.
 import calls
-import server/backend { Tx, User }
+import server/backend { Now, Tx, User }
 import server/jobs
 import ./access
 import ./day { DayKey }
@@ -15,6 +15,9 @@ export mutation set_on_break(user: User, edit db: State, id: Text, number: Int, 
   day.seats[seat].is_on_break = is_on_break
   db.days.put((id, number), day)
 }
+
+// The page counts down to a turn's deadline by this.
+export query time(_user: User, now: Now) -> Moment { now }
 
 // Runs until the server stops.
 pub fn take_turns() {

@@ -2,7 +2,9 @@
 import icons { Icon }
 import ../../src/board { Board }
 import ../../src/lobby
+import ../../src/stand_in
 import ./buskers { Buskers }
+import ./diary { Diary }
 import ./layout { Shell }
 import ./moves { Moves, is_my_turn }
 import ./next_day { FollowNewDays }
@@ -12,6 +14,10 @@ view DayScreen(id: Text, number: Int) at "/corners/{id}/days/{number}" in Shell 
   live corner = await Server.lobby.show(id)
   live day = await Server.board.show(id, number)
 
+  // This is none for someone who is only watching, and once the day is over.
+  live me =
+    @day.buskers.first_where(busker => @day.my_seat == busker.seat and @day.open_turn is not none)
+
   <title>"{if is_my_turn(@day) { "Your turn · " } else { "" }}{@corner.name} · Pass the Hat"</title>
   <main class="day">
     <header class="row">
@@ -20,7 +26,20 @@ view DayScreen(id: Text, number: Int) at "/corners/{id}/days/{number}" in Shell 
       </a>
       <h1>{@corner.name}</h1>
       <p class="muted progress">"Day {number} · {progress(@day)}"</p>
+      if @me is some(me) and not me.is_on_break {
+        <button class="ghost end" on.click={await Server.stand_in.set_on_break(id, number, true)}>
+          <Icon name={icons.coffee}/>"Take a break"
+        </button>
+      }
     </header>
+    if @me?.is_on_break == true {
+      <div class="card day-banner">
+        <p>"You're on a break. A stand-in plays your cards, but never passes your hat."</p>
+        <button class="primary" on.click={await Server.stand_in.set_on_break(id, number, false)}>
+          "I'm back"
+        </button>
+      </div>
+    }
     <FollowNewDays id={id} corner={@corner} shown_day={number}/>
     <div class="day-layout">
       <div class="pitch">
@@ -31,6 +50,7 @@ view DayScreen(id: Text, number: Int) at "/corners/{id}/days/{number}" in Shell 
       </div>
       <aside>
         <Buskers day={@day}/>
+        <Diary day={@day}/>
       </aside>
     </div>
   </main>

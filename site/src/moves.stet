@@ -3,6 +3,7 @@ import ../../share/street { Act, Passerby }
 import ../../share/turn { Move }
 import ../../src/board { Board, OpenTurn }
 import ../../src/days
+import ./countdown { Countdown }
 import ./drawings { ActIcon, TopHat }
 import ./words
 
@@ -11,6 +12,7 @@ pub fn is_my_turn(day: Board) -> Bool { day.open_turn is some(turn) and day.my_s
 pub view Moves(id: Str, number: Int, day: Board, turn: OpenTurn) {
   live people = day.onlookers.map(onlooker => onlooker.person)
   live takings = street.coins_in_ring(@people)
+  live current = day.buskers[turn.seat]
   live may_move = is_my_turn(day) and not make.running
 
   action make(move: Move) {
@@ -22,6 +24,7 @@ pub view Moves(id: Str, number: Int, day: Board, turn: OpenTurn) {
   <section class="moves" class.mine={is_my_turn(day)} aria-label="Your move">
     <header>
       <p class="prompt" role="status">{prompt(day, turn, @takings)}</p>
+      if not @current.is_house and not @current.is_on_break { <Countdown due={turn.due}/> }
     </header>
     if day.my_seat is none {
       <p class="muted">"You're watching this day, and will play in the next."</p>

@@ -1,6 +1,7 @@
 // The picture of the street: the sky, the line of passersby and the ring.
 import ../../share/street
 import ../../src/board { Board }
+import ./diary { LatestTurn }
 import ./figure { Figure }
 import ./skyline { Skyline }
 import ./words
@@ -34,5 +35,6 @@ pub view StreetScene(day: Board) {
         <p class="nobody">"Nobody is watching. An act will draw its fans out of the line."</p>
       }
     </section>
+    <LatestTurn day={day}/>
   </div>
 }

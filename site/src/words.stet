@@ -1,9 +1,10 @@
 // The sentences that describe the street.
-import ../../share/street { Act, Passerby }
+import ../../share/street { Act, Effect, Passerby }
+import ../../share/turn { Hat, Turn }
 
 pub fn coins(count: Int) -> Text { count.with_noun("coin", "coins") }
 pub fn people(count: Int) -> Text { count.with_noun("person", "people") }
-pub fn fans(count: Int) -> Text { count.with_noun("fan", "fans") }
+fn fans(count: Int) -> Text { count.with_noun("fan", "fans") }
 
 pub fn describe(person: Passerby) -> Text {
   basics = "Likes {person.favorite.name}, has {coins(person.purse)}"
@@ -12,4 +13,45 @@ pub fn describe(person: Passerby) -> Text {
     .filter(act => watched.times(act) > 0)
     .map(act => "{act.name} {if watched.times(act) == 1 { "once" } else { "twice" }}")
   "{basics}, has seen {seen.join(" and ")}"
+}
+
+// `names` are the buskers', by seat.
+pub fn recount(turn: Turn, names: [Text]) -> Text {
+  name = names[turn.seat]
+  match turn.outcome {
+    :performed(act, effect) => recount_act(name, act, effect)
+    :collected(hat) => recount_hat(name, hat, names)
+  }
+}
+
+fn recount_act(name: Str, act: Act, effect: Effect) -> Text {
+  Effect { drawn, bored } = effect
+  newcomers = if drawn.people == 0 {
+    "nobody"
+  } else {
+    "{fans(drawn.people)} with {coins(drawn.coins)}"
+  }
+
+  opening = "{name} {did(act)}, and drew {newcomers}."
+  if bored.people == 0 { return opening }
+  "{opening} {people(bored.people)} had seen it twice, and left with {coins(bored.coins)}."
+}
+
+table did(act: Act) -> Str {
+  :juggling => "juggled"
+  :music    => "played music"
+  :magic    => "did magic"
+}
+
+fn recount_hat(name: Str, hat: Hat, names: [Text]) -> Text {
+  opening = "{name} passed the hat for {coins(hat.crowd.coins)}"
+  partner = hat.partner else return "{opening}."
+  shares = street.split(hat.crowd.coins)
+  "{opening}: {shares.collector} to {name} and {shares.partner} to {names[partner]}."
+}
+
+pub fn time_left(left: Duration) -> Text {
+  seconds = max(0, left.ms()).ceil_div(1_000)
+  if seconds >= 3_600 { return (seconds / 3_600).with_noun("hour", "hours") }
+  "{seconds / 60}:{(seconds % 60).zero_pad(2)}"
 }
