@@ -41,6 +41,12 @@ pub fn day(db: State, user: User, id: Str, number: Int) -> Day {
   db.days.get((id, number)) else fail calls.not_found("That corner has had no such day.")
 }
 
+// The oldest comes first, and each has its number.
+pub fn days(db: State, user: User, id: Str) -> List<(Int, Day)> {
+  _ = corner(db, user, id)
+  db.days.all().under(id).map(row => (row.key().1, row.value()))
+}
+
 // Returns the day if it's waiting for a move from `user`. `turn` is how many turns they had seen
 // played, so that a screen that's out of date can't make a move on a street that it hasn't shown.
 pub fn day_to_play(db: State, user: User, id: Str, number: Int, turn: Int) -> Day {

@@ -6,6 +6,7 @@ import ./corners { code_of, id_of }
 import ./days
 import ./main { play }
 import ./people { invited }
+import ./lobby
 
 // This fails if a user can see or change what's another's, or use what's only for staff. It finds
 // each export by itself. What the app is meant to share is listed here.
@@ -60,15 +61,18 @@ fn set_up_users(name: Str) -> Customer {
   }
 }
 
-// Gives `host` a corner with a day under way, and returns the friend who is playing with them.
+// Gives `host` a corner with one day over and another under way. Returns the friend who is playing.
 fn set_up_a_day(host: TestClient, name: Str) -> TestClient {
   id = host.send(Server.corners.open("{name}'s corner"))
   (friend, guest) = (joined("friend-{name}"), joined("guest-{name}"))
   for invitee in [copy friend, guest] { _ = invitee.send(Server.corners.join(code_of(host, id))) }
   host.send(Server.corners.remove_person(id, id_of(host, id, "guest-{name}")))
+  host.send(Server.lobby.set_length(id, :lunch_hour))
   _ = host.send(Server.days.start(id))
   scene = days.scene_of(id, [copy host, copy friend])
   scene.draw_a_crowd()
   scene.seated[scene.current_seat()].send(scene.move(:pass_hat))
+  scene.play_to_the_end()
+  _ = host.send(Server.days.start(id))
   friend
 }

@@ -11,7 +11,13 @@ with scenarios, test_tabs
 const acts: [Str] = ["juggling", "music", "magic"]
 
 data Fan { favorite: Text, purse: Int, has_seen: List<Text> = [] }
-data Sheet { ring: List<Fan> = [], coins: List<Int> = [0, 0, 0] }
+
+data Sheet {
+  ring: List<Fan> = [],
+  coins: List<Int> = [0, 0, 0],
+  hats: List<Int> = [0, 0, 0],
+  shared: List<Int> = [0, 0, 0],
+}
 
 fn line_on(tab: BrowserTab) -> List<Fan> {
   tab.texts(css(".line .description")).map(text => {
@@ -68,6 +74,8 @@ fn Sheet.pass_hat(edit self, tab: BrowserTab, seat: Int, names: [Text]) {
     .ends_with("{worth(@ring) - half} to {names[seat]} and {half} to {names[before]}.")
   @coins[seat] += worth(@ring) - half
   @coins[before] += half
+  @shared[before] += half
+  @hats[seat] += 1
   @ring.clear()
 }
 
@@ -81,6 +89,20 @@ fn Sheet.check(self, tab: BrowserTab) {
     and tab.has_text(css(".crowd"), " {in_coins(worth(@ring))}")
   expect tab.texts(css(".busker .coin")) == @coins.map(count => "{count}")
   expect line_on(tab).size == 6
+}
+
+fn Sheet.check_results(self, tab: BrowserTab, names: [Text]) {
+  richest_first = [0, 1, 2].sorted_by(seat => -@coins[seat])
+  rows = richest_first.map(seat => {
+    place = 1 + (richest_first.find_where(other => @coins[other] == @coins[seat]) else never)
+    "{place} {names[seat]} {@hats[seat]} {@coins[seat] - @shared[seat]} {@shared[seat]} {@coins[seat]}"
+  })
+
+  expect tab.texts(css(".results tbody td")).chunks(6).map(cells => cells.join(" ")) == rows
+  expect tab.texts(css(".results h2"))[0].starts_with(names[richest_first[0]])
+  summary = copy tab.texts(css(".results hgroup p"))[0]
+  expect summary.starts_with("The best takings were {in_coins(@coins[richest_first[0]])}.")
+  expect summary.contains("went home with {in_coins(worth(@ring))}") == not @ring.is_empty()
 }
 
 pub fn open_tabs(scene: Scene) -> List<BrowserTab> {
@@ -104,7 +126,7 @@ test "three friends play a whole day, and every screen agrees with the score she
       expect cards == scene.board(seat).my_cards.map(card => Text(card.name))
 
       // Seven acts in a row are all but sure to send someone away.
-      if turn >= 7 and turn % 2 == 0 and not sheet.ring.is_empty() {
+      if turn >= 7 and turn % 2 == 1 and not sheet.ring.is_empty() {
         sheet.pass_hat(tabs[seat], seat, names)
       } else {
         sheet.perform(tabs[seat], cards[0])
@@ -117,6 +139,7 @@ test "three friends play a whole day, and every screen agrees with the score she
     }
 
     expect tabs[0].is_visible("Day 1 · Sunset") and tabs[0].count(css(".act-card")) == 0
+    sheet.check_results(tabs[0], names)
   })
 }
 

@@ -9,7 +9,15 @@ import ./state { Corner, State }
 
 const max_corners_each = 20
 
-pub data ListedCorner { key id: Text, name: Text, buskers: List<Text> }
+pub type Activity = between_days | others_turn | your_turn
+
+pub data ListedCorner {
+  key id: Text,
+  name: Text,
+  buskers: List<Text>,
+  days_started: Int,
+  activity: Activity,
+}
 
 export query mine(user: User, db: State) -> List<ListedCorner> {
   access.own_corners(db, user).map(((id, corner)) => ListedCorner {
@@ -17,6 +25,11 @@ export query mine(user: User, db: State) -> List<ListedCorner> {
     name: corner.name,
     buskers: corner.people.map(person_id => account.name_of(db, person_id))
       + corner.house.map(busker => Text(busker.title)),
+    days_started: db.days_started(id),
+    activity: match db.day_in_play(id) {
+      some(day) => if day.is_turn_of(user.id) { :your_turn } else { :others_turn }
+      none => :between_days
+    },
   })
 }
 

@@ -6,6 +6,7 @@ import ./account_mail
 import ./board
 import ./corners
 import ./days
+import ./history
 import ./lobby
 import ./people
 import ./reset
@@ -25,6 +26,7 @@ pub fn add(edit router: backend.Router) {
   board.add_routes(edit router)
   corners.add_routes(edit router)
   days.add_routes(edit router)
+  history.add_routes(edit router)
   lobby.add_routes(edit router)
   people.add_routes(edit router)
   reset.add_routes(edit router)

@@ -5,14 +5,17 @@ import router
 import widgets/dialog
 import widgets/toasts
 import ../../src/corners
+import ../../src/history
 import ../../src/lobby { Lobby }
 import ./day_settings { DaySettings }
 import ./layout { Shell }
 import ./next_day { FollowNewDays, StartDay }
+import ./past_days { PastDays }
 import ./troupe { Troupe }
 
 view CornerScreen(id: Text) at "/corners/{id}" in Shell {
   live corner = await Server.lobby.show(id)
+  live history = await Server.history.show(id)
 
   <title>"{@corner.name} · Pass the Hat"</title>
   <main class="flow">
@@ -28,6 +31,7 @@ view CornerScreen(id: Text) at "/corners/{id}" in Shell {
           <DaySettings id={id} corner={@corner}/>
           if not @corner.is_day_in_play { <StartDay id={id} corner={@corner}/> }
         </section>
+        if not @history.days.is_empty() { <PastDays id={id} history={@history}/> }
       </div>
       <div class="stack">
         <Troupe id={id} corner={@corner}/>

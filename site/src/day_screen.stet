@@ -1,6 +1,7 @@
 // A day on the street, where the game is played.
 import icons { Icon }
 import ../../src/board { Board }
+import ../../src/days
 import ../../src/lobby
 import ../../src/stand_in
 import ./buskers { Buskers }
@@ -8,6 +9,7 @@ import ./diary { Diary }
 import ./layout { Shell }
 import ./moves { Moves, is_my_turn }
 import ./next_day { FollowNewDays }
+import ./results { Results }
 import ./street_scene { StreetScene }
 
 view DayScreen(id: Text, number: Int) at "/corners/{id}/days/{number}" in Shell {
@@ -43,6 +45,16 @@ view DayScreen(id: Text, number: Int) at "/corners/{id}/days/{number}" in Shell 
     <FollowNewDays id={id} corner={@corner} shown_day={number}/>
     <div class="day-layout">
       <div class="pitch">
+        if @day.open_turn is none {
+          <Results day={@day}>
+            <a class="button" href="/corners/{id}">"To the corner"</a>
+            if @corner.is_host and not @corner.is_day_in_play {
+              <button class="primary" on.click={_ = await Server.days.start(id)}>
+                "Play another day"
+              </button>
+            }
+          </Results>
+        }
         <StreetScene day={@day}/>
         if @day.open_turn is some(turn) {
           <Moves id={id} number={number} day={@day} turn={turn}/>

@@ -47,10 +47,24 @@ view HomeScreen() at "/" in Shell {
 fn go_to(corner_id: Str) { router.push("/corners/{corner_id}") }
 
 view CornerCard(corner: ListedCorner) {
+  address: Href = if corner.activity is :between_days {
+    "/corners/{corner.id}"
+  } else {
+    "/corners/{corner.id}/days/{corner.days_started}"
+  }
+
   <li>
-    <a class="card corner-card" href="/corners/{corner.id}" aria-label={corner.name}>
+    <a class="card corner-card" href={address} aria-label={corner.name}>
       <h3>{corner.name}</h3>
       <p class="muted">{corner.buskers.join(", ")}</p>
+      match corner.activity {
+        :your_turn => <span class="badge primary">"Your turn"</span>
+        :others_turn => <span class="badge warning">"Day {corner.days_started} is under way"</span>
+        :between_days if corner.days_started == 0 => <span class="badge">"Gathering"</span>
+        :between_days => <span class="badge">
+          "{corner.days_started.with_noun("day", "days")} played"
+        </span>
+      }
     </a>
   </li>
 }

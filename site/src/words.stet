@@ -55,3 +55,9 @@ pub fn time_left(left: Duration) -> Text {
   if seconds >= 3_600 { return (seconds / 3_600).with_noun("hour", "hours") }
   "{seconds / 60}:{(seconds % 60).zero_pad(2)}"
 }
+
+pub fn headline(winners: [Text]) -> Text {
+  last = winners.last() else return ""
+  if winners.size == 1 { return "{last} wins the day" }
+  "{winners[..winners.size - 1].join(", ")} and {last} share the day"
+}

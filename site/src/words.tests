@@ -26,3 +26,6 @@ expect time_left(61m) == "1 hour"
 expect time_left(5m) == "5:00"
 expect time_left(8500ms) == "0:09"
 expect time_left(0s - 2s) == "0:00"
+
+expect headline(["Ann"]) == "Ann wins the day"
+expect headline(["Ann", "Bo", "Cy"]) == "Ann, Bo and Cy share the day"

@@ -1,0 +1,53 @@
+// A corner's finished days, and how its buskers have done over all of them.
+import fields
+import server/backend { User }
+import ./access
+import ./board
+import ./day { Day }
+import ./state { State }
+
+pub data PastDay { number: Int, ended: Moment, winners: Text, coins: Int }
+pub data Record { id: Text, name: Text, days: Int = 0, wins: Int = 0, coins: Int = 0 }
+
+pub PastDay is fields.Fields
+pub Record is fields.Fields
+
+// `days` has the newest first, and `records` the most wins, and then the most coins.
+pub data History { days: List<PastDay>, records: List<Record> }
+
+export query show(user: User, db: State, id: Text) -> History {
+  finished = access.days(db, user, id).filter(((_, day)) => day.game.is_over())
+  History {
+    days: finished.reversed().map(((number, day)) => past_day(db, number, day)),
+    records: records(db, finished).sorted_by(record => (-record.wins, -record.coins)),
+  }
+}
+
+fn past_day(db: State, number: Int, day: Day) -> PastDay {
+  var winners = List<Text>()
+  for at, seat in day.seats {
+    if day.game.place_of(at) == 1 { winners.push(board.name_of(db, seat.player)) }
+  }
+
+  PastDay {
+    number,
+    ended: day.turn_began,
+    winners: winners.join(", "),
+    coins: day.game.coins.max() else never,
+  }
+}
+
+fn records(db: State, days: [(Int, Day)]) -> List<Record> {
+  var by_id = Map<Text, Record>()
+  for (_, day) in days {
+    for at, seat in day.seats {
+      id = seat.player.owner()
+      edit record = by_id.get_or_insert(id, Record { id, name: board.name_of(db, seat.player) })
+      record.days += 1
+      record.coins += day.game.coins[at]
+      if day.game.place_of(at) == 1 { record.wins += 1 }
+    }
+  }
+
+  by_id.values()
+}
