@@ -5,7 +5,7 @@ import server/backend { User }
 import server/private_rows
 import ./day { Day, DayKey }
 import ./hand { Hand }
-import ./state { Corner, State }
+import ./state { Corner, Remark, State }
 
 // The corners that `user` is on, each with its id, newest first.
 pub fn own_corners(db: State, user: User) -> List<(Text, Corner)> {
@@ -33,6 +33,12 @@ pub fn hosted_corner(db: State, user: User, id: Str) -> Corner {
 pub fn invited_corner(db: State, code: Str) -> (Text, Corner) {
   db.corners.find(it => it.code, code.trim().upper_ascii())
     else fail calls.not_found("No corner has that code. Check it, or ask for a new invitation.")
+}
+
+// The oldest comes first, and each has its id.
+pub fn remarks(db: State, user: User, id: Str) -> List<(Text, Remark)> {
+  _ = corner(db, user, id)
+  db.remarks.all().under(id).map(row => (row.key().1, row.value()))
 }
 
 // Everyone on a corner may watch its days.

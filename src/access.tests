@@ -7,6 +7,7 @@ import ./days
 import ./main { play }
 import ./people { invited }
 import ./lobby
+import ./stand_in
 
 // This fails if a user can see or change what's another's, or use what's only for staff. It finds
 // each export by itself. What the app is meant to share is listed here.
@@ -73,6 +74,6 @@ fn set_up_a_day(host: TestClient, name: Str) -> TestClient {
   scene.draw_a_crowd()
   scene.seated[scene.current_seat()].send(scene.move(:pass_hat))
   scene.play_to_the_end()
-  _ = host.send(Server.days.start(id))
+  host.send(Server.stand_in.set_on_break(id, host.send(Server.days.start(id)), false))
   friend
 }

@@ -107,6 +107,7 @@ fn close(edit db: State, id: Str) {
   db.corners.remove(id)
   _ = db.days.remove_range(:under(id))
   _ = db.hands.remove_range(:under(id))
+  _ = db.remarks.remove_range(:under(id))
 }
 
 fn unused_code(db: State, edit tx: Tx) -> Text {

@@ -8,6 +8,7 @@ import ./corners
 import ./days
 import ./history
 import ./lobby
+import ./patter
 import ./people
 import ./reset
 import ./stand_in
@@ -28,6 +29,7 @@ pub fn add(edit router: backend.Router) {
   days.add_routes(edit router)
   history.add_routes(edit router)
   lobby.add_routes(edit router)
+  patter.add_routes(edit router)
   people.add_routes(edit router)
   reset.add_routes(edit router)
   stand_in.add_routes(edit router)

@@ -4,7 +4,7 @@ import server/members
 import server/private_rows { Private }
 import server/saved_state
 import server/store
-import ../share/corner { CornerName, DayLength, HouseBusker, Pace, max_buskers }
+import ../share/corner { CornerName, DayLength, HouseBusker, Pace, RemarkText, max_buskers }
 import ./day { Day, DayKey }
 import ./day_rules
 import ./hand { Hand }
@@ -43,6 +43,8 @@ pub DayIndexes is store.Indexes<DayKey, Day> {
   fn add_keys(edit self, _key: DayKey, day: Day) { @due.add(day.due()) }
 }
 
+pub data Remark { author_id: Text, text: RemarkText }
+
 pub type State {
   // By user id. Show these to others, and not email addresses.
   pub names: store.Table<Text, UserName> = store.Table(),
@@ -51,6 +53,7 @@ pub type State {
 
   // By the corner's id and the seat. Each day's deal replaces the one before.
   pub hands: store.Table<(Text, Int), Private<Hand>> = store.Table(),
+  pub remarks: store.Table<(Text, Text), Remark> = store.Table(),  // by the corner's id and its own
 }
 
 pub State is store.Tables
@@ -84,7 +87,7 @@ pub State is saved_state.Stored {
   // This runs after every change, whichever mutation, job or sign-up made it. If a rule is broken,
   // nothing is saved. `stet prove` shows that no change breaks one that has a `proved require`.
   fn rules(before: State, after: State, edit tx: saved_state.Tx) {
-    State { names, corners, days, hands } = after
+    State { names, corners, days, hands, remarks } = after
 
     only_own_name = names.all_changes(before.names, (member_id, _, _) => member_id == tx.user_id)
     tx.guard_rule(
@@ -154,6 +157,15 @@ pub State is saved_state.Stored {
     })
 
     tx.guard_rule("during a day, a hand changes only on its own turn", hands_in_turn)
+
+    own_words = remarks.all_changes(before.remarks, ((corner_id, _), _, now) => {
+      remark = now else return true
+      remark.author_id == tx.user_id
+        and corners.get(corner_id) is some(corner)
+        and corner.people.has(tx.user_id)
+    })
+
+    tx.guard_rule("people speak only for themselves, on their own corners", own_words)
   }
 }
 

@@ -56,3 +56,20 @@ test "only its host can change a corner, though anyone can come or go" {
   expect may_save("cy", Corner { ..anns_corner(), people: ["ann", "bo", "cy"] })
   expect not may_save("cy", Corner { ..anns_corner(), people: ["ann", "cy"] })
 }
+
+test "people speak only for themselves, on their own corners" {
+  expect is_allowed("bo", current => current.remarks.put(("1", "a"), Remark {
+    author_id: "bo",
+    text: "Hi",
+  }))
+
+  expect not is_allowed("bo", current => current.remarks.put(("1", "a"), Remark {
+    author_id: "ann",
+    text: "Hi",
+  }))
+
+  expect not is_allowed("cy", current => current.remarks.put(("1", "a"), Remark {
+    author_id: "cy",
+    text: "Hi",
+  }))
+}

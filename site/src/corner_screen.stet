@@ -11,6 +11,7 @@ import ./day_settings { DaySettings }
 import ./layout { Shell }
 import ./next_day { FollowNewDays, StartDay }
 import ./past_days { PastDays }
+import ./patter_box { PatterBox }
 import ./troupe { Troupe }
 
 view CornerScreen(id: Text) at "/corners/{id}" in Shell {
@@ -36,6 +37,7 @@ view CornerScreen(id: Text) at "/corners/{id}" in Shell {
       <div class="stack">
         <Troupe id={id} corner={@corner}/>
         <InviteCard code={@corner.code}/>
+        <PatterBox id={id}/>
       </div>
     </div>
   </main>

@@ -9,6 +9,7 @@ import ./diary { Diary }
 import ./layout { Shell }
 import ./moves { Moves, is_my_turn }
 import ./next_day { FollowNewDays }
+import ./patter_box { PatterBox }
 import ./results { Results }
 import ./street_scene { StreetScene }
 
@@ -63,6 +64,7 @@ view DayScreen(id: Text, number: Int) at "/corners/{id}/days/{number}" in Shell 
       <aside>
         <Buskers day={@day}/>
         <Diary day={@day}/>
+        <PatterBox id={id}/>
       </aside>
     </div>
   </main>

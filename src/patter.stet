@@ -1,0 +1,26 @@
+// The talk on a corner, where buskers plead, bluff and make deals that nothing holds them to.
+import server/backend { Tx, User }
+import ../share/corner { RemarkText }
+import ./access
+import ./account
+import ./state { Remark, State }
+
+const remarks_kept = 50
+
+pub data Said { key id: Text, name: Text, text: Text, is_yours: Bool }
+
+// The oldest comes first.
+export query list(user: User, db: State, id: Text) -> List<Said> {
+  access.remarks(db, user, id).map(((remark_id, remark)) => Said {
+    id: remark_id,
+    name: account.name_of(db, remark.author_id),
+    text: remark.text,
+    is_yours: remark.author_id == user.id,
+  })
+}
+
+export mutation say(user: User, edit db: State, edit tx: Tx, id: Text, text: RemarkText) {
+  earlier = access.remarks(db, user, id)
+  if earlier.size >= remarks_kept { db.remarks.remove((id, earlier[0].0)) }
+  db.remarks.insert((id, tx.new_id()), Remark { author_id: user.id, text })
+}

@@ -1,0 +1,34 @@
+import test_tabs { css }
+import server/scenarios { becomes_true }
+import ./account { joined }
+import ./board { open_tabs }
+import ./corners { gathered }
+import ./days { started }
+import ./main { play }
+
+with scenarios
+
+test "what's said during a day reaches the others, and a blank is refused" with test_tabs {
+  play(() => {
+    scene = started(["ann", "bo"])
+    (tabs, name) = (open_tabs(scene), copy scene.board().buskers[0].name)
+    tabs[0].type("Say something", " ")
+    tabs[0].click("Send")
+    expect tabs[0].is_visible("Say something, in up to 200 characters.")
+    tabs[0].type("Say something", "One more song!")
+    tabs[0].click("Send")
+    expect tabs[0].value("Say something") == ""
+    expect becomes_true(2s, () => tabs[1].texts(css(".remarks p")) == ["{name}: One more song!"])
+  })
+}
+
+test "a corner keeps its last 50 remarks, and an outsider can't read them or add to them" {
+  play(() => {
+    ((id, people), outsider) = (gathered(["ann"]), joined("bo"))
+    for number in 1..=52 { people[0].send(Server.patter.say(id, "{number}")) }
+    kept = people[0].send(Server.patter.list(id))
+    expect kept.size == 50 and kept[0].text == "3" and kept[49].text == "52"
+    expect outsider.send(Server.patter.list(id)) fails e and e.kind is :not_found
+    expect outsider.send(Server.patter.say(id, "Hello")) fails e and e.kind is :not_found
+  })
+}
