@@ -38,8 +38,8 @@ body { background: var(--paper) }
 .corner-card { display: grid; gap: 0.5rem; justify-items: start; align-content: start; height: 100%; color: inherit; text-decoration: none; overflow-wrap: anywhere }
 .corner-card:hover { border-color: var(--primary) }
 .corner-card h3 { font-size: 1.25rem }
-.invitation { align-items: center; text-align: center; overflow-wrap: anywhere }
-.invitation .top-hat { width: 5rem; height: 5rem }
+.notice { align-items: center; text-align: center; overflow-wrap: anywhere }
+.notice .top-hat { width: 5rem; height: 5rem }
 
 /* A corner. */
 .corner-layout { display: grid; grid-template-columns: minmax(0, 3fr) minmax(0, 2fr); gap: 1rem; align-items: start }

@@ -56,6 +56,7 @@ test "a friend follows the host's link, signs up, and watches the host set the d
       and not link.contains("corners")
 
     friend = open_tab("/join/{code}", browser: "phone")
+    expect friend.has_text(css(".alert"), "You've been invited to a corner.")
     join_by_form(friend, "bo")
     expect friend.is_visible("It's ann's corner, with 1 busker so far.")
     friend.click("Join the corner")
@@ -94,5 +95,16 @@ test "someone who is removed is told, and the last to leave is warned" with test
     expect ann.has_text(css("dialog"), "the corner and its history will be deleted")
     ann.click("Leave")
     expect ann.address() == "/" and ann.count(css(".corner-card")) == 0
+  })
+}
+
+test "the rules are there for a visitor, and a click away for a player" with test_tabs {
+  play(() => {
+    expect open_tab("/", browser: "visitor").is_visible("Or pass the hat")
+    tab = joined("ann").open_tab("/")
+    tab.click("How to play")
+    expect tab.is_visible("Or pass the hat")
+    tab.click("Got it")
+    expect not tab.is_visible("Or pass the hat")
   })
 }

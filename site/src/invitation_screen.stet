@@ -9,7 +9,7 @@ view InvitationScreen(code: Text) at "/join/{code}" in Shell {
 
   <title>"Join {@invitation.name}"</title>
   <main class="flow narrow">
-    <div class="card stack invitation">
+    <div class="card stack notice">
       <TopHat/>
       <p class="muted">"You're invited to busk at"</p>
       <h1>{@invitation.name}</h1>

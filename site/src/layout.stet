@@ -4,6 +4,7 @@ import widgets/dialog
 import widgets/toasts
 import ../../src/account
 import ./drawings { TopHat }
+import ./how_to_play { HowToPlayButton }
 import ./sign_in { SignInAgain }
 
 // Goes around every screen.
@@ -28,6 +29,7 @@ pub view Shell(children: view()) in Layout {
     <header>
       <a class="brand" href="/"><TopHat/>"Pass the Hat"</a>
       <div class="row end">
+        <HowToPlayButton/>
         <a class="account-link" href="/account" aria-label="Your account">
           <Avatar name={@name}/>
           <span class="wide-only">{@name}</span>
