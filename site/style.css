@@ -37,8 +37,11 @@ body { background: var(--paper) }
 .corner-cards li { margin: 0 }
 .corner-card { display: grid; gap: 0.5rem; justify-items: start; align-content: start; height: 100%; color: inherit; text-decoration: none; overflow-wrap: anywhere }
 .corner-card:hover { border-color: var(--primary) }
-.corner-card h3 { font-size: 1.25rem }
-.notice { align-items: center; text-align: center; overflow-wrap: anywhere }
+.corner-card > * { margin: 0 }
+.corner-card h3 { font: 700 1.3rem var(--font-heading) }
+.corner-cards + .columns { margin-top: 2rem }
+.notice > * { align-self: center }
+.notice { width: 100%; max-width: 32rem; margin-inline: auto; text-align: center; overflow-wrap: anywhere }
 .notice .top-hat { width: 5rem; height: 5rem }
 
 /* A corner. */
@@ -67,6 +70,7 @@ body { background: var(--paper) }
   line-height: 1;
 }
 .day-banner { display: flex; gap: 1rem; align-items: center; justify-content: space-between; padding: 0.6rem 1rem; border-color: var(--gold) }
+.day-banner > * { margin: 0 }
 .day-banner > :last-child { flex: none }
 .countdown { flex: none; font-size: 0.9rem; font-variant-numeric: tabular-nums }
 

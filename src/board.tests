@@ -85,8 +85,9 @@ fn Sheet.check(self, tab: BrowserTab) {
   expect tab.count(css(".ring .tally .times-2"))
     == @ring.sum(fan => acts.count(act => fan.times(act) == 2))
   expect tab.texts(css(".ring .purse")).sorted() == @ring.map(fan => "{fan.purse}").sorted()
-  expect tab.has_text(css(".crowd"), "{@ring.size} pe")
-    and tab.has_text(css(".crowd"), " {in_coins(worth(@ring))}")
+  people = if @ring.size == 1 { "1 person" } else { "{@ring.size} people" }
+  expect tab.texts(css(".crowd"))
+    == [if @ring.is_empty() { "Nobody" } else { "{people} with {in_coins(worth(@ring))}" }]
   expect tab.texts(css(".busker .coin")) == @coins.map(count => "{count}")
   expect line_on(tab).size == 6
 }
@@ -199,5 +200,15 @@ test "the clock counts down, and someone who misses it can come back from their 
     expect tab.has_text(css(".prompt"), "Your turn.")
     tab.click("Take a break")
     expect becomes_true(5s, () => scene.board().turns.size == 3)
+  })
+}
+
+test "a hidden tab's title says when it's your turn" {
+  play(() => {
+    scene = started(["ann", "bo"])
+    tab = open_tabs(scene)[1]
+    tab.hide()
+    scene.perform()
+    expect becomes_true(10s, () => tab.title() == "Your turn · Market Square · Pass the Hat")
   })
 }

@@ -79,7 +79,7 @@ pub fn Game.perform(edit self, act: Act, arrivals: [Arrival; line_length]) {
   claim every i in old @people.size..@people.size { @people[i].place is :in_line }
 
   effect = street.effect_of(act, @people)
-  newcomers = arrivals[..min(effect.drawn.people, line_length)].map(in_line)
+  newcomers = arrivals[..effect.drawn.people].map(in_line)
   seat = @current_seat()
   @people = @people.map(person => person.after_act(act)) + newcomers
   @turns.push(Turn { seat, outcome: :performed(act, effect) })

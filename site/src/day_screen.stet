@@ -27,21 +27,13 @@ view DayScreen(id: Text, number: Int) at "/corners/{id}/days/{number}" in Shell 
       <a class="button ghost icon" href="/corners/{id}" aria-label="Back to the corner">
         <Icon name={icons.arrow_left}/>
       </a>
-      <h1>{@corner.name}</h1>
-      <p class="muted progress">"Day {number} · {progress(@day)}"</p>
-      if @me is some(me) and not me.is_on_break {
-        <button class="ghost end" on.click={await Server.stand_in.set_on_break(id, number, true)}>
-          <Icon name={icons.coffee}/>"Take a break"
-        </button>
+      <hgroup><h1>{@corner.name}</h1><p>"Day {number} · {progress(@day)}"</p></hgroup>
+      if @me?.is_on_break == false {
+        <BreakButton on.click={await Server.stand_in.set_on_break(id, number, true)}/>
       }
     </header>
     if @me?.is_on_break == true {
-      <div class="card day-banner">
-        <p>"You're on a break. A stand-in plays your cards, but never passes your hat."</p>
-        <button class="primary" on.click={await Server.stand_in.set_on_break(id, number, false)}>
-          "I'm back"
-        </button>
-      </div>
+      <BreakBanner on.click={await Server.stand_in.set_on_break(id, number, false)}/>
     }
     <FollowNewDays id={id} corner={@corner} shown_day={number}/>
     <div class="day-layout">
@@ -68,6 +60,20 @@ view DayScreen(id: Text, number: Int) at "/corners/{id}/days/{number}" in Shell 
       </aside>
     </div>
   </main>
+}
+
+view BreakButton(...button) {
+  <button class="ghost end" aria-label="Take a break" ...>
+    <Icon name={icons.coffee}/>
+    <span class="wide-only">"Take a break"</span>
+  </button>
+}
+
+view BreakBanner(...button) {
+  <div class="card day-banner">
+    <p>"You're on a break. A stand-in plays your cards, but never passes your hat."</p>
+    <button class="primary" ...>"I'm back"</button>
+  </div>
 }
 
 fn progress(day: Board) -> Text {

@@ -2,11 +2,13 @@
 import router
 import ../../src/corners { ListedCorner }
 import ./layout { Field, Shell }
+import ./promenade { Promenade }
 
 view HomeScreen() at "/" in Shell {
   live mine = await Server.corners.mine()
 
   <main class="flow">
+    <Promenade/>
     <h1>"Your corners"</h1>
     if @mine.is_empty() {
       <p class="empty">

@@ -1,5 +1,6 @@
 // What the screens share.
 import avatar { Avatar }
+import tab
 import widgets/dialog
 import widgets/toasts
 import ../../src/account
@@ -24,6 +25,16 @@ pub view Shell(children: view()) in Layout {
   live name = await Server.account.my_name()
 
   task live { await Server.follow_changes() }
+
+  // That rests while the tab is hidden, but the tab's title still has to say when it's your turn.
+  task watch_while_hidden {
+    run while not tab.visible
+
+    loop {
+      await sleep(5s)
+      Server.refresh()
+    }
+  }
 
   <div class="shell">
     <header>

@@ -26,8 +26,8 @@ header { display: flex; gap: 0.75rem; align-items: center; justify-content: spac
 
 .art { display: grid; place-items: center; height: 4.25rem; margin-bottom: 0.25rem; border-radius: 0.5rem; background: repeating-conic-gradient(#ffffff1c 0 15deg, transparent 0 30deg), var(--act); color: #fff }
 .hat .art { background: repeating-conic-gradient(#ffffff55 0 15deg, transparent 0 30deg), #f8d57e }
-.art :global(svg) { width: 2.6rem; height: 2.6rem }
-.hat .art :global(svg) { width: 3.5rem; height: 3.5rem }
+.art > :global(*) { width: 2.6rem; height: 2.6rem }
+.hat .art > :global(*) { width: 3.5rem; height: 3.5rem }
 strong { font: 700 1.1rem var(--font-heading) }
 .forecast { display: grid; grid-template-columns: minmax(0, 1fr); align-content: start; min-height: 2.7em; font-size: 0.85rem; line-height: 1.35; font-weight: 500 }
 .hat .forecast > span { overflow: hidden; text-overflow: ellipsis; white-space: nowrap }
@@ -39,13 +39,14 @@ strong { font: 700 1.1rem var(--font-heading) }
 @media (height > 36rem) { .moves { position: sticky; z-index: 2; bottom: 0.4rem } }
 
 @media (width < 40rem) {
-  .moves { padding: 0.5rem }
+  .moves { gap: 0.3rem; padding: 0.35rem 0.5rem 0.6rem }
+  .prompt { font-size: 0.875rem }
+  strong { font-size: 1rem }
   .options { grid-template-columns: repeat(3, minmax(0, 1fr)); gap: 0.5rem }
-  .art { height: 2.75rem }
-  .art :global(svg) { width: 1.9rem; height: 1.9rem }
+  .art { height: 2.4rem; margin: 0 }
+  .art > :global(*) { width: 1.9rem; height: 1.9rem }
   .forecast { font-size: 0.72rem }
   .options > .hat { grid-column: 1 / -1; grid-template: auto / 4rem auto minmax(0, 1fr); gap: 0.6rem; align-items: center; margin: 0; padding: 0.35rem }
-  .hat .art { margin: 0 }
-  .hat .art :global(svg) { width: 2.4rem; height: 2.4rem }
+  .hat .art > :global(*) { width: 2.4rem; height: 2.4rem }
   .hat .forecast { align-content: center; font-size: 0.85rem; text-align: end }
 }

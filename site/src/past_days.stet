@@ -11,7 +11,7 @@ const record_columns = [
 ]
 
 const day_columns = [
-  data_table.column("number", "Day"),
+  data_table.column("number", "Day", width: 90),
   data_table.column("winners", "Won by"),
   data_table.column("coins", "Best takings", numeric: true),
   data_table.column("ended", "Ended"),

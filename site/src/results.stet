@@ -20,7 +20,7 @@ data Standing {
 Standing is fields.Fields
 
 const columns = [
-  data_table.column("place", "Place", width: 80),
+  data_table.column("place", "Place"),
   data_table.column("name", "Busker"),
   data_table.column("hats", "Hats passed", numeric: true),
   data_table.column("collected", "From own hats", numeric: true),
@@ -54,7 +54,7 @@ pub view Results(day: Board, children: view()) {
       </hgroup>
       <div class="row end">children()</div>
     </header>
-    <data_table.Table table={@table} label="Final standings"/>
+    <data_table.Table table={@table} label="Final standings" cards={false}/>
   </section>
 }
 

@@ -24,7 +24,13 @@ pub view StreetScene(day: Board) {
     <section class="square" aria-label="In the ring">
       <h2>
         "In the ring"
-        <span class="crowd">"{words.people(@crowd.people)} with {words.coins(@crowd.coins)}"</span>
+        <span class="crowd">
+          if @ring.is_empty() {
+            "Nobody"
+          } else {
+            "{words.people(@crowd.people)} with {words.coins(@crowd.coins)}"
+          }
+        </span>
       </h2>
       <ul class="ring">
         for onlooker in @ring {
@@ -32,7 +38,7 @@ pub view StreetScene(day: Board) {
         }
       </ul>
       if @ring.is_empty() and day.open_turn is not none {
-        <p class="nobody">"Nobody is watching. An act will draw its fans out of the line."</p>
+        <p class="nobody">"An act will draw its fans out of the line."</p>
       }
     </section>
     <LatestTurn day={day}/>
