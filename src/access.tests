@@ -8,6 +8,7 @@ import ./main { play }
 import ./people { invited }
 import ./lobby
 import ./stand_in
+import ./patter
 
 // This fails if a user can see or change what's another's, or use what's only for staff. It finds
 // each export by itself. What the app is meant to share is listed here.
@@ -24,8 +25,7 @@ test "each route keeps users apart" with scenarios {
 }
 
 // The test above lets a `:shared` route send anything. This one plays a scene twice, changing only
-// a secret, and fails if any route then sends an outsider something different. Copy it for each
-// thing that your app hides, such as a private title or a bid.
+// a secret, and fails if any route then sends an outsider something different.
 test "only staff can tell what a member's email address is" with scenarios {
   set_time_limit(5m)
   two_worlds.run(play, worlds => {
@@ -37,6 +37,26 @@ test "only staff can tell what a member's email address is" with scenarios {
       () => admin.post_call(Server.people.invite("Ann", "amy@example.com", :member)),
     )
   })
+}
+
+// The outsider is given every word in the scene, including the code, and joining with that is meant
+// to show them the corner.
+test "an outsider can't tell that a day has started on a corner, or what's said there"
+    with scenarios {
+  set_time_limit(5m)
+  two_worlds.run(
+    play,
+    worlds => {
+      (ann, bo) = (joined("ann"), joined("bo"))
+      id = ann.send(Server.corners.open("Market Square"))
+      ann.send(Server.lobby.add_house_busker(id, :pip))
+      _ = worlds.secretly(owner: ann, outsiders: [bo, anonymous()], () => {
+        ann.send(Server.patter.say(id, "Just us"))
+        ann.post_call(Server.days.start(id))
+      })
+    },
+    except: ["POST /_calls/corners/join"],
+  )
 }
 
 // List what a lower role may use after `except`, so that a route that's added later is refused too.

@@ -44,6 +44,13 @@ pub fn Day.due(self) -> Moment? {
   @turn_began + if is_present { @pace.limit } else { server_pause }
 }
 
-pub fn Day.is_overdue(self, now: Moment) -> Bool { @due() is some(due) and due <= now }
+pub fn Day.is_overdue(self, now: Moment) -> Bool {
+  // Someone who isn't on a break gets all of the time that the host allowed.
+  claim if result and @current() is Seat { player: :person(_), is_on_break: false } {
+    now >= @turn_began + @pace.limit
+  }
+
+  @due() is some(due) and due <= now
+}
 
 pub fn Day.current(self) -> read Seat { @seats[@game.current_seat()] }

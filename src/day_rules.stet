@@ -1,42 +1,75 @@
 // How a saved day may change. `State.rules` holds every change to these, whichever mutation or job
 // made it. They're about who acts and when, since game.stet proves what a move does to the coins.
-import ./day { Day, DayKey }
+import ./day { Day }
 import ./state { State }
 
-// `user_id` is "" for the server's own job.
-pub fn is_moved_in_turn(was: Day, now: Day, user_id: Str, time: Moment) -> Bool {
-  if now.game == was.game { return true }
-  is_one_move = not was.game.is_over() and now.game.turns.size == was.game.turns.size + 1
-  is_one_move and (was.is_turn_of(user_id) or (user_id == "" and was.is_overdue(time)))
+// The `user_id` of a change that the server's own job makes.
+const the_server = ""
+
+pub fn host_starts(before: State, after: State, user_id: Str) -> Bool {
+  after.days.all_changes(before.days, ((corner_id, _), was, now) => {
+    day = now else return not after.corners.has(corner_id)
+    if was is not none { return true }
+    before.corners.get(corner_id) is some(corner)
+      and corner.host_id == user_id
+      and before.day_in_play(corner_id) is none
+      and day.game.rounds == corner.length.rounds
+      and day.game.turns.is_empty()
+  })
 }
 
-pub fn is_collected_by_its_busker(was: Day, now: Day, user_id: Str) -> Bool {
-  now.game.coins == was.game.coins
-    or was.is_turn_of(user_id)
-    or (user_id == "" and was.current().player is :house(_))
+pub fn moves_in_turn(before: State, after: State, user_id: Str, time: Moment) -> Bool {
+  all_edits(before, after, (was, now) => {
+    is_one_move = not was.game.is_over() and now.game.turns.size == was.game.turns.size + 1
+    now.game == was.game or (is_one_move and may_move(was, user_id, time))
+  })
+}
+
+pub fn passes_own_hat(before: State, after: State, user_id: Str) -> Bool {
+  all_edits(before, after, (was, now) => {
+    now.game.coins == was.game.coins
+      or was.is_turn_of(user_id)
+      or (user_id == the_server and was.current().player is :house(_))
+  })
 }
 
 // A Game's coins add up to the purses of those who have paid, so this means that nobody pays twice.
-pub fn keeps_payments(was: Day, now: Day) -> Bool {
-  (people, coins) = (now.game.people, now.game.coins)
-  people.size >= was.game.people.size
-    and coins.size == was.game.coins.size
-    and (every i, person in was.game.people { person.place is not :paid or people[i] == person })
-    and (every seat, had in was.game.coins { coins[seat] >= had })
+pub fn keeps_payments(before: State, after: State) -> Bool {
+  all_edits(before, after, (was, now) => {
+    (people, coins) = (now.game.people, now.game.coins)
+    people.size >= was.game.people.size
+      and coins.size == was.game.coins.size
+      and (every i, person in was.game.people { person.place is not :paid or people[i] == person })
+      and (every seat, had in was.game.coins { coins[seat] >= had })
+  })
 }
 
-pub fn keeps_its_terms(was: Day, now: Day) -> Bool {
-  if was.game.is_over() { return now == was }
-  now.game.rounds == was.game.rounds
-    and now.pace == was.pace
-    and now.seats.size == was.seats.size
-    and every i, seat in was.seats { now.seats[i].player == seat.player }
+pub fn keeps_terms(before: State, after: State) -> Bool {
+  all_edits(before, after, (was, now) => {
+    if was.game.is_over() { return now == was }
+    now.game.rounds == was.game.rounds
+      and now.pace == was.pace
+      and now.seats.size == was.seats.size
+      and every i, seat in was.seats { now.seats[i].player == seat.player }
+  })
 }
 
-pub fn is_started_by_host(before: State, key: DayKey, day: Day, user_id: Str) -> Bool {
-  corner = before.corners.get(key.0) else return false
-  corner.host_id == user_id
-    and before.day_in_play(key.0) is none
-    and day.game.rounds == corner.length.rounds
-    and day.game.turns.is_empty()
+pub fn changes_hands_in_turn(before: State, after: State, user_id: Str, time: Moment) -> Bool {
+  after.hands.all_changes(before.hands, ((corner_id, seat), was, now) => {
+    day = before.day_in_play(corner_id) else return true
+    if not after.corners.has(corner_id) { return true }
+    seat == day.game.current_seat() and now?.owner == was?.owner and may_move(day, user_id, time)
+  })
+}
+
+fn may_move(day: Day, user_id: Str, time: Moment) -> Bool {
+  day.is_turn_of(user_id) or (user_id == the_server and day.is_overdue(time))
+}
+
+// Tests each day that a change has edited, as it was and as it is now.
+fn all_edits(before: State, after: State, rule: fn(Day, Day) -> Bool) -> Bool {
+  after.days.all_changes(before.days, (_, old_day, new_day) => {
+    (some(was), some(now)) = (old_day, new_day) else return true
+    rule(was, now)
+  })
 }

@@ -2,7 +2,7 @@
 import server/private_rows { Private }
 import server/saved_state
 import ../share/street { Act }
-import ./day { Seat }
+import ./day { DayKey, Seat }
 import ./game { Game, played }
 import ./hand { Hand }
 import ./state { Corner }

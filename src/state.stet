@@ -5,6 +5,7 @@ import server/private_rows { Private }
 import server/saved_state
 import server/store
 import ../share/corner { CornerName, DayLength, HouseBusker, Pace, RemarkText, max_buskers }
+import ./corner_rules
 import ./day { Day, DayKey }
 import ./day_rules
 import ./hand { Hand }
@@ -73,8 +74,7 @@ pub const store_options: saved_state.Options = saved_state.Options {
   members: members.Options {
     token_transport: :cookie,
     names: :confirmed_emails,
-    // So that an admin who leaves can be removed by another. Any admin can then demote or disable
-    // the rest, so say that in your README.
+    // So that an admin who leaves can be removed by another.
     top_role: Role.admin.rank(),
   },
 }
@@ -87,97 +87,61 @@ pub State is saved_state.Stored {
   // This runs after every change, whichever mutation, job or sign-up made it. If a rule is broken,
   // nothing is saved. `stet prove` shows that no change breaks one that has a `proved require`.
   fn rules(before: State, after: State, edit tx: saved_state.Tx) {
-    State { names, corners, days, hands, remarks } = after
+    // A new table won't compile until it's listed here.
+    State { names, corners: _, days: _, hands: _, remarks: _ } = after
 
     only_own_name = names.all_changes(before.names, (member_id, _, _) => member_id == tx.user_id)
     tx.guard_rule(
       "only staff can set someone else's name",
       only_own_name or tx.role >= Role.staff.rank(),
     )
+    tx.guard_rule(
+      "a corner has its host on it, and isn't overfull",
+      corner_rules.are_well_formed(before, after),
+    )
+    tx.guard_rule(
+      "people speak only for themselves, on their own corners",
+      corner_rules.speaks_for_self(before, after, tx.user_id),
+    )
+    tx.guard_rule(
+      "during a day, a hand changes only on its own turn",
+      day_rules.changes_hands_in_turn(before, after, tx.user_id, tx.now),
+    )
 
-    is_well_formed = corners.all_changes(before.corners, (_, _, changed) => {
-      corner = changed else return true
-      corner.people.has(corner.host_id) and corner.busker_count() <= max_buskers
-    })
-
-    tx.guard_rule("a corner has its host on it, and isn't overfull", is_well_formed)
-
-    host_decides = corners.all_changes(before.corners, (_, old_corner, new_corner) => {
-      was = old_corner else return new_corner?.host_id == tx.user_id
-      was.host_id == tx.user_id
-        or (new_corner is some(now) and only_comes_or_goes(was, now, tx.user_id))
-    })
-
-    kept_corners =
-      tx.keeps_rule("only its host can change a corner, though anyone can come or go", host_decides)
+    kept_corners = tx.keeps_rule(
+      "only its host can change a corner, though anyone can come or go",
+      corner_rules.host_decides(before, after, tx.user_id),
+    )
     proved require kept_corners
 
-    host_starts = days.all_changes(before.days, (key, was, now) => match (was, now) {
-      (none, some(day)) => day_rules.is_started_by_host(before, key, day, tx.user_id)
-      (some(_), none) => not corners.has(key.0)
-      else => true
-    })
-
-    kept_starts =
-      tx.keeps_rule("only the host starts a day, and it's kept as long as its corner", host_starts)
+    kept_starts = tx.keeps_rule(
+      "only the host starts a day, and it's kept as long as its corner",
+      day_rules.host_starts(before, after, tx.user_id),
+    )
     proved require kept_starts
 
-    in_turn = after.all_day_edits(
-      before,
-      (was, now) => day_rules.is_moved_in_turn(was, now, tx.user_id, tx.now),
+    kept_turns = tx.keeps_rule(
+      "only the current busker moves, or the server once it's due",
+      day_rules.moves_in_turn(before, after, tx.user_id, tx.now),
     )
-    kept_turns =
-      tx.keeps_rule("only the current busker moves, or the server once it's due", in_turn)
     proved require kept_turns
 
-    own_hat = after.all_day_edits(
-      before,
-      (was, now) => day_rules.is_collected_by_its_busker(was, now, tx.user_id),
+    kept_hats = tx.keeps_rule(
+      "nobody passes your hat for you",
+      day_rules.passes_own_hat(before, after, tx.user_id),
     )
-    kept_hats = tx.keeps_rule("nobody passes your hat for you", own_hat)
     proved require kept_hats
 
-    pays_once = after.all_day_edits(before, day_rules.keeps_payments)
-    kept_payments = tx.keeps_rule("nobody pays twice, and nobody loses coins", pays_once)
+    kept_payments = tx.keeps_rule(
+      "nobody pays twice, and nobody loses coins",
+      day_rules.keeps_payments(before, after),
+    )
     proved require kept_payments
 
-    same_terms = after.all_day_edits(before, day_rules.keeps_its_terms)
     kept_terms = tx.keeps_rule(
       "a day keeps its length and its buskers, and is fixed once it's over",
-      same_terms,
+      day_rules.keeps_terms(before, after),
     )
     proved require kept_terms
-
-    hands_in_turn = hands.all_changes(before.hands, ((corner_id, seat), was, now) => {
-      day = before.day_in_play(corner_id) else return true
-      not corners.has(corner_id)
-        or (seat == day.game.current_seat()
-          and now?.owner == was?.owner
-          and (day.is_turn_of(tx.user_id) or (tx.user_id == "" and day.is_overdue(tx.now))))
-    })
-
-    tx.guard_rule("during a day, a hand changes only on its own turn", hands_in_turn)
-
-    own_words = remarks.all_changes(before.remarks, ((corner_id, _), _, now) => {
-      remark = now else return true
-      remark.author_id == tx.user_id
-        and corners.get(corner_id) is some(corner)
-        and corner.people.has(tx.user_id)
-    })
-
-    tx.guard_rule("people speak only for themselves, on their own corners", own_words)
   }
-}
-
-// Tests each day that a change has edited, as it was and as it is now.
-fn State.all_day_edits(self, before: State, rule: fn(Day, Day) -> Bool) -> Bool {
-  @days.all_changes(before.days, (_, old_day, new_day) => {
-    (some(was), some(now)) = (old_day, new_day) else return true
-    rule(was, now)
-  })
-}
-
-fn only_comes_or_goes(was: Corner, now: Corner, person_id: Str) -> Bool {
-  now == Corner { ..was, people: now.people }
-    and now.people.filter(id => id != person_id) == was.people.filter(id => id != person_id)
 }

@@ -1,0 +1,31 @@
+// How a saved corner and its talk may change. `State.rules` holds every change to these.
+import ../share/corner { max_buskers }
+import ./state { Corner, State }
+
+pub fn are_well_formed(before: State, after: State) -> Bool {
+  after.corners.all_changes(before.corners, (_, _, changed) => {
+    corner = changed else return true
+    corner.people.has(corner.host_id) and corner.busker_count() <= max_buskers
+  })
+}
+
+pub fn host_decides(before: State, after: State, user_id: Str) -> Bool {
+  after.corners.all_changes(before.corners, (_, old_corner, new_corner) => {
+    was = old_corner else return new_corner?.host_id == user_id
+    was.host_id == user_id or (new_corner is some(now) and only_comes_or_goes(was, now, user_id))
+  })
+}
+
+fn only_comes_or_goes(was: Corner, now: Corner, person_id: Str) -> Bool {
+  now == Corner { ..was, people: now.people }
+    and now.people.filter(id => id != person_id) == was.people.filter(id => id != person_id)
+}
+
+pub fn speaks_for_self(before: State, after: State, user_id: Str) -> Bool {
+  after.remarks.all_changes(before.remarks, ((corner_id, _), _, now) => {
+    remark = now else return true
+    remark.author_id == user_id
+      and after.corners.get(corner_id) is some(corner)
+      and corner.people.has(user_id)
+  })
+}
