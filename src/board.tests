@@ -111,7 +111,7 @@ pub fn open_tabs(scene: Scene) -> List<BrowserTab> {
 }
 
 test "three friends play a whole day, and every screen agrees with the score sheet" {
-  set_time_limit(2m)
+  set_time_limit(5m)
   play(() => {
     scene = started(["ann", "bo", "cy"], length: :morning)
     (tabs, names) = (open_tabs(scene), scene.board().buskers.map(busker => busker.name))

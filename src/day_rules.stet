@@ -6,7 +6,7 @@ import ./state { State }
 // The `user_id` of a change that the server's own job makes.
 const the_server = ""
 
-pub fn host_starts(before: State, after: State, user_id: Str) -> Bool {
+pub fn host_starts(before: State, after: State, user_id: Str, time: Moment) -> Bool {
   after.days.all_changes(before.days, ((corner_id, _), was, now) => {
     day = now else return not after.corners.has(corner_id)
     if was is not none { return true }
@@ -15,13 +15,16 @@ pub fn host_starts(before: State, after: State, user_id: Str) -> Bool {
       and before.day_in_play(corner_id) is none
       and day.game.rounds == corner.length.rounds
       and day.game.turns.is_empty()
+      and day.turn_began == time
   })
 }
 
+// A turn's clock starts at the move before it, and nothing else resets it.
 pub fn moves_in_turn(before: State, after: State, user_id: Str, time: Moment) -> Bool {
   all_edits(before, after, (was, now) => {
+    if now.game == was.game { return now.turn_began == was.turn_began }
     is_one_move = not was.game.is_over() and now.game.turns.size == was.game.turns.size + 1
-    now.game == was.game or (is_one_move and may_move(was, user_id, time))
+    is_one_move and may_move(was, user_id, time) and now.turn_began == time
   })
 }
 

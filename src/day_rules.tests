@@ -47,7 +47,8 @@ fn broken(game: Game?, user_id: Str, after_waiting: Duration, make_edit: fn(edit
 }
 
 fn broken_by_move(was: Game, now: Game, user_id: Str, after_waiting: Duration = 0s) -> Text? {
-  broken(was, user_id, after_waiting, db => db.days.put(first_day, day_of(now)))
+  moved = Day { ..day_of(now), turn_began: Moment.epoch() + after_waiting }
+  broken(was, user_id, after_waiting, db => db.days.put(first_day, moved))
 }
 
 test "only the current busker moves, or the server once it's due" {
@@ -59,6 +60,11 @@ test "only the current busker moves, or the server once it's due" {
   expect broken_by_move(was, now, each("ann", "cy"), after_waiting: each(0s, 1h)) == rule
   expect broken_by_move(was, collected([:music]), "ann") == rule
   expect broken_by_move(was, played([:music, :magic, :magic]), "bo") == rule
+
+  // The next busker's clock has to start at this move, and nobody can wind their own back.
+  expect broken(was, "bo", 1m, db => db.days.put(first_day, day_of(now))) == rule
+  wound_back = Day { ..day_of(was), turn_began: Moment.epoch() + 1m }
+  expect broken(was, "bo", 1m, db => db.days.put(first_day, wound_back)) == rule
 }
 
 test "nobody passes your hat for you" {
@@ -96,8 +102,12 @@ test "a day keeps its length and its buskers, and is fixed once it's over" {
   expect broken(played([]), "ann", 0s, db => db.days.put(first_day, day)) == rule
 
   finished = played([:music; 9])
-  reopened = Day { ..day_of(finished), turn_began: Moment.epoch() + 1h }
-  expect broken(finished, "ann", 0s, db => db.days.put(first_day, reopened)) == rule
+  altered = Day { ..day_of(finished), pace: :brisk }
+  expect broken(finished, "ann", 0s, db => db.days.put(first_day, altered)) == rule
+
+  var resting = day_of(finished)
+  resting.seats[0].is_on_break = true
+  expect broken(finished, "ann", 0s, db => db.days.put(first_day, resting)) == rule
 }
 
 test "only the host starts a day, and it's kept as long as its corner" {

@@ -71,7 +71,10 @@ fn refusal(move: Move, hand: Hand, game: Game) -> Str? {
 
 // Makes the current seat's move, and saves the day. `hand` is that seat's.
 pub fn make_move(edit db: State, edit tx: Tx, key: DayKey, take day: Day, hand: Hand, move: Move) {
-  proved require refusal(move, hand, day.game) is none
+  proved require match move {
+    :perform(act) => hand.cards.has(act)
+    :pass_hat => street.coins_in_ring(day.game.people) > 0
+  }
 
   var game = day.game
   match move {

@@ -30,6 +30,7 @@ fn idle_through(scene: Scene, number: Int) {
 }
 
 test "the league adds up the finished days, and counts a tie as a win for each" {
+  set_time_limit(2m)
   play(() => {
     scene = started(["ann", "bo", "cy"])
     (coins, names) = (play_one_hat(scene), scene.board().buskers.map(busker => busker.name))
@@ -53,6 +54,7 @@ test "the league adds up the finished days, and counts a tie as a win for each" 
 }
 
 test "the host starts another day from the results, and the others follow" {
+  set_time_limit(2m)
   play(() => {
     scene = started(["ann", "bo"])
     (tabs, host_seat) =

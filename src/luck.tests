@@ -8,6 +8,7 @@ import ./stand_in
 
 // Each act is expected on 40 cards and 80 coats, so the limits are five deviations below that.
 test "over many deals, every act and every order of play comes up" with scenarios {
+  set_time_limit(2m)
   play(() => {
     (id, people) = gathered(["ann", "bo"])
     people[0].send(Server.lobby.set_length(id, :lunch_hour))

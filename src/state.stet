@@ -116,7 +116,7 @@ pub State is saved_state.Stored {
 
     kept_starts = tx.keeps_rule(
       "only the host starts a day, and it's kept as long as its corner",
-      day_rules.host_starts(before, after, tx.user_id),
+      day_rules.host_starts(before, after, tx.user_id, tx.now),
     )
     proved require kept_starts
 
