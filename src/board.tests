@@ -90,6 +90,11 @@ fn Sheet.check(self, tab: BrowserTab) {
     == [if @ring.is_empty() { "Nobody" } else { "{people} with {in_coins(worth(@ring))}" }]
   expect tab.texts(css(".busker .coin")) == @coins.map(count => "{count}")
   expect line_on(tab).size == 6
+  everyone = @ring + line_on(tab)
+  for act in acts {
+    expect tab.count(css(".figure.act-{act}")) == everyone.count(fan => fan.favorite == act)
+    expect tab.count(css(".tired-of-{act}")) == @ring.count(fan => fan.times(act) == 2)
+  }
 }
 
 fn Sheet.check_results(self, tab: BrowserTab, names: [Text]) {
@@ -123,11 +128,13 @@ test "three friends play a whole day, and every screen agrees with the score she
       expect tabs[seat].is_visible("Day 1 · Round {turn / 3 + 1} of 5")
       expect tabs[seat].title().starts_with("Your turn")
         and not tabs[next].title().starts_with("Your")
+      expect tabs[seat].has_text(css(".prompt"), "You have the last turn.") == (turn == 14)
       cards = tabs[seat].texts(css(".act-card strong")).map(label => label.lower_ascii())
       expect cards == scene.board(seat).my_cards.map(card => Text(card.name))
 
-      // Seven acts in a row are all but sure to send someone away.
-      if turn >= 7 and turn % 2 == 1 and not sheet.ring.is_empty() {
+      // Seven acts in a row are all but sure to send someone away, and an odd hat shows which
+      // half is whose.
+      if turn >= 7 and (worth(sheet.ring) % 2 == 1 or (turn == 12 and not sheet.ring.is_empty())) {
         sheet.pass_hat(tabs[seat], seat, names)
       } else {
         sheet.perform(tabs[seat], cards[0])

@@ -29,3 +29,12 @@ pub fn speaks_for_self(before: State, after: State, user_id: Str) -> Bool {
       and corner.people.has(user_id)
   })
 }
+
+pub fn leave_nothing_behind(before: State, after: State) -> Bool {
+  after.corners.all_changes(before.corners, (id, _, now) => {
+    now is not none
+      or (after.days.count_under(id) == 0
+        and after.hands.count_under(id) == 0
+        and after.remarks.count_under(id) == 0)
+  })
+}

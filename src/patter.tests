@@ -30,5 +30,8 @@ test "a corner keeps its last 50 remarks, and an outsider can't read them or add
     expect kept.size == 50 and kept[0].text == "3" and kept[49].text == "52"
     expect outsider.send(Server.patter.list(id)) fails e and e.kind is :not_found
     expect outsider.send(Server.patter.say(id, "Hello")) fails e and e.kind is :not_found
+
+    // The store's rules would refuse this if the remarks didn't go with the corner.
+    people[0].send(Server.corners.leave(id))
   })
 }

@@ -100,6 +100,10 @@ pub State is saved_state.Stored {
       corner_rules.are_well_formed(before, after),
     )
     tx.guard_rule(
+      "a corner that's closed leaves nothing behind",
+      corner_rules.leave_nothing_behind(before, after),
+    )
+    tx.guard_rule(
       "people speak only for themselves, on their own corners",
       corner_rules.speaks_for_self(before, after, tx.user_id),
     )

@@ -73,3 +73,11 @@ test "people speak only for themselves, on their own corners" {
     text: "Hi",
   }))
 }
+
+test "a corner that's closed leaves nothing behind" {
+  expect is_allowed("ann", current => current.corners.remove("1"))
+  expect not is_allowed("ann", current => {
+    current.corners.remove("1")
+    current.hands.put(("1", 0), Private("ann", Hand { cards: [:music; 3] }))
+  })
+}
