@@ -90,9 +90,9 @@ test "an outsider sees only the invitation, and joining twice takes one place" {
 
 test "three people race for the last two places, and two get them" {
   play(() => {
+    (id, people) = gathered(["ann", "bo", "cy", "di"])
+    (code, latecomers) = (code_of(people[0], id), ["ed", "flo", "gus"].map(joined))
     simulate(only: [], () => {
-      (id, people) = gathered(["ann", "bo", "cy", "di"])
-      (code, latecomers) = (code_of(people[0], id), ["ed", "flo", "gus"].map(joined))
       replies = tasks.map_index(3, i => latecomers[i].post_call(Server.corners.join(code)))
       expect replies.count(reply => reply.status() == 200) == 2
       expect replies.count(reply => reply.contains("That corner is full.")) == 1

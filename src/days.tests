@@ -108,10 +108,10 @@ test "a card has to be in the hand, and is replaced when it's played" {
 
 test "when everyone grabs the hat at once, from two devices each, the crowd pays once" {
   play(() => {
+    scene = started(["ann", "bo", "cy"])
+    scene.draw_a_crowd()
+    (takings, passing) = (scene.ring_coins(), scene.move(:pass_hat))
     simulate(only: [], () => {
-      scene = started(["ann", "bo", "cy"])
-      scene.draw_a_crowd()
-      (takings, passing) = (scene.ring_coins(), scene.move(:pass_hat))
       replies = tasks.map_index(6, i => scene.seated[i % 3].post_call(passing))
       expect replies.count(reply => reply.status() == 200) == 1
       expect scene.board().buskers.sum(busker => busker.coins) == takings
