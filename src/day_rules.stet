@@ -14,6 +14,7 @@ pub fn host_starts(before: State, after: State, user_id: Str, time: Moment) -> B
       and corner.host_id == user_id
       and before.day_in_play(corner_id) is none
       and day.game.rounds == corner.length.rounds
+      and day.pace == corner.pace
       and day.game.turns.is_empty()
       and day.turn_began == time
   })

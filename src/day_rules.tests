@@ -121,6 +121,8 @@ test "only the host starts a day, and it's kept as long as its corner" {
     0s,
     db => db.days.put(first_day, day_of(each(played([], rounds: 4), collected([:music])))),
   ) == rule
+  hurried = Day { ..fresh, pace: :brisk }
+  expect broken(none, "ann", 0s, db => db.days.put(first_day, hurried)) == rule
   expect broken(played([]), "ann", 0s, db => db.days.put(("corner", 2), fresh)) == rule
   expect broken(played([]), "ann", 0s, db => db.days.remove(first_day)) == rule
 }

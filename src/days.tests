@@ -143,6 +143,21 @@ test "a move from a screen that's a whole round behind is refused" {
   })
 }
 
+test "a day has as many rounds as its length says, and everyone gets one turn in each" {
+  (length, rounds) = each(
+    (DayLength.lunch_hour, 3),
+    (DayLength.morning, 5),
+    (DayLength.afternoon, 8),
+    (DayLength.all_day, 12),
+  )
+
+  play(() => {
+    scene = started(["ann", "bo"], length: length)
+    scene.play_to_the_end()
+    expect scene.board().turns.map(turn => turn.seat) == List.filled_by(2 * rounds, at => at % 2)
+  })
+}
+
 test "a day keeps the length that it began with, outlasts a restart, and then stays over" {
   play(() => {
     scene = started(["ann", "bo"])

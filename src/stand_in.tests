@@ -1,8 +1,8 @@
 import server/scenarios { kill, start, wait }
-import ../share/corner { HouseBusker }
+import ../share/corner { HouseBusker, Pace }
 import ./account { joined }
 import ./corners { code_of, gathered }
-import ./days { Scene, started }
+import ./days { Scene, scene_of, started }
 import ./lobby
 import ./main { play }
 import ./board
@@ -28,6 +28,21 @@ test "when time runs out a card is played, and that busker is on a break until t
     scene.perform()
     scene.perform()
     expect breaks(scene) == [false, false]
+  })
+}
+
+test "a turn lasts as long as the host chose before the day began" {
+  (pace, limit) = each((Pace.brisk, 30s), (Pace.easy, 5m), (Pace.by_post, 24h))
+  play(() => {
+    (id, people) = gathered(["ann", "bo"])
+    people[0].send(Server.lobby.set_pace(id, pace))
+    _ = people[0].send(Server.days.start(id))
+    people[0].send(Server.lobby.set_pace(id, if pace is :brisk { :by_post } else { :brisk }))
+    scene = scene_of(id, people)
+    wait(limit - 2s)
+    expect scene.board().turns.is_empty()
+    wait(3s)
+    expect scene.board().turns.size == 1
   })
 }
 
