@@ -31,6 +31,8 @@ pub fn card(edit tx: Tx) -> Act {
 
 // Enough people to fill the whole line.
 pub fn arrivals(edit tx: Tx) -> [Arrival; line_length] {
+  claim every person in result { person.purse <= 6 or person.purse == 9 }
+
   var rng = dice(edit tx), people = [Arrival { favorite: :music, purse: 1 }; line_length]
   for edit person in people {
     person = Arrival { favorite: any_act(edit rng), purse: purses[rng.below(purses.size)] }
