@@ -97,10 +97,24 @@ pub data Group { people: Int = 0, coins: Int = 0 }
 pub data Effect { drawn: Group, bored: Group }
 
 pub fn effect_of(act: Act, people: [Passerby]) -> Effect {
+  // It counts just those whom the act really moves.
+  claim result.drawn.people == people.count(person => steps_in(person, act))
+  claim result.bored.people == people.count(person => walks_off(person, act))
+  claim result.drawn.coins == people.sum(person => one_if(steps_in(person, act)) * person.purse)
+  claim result.bored.coins == people.sum(person => one_if(walks_off(person, act)) * person.purse)
+
   Effect {
     drawn: group(people.filter(person => person.is_drawn_by(act))),
     bored: group(people.filter(person => person.is_bored_by(act))),
   }
+}
+
+spec fn steps_in(person: Passerby, act: Act) -> Bool {
+  person.place is not :in_ring(_) and person.after_act(act).place is :in_ring(_)
+}
+
+spec fn walks_off(person: Passerby, act: Act) -> Bool {
+  person.place is :in_ring(_) and person.after_act(act).place is not :in_ring(_)
 }
 
 pub fn group(people: [Passerby]) -> Group {

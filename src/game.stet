@@ -22,6 +22,14 @@ pub type Game {
   claim 2 <= @coins.size <= 6
   claim @turns.size <= @rounds * @coins.size
   claim every turn in @turns { 0 <= turn.seat < @coins.size }
+  // The seats play in order, so everyone gets one turn in each round.
+  claim every at, turn in @turns { turn.seat == at % @coins.size }
+  claim @people.count(is_in_line) == 6
+  // A crowd is only there straight after an act.
+  claim coins_in_ring(@people) == 0 or @turns.last()?.outcome is some(:performed(..))
+  // The diary and the results are worked out from `turns`, and they agree with the coins.
+  // allow(slow-guard): a game has at most 6 seats and 72 turns.
+  claim every seat, earned in @coins { earned == @turns.sum(turn => share_of(turn, seat)) }
   // Every coin came from a purse, and no purse is counted twice.
   claim @coins.sum() == coins_paid(@people)
 
@@ -29,6 +37,16 @@ pub Game is store.Row
 
 pub fn coins_paid(people: [Passerby]) -> Int {
   people.sum(person => if person.place is :paid { Int(person.purse) } else { 0 })
+}
+
+fn is_in_line(person: Passerby) -> Bool { person.place is :in_line }
+
+// What a turn's record says that `seat` earned from it.
+spec fn share_of(turn: Turn, seat: Int) -> Int {
+  :collected(hat) = turn.outcome else return 0
+  half = hat.crowd.coins / 2
+  (if seat == turn.seat { hat.crowd.coins - half } else { 0 })
+    + (if seat == (hat.partner else turn.seat) { half } else { 0 })
 }
 
 pub fn Game.new(seats: Seats, rounds: Rounds, arrivals: [Arrival; line_length]) -> Game {
@@ -77,6 +95,9 @@ pub fn Game.perform(edit self, act: Act, arrivals: [Arrival; line_length]) {
   claim @people.size >= old @people.size
   claim every i, person in old @people { @people[i] == person.after_act(act) }
   claim every i in old @people.size..@people.size { @people[i].place is :in_line }
+  claim every i, person in @people[old @people.size..] {
+    person.favorite == arrivals[i].favorite and person.purse == arrivals[i].purse
+  }
 
   effect = street.effect_of(act, @people)
   newcomers = arrivals[..effect.drawn.people].map(in_line)
@@ -104,6 +125,18 @@ pub fn Game.pass_hat(edit self) {
       }
   }
 
+  spec crowd_size = (old @people).count(person => person.place is :in_ring(_))
+  claim @turns.size == old @turns.size + 1 and @turns[..old @turns.size] == old @turns
+  claim @turns.last() is some(Turn { seat, outcome: :collected(hat) })
+    and seat == collector
+    and hat.crowd.people == crowd_size
+    and hat.crowd.coins == takings
+    and hat.partner == old @partner_of(collector)
+
+  // Nobody keeps a whole crowd's coins: the busker just before them always gets half.
+  spec just_before = (collector + old @coins.size - 1) % old @coins.size
+  claim @coins[just_before] == old @coins[just_before] + takings / 2
+
   // A second hat would find nothing, and nobody is ever worse off.
   claim coins_in_ring(@people) == 0
   claim every seat, had in old @coins { @coins[seat] >= had }
@@ -117,9 +150,15 @@ pub fn Game.pass_hat(edit self) {
   shares = street.split(hat.crowd.coins)
   @coins[seat] += shares.collector
   @coins[hat.partner else seat] += shares.partner
+  proof count_same(@people, is_in_line, person => is_in_line(person.after_hat()))
   @people = @people.map(person => person.after_hat())
   @turns.push(Turn { seat, outcome: :collected(hat) })
 }
 
 // 1 for the winner. Buskers with equal coins share a place.
-pub fn Game.place_of(self, seat: Int) -> Int { 1 + @coins.count(other => other > @coins[seat]) }
+pub fn Game.place_of(self, seat: Int) -> Int {
+  require 0 <= seat < @coins.size
+  claim (result == 1) == (every other in @coins { other <= @coins[seat] })
+
+  1 + @coins.count(other => other > @coins[seat])
+}
