@@ -50,6 +50,11 @@ pub fn Day.is_overdue(self, now: Moment) -> Bool {
     now >= @turn_began + @pace.limit
   }
 
+  // Nobody else is waited for longer than three seconds, and a day that's over waits for nobody.
+  spec is_present = @current() is Seat { player: :person(_), is_on_break: false }
+  claim result
+    == (not @game.is_over() and now >= @turn_began + if is_present { @pace.limit } else { 3s })
+
   @due() is some(due) and due <= now
 }
 

@@ -29,6 +29,25 @@ pub fn moves_in_turn(before: State, after: State, user_id: Str, time: Moment) ->
   })
 }
 
+// A break cuts a turn to three seconds, so whoever could give someone one could take their turns.
+// Your own move ends your break, and the server's move for you begins one.
+pub fn takes_own_breaks(before: State, after: State, user_id: Str, time: Moment) -> Bool {
+  after.days.all_changes(before.days, (_, old_day, new_day) => {
+    now = new_day else return true
+    was = old_day else return now.seats.all(seat => not seat.is_on_break)
+    now.seats.size == was.seats.size and every at, seat in was.seats {
+      is_on_break = now.seats[at].is_on_break
+      has_moved = now.game != was.game and at == was.game.current_seat()
+      match seat.player {
+        :person(_) if has_moved and is_on_break => user_id == the_server and was.is_overdue(time)
+        :person(id) if has_moved => id == user_id
+        :person(id) if id == user_id => true
+        else => is_on_break == seat.is_on_break
+      }
+    }
+  })
+}
+
 pub fn passes_own_hat(before: State, after: State, user_id: Str) -> Bool {
   all_edits(before, after, (was, now) => {
     now.game.coins == was.game.coins

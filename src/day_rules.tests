@@ -27,8 +27,13 @@ fn collected(acts: [Act]) -> Game {
 
 fn hand_of(owner: Str, act: Act) -> Private<Hand> { Private(owner, Hand { cards: [act; 3] }) }
 
-// Returns the name of the rule that stops this edit. Ann hosts a corner whose first day has `game`.
-fn broken(game: Game?, user_id: Str, after_waiting: Duration, make_edit: fn(edit State)) -> Text? {
+fn resting(take day: Day, seat: Int) -> Day {
+  day.seats[seat].is_on_break = true
+  day
+}
+
+// Ann hosts a corner whose first day has `game`.
+fn state_of(game: Game?) -> State {
   var before = State {}
   before.corners.put("corner", Corner {
     name: "Pier",
@@ -40,6 +45,20 @@ fn broken(game: Game?, user_id: Str, after_waiting: Duration, make_edit: fn(edit
 
   if game is some(so_far) { before.days.put(first_day, day_of(so_far)) }
   for seat, owner in ["ann", "bo"] { before.hands.put(("corner", seat), hand_of(owner, :music)) }
+  before
+}
+
+// Returns the name of the rule that stops this edit.
+fn broken(game: Game?, user_id: Str, after_waiting: Duration, make_edit: fn(edit State)) -> Text? {
+  broken_from(state_of(game), user_id, after_waiting, make_edit)
+}
+
+fn broken_from(
+  before: State,
+  user_id: Str,
+  after_waiting: Duration,
+  make_edit: fn(edit State),
+) -> Text? {
   var after = copy before, tx = saved_state.fake_tx(user_id, Moment.epoch() + after_waiting)
   make_edit(edit after)
   saved_state.run_rules(before, after, edit tx)
@@ -47,7 +66,9 @@ fn broken(game: Game?, user_id: Str, after_waiting: Duration, make_edit: fn(edit
 }
 
 fn broken_by_move(was: Game, now: Game, user_id: Str, after_waiting: Duration = 0s) -> Text? {
-  moved = Day { ..day_of(now), turn_began: Moment.epoch() + after_waiting }
+  var moved = Day { ..day_of(now), turn_began: Moment.epoch() + after_waiting }
+  seat = was.current_seat()
+  moved.seats[seat].is_on_break = user_id == "" and moved.seats[seat].player is :person(_)
   broken(was, user_id, after_waiting, db => db.days.put(first_day, moved))
 }
 
@@ -105,9 +126,8 @@ test "a day keeps its length and its buskers, and is fixed once it's over" {
   altered = Day { ..day_of(finished), pace: :brisk }
   expect broken(finished, "ann", 0s, db => db.days.put(first_day, altered)) == rule
 
-  var resting = day_of(finished)
-  resting.seats[0].is_on_break = true
-  expect broken(finished, "ann", 0s, db => db.days.put(first_day, resting)) == rule
+  late_break = resting(day_of(finished), 0)
+  expect broken(finished, "ann", 0s, db => db.days.put(first_day, late_break)) == rule
 }
 
 test "only the host starts a day, and it's kept as long as its corner" {
@@ -145,4 +165,30 @@ test "during a day, a hand changes only on its own turn" {
   ) == rule
   expect broken(played([]), "ann", 0s, db => db.hands.put(("corner", 0), hand_of("bo", :music)))
     == rule
+}
+
+test "a break is its busker's choice, unless they've run out of time" {
+  rule = "a break is its busker's choice, unless they've run out of time"
+  (game, fresh) = (played([]), day_of(played([])))
+  expect broken(game, "bo", 0s, db => db.days.put(first_day, resting(fresh, 1))) is none
+  for seat in 0..3 {
+    someone_else = each("cy", "", if seat == 0 { "bo" } else { "ann" })
+    expect broken(game, someone_else, 1h, db => db.days.put(first_day, resting(fresh, seat)))
+      == rule
+  }
+
+  expect broken(none, "ann", 0s, db => db.days.put(first_day, resting(fresh, 1))) == rule
+
+  // Only Bo can end Bo's break.
+  var on_break = state_of(game)
+  on_break.days.put(first_day, resting(fresh, 1))
+  expect broken_from(on_break, "bo", 0s, db => db.days.put(first_day, fresh)) is none
+  expect broken_from(on_break, each("ann", ""), 1h, db => db.days.put(first_day, fresh)) == rule
+
+  // Ann's own move ends her break, and the server's move for her begins one, for her alone.
+  moved = Day { ..day_of(played([:music])), turn_began: Moment.epoch() + 5m }
+  expect broken(game, "ann", 5m, db => db.days.put(first_day, resting(moved, 0))) == rule
+  expect broken(game, "", 5m, db => db.days.put(first_day, resting(moved, 0))) is none
+  expect broken(game, "", 5m, db => db.days.put(first_day, moved)) == rule
+  expect broken(game, "", 5m, db => db.days.put(first_day, resting(resting(moved, 0), 1))) == rule
 }

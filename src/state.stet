@@ -147,5 +147,11 @@ pub State is saved_state.Stored {
       day_rules.keeps_terms(before, after),
     )
     proved require kept_terms
+
+    kept_breaks = tx.keeps_rule(
+      "a break is its busker's choice, unless they've run out of time",
+      day_rules.takes_own_breaks(before, after, tx.user_id, tx.now),
+    )
+    proved require kept_breaks
   }
 }
