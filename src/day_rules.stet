@@ -7,16 +7,31 @@ import ./state { State }
 const the_server = ""
 
 pub fn host_starts(before: State, after: State, user_id: Str, time: Moment) -> Bool {
-  after.days.all_changes(before.days, ((corner_id, _), was, now) => {
+  after.days.all_changes(before.days, ((corner_id, number), was, now) => {
     day = now else return not after.corners.has(corner_id)
     if was is not none { return true }
     before.corners.get(corner_id) is some(corner)
       and corner.host_id == user_id
       and before.day_in_play(corner_id) is none
+      and number == before.days_started(corner_id) + 1
       and day.game.rounds == corner.length.rounds
       and day.pace == corner.pace
       and day.game.turns.is_empty()
       and day.turn_began == time
+  })
+}
+
+// Nobody is on a corner twice, so with as many seats as buskers, nobody has two.
+pub fn seats_and_deals(before: State, after: State) -> Bool {
+  after.days.all_changes(before.days, ((corner_id, _), was, now) => {
+    (none, some(day)) = (was, now) else return true
+    corner = after.corners.get(corner_id) else return false
+    day.seats.size == corner.busker_count()
+      and corner.people.all(id => day.seats.any(seat => seat.player == :person(id)))
+      and corner.house.all(busker => day.seats.any(seat => seat.player == :house(busker)))
+      and every at, seat in day.seats {
+        corner.has(seat.player) and after.hands.get((corner_id, at))?.owner == seat.player.owner()
+      }
   })
 }
 

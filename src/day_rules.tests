@@ -2,8 +2,8 @@
 import server/private_rows { Private }
 import server/saved_state
 import ../share/street { Act }
-import ./day { DayKey, Seat }
-import ./game { Game, played }
+import ./day { DayKey, Player, Seat }
+import ./game { Game, Seats, played }
 import ./hand { Hand }
 import ./state { Corner }
 
@@ -40,11 +40,15 @@ fn state_of(game: Game?) -> State {
     code: "PIERPIER",
     host_id: "ann",
     people: ["ann", "bo"],
+    house: [:pip],
     length: :lunch_hour,
   })
 
   if game is some(so_far) { before.days.put(first_day, day_of(so_far)) }
-  for seat, owner in ["ann", "bo"] { before.hands.put(("corner", seat), hand_of(owner, :music)) }
+  for seat, owner in ["ann", "bo", "house pip"] {
+    before.hands.put(("corner", seat), hand_of(owner, :music))
+  }
+
   before
 }
 
@@ -144,6 +148,9 @@ test "only the host starts a day, and it's kept as long as its corner" {
   hurried = Day { ..fresh, pace: :brisk }
   expect broken(none, "ann", 0s, db => db.days.put(first_day, hurried)) == rule
   expect broken(played([]), "ann", 0s, db => db.days.put(("corner", 2), fresh)) == rule
+  finished = played([:music; 9])
+  expect broken(finished, "ann", 0s, db => db.days.put(("corner", 2), fresh)) is none
+  expect broken(finished, "ann", 0s, db => db.days.put(("corner", each(0, 3)), fresh)) == rule
   expect broken(played([]), "ann", 0s, db => db.days.remove(first_day)) == rule
 }
 
@@ -191,4 +198,42 @@ test "a break is its busker's choice, unless they've run out of time" {
   expect broken(game, "", 5m, db => db.days.put(first_day, resting(moved, 0))) is none
   expect broken(game, "", 5m, db => db.days.put(first_day, moved)) == rule
   expect broken(game, "", 5m, db => db.days.put(first_day, resting(resting(moved, 0), 1))) == rule
+}
+
+// Starts the first day with these players, and deals each of them a hand.
+fn seat_all(edit db: State, players: [Player]) {
+  seats = players.map(player => Seat { player })
+  game = played([], seats: Seats(seats.size))
+  db.days.put(first_day, Day { seats, pace: :easy, game, turn_began: Moment.epoch() })
+  for at, player in players {
+    db.hands.put(("corner", at), hand_of(player.owner(), :magic))
+  }
+}
+
+test "a new day seats each of its corner's buskers, with a hand of their own" {
+  rule = "a new day seats each of its corner's buskers, with a hand of their own"
+  (ann, bo, pip) = (Player.person("ann"), Player.person("bo"), Player.house(:pip))
+  expect broken(none, "ann", 0s, db => seat_all(edit db, [pip, bo, ann])) is none
+  wrong_seats: List<List<Player>> = [
+    [ann, bo],
+    [ann, ann, pip],
+    [ann, bo, bo],
+    [ann, bo, pip, ann],
+    [ann, :person("cy"), pip],
+    [ann, bo, :house(:zora)],
+  ]
+
+  for players in wrong_seats {
+    expect broken(none, "ann", 0s, db => seat_all(edit db, players)) == rule
+  }
+
+  expect broken(none, "ann", 0s, db => {
+    seat_all(edit db, [ann, bo, pip])
+    db.hands.put(("corner", each(1, 2)), hand_of("ann", :magic))
+  }) == rule
+
+  expect broken(none, "ann", 0s, db => {
+    seat_all(edit db, [ann, bo, pip])
+    db.hands.remove(("corner", 2))
+  }) == rule
 }

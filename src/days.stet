@@ -27,6 +27,17 @@ export mutation start(user: User, edit db: State, edit tx: Tx, id: Text) -> Int 
 }
 
 fn shuffled_seats(corner: Corner, edit tx: Tx) -> List<Seat> {
+  claim result.size == corner.busker_count()
+  claim every id in corner.people {
+    any seat in result { seat.player == :person(id) }
+  }
+
+  claim every busker in corner.house {
+    any seat in result { seat.player == :house(busker) }
+  }
+
+  claim every seat in result { corner.has(seat.player) and not seat.is_on_break }
+
   var seats = corner.people.map(id => Seat { player: :person(id) })
   seats += corner.house.map(busker => Seat { player: :house(busker) })
   luck.shuffle(edit tx, edit seats)
@@ -36,6 +47,8 @@ fn shuffled_seats(corner: Corner, edit tx: Tx) -> List<Seat> {
 fn deal(edit db: State, edit tx: Tx, id: Str, seats: [Seat]) {
   _ = db.hands.remove_range(:under(id))
   for number, seat in seats {
+    invariant every at in 0..number { db.hands.row((id, at))?.owner == seats[at].player.owner() }
+
     hand = Hand { cards: [luck.card(edit tx), luck.card(edit tx), luck.card(edit tx)] }
     db.hands.put((id, number), Private(seat.player.owner(), hand))
   }

@@ -6,7 +6,7 @@ import server/saved_state
 import server/store
 import ../share/corner { CornerName, DayLength, HouseBusker, Pace, RemarkText, max_buskers }
 import ./corner_rules
-import ./day { Day, DayKey }
+import ./day { Day, DayKey, Player }
 import ./day_rules
 import ./hand { Hand }
 import ./roles { Role }
@@ -28,6 +28,13 @@ pub data Corner {
 
 pub fn Corner.busker_count(self) -> Int { @people.size + @house.size }
 pub fn Corner.is_full(self) -> Bool { @busker_count() >= max_buskers }
+
+pub fn Corner.has(self, player: Player) -> Bool {
+  match player {
+    :person(id) => @people.has(id)
+    :house(busker) => @house.has(busker)
+  }
+}
 
 pub data CornerIndexes { person: store.Index<Text>, code: store.Index<Text> }
 
@@ -153,5 +160,11 @@ pub State is saved_state.Stored {
       day_rules.takes_own_breaks(before, after, tx.user_id, tx.now),
     )
     proved require kept_breaks
+
+    kept_seats = tx.keeps_rule(
+      "a new day seats each of its corner's buskers, with a hand of their own",
+      day_rules.seats_and_deals(before, after),
+    )
+    proved require kept_seats
   }
 }
