@@ -36,7 +36,7 @@
 - The host gives each turn 30 seconds, 5 minutes or a day. Someone who runs out of time is put on a break, and anyone can take one.
 - During a break a stand-in plays that person's cards, but never passes their hat. They still get their share of other people's hats. Making a move ends the break.
 - House buskers are played by the server, which looks only at the street and that busker's own hand.
-- Someone who joins during a day watches it, and plays in the next. Nobody who is playing can leave or be removed until it's over.
+- Someone who joins during a day watches it, and plays in the next. Nobody who is playing can leave or be removed until it's over, and that includes a house busker.
 - Removing a person changes the corner's invitation, so that they can't come back with the old one.
 - When the host leaves, whoever has been there longest takes over. When the last person leaves, the corner and its history are deleted.
 - A corner keeps the last 50 things that were said on it.

@@ -21,6 +21,17 @@ fn only_comes_or_goes(was: Corner, now: Corner, person_id: Str) -> Bool {
     and now.people.filter(id => id != person_id) == was.people.filter(id => id != person_id)
 }
 
+// A corner that closes takes its house buskers with it.
+pub fn keep_their_players(before: State, after: State) -> Bool {
+  after.corners.all_changes(before.corners, (id, old_corner, new_corner) => {
+    (some(was), some(day)) = (old_corner, before.day_in_play(id)) else return true
+    day.seats.all(seat => {
+      stays = if new_corner is some(now) { now.has(seat.player) } else { seat.player is :house(_) }
+      stays or not was.has(seat.player)
+    })
+  })
+}
+
 pub fn speaks_for_self(before: State, after: State, user_id: Str) -> Bool {
   after.remarks.all_changes(before.remarks, ((corner_id, _), _, now) => {
     remark = now else return true

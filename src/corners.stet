@@ -4,6 +4,7 @@ import server/backend { Tx, User }
 import ../share/corner { CornerName }
 import ./access
 import ./account
+import ./day { Player }
 import ./luck
 import ./state { Corner, State }
 
@@ -73,7 +74,7 @@ export mutation join(user: User, edit db: State, code: Text) -> Text {
 
 export mutation leave(user: User, edit db: State, id: Text) {
   var corner = access.corner(db, user, id)
-  if is_playing(db, id, user.id) {
+  if db.is_playing(id, :person(user.id)) {
     fail calls.invalid("You're in today's game. You can leave once it's over.")
   }
 
@@ -90,17 +91,16 @@ export mutation remove_person(user: User, edit db: State, edit tx: Tx, id: Text,
   var corner = access.hosted_corner(db, user, id)
   if person_id == user.id { fail calls.invalid("To go yourself, leave the corner.") }
   if not corner.people.has(person_id) { fail calls.invalid("They've already left.") }
-  if is_playing(db, id, person_id) {
-    fail calls.invalid("They're in today's game. You can remove them once it's over.")
-  }
-
+  check_is_free_to_remove(db, id, :person(person_id))
   corner.people.retain(other => other != person_id)
   corner.code = unused_code(db, edit tx)
   db.corners.put(id, corner)
 }
 
-fn is_playing(db: State, id: Str, person_id: Str) -> Bool {
-  db.day_in_play(id) is some(day) and day.seat_of(person_id) is not none
+pub fn check_is_free_to_remove(db: State, id: Str, player: Player) {
+  if db.is_playing(id, player) {
+    fail calls.invalid("They're in today's game. You can remove them once it's over.")
+  }
 }
 
 fn close(edit db: State, id: Str) {

@@ -237,3 +237,22 @@ test "a new day seats each of its corner's buskers, with a hand of their own" {
     db.hands.remove(("corner", 2))
   }) == rule
 }
+
+test "nobody who is playing goes until the day is over" {
+  rule = "nobody who is playing goes until the day is over"
+  corner = state_of(none).corners.get("corner") else never
+  (user_id, smaller) = each(
+    ("bo", Corner { ..corner, people: ["ann"] }),
+    ("ann", Corner { ..corner, people: ["ann"], code: "NEWCODE2" }),
+    ("ann", Corner { ..corner, people: ["bo"], host_id: "bo" }),
+    ("ann", Corner { ..corner, house: [] }),
+  )
+
+  expect broken(played([]), user_id, 0s, db => db.corners.put("corner", smaller)) == rule
+  expect broken(played([:music; 9]), user_id, 0s, db => db.corners.put("corner", smaller)) is none
+  expect broken(played([]), "ann", 0s, db => {
+    db.corners.remove("corner")
+    db.days.remove(first_day)
+    _ = db.hands.remove_range(:under("corner"))
+  }) == rule
+}

@@ -4,6 +4,7 @@ import server/backend { User }
 import ../share/corner { DayLength, HouseBusker, Pace }
 import ./access
 import ./account
+import ./corners
 import ./state { Corner, State }
 
 pub data Person { key id: Text, name: Text, is_host: Bool, is_you: Bool }
@@ -58,6 +59,7 @@ export mutation add_house_busker(user: User, edit db: State, id: Text, busker: H
 
 export mutation remove_house_busker(user: User, edit db: State, id: Text, busker: HouseBusker) {
   var corner = access.hosted_corner(db, user, id)
+  corners.check_is_free_to_remove(db, id, :house(busker))
   corner.house.retain(other => other != busker)
   db.corners.put(id, corner)
 }

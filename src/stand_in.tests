@@ -93,6 +93,25 @@ test "a server that was down for hours costs just one turn" {
   })
 }
 
+test "a house busker who is playing can't be removed until the day is over" {
+  play(() => {
+    (id, people) = gathered(["ann"])
+    ann = people[0]
+    ann.send(Server.lobby.add_house_busker(id, :pip))
+    ann.send(Server.stand_in.set_on_break(id, ann.send(Server.days.start(id)), true))
+    expect ann.send(Server.lobby.remove_house_busker(id, :pip)) fails e
+      and e.message == "They're in today's game. You can remove them once it's over."
+
+    // Zora came too late to play, so she's free to go.
+    ann.send(Server.lobby.add_house_busker(id, :zora))
+    ann.send(Server.lobby.remove_house_busker(id, :zora))
+    expect ann.send(Server.lobby.show(id)).house == [:pip]
+    wait(1m)
+    ann.send(Server.lobby.remove_house_busker(id, :pip))
+    expect ann.send(Server.lobby.show(id)).house.is_empty()
+  })
+}
+
 test "house buskers play a whole day" {
   play(() => {
     (id, people) = gathered(["ann"])

@@ -74,6 +74,10 @@ pub fn State.day_in_play(self, corner_id: Str) -> Day? {
   if latest.game.is_over() { none } else { latest }
 }
 
+pub fn State.is_playing(self, corner_id: Str, player: Player) -> Bool {
+  @day_in_play(corner_id) is some(day) and day.seats.any(seat => seat.player == player)
+}
+
 pub const database = saved_state.Database<State>.new()
 
 // Users sign in with an email address that they've shown is theirs. Their session is in a cookie.
@@ -166,5 +170,11 @@ pub State is saved_state.Stored {
       day_rules.seats_and_deals(before, after),
     )
     proved require kept_seats
+
+    kept_players = tx.keeps_rule(
+      "nobody who is playing goes until the day is over",
+      corner_rules.keep_their_players(before, after),
+    )
+    proved require kept_players
   }
 }
