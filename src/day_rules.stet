@@ -1,6 +1,8 @@
 // How a saved day may change. `State.rules` holds every change to these, whichever mutation or job
-// made it. They're about who acts and when, since game.stet proves what a move does to the coins.
+// made it. game.stet proves that the coins agree with the turns that a game records.
+import ../share/street
 import ./day { Day }
+import ./game { Game }
 import ./state { State }
 
 // The `user_id` of a change that the server's own job makes.
@@ -42,6 +44,27 @@ pub fn moves_in_turn(before: State, after: State, user_id: Str, time: Moment) ->
     is_one_move = not was.game.is_over() and now.game.turns.size == was.game.turns.size + 1
     is_one_move and may_move(was, user_id, time) and now.turn_began == time
   })
+}
+
+// Without this, a change could swap a day's game for any other that's one turn longer.
+pub fn follows_the_record(before: State, after: State) -> Bool {
+  all_edits(before, after, (was, now) => now.game == was.game or is_one_turn_on(was.game, now.game))
+}
+
+fn is_one_turn_on(was: Game, now: Game) -> Bool {
+  turn = now.turns.last() else return false
+  if now.turns[..now.turns.size - 1] != was.turns { return false }
+  match turn.outcome {
+    :performed(act, effect) => effect == street.effect_of(act, was.people)
+      and now.people.size >= was.people.size
+      and (every i, person in was.people { now.people[i] == person.after_act(act) })
+      and (every i in was.people.size..now.people.size { now.people[i].place is :in_line })
+    :collected(hat) => hat.crowd.coins > 0
+      and hat.crowd.coins == street.coins_in_ring(was.people)
+      and hat.crowd.people == was.people.count(person => person.place is :in_ring(_))
+      and hat.partner == was.partner_of(turn.seat)
+      and now.people == was.people.map(person => person.after_hat())
+  }
 }
 
 // A break cuts a turn to three seconds, so whoever could give someone one could take their turns.

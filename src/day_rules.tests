@@ -3,7 +3,7 @@ import server/private_rows { Private }
 import server/saved_state
 import ../share/street { Act }
 import ./day { DayKey, Player, Seat }
-import ./game { Game, Seats, played }
+import ./game { Arrival, Game, Seats, magic_fans, played }
 import ./hand { Hand }
 import ./state { Corner }
 
@@ -255,4 +255,17 @@ test "nobody who is playing goes until the day is over" {
     db.days.remove(first_day)
     _ = db.hands.remove_range(:under("corner"))
   }) == rule
+}
+
+test "a move does just what its record says, and leaves the earlier ones alone" {
+  rule = "a move does just what its record says, and leaves the earlier ones alone"
+  expect broken_by_move(played([:music]), played([:juggling, :magic]), "bo") == rule
+  expect broken_by_move(played([:music]), collected([:juggling]), "bo") == rule
+  expect broken_by_move(played([]), collected([]), "ann") == rule  // The ring is empty.
+
+  // These have the same turns so far, but other people have slipped into the line.
+  var richer = played([])
+  richer.perform(:music, [Arrival { favorite: :magic, purse: 9 }; 6])
+  if each(true, false) { richer.perform(:juggling, magic_fans) } else { richer.pass_hat() }
+  expect broken_by_move(played([:music]), richer, "bo") == rule
 }

@@ -8,7 +8,7 @@ const opening_line: [Arrival; line_length] = [
   fan(:magic, 3),
 ]
 
-const magic_fans: [Arrival; line_length] = [fan(:magic, 1); line_length]
+pub const magic_fans: [Arrival; line_length] = [fan(:magic, 1); line_length]
 
 fn sample_game(seats: Seats = 3, rounds: Rounds = 3) -> Game { Game(seats, rounds, opening_line) }
 

@@ -176,5 +176,11 @@ pub State is saved_state.Stored {
       corner_rules.keep_their_players(before, after),
     )
     proved require kept_players
+
+    kept_record = tx.keeps_rule(
+      "a move does just what its record says, and leaves the earlier ones alone",
+      day_rules.follows_the_record(before, after),
+    )
+    proved require kept_record
   }
 }
