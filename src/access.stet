@@ -43,6 +43,8 @@ pub fn remarks(db: State, user: User, id: Str) -> List<(Text, Remark)> {
 
 // Everyone on a corner may watch its days.
 pub fn day(db: State, user: User, id: Str, number: Int) -> Day {
+  claim if succeeds { identical(db.days.row((id, number)), some(result)) }
+
   _ = corner(db, user, id)
   db.days.get((id, number)) else fail calls.not_found("That corner has had no such day.")
 }
@@ -57,8 +59,10 @@ pub fn days(db: State, user: User, id: Str) -> List<(Int, Day)> {
 // played, so that a screen that's out of date can't make a move on a street that it hasn't shown.
 pub fn day_to_play(db: State, user: User, id: Str, number: Int, turn: Int) -> Day {
   claim if succeeds {
-    result.is_turn_of(user.id) and result.game.turns.size == turn
+    not result.game.is_over() and result.is_turn_of(user.id) and result.game.turns.size == turn
   }
+
+  claim if succeeds { identical(db.days.row((id, number)), some(result)) }
 
   found = day(db, user, id, number)
   if found.game.is_over() { fail calls.invalid("The day is over.") }
@@ -84,5 +88,5 @@ pub fn overdue_hand(db: State, key: DayKey, now: Moment) -> Hand? {
   waiting = try db.days.get(key)
   if not waiting.is_overdue(now) { return none }
   stored = try db.hands.get((key.0, waiting.game.current_seat()))
-  try stored.read(private_rows.read_as(stored.owner))
+  try stored.read(private_rows.read_as(waiting.current().player.owner()))
 }

@@ -1,8 +1,10 @@
 // How a saved day may change. `State.rules` holds every change to these, whichever mutation or job
 // made it. game.stet proves that the coins agree with the turns that a game records.
+import server/private_rows
 import ../share/street
 import ./day { Day }
 import ./game { Game }
+import ./hand { Hand, keeps_the_rest }
 import ./state { State }
 
 // The `user_id` of a change that the server's own job makes.
@@ -119,8 +121,29 @@ pub fn changes_hands_in_turn(before: State, after: State, user_id: Str, time: Mo
   after.hands.all_changes(before.hands, ((corner_id, seat), was, now) => {
     day = before.day_in_play(corner_id) else return true
     if not after.corners.has(corner_id) { return true }
-    seat == day.game.current_seat() and now?.owner == was?.owner and may_move(day, user_id, time)
+    seat == day.game.current_seat()
+      and now?.owner == was?.owner
+      and may_move(day, user_id, time)
+      and after.days.get((corner_id, before.days_started(corner_id))) is some(moved)
+      and moved.game != day.game
   })
+}
+
+pub fn plays_from_the_hand(before: State, after: State) -> Bool {
+  after.days.all_changes(before.days, ((corner_id, _), old_day, new_day) => {
+    (some(was), some(now)) = (old_day, new_day) else return true
+    if now.game == was.game { return true }
+    held = current_hand(before, corner_id, was) else return false
+    kept = current_hand(after, corner_id, was) else return false
+    some(:performed(act, _)) = now.game.turns.last()?.outcome else return kept == held
+    held.cards.has(act) and keeps_the_rest(held, kept, act)
+  })
+}
+
+// Returns none unless the current seat's hand is its player's own.
+pub fn current_hand(db: State, corner_id: Str, day: Day) -> Hand? {
+  stored = try db.hands.get((corner_id, day.game.current_seat()))
+  try stored.read(private_rows.read_as(day.current().player.owner()))
 }
 
 fn may_move(day: Day, user_id: Str, time: Moment) -> Bool {

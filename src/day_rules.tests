@@ -25,7 +25,9 @@ fn collected(acts: [Act]) -> Game {
   game
 }
 
-fn hand_of(owner: Str, act: Act) -> Private<Hand> { Private(owner, Hand { cards: [act; 3] }) }
+fn hand_of(owner: Str, cards: [Act; 3] = [:juggling, :music, :magic]) -> Private<Hand> {
+  Private(owner, Hand { cards })
+}
 
 fn resting(take day: Day, seat: Int) -> Day {
   day.seats[seat].is_on_break = true
@@ -46,7 +48,7 @@ fn state_of(game: Game?) -> State {
 
   if game is some(so_far) { before.days.put(first_day, day_of(so_far)) }
   for seat, owner in ["ann", "bo", "house pip"] {
-    before.hands.put(("corner", seat), hand_of(owner, :music))
+    before.hands.put(("corner", seat), hand_of(owner))
   }
 
   before
@@ -154,24 +156,47 @@ test "only the host starts a day, and it's kept as long as its corner" {
   expect broken(played([]), "ann", 0s, db => db.days.remove(first_day)) == rule
 }
 
-test "during a day, a hand changes only on its own turn" {
-  rule = "during a day, a hand changes only on its own turn"
-  expect broken(played([]), "ann", 0s, db => db.hands.put(("corner", 0), hand_of("ann", :magic)))
+// Ann makes the first move, which leaves her seat with `hand`.
+fn move_first(edit db: State, now: Game, hand: Private<Hand>) {
+  db.days.put(first_day, day_of(now))
+  db.hands.put(("corner", 0), hand)
+}
+
+test "during a day, a hand changes only with its own move" {
+  rule = "during a day, a hand changes only with its own move"
+  (was, now, next_cards) = (played([]), played([:music]), [Act.juggling, :magic, :magic])
+  expect broken(was, "ann", 0s, db => move_first(edit db, now, hand_of("ann", cards: next_cards)))
     is none
-  expect broken(
-    played([]),
-    each("ann", "bo"),
-    0s,
-    db => db.hands.put(("corner", 1), hand_of("bo", :magic)),
-  ) == rule
-  expect broken(
-    played([]),
-    each("bo", ""),
-    0s,
-    db => db.hands.put(("corner", 0), hand_of("ann", :magic)),
-  ) == rule
-  expect broken(played([]), "ann", 0s, db => db.hands.put(("corner", 0), hand_of("bo", :music)))
+  expect broken(was, "ann", 0s, db => move_first(edit db, now, hand_of("bo", cards: next_cards)))
     == rule
+  expect broken(was, "ann", 0s, db => {
+    move_first(edit db, now, hand_of("ann", cards: next_cards))
+    db.hands.put(("corner", 1), hand_of("bo", cards: next_cards))
+  }) == rule
+
+  // With no move, not even the current busker can change their cards.
+  for seat, owner in ["ann", "bo"] {
+    redrawn = hand_of(owner, cards: next_cards)
+    expect broken(was, each("ann", "bo", ""), 0s, db => db.hands.put(("corner", seat), redrawn))
+      == rule
+  }
+}
+
+test "an act is a card from its busker's hand, and they keep their other cards" {
+  rule = "an act is a card from its busker's hand, and they keep their other cards"
+  (was, now) = (played([]), played([:music]))
+  other_card_gone = hand_of("ann", cards: [:music, :magic, :magic])
+  expect broken(was, "ann", 0s, db => move_first(edit db, now, other_card_gone)) == rule
+
+  var unfit = state_of(was)
+  unfit.hands.put(("corner", 0), each(hand_of("ann", cards: [:magic; 3]), hand_of("bo")))
+  expect broken_from(unfit, "ann", 0s, db => db.days.put(first_day, day_of(now))) == rule
+
+  // Passing the hat draws no card.
+  expect broken(now, "bo", 0s, db => {
+    db.days.put(first_day, day_of(collected([:music])))
+    db.hands.put(("corner", 1), hand_of("bo", cards: [:juggling, :music, :music]))
+  }) == rule
 }
 
 test "a break is its busker's choice, unless they've run out of time" {
@@ -205,9 +230,7 @@ fn seat_all(edit db: State, players: [Player]) {
   seats = players.map(player => Seat { player })
   game = played([], seats: Seats(seats.size))
   db.days.put(first_day, Day { seats, pace: :easy, game, turn_began: Moment.epoch() })
-  for at, player in players {
-    db.hands.put(("corner", at), hand_of(player.owner(), :magic))
-  }
+  for at, player in players { db.hands.put(("corner", at), hand_of(player.owner())) }
 }
 
 test "a new day seats each of its corner's buskers, with a hand of their own" {
@@ -229,7 +252,7 @@ test "a new day seats each of its corner's buskers, with a hand of their own" {
 
   expect broken(none, "ann", 0s, db => {
     seat_all(edit db, [ann, bo, pip])
-    db.hands.put(("corner", each(1, 2)), hand_of("ann", :magic))
+    db.hands.put(("corner", each(1, 2)), hand_of("ann"))
   }) == rule
 
   expect broken(none, "ann", 0s, db => {

@@ -6,8 +6,9 @@ import ../share/street
 import ../share/turn { Move }
 import ./access
 import ./day { Day, DayKey, Player, Seat }
+import ./day_rules
 import ./game { Game, Rounds, Seats }
-import ./hand { Hand }
+import ./hand { Hand, keeps_the_rest }
 import ./luck
 import ./state { Corner, State }
 
@@ -48,6 +49,9 @@ fn deal(edit db: State, edit tx: Tx, id: Str, seats: [Seat]) {
   _ = db.hands.remove_range(:under(id))
   for number, seat in seats {
     invariant every at in 0..number { db.hands.row((id, at))?.owner == seats[at].player.owner() }
+    invariant every key: (Text, Int) {
+      key.0 == id or identical(db.hands.row(key), (old db).hands.row(key))
+    }
 
     hand = Hand { cards: [luck.card(edit tx), luck.card(edit tx), luck.card(edit tx)] }
     db.hands.put((id, number), Private(seat.player.owner(), hand))
@@ -68,7 +72,9 @@ export mutation take_turn(
   seat = day.game.current_seat()
   hand = access.own_hand(db, user, id, seat) else panic("every seat is dealt a hand")
   if refusal(move, hand, day.game) is some(reason) { fail calls.invalid(reason) }
+  spec seated = day.seats
   day.seats[seat].is_on_break = false
+  prove every at, was in seated { day.seats[at].player == was.player }
   make_move(edit db, edit tx, (id, number), day, hand, move)
 }
 
@@ -82,12 +88,28 @@ fn refusal(move: Move, hand: Hand, game: Game) -> Str? {
   }
 }
 
-// Makes the current seat's move, and saves the day. `hand` is that seat's.
+// Makes the current seat's move, and saves the day.
 pub fn make_move(edit db: State, edit tx: Tx, key: DayKey, take day: Day, hand: Hand, move: Move) {
+  require key.1 == db.days_started(key.0)  // The hands are the latest day's.
+  proved require day_rules.current_hand(db, key.0, day) == hand
   proved require match move {
     :perform(act) => hand.cards.has(act)
     :pass_hat => street.coins_in_ring(day.game.people) > 0
   }
+
+  claim match move {
+    :perform(act) =>
+      day_rules.current_hand(db, key.0, old day) is some(next) and keeps_the_rest(hand, next, act)
+    :pass_hat => identical(db.hands, old db.hands)
+  }
+
+  claim db.days.differs_only_at(old db.days, key)
+  claim db.days.row(key) is some(saved)
+    and identical(saved.seats, old day.seats)
+    and saved.pace == old day.pace
+    and saved.game.rounds == old day.game.rounds
+    and saved.turn_began == tx.now
+  claim has_played(db, key, old day.game.turns.size, move)
 
   var game = day.game
   match move {
@@ -100,4 +122,14 @@ pub fn make_move(edit db: State, edit tx: Tx, key: DayKey, take day: Day, hand: 
   }
 
   db.days.put(key, Day { ..day, game, turn_began: tx.now })
+}
+
+// Whether the saved day's latest turn is `move`, and comes after `earlier` others.
+spec fn has_played(db: State, key: DayKey, earlier: Int, move: Move) -> Bool {
+  saved = db.days.row(key) else return false
+  latest = saved.game.turns.last() else return false
+  saved.game.turns.size == earlier + 1 and match latest.outcome {
+    :performed(act, _) => move == :perform(act)
+    :collected(_) => move is :pass_hat
+  }
 }

@@ -19,8 +19,13 @@ import ./secrecy
 import ./stand_in
 import ./state { database }
 
-// A hand is seen only by its owner, and by the job that plays for them.
-claim never uses private_rows.read_as except [access.own_hand, access.overdue_hand]
+// A hand is seen only by its owner, by the job that plays for them, and by the store's rules.
+claim never uses private_rows.read_as except [
+  access.own_hand,
+  access.overdue_hand,
+  state.State.rules,
+]
+
 claim never uses access.overdue_hand except [stand_in.take_turns]
 
 fn main() {

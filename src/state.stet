@@ -118,10 +118,6 @@ pub State is saved_state.Stored {
       "people speak only for themselves, on their own corners",
       corner_rules.speaks_for_self(before, after, tx.user_id),
     )
-    tx.guard_rule(
-      "during a day, a hand changes only on its own turn",
-      day_rules.changes_hands_in_turn(before, after, tx.user_id, tx.now),
-    )
 
     kept_corners = tx.keeps_rule(
       "only its host can change a corner, though anyone can come or go",
@@ -182,5 +178,17 @@ pub State is saved_state.Stored {
       day_rules.follows_the_record(before, after),
     )
     proved require kept_record
+
+    kept_hands = tx.keeps_rule(
+      "during a day, a hand changes only with its own move",
+      day_rules.changes_hands_in_turn(before, after, tx.user_id, tx.now),
+    )
+    proved require kept_hands
+
+    kept_cards = tx.keeps_rule(
+      "an act is a card from its busker's hand, and they keep their other cards",
+      day_rules.plays_from_the_hand(before, after),
+    )
+    proved require kept_cards
   }
 }
