@@ -14,6 +14,16 @@ import ./state { Corner, State }
 
 // Returns the new day's number.
 export mutation start(user: User, edit db: State, edit tx: Tx, id: Text) -> Int {
+  claim succeeds
+    == ((old db).corners.row(id) is some(saved)
+      and saved.people.has(user.id)
+      and saved.host_id == user.id
+      and 2 <= saved.busker_count() <= 6
+      and (old db).day_in_play(id) is none)
+  claim if succeeds {
+    (old db).days.row((id, result)) is none and db.days.row((id, result)) is not none
+  }
+
   corner = access.hosted_corner(db, user, id)
   if db.day_in_play(id) is not none { fail calls.invalid("A day has already started.") }
   seats = shuffled_seats(corner, edit tx)
@@ -68,6 +78,11 @@ export mutation take_turn(
   turn: Int,
   move: Move,
 ) {
+  // A fair move is never refused, and what's saved is the move that was asked for.
+  claim succeeds == is_fair(old db, user, (id, number), turn, move)
+  claim if succeeds { has_played(db, (id, number), turn, move) }
+  claim if succeeds { db.days.differs_only_at(old db.days, (id, number)) }
+
   var day = access.day_to_play(db, user, id, number, turn)
   seat = day.game.current_seat()
   hand = access.own_hand(db, user, id, seat) else panic("every seat is dealt a hand")
@@ -76,6 +91,17 @@ export mutation take_turn(
   day.seats[seat].is_on_break = false
   prove every at, was in seated { day.seats[at].player == was.player }
   make_move(edit db, edit tx, (id, number), day, hand, move)
+}
+
+spec fn is_fair(db: State, user: User, key: DayKey, turn: Int, move: Move) -> Bool {
+  (some(corner), some(day)) = (db.corners.row(key.0), db.days.row(key)) else return false
+  corner.people.has(user.id)
+    and day.is_turn_of(user.id)
+    and day.game.turns.size == turn
+    and match move {
+      :perform(act) => day_rules.current_hand(db, key.0, day) is some(hand) and hand.cards.has(act)
+      :pass_hat => street.coins_in_ring(day.game.people) > 0
+    }
 }
 
 // Says why the current busker can't make `move`, or returns none if they can.

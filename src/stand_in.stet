@@ -9,6 +9,12 @@ import ./state { database, State }
 import ./strategy
 
 export mutation set_on_break(user: User, edit db: State, id: Text, number: Int, is_on_break: Bool) {
+  claim if succeeds {
+    db.days.row((id, number)) is some(saved)
+      and saved.seat_of(user.id) is some(own)
+      and saved.seats[own].is_on_break == is_on_break
+  }
+
   var day = access.day(db, user, id, number)
   seat = day.seat_of(user.id) else fail calls.forbidden("You're only watching this day.")
   if day.game.is_over() { fail calls.invalid("The day is over.") }
