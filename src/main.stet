@@ -13,6 +13,8 @@ import server/http
 import server/private_rows
 import server/saved_state
 import ./access
+import ./board
+import ./days
 import ./people
 import ./routes
 import ./secrecy
@@ -26,6 +28,7 @@ claim never uses private_rows.read_as except [
   state.State.rules,
 ]
 
+claim never uses access.own_hand except [board.show, days.take_turn]
 claim never uses access.overdue_hand except [stand_in.take_turns]
 
 fn main() {
