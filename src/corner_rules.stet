@@ -5,8 +5,25 @@ import ./state { Corner, State }
 pub fn are_well_formed(before: State, after: State) -> Bool {
   after.corners.all_changes(before.corners, (_, _, changed) => {
     corner = changed else return true
-    corner.people.has(corner.host_id) and corner.busker_count() <= max_buskers
+    is_well_formed(corner)
   })
+}
+
+pub spec fn all_are_well_formed(db: State) -> Bool {
+  every id: Text { if db.corners.row(id) is some(corner) { is_well_formed(corner) } }
+}
+
+pub proof fn a_new_server_is_well_formed() { claim all_are_well_formed(State {}) }
+
+fn is_well_formed(corner: Corner) -> Bool {
+  corner.people.has(corner.host_id)
+    and corner.busker_count() <= max_buskers
+    and has_no_repeats(corner.people)
+    and has_no_repeats(corner.house)
+}
+
+fn has_no_repeats<T: Equal>(items: [T]) -> Bool {
+  every later in 0..items.size { every earlier in 0..later { items[earlier] != items[later] } }
 }
 
 pub fn host_decides(before: State, after: State, user_id: Str) -> Bool {

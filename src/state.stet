@@ -106,18 +106,25 @@ pub State is saved_state.Stored {
       "only staff can set someone else's name",
       only_own_name or tx.role >= Role.staff.rank(),
     )
-    tx.guard_rule(
-      "a corner has its host on it, and isn't overfull",
-      corner_rules.are_well_formed(before, after),
-    )
-    tx.guard_rule(
+
+    // `invariants` guards this, and here it's proved that no change runs into that guard.
+    if not tx.skips_proof {
+      proved require if corner_rules.all_are_well_formed(before) {
+        corner_rules.all_are_well_formed(after)
+      }
+    }
+
+    kept_closings = tx.keeps_rule(
       "a corner that's closed leaves nothing behind",
       corner_rules.leave_nothing_behind(before, after),
     )
-    tx.guard_rule(
+    proved require kept_closings
+
+    kept_remarks = tx.keeps_rule(
       "people speak only for themselves, on their own corners",
       corner_rules.speaks_for_self(before, after, tx.user_id),
     )
+    proved require kept_remarks
 
     kept_corners = tx.keeps_rule(
       "only its host can change a corner, though anyone can come or go",
@@ -190,5 +197,16 @@ pub State is saved_state.Stored {
       day_rules.plays_from_the_hand(before, after),
     )
     proved require kept_cards
+  }
+
+  // This runs after every change too, and on all the rows when a new build first starts.
+  fn invariants(before: State, after: State, edit checks: saved_state.Checks) {
+    checks.guard_rule(
+      "a corner has its host on it, has nobody twice, and isn't overfull",
+      corner_rules.are_well_formed(before, after),
+    )
+    proved require if corner_rules.all_are_well_formed(before) and checks.have_passed() {
+      corner_rules.all_are_well_formed(after)
+    }
   }
 }

@@ -26,7 +26,7 @@ fn may_save(user_id: Str, corner: Corner) -> Bool {
   is_allowed(user_id, current => current.corners.put("1", corner))
 }
 
-test "a corner has its host on it, and isn't overfull" {
+test "a corner has its host on it, has nobody twice, and isn't overfull" {
   expect may_save("ann", Corner { ..anns_corner(), people: ["ann", "b", "c", "d", "e", "f"] })
   expect not may_save("ann", Corner {
     ..anns_corner(),
@@ -40,6 +40,8 @@ test "a corner has its host on it, and isn't overfull" {
   })
 
   expect not may_save("ann", Corner { ..anns_corner(), people: ["bo"] })
+  expect not may_save("bo", Corner { ..anns_corner(), people: ["ann", "bo", "bo"] })
+  expect not may_save("ann", Corner { ..anns_corner(), house: [:pip, :zora, :pip] })
 }
 
 test "only its host can change a corner, though anyone can come or go" {
