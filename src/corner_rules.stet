@@ -10,7 +10,9 @@ pub fn are_well_formed(before: State, after: State) -> Bool {
 }
 
 pub spec fn all_are_well_formed(db: State) -> Bool {
-  every id: Text { if db.corners.row(id) is some(corner) { is_well_formed(corner) } }
+  every id: Text {
+    if db.corners.row(id) is some(corner) { is_well_formed(corner) }
+  }
 }
 
 pub proof fn a_new_server_is_well_formed() { claim all_are_well_formed(State {}) }
@@ -23,7 +25,9 @@ fn is_well_formed(corner: Corner) -> Bool {
 }
 
 fn has_no_repeats<T: Equal>(items: [T]) -> Bool {
-  every later in 0..items.size { every earlier in 0..later { items[earlier] != items[later] } }
+  every later in 0..items.size {
+    every earlier in 0..later { items[earlier] != items[later] }
+  }
 }
 
 pub fn host_decides(before: State, after: State, user_id: Str) -> Bool {
@@ -36,6 +40,25 @@ pub fn host_decides(before: State, after: State, user_id: Str) -> Bool {
 fn only_comes_or_goes(was: Corner, now: Corner, person_id: Str) -> Bool {
   now == Corner { ..was, people: now.people }
     and now.people.filter(id => id != person_id) == was.people.filter(id => id != person_id)
+}
+
+// `host_decides` lets a host make any change, so the next two limit what they can do to others.
+pub fn people_choose_to_come(before: State, after: State, user_id: Str) -> Bool {
+  after.corners.all_changes(before.corners, (_, was, changed) => {
+    now = changed else return true
+    now.people.all(id => id == user_id or (was is some(earlier) and earlier.people.has(id)))
+  })
+}
+
+pub fn people_go_fairly(before: State, after: State, user_id: Str) -> Bool {
+  after.corners.all_changes(before.corners, (_, old_corner, new_corner) => {
+    was = old_corner else return true
+    now = new_corner else return was.people.all(id => id == user_id)
+    nobody_is_removed = was.people.all(id => id == user_id or now.people.has(id))
+    longest_there = was.people.first_where(id => id != user_id)
+    is_handed_on = not now.people.has(user_id) and now.host_id == longest_there
+    (nobody_is_removed or now.code != was.code) and (now.host_id == was.host_id or is_handed_on)
+  })
 }
 
 // A corner that closes takes its house buskers with it.

@@ -111,6 +111,8 @@ fn close(edit db: State, id: Str) {
 }
 
 fn unused_code(db: State, edit tx: Tx) -> Text {
+  claim every id: Text { db.corners.row(id)?.code != result }
+
   loop {
     code = luck.invitation_code(edit tx)
     if db.corners.find(it => it.code, code) is none { return code }

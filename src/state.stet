@@ -40,6 +40,8 @@ pub data CornerIndexes { person: store.Index<Text>, code: store.Index<Text> }
 
 pub CornerIndexes is store.Indexes<Text, Corner> {
   fn add_keys(edit self, _id: Text, corner: Corner) {
+    claim @code.has(corner.code)
+
     @code.add_unique(corner.code)
     for person_id in corner.people { @person.add(person_id) }
   }
@@ -197,6 +199,18 @@ pub State is saved_state.Stored {
       day_rules.plays_from_the_hand(before, after),
     )
     proved require kept_cards
+
+    kept_arrivals = tx.keeps_rule(
+      "only you can put yourself on a corner",
+      corner_rules.people_choose_to_come(before, after, tx.user_id),
+    )
+    proved require kept_arrivals
+
+    kept_departures = tx.keeps_rule(
+      "a removal changes the code, and a host who leaves hands on to whoever came first",
+      corner_rules.people_go_fairly(before, after, tx.user_id),
+    )
+    proved require kept_departures
   }
 
   // This runs after every change too, and on all the rows when a new build first starts.

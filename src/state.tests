@@ -5,15 +5,23 @@ fn anns_corner() -> Corner {
   Corner { name: "Market Square", code: "MARKET22", host_id: "ann", people: ["ann", "bo"] }
 }
 
-// Returns whether the rules let `user_id` make this edit, starting from a State in which Ann
-// hosts a corner that Bo is on.
-fn is_allowed(user_id: Str, role: Int = 0, make_edit: fn(edit State)) -> Bool {
+// Returns the name of the rule that stops `user_id` from making this edit, starting from a State
+// whose only corner is `corner`.
+fn broken(corner: Corner, user_id: Str, role: Int = 0, make_edit: fn(edit State)) -> Text? {
   var before = State {}
-  before.corners.insert("1", anns_corner())
+  before.corners.insert("1", corner)
   var after = copy before, tx = saved_state.fake_tx(user_id, Moment.epoch(), role)
   make_edit(edit after)
   saved_state.run_rules(before, after, edit tx)
-  tx.broken_rule is none  // It's an Error, whose text() is the rule's message, or else its name.
+  tx.broken_rule.map(error => "{error.text()}")
+}
+
+fn is_allowed(user_id: Str, role: Int = 0, make_edit: fn(edit State)) -> Bool {
+  broken(anns_corner(), user_id, role: role, make_edit) is none
+}
+
+fn broken_by_saving(was: Corner, now: Corner, user_id: Str) -> Text? {
+  broken(was, user_id, current => current.corners.put("1", now))
 }
 
 test "only staff can set someone else's name" {
@@ -22,41 +30,35 @@ test "only staff can set someone else's name" {
   expect is_allowed("bo", Role.staff.rank(), current => current.names.put("ann", "Ann"))
 }
 
-fn may_save(user_id: Str, corner: Corner) -> Bool {
-  is_allowed(user_id, current => current.corners.put("1", corner))
-}
+fn broken_by(now: Corner, user_id: Str) -> Text? { broken_by_saving(anns_corner(), now, user_id) }
 
 test "a corner has its host on it, has nobody twice, and isn't overfull" {
-  expect may_save("ann", Corner { ..anns_corner(), people: ["ann", "b", "c", "d", "e", "f"] })
-  expect not may_save("ann", Corner {
-    ..anns_corner(),
-    people: ["ann", "b", "c", "d", "e", "f", "g"],
-  })
+  rule = "a corner has its host on it, has nobody twice, and isn't overfull"
+  five = Corner { ..anns_corner(), people: ["ann", "b", "c", "d", "e"] }
+  six = Corner { ..five, people: five.people + ["f"] }
+  expect broken_by_saving(five, six, "f") is none
+  expect broken_by_saving(six, Corner { ..six, people: six.people + ["g"] }, "g") == rule
+  expect broken_by_saving(five, Corner { ..five, house: [:pip] }, "ann") is none
+  expect broken_by_saving(five, Corner { ..five, house: [:pip, :marlo] }, "ann") == rule
 
-  expect not may_save("ann", Corner {
-    ..anns_corner(),
-    people: ["ann", "b", "c", "d"],
-    house: [:pip, :marlo, :zora],
-  })
-
-  expect not may_save("ann", Corner { ..anns_corner(), people: ["bo"] })
-  expect not may_save("bo", Corner { ..anns_corner(), people: ["ann", "bo", "bo"] })
-  expect not may_save("ann", Corner { ..anns_corner(), house: [:pip, :zora, :pip] })
+  two = anns_corner()
+  expect broken_by_saving(two, Corner { ..two, people: ["bo"] }, "ann") == rule
+  expect broken_by_saving(two, Corner { ..two, people: ["ann", "bo", "bo"] }, "bo") == rule
+  expect broken_by_saving(two, Corner { ..two, house: [:pip, :zora, :pip] }, "ann") == rule
 }
 
 test "only its host can change a corner, though anyone can come or go" {
-  expect may_save("ann", Corner { ..anns_corner(), length: :all_day })
-  expect not may_save("bo", Corner { ..anns_corner(), length: :all_day })
-  expect not may_save("bo", Corner { ..anns_corner(), host_id: "bo" })
-  expect not is_allowed("bo", current => current.corners.remove("1"))
-  expect not is_allowed("bo", current => current.corners.put("2", Corner {
-    ..anns_corner(),
-    code: "ANOTHER2",
-  }))
+  rule = "only its host can change a corner, though anyone can come or go"
+  expect broken_by(Corner { ..anns_corner(), length: :all_day }, "ann") is none
+  expect broken_by(Corner { ..anns_corner(), length: :all_day }, "bo") == rule
+  expect broken_by(Corner { ..anns_corner(), host_id: "bo" }, "bo") == rule
+  expect broken(anns_corner(), "bo", current => current.corners.remove("1")) == rule
+  another = Corner { ..anns_corner(), code: "ANOTHER2" }
+  expect broken(anns_corner(), "bo", current => current.corners.put("2", another)) == rule
 
-  expect may_save("bo", Corner { ..anns_corner(), people: ["ann"] })
-  expect may_save("cy", Corner { ..anns_corner(), people: ["ann", "bo", "cy"] })
-  expect not may_save("cy", Corner { ..anns_corner(), people: ["ann", "cy"] })
+  expect broken_by(Corner { ..anns_corner(), people: ["ann"] }, "bo") is none
+  expect broken_by(Corner { ..anns_corner(), people: ["ann", "bo", "cy"] }, "cy") is none
+  expect broken_by(Corner { ..anns_corner(), people: ["ann", "cy"] }, "cy") == rule
 }
 
 test "people speak only for themselves, on their own corners" {
@@ -77,9 +79,36 @@ test "people speak only for themselves, on their own corners" {
 }
 
 test "a corner that's closed leaves nothing behind" {
-  expect is_allowed("ann", current => current.corners.remove("1"))
-  expect not is_allowed("ann", current => {
+  rule = "a corner that's closed leaves nothing behind"
+  alone = Corner { ..anns_corner(), people: ["ann"] }
+  expect broken(alone, "ann", current => current.corners.remove("1")) is none
+  expect broken(alone, "ann", current => {
     current.corners.remove("1")
-    current.hands.put(("1", 0), Private("ann", Hand { cards: [:music; 3] }))
-  })
+    if each(true, false) {
+      current.hands.put(("1", 0), Private("ann", Hand { cards: [:music; 3] }))
+    } else {
+      current.remarks.put(("1", "a"), Remark { author_id: "ann", text: "Hi" })
+    }
+  }) == rule
+}
+
+test "only you can put yourself on a corner" {
+  rule = "only you can put yourself on a corner"
+  expect broken_by(Corner { ..anns_corner(), people: ["ann", "bo", "cy"] }, "ann") == rule
+  another = Corner { ..anns_corner(), code: "ANOTHER2" }
+  expect broken(anns_corner(), "ann", current => current.corners.put("2", another)) == rule
+}
+
+test "a removal changes the code, and a host who leaves hands on to whoever came first" {
+  rule = "a removal changes the code, and a host who leaves hands on to whoever came first"
+  was = Corner { ..anns_corner(), people: ["ann", "bo", "cy"] }
+  without_bo = Corner { ..was, people: ["ann", "cy"] }
+  expect broken_by_saving(was, Corner { ..without_bo, code: "ANOTHER2" }, "ann") is none
+  expect broken_by_saving(was, without_bo, "ann") == rule
+  expect broken(was, "ann", current => current.corners.remove("1")) == rule
+
+  without_ann = Corner { ..was, people: ["bo", "cy"] }
+  expect broken_by_saving(was, Corner { ..without_ann, host_id: "bo" }, "ann") is none
+  expect broken_by_saving(was, Corner { ..without_ann, host_id: "cy" }, "ann") == rule
+  expect broken_by_saving(was, Corner { ..was, host_id: "bo" }, "ann") == rule
 }
