@@ -1,10 +1,15 @@
 import test_tabs { css }
+import server/backend { fake_user }
 import server/scenarios { becomes_true, wait }
+import ../share/street { Purse }
 import ./account { joined }
 import ./board { open_tabs }
+import ./day { Player, Seat }
 import ./days { Scene, started }
+import ./game { Arrival, Game }
 import ./main { play }
 import ./stand_in
+import ./state { Corner }
 
 with scenarios, test_tabs
 
@@ -51,6 +56,43 @@ test "the league adds up the finished days, and counts a tie as a win for each" 
     expect cells[4..7] == ["Day 1", winners.join(", "), "{best}"]
     expect joined("di").send(Server.history.show(scene.id)) fails e and e.kind is :not_found
   })
+}
+
+// In this day's one round, the first seat draws six people who each have `purse`, the second
+// collects, and the third performs to nobody. So the first two tie, with 3 purses each.
+fn short_day(players: [Player], purse: Purse, ended: Moment) -> Day {
+  fans = [Arrival { favorite: :music, purse }; 6]
+  var game = Game(3, 1, fans)
+  game.perform(:music, fans)
+  game.pass_hat()
+  game.perform(:magic, fans)
+  Day { seats: players.map(player => Seat { player }), pace: :easy, game, turn_began: ended }
+}
+
+test "the league ranks by wins and then by coins, and keeps two people of one name apart" {
+  var db = State {}
+  for (id, name) in [("a", "Sam"), ("b", "Sam"), ("c", "Cy")] { db.names.put(id, name) }
+  db.corners.put("pier", Corner { name: "Pier", code: "PIERPIER", host_id: "a", people: ["a"] })
+  (a, b, c) = (Player.person("a"), Player.person("b"), Player.person("c"))
+  (pip, midnight) = (Player.house(:pip), Moment.epoch())
+  db.days.put(("pier", 1), short_day([a, b, c], 1, midnight + 1h))
+  db.days.put(("pier", 2), short_day([pip, a, c], 2, midnight + 2h))
+  db.days.put(("pier", 3), short_day([c, b, a], 9, midnight + 3h))
+  db.days.put(("quay", 1), short_day([a, c, pip], 5, midnight + 4h))
+
+  history = show(fake_user("a"), db, "pier")
+  expect history.records == [
+    Record { id: "b", name: "Sam", days: 2, wins: 2, coins: 30 },
+    Record { id: "a", name: "Sam", days: 3, wins: 2, coins: 9 },
+    Record { id: "c", name: "Cy", days: 3, wins: 1, coins: 27 },
+    Record { id: "house pip", name: "Penny Pip", days: 1, wins: 1, coins: 6 },
+  ]
+
+  expect history.days == [
+    PastDay { number: 3, ended: midnight + 3h, winners: "Cy, Sam", coins: 27 },
+    PastDay { number: 2, ended: midnight + 2h, winners: "Penny Pip, Sam", coins: 6 },
+    PastDay { number: 1, ended: midnight + 1h, winners: "Sam, Sam", coins: 3 },
+  ]
 }
 
 test "the host starts another day from the results, and the others follow" {
