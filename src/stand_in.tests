@@ -1,3 +1,4 @@
+import server/saved_state
 import server/scenarios { kill, start, wait }
 import ../share/corner { HouseBusker, Pace }
 import ./account { joined }
@@ -10,6 +11,14 @@ import ./board
 with scenarios
 
 fn breaks(scene: Scene) -> List<Bool> { scene.board().buskers.map(busker => busker.is_on_break) }
+
+// Has the server take each turn that's left in a corner's day, as it falls due.
+pub fn play_out(edit db: State, id: Str) {
+  while db.day_in_play(id)?.due() is some(due) {
+    var tx = saved_state.fake_tx("", due)
+    take_turn(edit db, edit tx, (id, db.days_started(id)))
+  }
+}
 
 test "when time runs out a card is played, and that busker is on a break until they move" {
   play(() => {

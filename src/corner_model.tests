@@ -1,0 +1,170 @@
+// Two corners, side by side with a plain model that's written from NOTES.md. The mutations are
+// called with no server, and after each step, everyone's screens are compared with the model.
+import server/backend { Tx, fake_user }
+import server/saved_state
+import ../share/corner { HouseBusker }
+import ./board
+import ./corners { Invitation }
+import ./days
+import ./lobby
+import ./patter
+import ./stand_in { play_out }
+import ./state { State }
+
+type Name = ann | bo | cy | di | ed
+type Place = pier | quay
+
+// Most steps are only for the host, so there's a way to ask for them, whoever they are by now.
+type Actor = the_host | someone(Name)
+
+type Action =
+  | join
+  | join_with_first_code
+  | leave
+  | remove(Name)
+  | hire(HouseBusker)
+  | dismiss(HouseBusker)
+  | start
+  | say
+  | let_the_day_end
+
+type Steps = List<(Place, Actor, Action)> where it.size <= 40
+
+data Model {
+  id: Text,
+  first_code: Text,
+  people: List<Text>,  // The host is the first.
+  house: List<HouseBusker> = [],
+  playing: List<Text> = [],
+  days: Int = 0,
+  speakers: List<Text> = [],
+  has_removed: Bool = false,
+}
+
+fn Model.buskers(self) -> List<Text> { @people + @house.map(busker => Text(busker.title)) }
+
+// Returns whether the step is allowed.
+fn Model.apply(edit self, name: Str, action: Action) -> Bool {
+  (is_on, is_host, is_full) = (@people.has(name), @people.first() == name, @buskers().size == 6)
+  match action {
+    :join | :join_with_first_code => {
+      if @people.is_empty() or (action is :join_with_first_code and @has_removed) { return false }
+      if is_on { return true }
+      if is_full { return false }
+      @people.push(name)
+    }
+    :leave if is_on and not @playing.has(name) => @people.retain(other => other != name)
+    :remove(other) if is_host and @people[1..].has(other.name) and not @playing.has(other.name) => {
+      @people.retain(person => person != other.name)
+      @has_removed = true
+    }
+    :hire(busker) if is_host and @house.has(busker) => {}
+    :hire(busker) if is_host and not is_full => @house.push(busker)
+    :dismiss(busker) if is_host and not @playing.has(busker.title) =>
+      @house.retain(other => other != busker)
+    :start if is_host and @playing.is_empty() and @buskers().size >= 2 => {
+      @playing = @buskers()
+      @days += 1
+    }
+    :say if is_on => @speakers.push(name)
+    :let_the_day_end => @playing.clear()
+    else => return false
+  }
+
+  true
+}
+
+fn Model.code(self, db: State) -> Text { db.corners.get(@id)?.code else @first_code }
+
+fn Model.send(self, edit db: State, edit tx: Tx, action: Action) {
+  user = fake_user(tx.user_id)
+  match action {
+    :join => _ = corners.join(user, edit db, @code(db))
+    :join_with_first_code => _ = corners.join(user, edit db, @first_code)
+    :leave => corners.leave(user, edit db, @id)
+    :remove(other) => corners.remove_person(user, edit db, edit tx, @id, other.name)
+    :hire(busker) => lobby.add_house_busker(user, edit db, @id, busker)
+    :dismiss(busker) => lobby.remove_house_busker(user, edit db, @id, busker)
+    :start => _ = days.start(user, edit db, edit tx, @id)
+    :say => patter.say(user, edit db, edit tx, @id, "Hello")
+    :let_the_day_end => play_out(edit db, @id)
+  }
+}
+
+fn Model.check(self, db: State, name: Str) {
+  user = fake_user(name)
+  listed = corners.mine(user, db).first_where(corner => corner.id == @id)
+  if @people.is_empty() {
+    expect listed is none and corners.invitation(user, db, @first_code) fails _
+    return
+  }
+
+  expect corners.invitation(user, db, @code(db)) == Invitation {
+    name: "A corner",
+    host: @people[0],
+    buskers: @buskers().size,
+    is_full: @buskers().size == 6,
+    joined_id: if @people.has(name) { @id } else { none },
+  }
+
+  if not @people.has(name) {
+    expect listed is none
+    expect lobby.show(user, db, @id) fails _
+    return
+  }
+
+  expect listed is some(mine) and mine.buskers == @buskers() and mine.days_started == @days
+  expect (listed?.activity == :between_days) == @playing.is_empty()
+  shown = lobby.show(user, db, @id)
+  expect shown.people.map(person => (copy person.name, person.is_host, person.is_you))
+    == @people.map(person => (copy person, person == @people[0], person == name))
+  expect shown.house == @house and shown.is_host == (name == @people[0])
+  expect shown.days_started == @days and shown.is_day_in_play == not @playing.is_empty()
+  expect patter.list(user, db, @id).map(said => (copy said.name, said.is_yours))
+    == @speakers.map(speaker => (copy speaker, speaker == name))
+  if not @playing.is_empty() { @check_board(db, name) }
+}
+
+fn Model.check_board(self, db: State, name: Str) {
+  day = board.show(fake_user(name), db, @id, @days)
+  expect day.buskers.map(busker => copy busker.name).sorted() == @playing.sorted()
+  expect day.buskers.all(busker => busker.is_house == (Name.from_name(busker.name) is none))
+  expect day.my_seat == day.buskers.find_where(busker => busker.name == name)
+  expect day.my_cards.size == if @playing.has(name) { 3 } else { 0 }
+}
+
+// The first of `names` opens a corner, and the others join it.
+fn opened(edit db: State, names: [Text]) -> Model {
+  var tx = saved_state.fake_tx(names[0], Moment.epoch() + 1ms * db.corners.size())  // for a new id
+  id = corners.open(fake_user(names[0]), edit db, edit tx, "A corner")
+  code = lobby.show(fake_user(names[0]), db, id).code
+  for name in names[1..] { _ = corners.join(fake_user(name), edit db, code) }
+  Model { id, first_code: code, people: names }
+}
+
+test "two corners go as the plain model does" (steps: Steps) {
+  var db = State {}
+  for name in Name.all { db.names.put(name.name, name.name) }
+  var models = [opened(edit db, ["ann", "bo", "cy", "di"]), opened(edit db, ["bo", "ann"])]
+  for number, (place, actor, action) in steps {
+    edit model = models[Int(place)]
+    name: Text = match actor {
+      :the_host => model.people.first() else "ann"
+      :someone(person) => person.name
+    }
+
+    var after = copy db, tx = saved_state.fake_tx(name, Moment.epoch() + 1s * (number + 1))
+    if model.apply(name, action) {
+      model.send(edit after, edit tx, action)
+      if action is not :let_the_day_end { saved_state.run_rules(db, after, edit tx) }
+      expect tx.broken_rule is none
+      db = after
+    } else {
+      expect model.send(edit after, edit tx, action) fails _
+    }
+
+    for corner in models {
+      for viewer in Name.all { corner.check(db, viewer.name) }
+    }
+  }
+}
