@@ -5,6 +5,7 @@ import server/scenarios { becomes_true, wait }
 import ./corners { gathered }
 import ./days { Scene, started }
 import ./main { play }
+import ./stand_in
 
 with scenarios, test_tabs
 
@@ -105,7 +106,13 @@ fn Sheet.check_results(self, tab: BrowserTab, names: [Text]) {
   })
 
   expect tab.texts(css(".results tbody td")).chunks(6).map(cells => cells.join(" ")) == rows
-  expect tab.texts(css(".results h2"))[0].starts_with(names[richest_first[0]])
+  headline = copy tab.texts(css(".results h2"))[0]
+  expect headline.starts_with(names[richest_first[0]])
+  for seat, name in names {
+    is_named = headline.replace(",", "").words().list().has(name)
+    expect is_named == (@coins[seat] == @coins[richest_first[0]])
+  }
+
   summary = copy tab.texts(css(".results hgroup p"))[0]
   expect summary.starts_with("The best takings were {in_coins(@coins[richest_first[0]])}.")
   expect summary.contains("went home with {in_coins(worth(@ring))}") == not @ring.is_empty()
@@ -125,6 +132,10 @@ test "three friends play a whole day, and every screen agrees with the score she
       (seat, next) = (turn % 3, (turn + 1) % 3)
       expect tabs[next].is_visible("It's {names[seat]}'s turn.")
         and tabs[next].is_disabled(css(".hat"))
+      expect tabs[next].count(css(".act-card:disabled")) == 3
+      expect tabs[seat].is_disabled(css(".hat")) == sheet.ring.is_empty()
+      expect tabs[seat].texts(css(".busker strong")).filter(name => name.ends_with("(you)"))
+        == ["{names[seat]} (you)"]
       expect tabs[seat].is_visible("Day 1 · Round {turn / 3 + 1} of 5")
       expect tabs[seat].title().starts_with("Your turn")
         and not tabs[next].title().starts_with("Your")
@@ -207,6 +218,18 @@ test "the clock counts down, and someone who misses it can come back from their 
     expect tab.has_text(css(".prompt"), "Your turn.")
     tab.click("Take a break")
     expect becomes_true(5s, () => scene.board().turns.size == 3)
+  })
+}
+
+test "there's no countdown for a turn that the server is about to take" {
+  play(() => {
+    scene = started(["ann", "bo"])
+    tab = open_tabs(scene)[0]
+    scene.seated[1].send(Server.stand_in.set_on_break(scene.id, 1, true))
+    expect becomes_true(2s, () => tab.count(css(".countdown")) == 1)
+    scene.perform()
+    wait(2s)
+    expect tab.has_text(css(".prompt"), "It's ") and tab.count(css(".countdown")) == 0
   })
 }
 

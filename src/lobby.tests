@@ -68,6 +68,8 @@ test "a friend follows the host's link, signs up, and watches the host set the d
     expect friend.is_checked("All day")
       and friend.is_checked("30 seconds")
       and friend.is_visible("3 of 6")
+    expect friend.texts(css(".choice small"))[..4]
+      == ["3 rounds", "5 rounds", "8 rounds", "12 rounds"]
     expect friend.is_disabled("Morning") and not friend.is_visible("Remove Penny Pip")
   })
 }

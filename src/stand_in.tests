@@ -1,12 +1,16 @@
+import server/private_rows { Private }
 import server/saved_state
 import server/scenarios { kill, start, wait }
 import ../share/corner { HouseBusker, Pace }
 import ./account { joined }
 import ./corners { code_of, gathered }
+import ./day { Day, Seat }
 import ./days { Scene, scene_of, started }
+import ./hand { Hand }
 import ./lobby
 import ./main { play }
 import ./board
+import ./strategy { with_a_crowd }
 
 with scenarios
 
@@ -131,5 +135,29 @@ test "house buskers play a whole day" {
     board = ann.send(Server.board.show(id, 1))
     expect board.turns.size == 20 and board.open_turn is none
     expect board.buskers.sum(busker => busker.coins) > 0
+  })
+}
+
+test "the server plays each house busker in their own manner, three seconds after the last move" {
+  for (busker, coins) in [(HouseBusker.marlo, [7, 8]), (:zora, [0, 0])] {
+    var db = State {}
+    seats: List<Seat> = [Seat { player: :person("ann") }, Seat { player: :house(busker) }]
+    waiting = Day { seats, pace: :easy, game: with_a_crowd(15), turn_began: Moment.epoch() }
+    db.days.put(("pier", 1), waiting)
+    db.hands.put(("pier", 1), Private(seats[1].player.owner(), Hand { cards: [:magic; 3] }))
+    expect waiting.due() == Moment.epoch() + 3s
+
+    var tx = saved_state.fake_tx("", Moment.epoch() + 3s)
+    take_turn(edit db, edit tx, ("pier", 1))
+    expect db.days.get(("pier", 1)) is some(day)
+      and day.game.turns.size == 2
+      and day.game.coins == coins
+  }
+}
+
+test "the page's countdown is given the server's own time" {
+  play(() => {
+    (ann, asked) = (joined("ann"), Clock.now())
+    expect asked - 1ms <= ann.send(Server.stand_in.time()) <= Clock.now()
   })
 }
