@@ -72,10 +72,12 @@ pub fn keep_their_players(before: State, after: State) -> Bool {
   })
 }
 
+// A remark is never rewritten, and only someone on its corner can push it out.
 pub fn speaks_for_self(before: State, after: State, user_id: Str) -> Bool {
-  after.remarks.all_changes(before.remarks, ((corner_id, _), _, now) => {
-    remark = now else return true
-    remark.author_id == user_id
+  after.remarks.all_changes(before.remarks, ((corner_id, _), was, now) => {
+    remark = now else return before.corners.get(corner_id)?.people.has(user_id) == true
+    was is none
+      and remark.author_id == user_id
       and after.corners.get(corner_id) is some(corner)
       and corner.people.has(user_id)
   })

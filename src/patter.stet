@@ -21,6 +21,6 @@ export query list(user: User, db: State, id: Text) -> List<Said> {
 
 export mutation say(user: User, edit db: State, edit tx: Tx, id: Text, text: RemarkText) {
   earlier = access.remarks(db, user, id)
-  if earlier.size >= remarks_kept { db.remarks.remove((id, earlier[0].0)) }
   db.remarks.insert((id, tx.new_id()), Remark { author_id: user.id, text })
+  if earlier.size >= remarks_kept { db.remarks.remove((id, earlier[0].0)) }
 }

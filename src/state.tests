@@ -10,6 +10,10 @@ fn anns_corner() -> Corner {
 fn broken(corner: Corner, user_id: Str, role: Int = 0, make_edit: fn(edit State)) -> Text? {
   var before = State {}
   before.corners.insert("1", corner)
+  broken_from(before, user_id, role: role, make_edit)
+}
+
+fn broken_from(before: State, user_id: Str, role: Int = 0, make_edit: fn(edit State)) -> Text? {
   var after = copy before, tx = saved_state.fake_tx(user_id, Moment.epoch(), role)
   make_edit(edit after)
   saved_state.run_rules(before, after, edit tx)
@@ -76,6 +80,17 @@ test "people speak only for themselves, on their own corners" {
     author_id: "cy",
     text: "Hi",
   }))
+}
+
+test "a remark can't be rewritten, or removed by an outsider" {
+  var before = State {}
+  before.corners.insert("1", anns_corner())
+  before.remarks.insert(("1", "a"), Remark { author_id: "ann", text: "Hi" })
+  rule = "people speak only for themselves, on their own corners"
+  expect broken_from(before, "bo", current => current.remarks.remove(("1", "a"))) is none
+  expect broken_from(before, "cy", current => current.remarks.remove(("1", "a"))) == rule
+  rewritten = Remark { author_id: "bo", text: "Bye" }
+  expect broken_from(before, "bo", current => current.remarks.put(("1", "a"), rewritten)) == rule
 }
 
 test "a corner that's closed leaves nothing behind" {
