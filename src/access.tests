@@ -42,19 +42,22 @@ test "only staff can tell what a member's email address is" with scenarios {
 
 // The outsider is given every word in the scene, including the code, and joining with that is meant
 // to show them the corner.
-test "an outsider can't tell that a day has started on a corner, or what's said there"
+test "no outsider, even an admin, can tell that a day has started on a corner, or what's said there"
     with scenarios {
   set_time_limit(5m)
   two_worlds.run(
     play,
     worlds => {
-      (ann, bo) = (joined("ann"), joined("bo"))
+      (ann, bo, admin) = (joined("ann"), joined("bo"), signed_in("admin"))
       id = ann.send(Server.corners.open("Market Square"))
       ann.send(Server.lobby.add_house_busker(id, :pip))
-      _ = worlds.secretly(owner: ann, outsiders: [bo, anonymous()], () => {
+      _ = worlds.secretly(owner: ann, outsiders: [bo, admin, anonymous()], () => {
         ann.send(Server.patter.say(id, "Just us"))
         ann.post_call(Server.days.start(id))
       })
+
+      removing = Server.corners.remove_person(id, id_of(ann, id, "ann"))
+      for outsider in [copy bo, copy admin] { _ = outsider.post_call(removing) }
     },
     except: ["POST /_calls/corners/join"],
   )

@@ -119,6 +119,26 @@ test "when everyone grabs the hat at once, from two devices each, the crowd pays
   })
 }
 
+test "someone who leaves just as the day starts is either gone or playing" {
+  play(() => {
+    (id, people) = gathered(["ann", "bo", "cy"])
+    simulate(only: [], () => {
+      replies = tasks.map_index(3, i => if i < 2 {
+        people[0].post_call(Server.days.start(id))
+      } else {
+        people[2].post_call(Server.corners.leave(id))
+      })
+
+      expect replies[..2].count(reply => reply.status() == 200) == 1
+      has_left = replies[2].status() == 200
+      expect has_left or replies[2].contains("You're in today's game.")
+      staying: List<Text> = if has_left { ["ann", "bo"] } else { ["ann", "bo", "cy"] }
+      expect people[0].send(Server.lobby.show(id)).people.map(it => it.name) == staying
+      expect people[0].send(Server.board.show(id, 1)).buskers.map(it => it.name).sorted() == staying
+    })
+  })
+}
+
 test "a hat is collected once, even if the server crashes or its disk fails" {
   play(() => {
     scene = started(["ann", "bo"])

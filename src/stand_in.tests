@@ -1,3 +1,4 @@
+import tasks
 import server/private_rows { Private }
 import server/saved_state
 import server/scenarios { kill, start, wait }
@@ -56,6 +57,25 @@ test "a turn lasts as long as the host chose before the day began" {
     expect scene.board().turns.is_empty()
     wait(3s)
     expect scene.board().turns.size == 1
+  })
+}
+
+test "a move that meets its own deadline is played once, by its busker or by the server" {
+  play(() => {
+    scene = started(["ann", "bo"])
+    card = scene.board().my_cards[0]
+    (moving, due) = (scene.move(:perform(card)), scene.board().open_turn?.due else never)
+    early = each(1s, 20ms, 1ms, 0s)
+    wait(due - early - Clock.now())
+    simulate(only: [], () => {
+      replies = tasks.map_index(2, _ => scene.seated[0].post_call(moving))
+      accepted = replies.count(reply => reply.status() == 200)
+      expect if early == 1s { accepted == 1 } else { accepted <= 1 }
+      expect replies.count(reply => reply.contains("That turn has already been played."))
+        == 2 - accepted
+      wait(1s)
+      expect scene.board().turns.size == 1 and breaks(scene) == [accepted == 0, false]
+    })
   })
 }
 
