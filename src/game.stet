@@ -102,8 +102,17 @@ pub fn Game.perform(edit self, act: Act, arrivals: [Arrival; line_length]) {
   effect = street.effect_of(act, @people)
   newcomers = arrivals[..effect.drawn.people].map(in_line)
   seat = @current_seat()
+  prove newcomers.count(is_in_line) == effect.drawn.people
+  proof line_loses_the_drawn(@people, act)
   @people = @people.map(person => person.after_act(act)) + newcomers
   @turns.push(Turn { seat, outcome: :performed(act, effect) })
+}
+
+proof fn line_loses_the_drawn(people: [Passerby], act: Act) {
+  claim people.map(person => person.after_act(act)).count(is_in_line)
+    == people.count(is_in_line) - people.count(person => person.is_drawn_by(act))
+
+  if people.size > 0 { line_loses_the_drawn(people[..people.size - 1], act) }
 }
 
 // The current busker collects from everyone in the ring.

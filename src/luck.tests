@@ -133,6 +133,11 @@ test "a played card is replaced by any act, and the line by any passersby" {
   }
 
   expect_unrelated(swaps)
+  pairs = List.filled_by(
+    newcomers.size / 2,
+    at => (newcomers[2 * at].favorite, newcomers[2 * at + 1].favorite),
+  )
+  expect_unrelated(pairs)
   expect_even_acts(newcomers.map(person => person.favorite))
   expect_usual_purses(newcomers.map(person => person.purse))
 }

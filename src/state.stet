@@ -72,6 +72,13 @@ pub State is store.Tables
 pub fn State.days_started(self, corner_id: Str) -> Int { @days.count_under(corner_id) }
 
 pub fn State.day_in_play(self, corner_id: Str) -> Day? {
+  // The rules use this too, so they wouldn't notice a slip in it.
+  claim match @days.row((corner_id, @days.count_in(:under(corner_id)))) {
+    some(day) if day.game.turns.size < day.game.rounds * day.seats.size =>
+      identical(result, some(day))
+    else => result is none
+  }
+
   latest = try @days.get((corner_id, @days_started(corner_id)))
   if latest.game.is_over() { none } else { latest }
 }
