@@ -8,6 +8,7 @@
 ## Rules that always hold
 - Only the busker whose turn it is can play a card or pass the hat, and they get one move.
 - Nobody passes your hat for you.
+- Nobody else can put you on a break or end one, except that running out of time begins one.
 - You can only play a card that's in your hand, and nobody else can see your hand.
 - An act draws in all of its fans from the line, and nobody else.
 - An act sends away everyone in the ring who has already seen it twice, and nobody else. They don't pay.
@@ -15,7 +16,9 @@
 - Nobody pays twice, and every coin that a busker has came from a purse.
 - A hat is split equally between its collector and the last other busker to perform. The odd coin goes to the collector.
 - Nobody loses coins that they've earned.
-- A day lasts as long as the host chose before it began, and a day that's over never changes.
+- A day has the length and the pace that the host chose before it began, and a day that's over never changes.
+- A day seats each of its corner's buskers once, with a hand of their own.
+- Nobody can put someone else on a corner.
 - Only a corner's host sets its day, starts it, adds house buskers or removes someone.
 - Only a corner's buskers can see it. Its invitation shows an outsider just its name, its host and how many are there.
 
@@ -27,15 +30,15 @@
 
 ## Other rules
 - A corner has up to 6 buskers, and a person can be on up to 20 corners.
-- The order of play is shuffled for each day. Everyone gets one turn in each round.
-- The line always has 6 passersby. Each likes any of the three acts with equal chance, and has 1 to 6 coins, or now and then 9.
+- The order of play is shuffled for each day. Everyone gets one turn in each round, and a day has 3, 5, 8 or 12 rounds.
+- The line always has 6 passersby. Each likes any of the three acts with equal chance, and has 1 to 6 coins, or now and then 9. Of 16 purses, four have 2 coins and four have 3, two each have 1, 4 and 5, one has 6 and one has 9.
 - A hand always has 3 cards. A card that's played is replaced by a new one, of any act with equal chance.
 - The hat can't be passed round an empty ring.
 - The most coins wins the day, and a tie is a shared win.
 - A move is refused if the turn that the person was looking at has passed.
 - The host gives each turn 30 seconds, 5 minutes or a day. Someone who runs out of time is put on a break, and anyone can take one.
-- During a break a stand-in plays that person's cards, but never passes their hat. They still get their share of other people's hats. Making a move ends the break.
-- House buskers are played by the server, which looks only at the street and that busker's own hand.
+- During a break a stand-in plays that person's cards, three seconds into each turn, but never passes their hat. They still get their share of other people's hats. Making a move ends the break.
+- House buskers are played by the server, which looks only at the street and that busker's own hand. Pip passes the hat for 8 coins, Marlo for 14 and Zora for 21, or for less if no card would add to the ring or it's the last turn.
 - Someone who joins during a day watches it, and plays in the next. Nobody who is playing can leave or be removed until it's over, and that includes a house busker.
 - Removing a person changes the corner's invitation, so that they can't come back with the old one.
 - When the host leaves, whoever has been there longest takes over. When the last person leaves, the corner and its history are deleted.
