@@ -88,6 +88,15 @@ test "an outsider sees only the invitation, and joining twice takes one place" {
   })
 }
 
+test "a stranger who guesses at codes for ten years isn't likely to find a corner" {
+  play(() => {
+    (id, people) = gathered(["ann"])
+    (corners_open, guesses_a_second, ten_years) = (10_000, 100_000, 10 * 366 * 86_400)
+    possible_codes = 31.pow(code_of(people[0], id).size)
+    expect possible_codes / corners_open > 2 * guesses_a_second * ten_years
+  })
+}
+
 test "three people race for the last two places, and two get them" {
   play(() => {
     (id, people) = gathered(["ann", "bo", "cy", "di"])
