@@ -61,6 +61,19 @@ pub fn people_go_fairly(before: State, after: State, user_id: Str) -> Bool {
   })
 }
 
+// Anyone can sign up and try codes as fast as the server answers. At 100,000 a second, against
+// 10,000 corners, it takes about 25 years to hit one of this length.
+const shortest_safe_code = 12
+
+// A corner may keep a shorter code that an earlier release gave it.
+pub fn new_codes_are_long(before: State, after: State) -> Bool {
+  after.corners.all_new_values(
+    before.corners,
+    corner => corner.code,
+    code => code.size >= shortest_safe_code,
+  )
+}
+
 // A corner that closes takes its house buskers with it.
 pub fn keep_their_players(before: State, after: State) -> Bool {
   after.corners.all_changes(before.corners, (id, old_corner, new_corner) => {

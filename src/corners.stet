@@ -1,7 +1,7 @@
 // Opening a corner, joining one and leaving it.
 import calls
 import server/backend { Tx, User }
-import ../share/corner { CornerName }
+import ../share/corner { CornerName, code_length }
 import ./access
 import ./account
 import ./day { Player }
@@ -112,6 +112,7 @@ fn close(edit db: State, id: Str) {
 
 fn unused_code(db: State, edit tx: Tx) -> Text {
   claim every id: Text { db.corners.row(id)?.code != result }
+  claim result.size == code_length
 
   loop {
     code = luck.invitation_code(edit tx)

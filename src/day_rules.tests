@@ -266,7 +266,7 @@ test "nobody who is playing goes until the day is over" {
   corner = state_of(none).corners.get("corner") else never
   (user_id, smaller) = each(
     ("bo", Corner { ..corner, people: ["ann"] }),
-    ("ann", Corner { ..corner, people: ["ann"], code: "NEWCODE2" }),
+    ("ann", Corner { ..corner, people: ["ann"], code: "ANOTHERCODE2" }),
     ("ann", Corner { ..corner, people: ["bo"], host_id: "bo" }),
     ("ann", Corner { ..corner, house: [] }),
   )

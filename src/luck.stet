@@ -14,6 +14,8 @@ fn dice(edit tx: Tx) -> random.Rng {
 }
 
 pub fn invitation_code(edit tx: Tx) -> Text {
+  claim result.size == code_length
+
   var rng = dice(edit tx), code = ""
   for _ in 0..code_length { code.push(code_alphabet[rng.below(code_alphabet.size)]) }
   code

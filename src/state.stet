@@ -218,6 +218,12 @@ pub State is saved_state.Stored {
       corner_rules.people_go_fairly(before, after, tx.user_id),
     )
     proved require kept_departures
+
+    kept_codes = tx.keeps_rule(
+      "a new code is too long to guess",
+      corner_rules.new_codes_are_long(before, after),
+    )
+    proved require kept_codes
   }
 
   // This runs after every change too, and on all the rows when a new build first starts.

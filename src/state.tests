@@ -57,7 +57,7 @@ test "only its host can change a corner, though anyone can come or go" {
   expect broken_by(Corner { ..anns_corner(), length: :all_day }, "bo") == rule
   expect broken_by(Corner { ..anns_corner(), host_id: "bo" }, "bo") == rule
   expect broken(anns_corner(), "bo", current => current.corners.remove("1")) == rule
-  another = Corner { ..anns_corner(), code: "ANOTHER2" }
+  another = Corner { ..anns_corner(), code: "ANOTHERCODE2" }
   expect broken(anns_corner(), "bo", current => current.corners.put("2", another)) == rule
 
   expect broken_by(Corner { ..anns_corner(), people: ["ann"] }, "bo") is none
@@ -110,7 +110,7 @@ test "a corner that's closed leaves nothing behind" {
 test "only you can put yourself on a corner" {
   rule = "only you can put yourself on a corner"
   expect broken_by(Corner { ..anns_corner(), people: ["ann", "bo", "cy"] }, "ann") == rule
-  another = Corner { ..anns_corner(), code: "ANOTHER2" }
+  another = Corner { ..anns_corner(), code: "ANOTHERCODE2" }
   expect broken(anns_corner(), "ann", current => current.corners.put("2", another)) == rule
 }
 
@@ -118,7 +118,7 @@ test "a removal changes the code, and a host who leaves hands on to whoever came
   rule = "a removal changes the code, and a host who leaves hands on to whoever came first"
   was = Corner { ..anns_corner(), people: ["ann", "bo", "cy"] }
   without_bo = Corner { ..was, people: ["ann", "cy"] }
-  expect broken_by_saving(was, Corner { ..without_bo, code: "ANOTHER2" }, "ann") is none
+  expect broken_by_saving(was, Corner { ..without_bo, code: "ANOTHERCODE2" }, "ann") is none
   expect broken_by_saving(was, without_bo, "ann") == rule
   expect broken(was, "ann", current => current.corners.remove("1")) == rule
 
@@ -126,4 +126,13 @@ test "a removal changes the code, and a host who leaves hands on to whoever came
   expect broken_by_saving(was, Corner { ..without_ann, host_id: "bo" }, "ann") is none
   expect broken_by_saving(was, Corner { ..without_ann, host_id: "cy" }, "ann") == rule
   expect broken_by_saving(was, Corner { ..was, host_id: "bo" }, "ann") == rule
+}
+
+test "a new code is too long to guess, though a corner may keep an old one" {
+  rule = "a new code is too long to guess"
+  expect broken_by(Corner { ..anns_corner(), code: "ANOTHERCODE2" }, "ann") is none
+  expect broken_by(Corner { ..anns_corner(), code: "ANOTHERCODE" }, "ann") == rule
+  another = Corner { ..anns_corner(), code: "ANOTHERCODE", people: ["ann"] }
+  expect broken(anns_corner(), "ann", current => current.corners.put("2", another)) == rule
+  expect broken_by(Corner { ..anns_corner(), pace: :brisk }, "ann") is none
 }
