@@ -40,6 +40,7 @@
 - During a break a stand-in plays that person's cards, three seconds into each turn, but never passes their hat. They still get their share of other people's hats. Making a move ends the break.
 - House buskers are played by the server, which looks only at the street and that busker's own hand. Pip passes the hat for 8 coins, Marlo for 14 and Zora for 21, or for less if no card would add to the ring or it's the last turn.
 - Someone who joins during a day watches it, and plays in the next. Nobody who is playing can leave or be removed until it's over, and that includes a house busker.
+- An invitation's code has 12 characters, so that nobody can guess one. A corner that an earlier release gave 8 keeps them until someone is removed.
 - Removing a person changes the corner's invitation, so that they can't come back with the old one.
 - When the host leaves, whoever has been there longest takes over. When the last person leaves, the corner and its history are deleted.
 - A corner keeps the last 50 things that were said on it.

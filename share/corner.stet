@@ -29,7 +29,7 @@ pub table HouseBusker | title: Str       | manner: Str               | enough: I
 
 // An invitation's code is in capitals, with no letter or digit that looks like another.
 pub const code_alphabet = "ABCDEFGHJKMNPQRSTUVWXYZ23456789"
-pub const code_length = 8
+pub const code_length = 12
 
 pub type RemarkText = Text
   where not it.is_blank() and it.char_count() <= 200, "Say something, in up to 200 characters."

@@ -72,11 +72,11 @@ test "a passerby likes any act, and has 1 to 6 coins, or 9 once in sixteen" {
   }
 }
 
-test "an invitation's code has 8 characters, and each may be any of 31" {
+test "an invitation's code has 12 characters, and each may be any of 31" {
   var tx = saved_state.fake_tx("ann", Moment.epoch()), codes = List<Text>()
   for _ in 0..2_000 { codes.push(invitation_code(edit tx)) }
-  expect codes.all(code => code.size == 8) and Set.of(codes).size == codes.size
-  for place in 0..8 {
+  expect codes.all(code => code.size == 12) and Set.of(codes).size == codes.size
+  for place in 0..12 {
     expect Set.of(codes.map(code => code[place])) == Set.of("ABCDEFGHJKMNPQRSTUVWXYZ23456789".bytes)
   }
 }
