@@ -100,6 +100,25 @@ test "someone who is removed is told, and the last to leave is warned" with test
   })
 }
 
+test "a corner isn't deleted by someone who was told that they could come back" with test_tabs {
+  play(() => {
+    (id, people) = gathered(["ann", "bo"])
+    ann = people[0].open_tab("/corners/{id}")
+    ann.click("Leave the corner")
+    people[1].send(Server.corners.leave(id))
+    wait(2s)
+    expect ann.has_text(css("dialog"), "You'll need an invitation to come back.")
+    ann.click("Leave")
+    expect people[0].send(Server.corners.mine()).size == 1
+    expect ann.has_text(css("#notices"), "Everyone else has left")
+
+    ann.click("Leave the corner")
+    expect ann.has_text(css("dialog"), "the corner and its history will be deleted")
+    ann.click("Leave")
+    expect people[0].send(Server.corners.mine()).is_empty()
+  })
+}
+
 test "the rules are there for a visitor, and a click away for a player" with test_tabs {
   play(() => {
     expect open_tab("/", browser: "visitor").is_visible("Or pass the hat")
