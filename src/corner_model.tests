@@ -21,6 +21,7 @@ type Action =
   | join
   | join_with_first_code
   | leave
+  | leave_from_a_stale_screen
   | remove(Name)
   | hire(HouseBusker)
   | dismiss(HouseBusker)
@@ -78,10 +79,12 @@ fn Model.code(self, db: State) -> Text { db.corners.get(@id)?.code else @first_c
 
 fn Model.send(self, edit db: State, edit tx: Tx, action: Action) {
   user = fake_user(tx.user_id)
+  is_last = db.corners.get(@id)?.people.size == 1
   match action {
     :join => _ = corners.join(user, edit db, @code(db))
     :join_with_first_code => _ = corners.join(user, edit db, @first_code)
-    :leave => corners.leave(user, edit db, @id)
+    :leave => corners.leave(user, edit db, @id, is_last)
+    :leave_from_a_stale_screen => corners.leave(user, edit db, @id, not is_last)
     :remove(other) => corners.remove_person(user, edit db, edit tx, @id, other.name)
     :hire(busker) => lobby.add_house_busker(user, edit db, @id, busker)
     :dismiss(busker) => lobby.remove_house_busker(user, edit db, @id, busker)

@@ -72,7 +72,12 @@ export mutation join(user: User, edit db: State, code: Text) -> Text {
   id
 }
 
-export mutation leave(user: User, edit db: State, id: Text) {
+// `is_last` is whether the person was told that they're the last, and that the corner would go too.
+export mutation leave(user: User, edit db: State, id: Text, is_last: Bool = false) {
+  // Nothing is deleted without that warning, and nothing is left to others after it.
+  claim if succeeds { (db.corners.row(id) is none) == is_last }
+  claim if not is_last { identical(db.days, old db.days) and identical(db.remarks, old db.remarks) }
+
   var corner = access.corner(db, user, id)
   if db.is_playing(id, :person(user.id)) {
     fail calls.invalid("You're in today's game. You can leave once it's over.")

@@ -131,7 +131,8 @@ test "whoever has been there longest takes over from the host, and an empty corn
     code = code_of(ann, id)
     ann.send(Server.corners.leave(id))
     expect bo.send(Server.lobby.show(id)).is_host and not cy.send(Server.lobby.show(id)).is_host
-    for last in [copy cy, copy bo] { last.send(Server.corners.leave(id)) }
+    cy.send(Server.corners.leave(id))
+    bo.send(Server.corners.leave(id, is_last: true))
     expect ann.send(Server.corners.join(code)) fails e and e.kind is :not_found
   })
 }

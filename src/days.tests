@@ -216,6 +216,6 @@ test "a latecomer only watches, and nobody who is playing can go until the day i
       and e.message.starts_with("You're in today's game.")
     scene.play_to_the_end()
     scene.host.send(removing_bo)
-    scene.host.send(Server.corners.leave(id))
+    scene.host.send(Server.corners.leave(id, is_last: true))
   })
 }

@@ -32,6 +32,6 @@ test "a corner keeps its last 50 remarks, and an outsider can't read them or add
     expect outsider.send(Server.patter.say(id, "Hello")) fails e and e.kind is :not_found
 
     // The store's rules would refuse this if the remarks didn't go with the corner.
-    people[0].send(Server.corners.leave(id))
+    people[0].send(Server.corners.leave(id, is_last: true))
   })
 }

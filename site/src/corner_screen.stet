@@ -65,22 +65,18 @@ fn copy_link(code: Str) {
 }
 
 view LeaveButton(id: Str, corner: Lobby) {
-  live detail = if corner.people.size == 1 {
-    "You're the last person here, so the corner and its history will be deleted."
-  } else {
-    "You'll need an invitation to come back."
-  }
-
   <button
     class="ghost"
     on.click={
+      // Others may come or go while the question is open, so the server is told which was asked.
+      is_last = corner.people.size == 1
       if await dialog.confirm(
         "Leave {corner.name}?",
-        detail: @detail,
+        detail: leaving_warning(is_last),
         accept: "Leave",
         is_destructive: true,
       ) {
-        await Server.corners.leave(id)
+        await Server.corners.leave(id, is_last)
         router.replace("/")
       }
     }
@@ -88,4 +84,9 @@ view LeaveButton(id: Str, corner: Lobby) {
     <Icon name={icons.door_open}/>
     "Leave the corner"
   </button>
+}
+
+table leaving_warning(is_last: Bool) -> Str {
+  true  => "You're the last person here, so the corner and its history will be deleted."
+  false => "You'll need an invitation to come back."
 }
