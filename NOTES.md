@@ -42,5 +42,5 @@
 - Someone who joins during a day watches it, and plays in the next. Nobody who is playing can leave or be removed until it's over, and that includes a house busker.
 - An invitation's code has 12 characters, so that nobody can guess one. A corner that an earlier release gave 8 keeps them until someone is removed.
 - Removing a person changes the corner's invitation, so that they can't come back with the old one.
-- When the host leaves, whoever has been there longest takes over. When the last person leaves, the corner and its history are deleted.
+- When the host leaves, whoever has been there longest takes over. When the last person leaves, the corner and its history are deleted. They're warned first, and if someone comes or goes so that the warning was wrong, nothing happens until they ask again.
 - A corner keeps the last 50 things that were said on it.

@@ -76,7 +76,9 @@ export mutation join(user: User, edit db: State, code: Text) -> Text {
 export mutation leave(user: User, edit db: State, id: Text, is_last: Bool = false) {
   // Nothing is deleted without that warning, and nothing is left to others after it.
   claim if succeeds { (db.corners.row(id) is none) == is_last }
-  claim if not is_last { identical(db.days, old db.days) and identical(db.remarks, old db.remarks) }
+  claim if not is_last {
+    identical(db.days, old db.days) and identical(db.remarks, old db.remarks)
+  }
 
   var corner = access.corner(db, user, id)
   if db.is_playing(id, :person(user.id)) {
@@ -85,7 +87,14 @@ export mutation leave(user: User, edit db: State, id: Text, is_last: Bool = fals
 
   corner.people.retain(person_id => person_id != user.id)
   if corner.host_id == user.id {
-    corner.host_id = corner.people.first() else return close(edit db, id)
+    corner.host_id = corner.people.first() else {
+      if is_last { return close(edit db, id) }
+      fail calls.invalid("Everyone else has left, so leaving would now delete the corner.")
+    }
+  }
+
+  if is_last {
+    fail calls.invalid("Someone has just joined, so the corner would stay with them.")
   }
 
   db.corners.put(id, corner)
