@@ -221,6 +221,19 @@ test "the clock counts down, and someone who misses it can come back from their 
   })
 }
 
+test "the countdown comes back after the connection drops just as a day starts" {
+  play(() => {
+    (id, people) = gathered(["ann", "bo"])
+    tab = people[1].open_tab("/corners/{id}")
+    tab.set_network(:lost_request(100), only: "stand_in/time")
+    _ = people[0].send(Server.days.start(id))
+    wait(40s)
+    tab.set_network(:ok)
+    wait(25s)
+    expect tab.has_text(css(".countdown"), "3:5")
+  })
+}
+
 test "there's no countdown for a turn that the server is about to take" {
   play(() => {
     scene = started(["ann", "bo"])
