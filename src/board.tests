@@ -234,6 +234,45 @@ test "the countdown comes back after the connection drops just as a day starts" 
   })
 }
 
+fn time_left_on(tab: BrowserTab) -> Duration? {
+  shown = copy try tab.texts(css(".countdown")).first()
+  [minutes, seconds, "left"] = shown.replace(":", " ").words().list() else panic("odd words")
+  1m * (minutes.to_int() else panic("no minutes"))
+    + 1s * (seconds.to_int() else panic("no seconds"))
+}
+
+test "whatever the network does, the countdown never promises too much, and is soon right" {
+  set_time_limit(2m)
+  play(() => {
+    (id, people) = gathered(["ann", "bo"])
+    tab = people[1].open_tab("/corners/{id}")
+    tab.set_network(
+      each(
+        :lost_request(1),
+        :lost_request(100),
+        :lost_reply(1),
+        :lost_reply(100),
+        :late_request(1900ms),
+        :late_request(10s),
+        :late_reply(1900ms),
+        :late_reply(10s),
+      ),
+      only: "stand_in/time",
+    )
+    number = people[0].send(Server.days.start(id))
+    due = people[0].send(Server.board.show(id, number)).open_turn?.due else never
+
+    // It's rounded up to a second, and drawn twice in each.
+    for second in 0..60 {
+      wait(1s)
+      if second == 40 { tab.set_network(:ok) }
+      if time_left_on(tab) is some(left) { expect left <= due - Clock.now() + 1500ms }
+    }
+
+    expect time_left_on(tab) is some(left) and left >= due - Clock.now() - 1s
+  })
+}
+
 test "there's no countdown for a turn that the server is about to take" {
   play(() => {
     scene = started(["ann", "bo"])
