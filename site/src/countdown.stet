@@ -4,19 +4,36 @@ import ../../src/stand_in
 import ./words
 
 pub view Countdown(due: Moment) {
-  var now: Moment? = none
+  var device_time = Clock.now()
 
-  // This goes by the server's clock, since a device's may be minutes out.
-  task tick {
-    server_time = await Server.stand_in.time()
-    asked_at = Clock.now()
+  // How far the server's clock is ahead of this device's, which may be minutes out.
+  var server_lead: Duration? = none
+
+  task compare_clocks {
+    var patience = 500ms
     loop {
-      @now = server_time + (Clock.now() - asked_at)
+      asked_at = Clock.now()
+      server_time = await Server.stand_in.time() catch _ {
+        await sleep(2s)
+        continue
+      }
+
+      // The server read its clock after we asked, so a slow answer only makes the time look short.
+      // We then ask again, and settle for less each time, in case the connection is always slow.
+      @server_lead = server_time - asked_at
+      if Clock.now() - asked_at <= patience { return }
+      patience = patience * 2
+    }
+  }
+
+  task tick {
+    loop {
+      @device_time = Clock.now()
       await sleep(500ms)
     }
   }
 
-  left = due - (@now else return)
+  left = due - (@device_time + (@server_lead else return))
 
   <span class="badge countdown" class.danger={left <= 10s} role="timer">
     <Icon name={icons.timer}/>"{words.time_left(left)} left"
