@@ -88,6 +88,17 @@ test "an outsider sees only the invitation, and joining twice takes one place" {
   })
 }
 
+test "a code works with any kind of space that was pasted or typed round it" {
+  play(() => {
+    ((id, people), bo) = (gathered(["ann"]), joined("bo"))
+    for space in ["\u{a0}", "\u{3000}", "\t"] {
+      pasted: Text = "{space}{code_of(people[0], id)}{space}"
+      expect bo.send(Server.corners.invitation(pasted)).host == "ann"
+      expect bo.send(Server.corners.join(pasted)) == id
+    }
+  })
+}
+
 test "a stranger who guesses at codes for ten years isn't likely to find a corner" {
   play(() => {
     (id, people) = gathered(["ann"])
