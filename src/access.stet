@@ -1,6 +1,7 @@
 // Who may see and do what. Queries and mutations get their rows from these functions, and don't
 // test the user themselves.
 import calls
+import unicode
 import server/backend { User }
 import server/private_rows
 import ./day { Day, DayKey }
@@ -31,7 +32,7 @@ pub fn hosted_corner(db: State, user: User, id: Str) -> Corner {
 
 // Whoever has a corner's code may join it. They may have typed it in lower case.
 pub fn invited_corner(db: State, code: Str) -> (Text, Corner) {
-  db.corners.find(it => it.code, code.trim().upper_ascii())
+  db.corners.find(it => it.code, unicode.trim(code).upper_ascii())
     else fail calls.not_found("No corner has that code. Check it, or ask for a new invitation.")
 }
 
