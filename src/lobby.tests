@@ -129,3 +129,14 @@ test "the rules are there for a visitor, and a click away for a player" with tes
     expect not tab.is_visible("Or pass the hat")
   })
 }
+
+test "a corner's name that's one long word fits on a phone" with test_tabs {
+  play(() => {
+    ann = joined("ann")
+    tab = ann.open_tab(
+      "/corners/{ann.send(Server.corners.open("Donaudampfschifffahrtsanlegestelle"))}"
+    )
+    tab.resize(360, 740)
+    expect not tab.overflows_horizontally(css("html"))
+  })
+}
