@@ -1,8 +1,10 @@
-import test_tabs { css, open_tab }
+import test_tabs { BrowserTab, css, open_tab }
 import server/scenarios { becomes_true, wait }
 import ./corners { code_of, gathered }
-import ./account { join_by_form, joined }
+import ./account { join_by_form, joined, signed_in }
+import ./days { scene_of }
 import ./main { play }
+import ./patter
 
 with scenarios
 
@@ -138,5 +140,46 @@ test "a corner's name that's one long word fits on a phone" with test_tabs {
     )
     tab.resize(360, 740)
     expect not tab.overflows_horizontally(css("html"))
+  })
+}
+
+fn is_too_wide(tab: BrowserTab) -> Bool {
+  tab.overflows_horizontally(css("html"))
+    or (tab.count(css("dialog")) > 0 and tab.overflows_horizontally(css("dialog")))
+}
+
+test "every screen that shows what people have typed fits on a phone" with test_tabs {
+  set_time_limit(3m)
+  play(() => {
+    people = ["W".repeat(60), "M".repeat(60)].map(joined)
+    [host, guest] = people else never
+    id = host.send(Server.corners.open("W".repeat(40)))
+    code = code_of(host, id)
+    _ = guest.send(Server.corners.join(code))
+    host.send(Server.patter.say(id, "W".repeat(200)))
+    _ = host.send(Server.days.start(id))
+    scene_of(id, people).play_to_the_end()
+
+    var too_wide = List<Text>()
+    (tab, office) = (guest.open_tab("/"), signed_in("admin").open_tab("/people"))
+    office.resize(360, 740)
+    if is_too_wide(office) { too_wide.push("the people") }
+    tab.resize(360, 740)
+    screens: List<(Text, Text)> = [
+      ("the first screen", "/"),
+      ("the invitation", "/join/{code}"),
+      ("the results", "/corners/{id}/days/1"),
+      ("the corner", "/corners/{id}"),
+    ]
+    for (screen, address) in screens {
+      tab.visit(address)
+      if is_too_wide(tab) { too_wide.push(screen) }
+    }
+
+    tab.click("Leave the corner")
+    if is_too_wide(tab) { too_wide.push("the question") }
+    tab.visit("/corners/{id}/days/{host.send(Server.days.start(id))}")
+    if is_too_wide(tab) { too_wide.push("the street") }
+    expect too_wide == []
   })
 }
