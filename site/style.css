@@ -17,6 +17,9 @@
 
 body { background: var(--paper) }
 
+/* Any heading or sentence may have a name in it that's one long word. */
+h1, h2, h3, p { overflow-wrap: anywhere }
+
 /* The top bar is a shop's awning. */
 .shell > header { border: 0 }
 .shell > header::after {
@@ -35,13 +38,13 @@ body { background: var(--paper) }
 /* The first screen, and an invitation. */
 .corner-cards { display: grid; grid-template-columns: repeat(auto-fill, minmax(17rem, 1fr)); gap: 1rem; padding: 0; list-style: none }
 .corner-cards li { margin: 0 }
-.corner-card { display: grid; gap: 0.5rem; justify-items: start; align-content: start; height: 100%; color: inherit; text-decoration: none; overflow-wrap: anywhere }
+.corner-card { display: grid; gap: 0.5rem; justify-items: start; align-content: start; height: 100%; color: inherit; text-decoration: none }
 .corner-card:hover { border-color: var(--primary) }
 .corner-card > * { margin: 0 }
 .corner-card h3 { font: 700 1.3rem var(--font-heading) }
 .corner-cards + .columns { margin-top: 2rem }
 .notice > * { align-self: center }
-.notice { width: 100%; max-width: 32rem; margin-inline: auto; text-align: center; overflow-wrap: anywhere }
+.notice { width: 100%; max-width: 32rem; margin-inline: auto; text-align: center }
 .notice .top-hat { width: 5rem; height: 5rem }
 
 /* A corner. */

@@ -2,7 +2,7 @@
 .day > header { flex-wrap: nowrap; min-width: 0 }
 hgroup { display: flex; flex-wrap: wrap; gap: 0 0.75rem; align-items: baseline; min-width: 0 }
 hgroup p { margin: 0 }
-h1 { min-width: 0; margin: 0; font-size: 1.4rem; overflow-wrap: anywhere }
+h1 { min-width: 0; margin: 0; font-size: 1.4rem }
 .day-layout { display: grid; grid-template-columns: minmax(0, 1fr) 19rem; gap: 1rem; align-items: start }
 .pitch, aside { display: grid; grid-template-columns: minmax(0, 1fr); gap: 0.75rem }
 

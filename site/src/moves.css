@@ -1,7 +1,7 @@
 .moves { display: grid; gap: 0.6rem; padding: 0.75rem 1rem 1rem; border-radius: 1rem; background: var(--card); box-shadow: 0 0 0 1px var(--border) }
 .moves.mine { box-shadow: 0 0 0 3px var(--gold) }
 header { display: flex; gap: 0.75rem; align-items: center; justify-content: space-between; min-height: 2rem }
-.prompt { margin: 0; font-size: 1.05rem; font-weight: 600; overflow-wrap: anywhere }
+.prompt { margin: 0; font-size: 1.05rem; font-weight: 600 }
 
 .options { display: grid; grid-template-columns: repeat(3, minmax(0, 1fr)) minmax(0, 1.25fr); gap: 0.75rem }
 .options > button {

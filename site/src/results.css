@@ -1,6 +1,6 @@
 .results { box-shadow: 0 0 0 3px var(--gold) }
 header :global(.top-hat) { width: 3.5rem; height: 3.5rem }
-hgroup { flex: 1 1 14rem; min-width: 0; overflow-wrap: anywhere }
+hgroup { flex: 1 1 14rem; min-width: 0 }
 h2 { font: 700 1.6rem var(--font-heading) }
 
 /* A phone has room for just the place, the name and the total. */
