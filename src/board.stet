@@ -81,6 +81,6 @@ fn open_turn(day: Day) -> OpenTurn? {
 fn my_cards(db: State, user: User, id: Str, day: Day) -> List<Act> {
   if day.game.is_over() { return [] }
   seat = day.seat_of(user.id) else return []
-  hand = access.own_hand(db, user, id, seat) else return []
+  hand = access.own_hand(db, user, id, seat) else panic("every seat is dealt a hand")
   hand.cards[..]
 }
