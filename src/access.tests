@@ -57,7 +57,10 @@ test "no outsider, even an admin, can tell that a day has started on a corner, o
       })
 
       removing = Server.corners.remove_person(id, id_of(ann, id, "ann"))
-      for outsider in [copy bo, copy admin] { _ = outsider.post_call(removing) }
+      for outsider in [copy bo, copy admin] {
+        _ = outsider.post_call(removing)
+        _ = outsider.post_call(Server.corners.leave(id, is_last: true))
+      }
     },
     except: ["POST /_calls/corners/join"],
   )
@@ -82,6 +85,7 @@ fn set_up_users(name: Str) -> Customer {
   ((clerk, _), (leaver, leaver_id)) =
     (invited("clerk-{name}", :staff), invited("left-{name}", :staff))
   friend = set_up_a_day(user, name)
+  set_up_leaving(user, friend)
   Customer {
     people: [user, friend],
     staff: [copy admin, copy clerk],  // They may see every user's data.
@@ -105,4 +109,12 @@ fn set_up_a_day(host: TestClient, name: Str) -> TestClient {
   scene.play_to_the_end()
   host.send(Server.stand_in.set_on_break(id, host.send(Server.days.start(id)), false))
   friend
+}
+
+// Both ways of leaving, on a corner that nobody is kept on by a day.
+fn set_up_leaving(host: TestClient, friend: TestClient) {
+  id = host.send(Server.corners.open("A spare corner"))
+  _ = friend.send(Server.corners.join(code_of(host, id)))
+  host.send(Server.corners.leave(id, is_last: false))
+  friend.send(Server.corners.leave(id, is_last: true))
 }
