@@ -4,6 +4,10 @@
 - **Are two buskers enough?** With two, every hat is split between the same pair, so only the odd coins separate them. A day may start with two, but the corner says so, and offers house buskers to make up a third.
 - **When has someone "already seen it twice"?** We count the act that drew them in as their first look, and only count acts that they watch from the ring. So they stay for an act's second showing and leave at its third, even if it's their favorite.
 - **May a crowd pay at sunset?** The brief lets only the current player collect, so whoever is still in the ring after the last turn goes home without paying.
+- **Should a host be able to change the code without removing anyone?** Today an unwanted guest who leaves before they're removed keeps a code that works, and can come back and read the chat whenever they like. A "New code" button would end that, and would replace an earlier release's short code too.
+- **May someone leave in the middle of a day?** Today they can't, and the host can start the next day as soon as one ends. So at a day for each turn, someone who wants to go may never get the chance. A stand-in could play out their seat instead.
+- **Who takes over from a host who is disabled, or never comes back?** Today nobody does, so no day can start there, and the others have to open a new corner without their league. It could pass to whoever has been there longest.
+- **Should a corner keep every day for good?** Today it does, with no limit on an account. A script made 2,000 days in two minutes, and that corner's league then took 16 ms each time that it was drawn. A limit would mean dropping old days or refusing new ones.
 
 ## Rules that always hold
 - Only the busker whose turn it is can play a card or pass the hat, and they get one move.
