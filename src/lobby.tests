@@ -102,6 +102,29 @@ test "someone who is removed is told, and the last to leave is warned" with test
   })
 }
 
+test "a guest who leaves before they can be removed is shut out by a new code" with test_tabs {
+  play(() => {
+    (id, people) = gathered(["ann", "bo", "cy"])
+    (ann, bo) = (people[0].open_tab("/corners/{id}"), people[1].open_tab("/corners/{id}"))
+    (cy, old_code) = (copy people[2], code_of(people[2], id))
+    cy.send(Server.corners.leave(id))
+    expect ann.is_visible("New code") and not bo.is_visible("New code")
+    ann.click("New code")
+    ann.click("Cancel")
+    expect code_of(people[0], id) == old_code
+
+    ann.click("New code")
+    ann.click("Replace the code")
+    code = code_of(people[0], id)
+    expect code != old_code and code.size == 12
+    expect becomes_true(2s, () => bo.texts(css(".invitation-code")) == [code])
+    expect bo.texts(css(".troupe strong")) == ["ann", "bo"]
+    expect cy.open_tab("/join/{old_code}").has_text(css("h1"), "No corner has that code.")
+    expect cy.send(Server.corners.join(old_code)) fails e
+      and e.message.starts_with("No corner has that code.")
+  })
+}
+
 test "a corner isn't deleted by someone who was told that they could come back" with test_tabs {
   play(() => {
     (id, people) = gathered(["ann", "bo"])
