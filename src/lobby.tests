@@ -1,6 +1,6 @@
 import test_tabs { BrowserTab, css, open_tab }
 import server/scenarios { becomes_true, wait }
-import ./corners { code_of, gathered }
+import ./corners { code_of, gathered, id_of }
 import ./account { join_by_form, joined, signed_in }
 import ./days { scene_of }
 import ./main { play }
@@ -122,6 +122,41 @@ test "a guest who leaves before they can be removed is shut out by a new code" w
     expect cy.open_tab("/join/{old_code}").has_text(css("h1"), "No corner has that code.")
     expect cy.send(Server.corners.join(old_code)) fails e
       and e.message.starts_with("No corner has that code.")
+  })
+}
+
+type Dodge = leave | come_back | get_a_seat
+
+test "whatever a guest has been up to, the host can shut them out and keep everyone else"
+    with test_tabs {
+  set_time_limit(2m)
+  dodges = List.filled_by(3, _ => each(Dodge.leave, :come_back, :get_a_seat))
+  play(() => {
+    (id, people) = gathered(["ann", "bo", "cy"])
+    [ann, _, cy] = people else never
+    (known_code, removing_cy) =
+      (code_of(cy, id), Server.corners.remove_person(id, id_of(ann, id, "cy")))
+    for dodge in dodges {
+      _ = match dodge {
+        :leave => cy.post_call(Server.corners.leave(id))
+        :come_back => cy.post_call(Server.corners.join(known_code))
+        :get_a_seat => ann.post_call(Server.days.start(id))
+      }
+    }
+
+    if cy.send(Server.corners.mine()).is_empty() {
+      tab = ann.open_tab("/corners/{id}")
+      tab.click("New code")
+      tab.click("Replace the code")
+    } else {
+      wait(1h)  // for any day that he's playing in to end
+      ann.send(removing_cy)
+    }
+
+    expect cy.send(Server.corners.invitation(known_code)) fails e and e.kind is :not_found
+    expect cy.send(Server.corners.join(known_code)) fails e and e.kind is :not_found
+    expect cy.send(Server.patter.list(id)) fails e and e.kind is :not_found
+    expect ann.send(Server.lobby.show(id)).people.map(person => person.name) == ["ann", "bo"]
   })
 }
 
