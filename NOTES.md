@@ -4,7 +4,6 @@
 - **Are two buskers enough?** With two, every hat is split between the same pair, so only the odd coins separate them. A day may start with two, but the corner says so, and offers house buskers to make up a third.
 - **When has someone "already seen it twice"?** We count the act that drew them in as their first look, and only count acts that they watch from the ring. So they stay for an act's second showing and leave at its third, even if it's their favorite.
 - **May a crowd pay at sunset?** The brief lets only the current player collect, so whoever is still in the ring after the last turn goes home without paying.
-- **Should a host be able to change the code without removing anyone?** Today an unwanted guest who leaves before they're removed keeps a code that works, and can come back and read the chat whenever they like. A "New code" button would end that, and would replace an earlier release's short code too.
 - **May someone leave in the middle of a day?** Today they can't, and the host can start the next day as soon as one ends. So at a day for each turn, someone who wants to go may never get the chance. A stand-in could play out their seat instead.
 - **Who takes over from a host who is disabled, or never comes back?** Today nobody does, so no day can start there, and the others have to open a new corner without their league. It could pass to whoever has been there longest.
 - **Should a corner keep every day for good?** Today it does, with no limit on an account. A script made 2,000 days in two minutes, and that corner's league then took 16 ms each time that it was drawn. A limit would mean dropping old days or refusing new ones.
@@ -23,7 +22,7 @@
 - A day has the length and the pace that the host chose before it began, and a day that's over never changes.
 - A day seats each of its corner's buskers once, with a hand of their own.
 - Nobody can put someone else on a corner.
-- Only a corner's host sets its day, starts it, adds house buskers or removes someone.
+- Only a corner's host sets its day, starts it, adds house buskers, removes someone or replaces its code.
 - Only a corner's buskers can see it. Its invitation shows an outsider just its name, its host and how many are there.
 
 ## Who may do what
@@ -44,7 +43,8 @@
 - During a break a stand-in plays that person's cards, three seconds into each turn, but never passes their hat. They still get their share of other people's hats. Making a move ends the break.
 - House buskers are played by the server, which looks only at the street and that busker's own hand. Pip passes the hat for 8 coins, Marlo for 14 and Zora for 21, or for less if no card would add to the ring or it's the last turn.
 - Someone who joins during a day watches it, and plays in the next. Nobody who is playing can leave or be removed until it's over, and that includes a house busker.
-- An invitation's code has 12 characters, so that nobody can guess one. A corner that an earlier release gave 8 keeps them until someone is removed.
+- An invitation's code has 12 characters, so that nobody can guess one. A corner that an earlier release gave 8 keeps them until its code next changes.
 - Removing a person changes the corner's invitation, so that they can't come back with the old one.
+- The host can replace the code at any time, even during a day, after a confirmation. The old code and link then act as unknown ones, and everyone on the corner stays.
 - When the host leaves, whoever has been there longest takes over. When the last person leaves, the corner and its history are deleted. They're warned first, and if someone comes or goes so that the warning was wrong, nothing happens until they ask again.
 - A corner keeps the last 50 things that were said on it.

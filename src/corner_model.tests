@@ -23,6 +23,7 @@ type Action =
   | leave
   | leave_from_a_stale_screen
   | remove(Name)
+  | replace_code
   | hire(HouseBusker)
   | dismiss(HouseBusker)
   | start
@@ -39,7 +40,7 @@ data Model {
   playing: List<Text> = [],
   days: Int = 0,
   speakers: List<Text> = [],
-  has_removed: Bool = false,
+  has_new_code: Bool = false,
 }
 
 fn Model.buskers(self) -> List<Text> { @people + @house.map(busker => Text(busker.title)) }
@@ -49,7 +50,7 @@ fn Model.apply(edit self, name: Str, action: Action) -> Bool {
   (is_on, is_host, is_full) = (@people.has(name), @people.first() == name, @buskers().size == 6)
   match action {
     :join | :join_with_first_code => {
-      if @people.is_empty() or (action is :join_with_first_code and @has_removed) { return false }
+      if @people.is_empty() or (action is :join_with_first_code and @has_new_code) { return false }
       if is_on { return true }
       if is_full { return false }
       @people.push(name)
@@ -57,8 +58,9 @@ fn Model.apply(edit self, name: Str, action: Action) -> Bool {
     :leave if is_on and not @playing.has(name) => @people.retain(other => other != name)
     :remove(other) if is_host and @people[1..].has(other.name) and not @playing.has(other.name) => {
       @people.retain(person => person != other.name)
-      @has_removed = true
+      @has_new_code = true
     }
+    :replace_code if is_host => @has_new_code = true
     :hire(busker) if is_host and @house.has(busker) => {}
     :hire(busker) if is_host and not is_full => @house.push(busker)
     :dismiss(busker) if is_host and not @playing.has(busker.title) =>
@@ -86,6 +88,7 @@ fn Model.send(self, edit db: State, edit tx: Tx, action: Action) {
     :leave => corners.leave(user, edit db, @id, is_last)
     :leave_from_a_stale_screen => corners.leave(user, edit db, @id, not is_last)
     :remove(other) => corners.remove_person(user, edit db, edit tx, @id, other.name)
+    :replace_code => corners.replace_code(user, edit db, edit tx, @id)
     :hire(busker) => lobby.add_house_busker(user, edit db, @id, busker)
     :dismiss(busker) => lobby.remove_house_busker(user, edit db, @id, busker)
     :start => _ = days.start(user, edit db, edit tx, @id)

@@ -111,6 +111,24 @@ export mutation remove_person(user: User, edit db: State, edit tx: Tx, id: Text,
   db.corners.put(id, corner)
 }
 
+// This shuts out whoever has the old code and isn't on the corner.
+export mutation replace_code(user: User, edit db: State, edit tx: Tx, id: Text) {
+  // Nothing stops the host, not even a day in play, and everyone stays.
+  claim succeeds
+    == ((old db).corners.row(id) is some(was)
+      and was.people.has(user.id)
+      and was.host_id == user.id)
+  claim if succeeds {
+    (old db).corners.row(id) is some(was)
+      and db.corners.row(id) is some(now)
+      and now.code != was.code
+      and identical(now, Corner { ..was, code: now.code })
+  }
+
+  corner = access.hosted_corner(db, user, id)
+  db.corners.put(id, Corner { ..corner, code: unused_code(db, edit tx) })
+}
+
 pub fn check_is_free_to_remove(db: State, id: Str, player: Player) {
   if db.is_playing(id, player) {
     fail calls.invalid("They're in today's game. You can remove them once it's over.")

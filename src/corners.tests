@@ -1,7 +1,10 @@
 import tasks
 import test_tabs { css, open_tab }
+import server/backend { fake_user }
+import server/saved_state
 import server/scenarios { TestClient, anonymous, kill, start }
 import ./account { join_by_form, joined }
+import ./days
 import ./lobby
 import ./main { play }
 
@@ -133,6 +136,45 @@ test "only the host removes someone, whose invitation then stops working" {
     expect ann.send(Server.corners.remove_person(id, id_of(ann, id, "ann"))) fails e
       and e.kind is :invalid
   })
+}
+
+test "only the host replaces the code, and the old one is then like any unknown one" {
+  play(() => {
+    (id, people) = gathered(["ann", "bo", "cy"])
+    [ann, bo, cy] = people else never
+    (old_code, replacing) = (code_of(cy, id), Server.corners.replace_code(id))
+    cy.send(Server.corners.leave(id))
+    if each(false, true) { _ = ann.send(Server.days.start(id)) }
+    expect bo.send(replacing) fails e and e.message == "Only the corner's host can do that."
+    expect cy.send(replacing) fails e and e.kind is :not_found
+    expect code_of(bo, id) == old_code
+
+    ann.send(replacing)
+    expect code_of(bo, id) != old_code and code_of(bo, id).size == 12
+    for code in [copy old_code, "NEVERISSUED2"] {
+      unknown = "No corner has that code. Check it, or ask for a new invitation."
+      expect cy.send(Server.corners.invitation(code)) fails e and e.message == unknown
+      expect cy.send(Server.corners.join(code)) fails e and e.message == unknown
+    }
+
+    expect cy.send(Server.corners.join(code_of(bo, id))) == id
+  })
+}
+
+test "an earlier release's short code is replaced by a long one" {
+  var before = State {}, tx = saved_state.fake_tx("ann", Moment.epoch())
+  before.corners.put("1", Corner {
+    name: "Pier",
+    code: "PIERPIER",
+    host_id: "ann",
+    people: ["ann"],
+  })
+
+  var after = copy before
+  replace_code(fake_user("ann"), edit after, edit tx, "1")
+  saved_state.run_rules(before, after, edit tx)
+  expect tx.broken_rule is none and after.corners.get("1")?.code.size == 12
+  expect invitation(fake_user("cy"), after, "PIERPIER") fails _
 }
 
 test "whoever has been there longest takes over from the host, and an empty corner goes" {

@@ -36,24 +36,46 @@ view CornerScreen(id: Text) at "/corners/{id}" in Shell {
       </div>
       <div class="stack">
         <Troupe id={id} corner={@corner}/>
-        <InviteCard code={@corner.code}/>
+        <InviteCard id={id} corner={@corner}/>
         <PatterBox id={id}/>
       </div>
     </div>
   </main>
 }
 
-view InviteCard(code: Str) {
+view InviteCard(id: Str, corner: Lobby) {
   <section class="card stack">
     <h2>"Invite your friends"</h2>
     <p class="muted">"Send them the link, or have them type this code on their first screen."</p>
     <div class="row">
-      <strong class="invitation-code">{code}</strong>
-      <button class="end" on.click={await copy_link(code)}>
-        <Icon name={icons.link}/>"Copy the link"
-      </button>
+      <strong class="invitation-code">{corner.code}</strong>
+      <div class="row end">
+        <button on.click={await copy_link(corner.code)}>
+          <Icon name={icons.link}/>"Copy the link"
+        </button>
+        if corner.is_host { <NewCodeButton id={id}/> }
+      </div>
     </div>
   </section>
+}
+
+view NewCodeButton(id: Str) {
+  <button
+    class="ghost"
+    on.click={
+      if await dialog.confirm(
+        "Replace the corner's code?",
+        detail: "The old code and link will stop working. Everyone who is on the corner stays.",
+        accept: "Replace the code",
+        is_destructive: true,
+      ) {
+        await Server.corners.replace_code(id)
+      }
+    }
+  >
+    <Icon name={icons.refresh_cw}/>
+    "New code"
+  </button>
 }
 
 fn copy_link(code: Str) {
