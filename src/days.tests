@@ -219,3 +219,16 @@ test "a latecomer only watches, and nobody who is playing can go until the day i
     scene.host.send(Server.corners.leave(id, is_last: true))
   })
 }
+
+test "a host who starts each day at once can't keep a player from leaving" {
+  play(() => {
+    (id, people) = gathered(["ann", "bo", "cy"])
+    [ann, _, cy] = people else never
+    ann.send(Server.lobby.set_length(id, :lunch_hour))
+    _ = ann.send(Server.days.start(id))
+    scene_of(id, people).play_to_the_end()
+    _ = ann.send(Server.days.start(id))
+    cy.send(Server.corners.leave(id))
+    expect cy.send(Server.corners.mine()).is_empty()
+  })
+}
