@@ -55,7 +55,7 @@ fn Model.apply(edit self, name: Str, action: Action) -> Bool {
       if is_full { return false }
       @people.push(name)
     }
-    :leave if is_on and not @playing.has(name) => @people.retain(other => other != name)
+    :leave if is_on => @people.retain(other => other != name)
     :remove(other) if is_host and @people[1..].has(other.name) and not @playing.has(other.name) => {
       @people.retain(person => person != other.name)
       @has_new_code = true

@@ -74,6 +74,13 @@ export mutation join(user: User, edit db: State, code: Text) -> Text {
 
 // `is_last` is whether the person was told that they're the last, and that the corner would go too.
 export mutation leave(user: User, edit db: State, id: Text, is_last: Bool = false) {
+  // Nothing else that the others do can keep someone on a corner.
+  claim succeeds
+    == ((old db).corners.row(id) is some(was)
+      and was.people.has(user.id)
+      and is_last == was.people.all(person_id => person_id == user.id))
+  claim if succeeds { db.corners.row(id)?.people.has(user.id) != true }
+
   // Nothing is deleted without that warning, and nothing is left to others after it.
   claim if succeeds { (db.corners.row(id) is none) == is_last }
   claim if not is_last {
