@@ -4,7 +4,6 @@
 - **Are two buskers enough?** With two, every hat is split between the same pair, so only the odd coins separate them. A day may start with two, but the corner says so, and offers house buskers to make up a third.
 - **When has someone "already seen it twice"?** We count the act that drew them in as their first look, and only count acts that they watch from the ring. So they stay for an act's second showing and leave at its third, even if it's their favorite.
 - **May a crowd pay at sunset?** The brief lets only the current player collect, so whoever is still in the ring after the last turn goes home without paying.
-- **May someone leave in the middle of a day?** Today they can't, and the host can start the next day as soon as one ends. So at a day for each turn, someone who wants to go may never get the chance. A stand-in could play out their seat instead.
 - **Who takes over from a host who is disabled, or never comes back?** Today nobody does, so no day can start there, and the others have to open a new corner without their league. It could pass to whoever has been there longest.
 - **Should a corner keep every day for good?** Today it does, with no limit on an account. A script made 2,000 days in two minutes, and that corner's league then took 16 ms each time that it was drawn. A limit would mean dropping old days or refusing new ones.
 
@@ -19,6 +18,7 @@
 - Nobody pays twice, and every coin that a busker has came from a purse.
 - A hat is split equally between its collector and the last other busker to perform. The odd coin goes to the collector.
 - Nobody loses coins that they've earned.
+- Someone's leaving never stalls a day for the others, changes coins already earned or passes anyone's hat.
 - A day has the length and the pace that the host chose before it began, and a day that's over never changes.
 - A day seats each of its corner's buskers once, with a hand of their own.
 - Nobody can put someone else on a corner.
@@ -42,9 +42,11 @@
 - The host gives each turn 30 seconds, 5 minutes or a day. Someone who runs out of time is put on a break, and anyone can take one.
 - During a break a stand-in plays that person's cards, three seconds into each turn, but never passes their hat. They still get their share of other people's hats. Making a move ends the break.
 - House buskers are played by the server, which looks only at the street and that busker's own hand. Pip passes the hat for 8 coins, Marlo for 14 and Zora for 21, or for less if no card would add to the ring or it's the last turn.
-- Someone who joins during a day watches it, and plays in the next. Nobody who is playing can leave or be removed until it's over, and that includes a house busker.
+- Someone who joins during a day watches it, and plays in the next. Nobody who is playing can be removed until it's over, and that includes a house busker.
+- Anyone can leave during a day, after a warning that a stand-in will play their cards. They go at once, and see no more than any outsider. Their seat keeps its name and coins, goes on a break, and is shown as having left until the day is over. That day counts for them in the league, and the next has no seat for them.
+- Someone who rejoins during that day has their seat and hand back, still on a break. They join as anyone does, so it takes the current code and a free place, and they count as the newest there.
 - An invitation's code has 12 characters, so that nobody can guess one. A corner that an earlier release gave 8 keeps them until its code next changes.
 - Removing a person changes the corner's invitation, so that they can't come back with the old one.
 - The host can replace the code at any time, even during a day, after a confirmation. The old code and link then act as unknown ones, and everyone on the corner stays.
-- When the host leaves, whoever has been there longest takes over. When the last person leaves, the corner and its history are deleted. They're warned first, and if someone comes or goes so that the warning was wrong, nothing happens until they ask again.
+- When the host leaves, whoever has been there longest takes over. When the last person leaves, the corner and its history are deleted, along with any unfinished day. They're warned first, and if someone comes or goes so that the warning was wrong, nothing happens until they ask again.
 - A corner keeps the last 50 things that were said on it.

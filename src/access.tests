@@ -111,10 +111,11 @@ fn set_up_a_day(host: TestClient, name: Str) -> TestClient {
   friend
 }
 
-// Both ways of leaving, on a corner that nobody is kept on by a day.
+// Both ways of leaving, on a corner of their own and in the middle of its day.
 fn set_up_leaving(host: TestClient, friend: TestClient) {
   id = host.send(Server.corners.open("A spare corner"))
   _ = friend.send(Server.corners.join(code_of(host, id)))
+  _ = host.send(Server.days.start(id))
   host.send(Server.corners.leave(id, is_last: false))
   friend.send(Server.corners.leave(id, is_last: true))
 }

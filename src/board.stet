@@ -5,7 +5,7 @@ import ../share/turn { Turn }
 import ./access
 import ./account
 import ./day { Day, Player }
-import ./state { State }
+import ./state { Corner, State }
 
 pub data Busker {
   key seat: Int,
@@ -14,6 +14,7 @@ pub data Busker {
   place: Int,
   is_house: Bool,
   is_on_break: Bool,
+  has_left: Bool,  // false once the day is over
 }
 
 // `number` is their place among everyone who has come along today.
@@ -36,7 +37,7 @@ export query show(user: User, db: State, id: Text, number: Int) -> Board {
   day = access.day(db, user, id, number)
   Board {
     rounds: day.game.rounds,
-    buskers: buskers(db, day),
+    buskers: buskers(db, access.corner(db, user, id), day),
     onlookers: onlookers(day),
     turns: day.game.turns,
     open_turn: open_turn(day),
@@ -45,7 +46,7 @@ export query show(user: User, db: State, id: Text, number: Int) -> Board {
   }
 }
 
-fn buskers(db: State, day: Day) -> List<Busker> {
+fn buskers(db: State, corner: Corner, day: Day) -> List<Busker> {
   List.filled_by(day.seats.size, seat => Busker {
     seat,
     name: name_of(db, day.seats[seat].player),
@@ -53,6 +54,7 @@ fn buskers(db: State, day: Day) -> List<Busker> {
     place: day.game.place_of(seat),
     is_house: day.seats[seat].player is :house(_),
     is_on_break: day.seats[seat].is_on_break,
+    has_left: not day.game.is_over() and not corner.has(day.seats[seat].player),
   })
 }
 

@@ -38,6 +38,7 @@ data Model {
   people: List<Text>,  // The host is the first.
   house: List<HouseBusker> = [],
   playing: List<Text> = [],
+  on_a_break: List<Text> = [],
   days: Int = 0,
   speakers: List<Text> = [],
   has_new_code: Bool = false,
@@ -55,7 +56,10 @@ fn Model.apply(edit self, name: Str, action: Action) -> Bool {
       if is_full { return false }
       @people.push(name)
     }
-    :leave if is_on => @people.retain(other => other != name)
+    :leave if is_on => {
+      @people.retain(other => other != name)
+      @on_a_break.push(name)
+    }
     :remove(other) if is_host and @people[1..].has(other.name) and not @playing.has(other.name) => {
       @people.retain(person => person != other.name)
       @has_new_code = true
@@ -67,6 +71,7 @@ fn Model.apply(edit self, name: Str, action: Action) -> Bool {
       @house.retain(other => other != busker)
     :start if is_host and @playing.is_empty() and @buskers().size >= 2 => {
       @playing = @buskers()
+      @on_a_break.clear()
       @days += 1
     }
     :say if is_on => @speakers.push(name)
@@ -116,6 +121,7 @@ fn Model.check(self, db: State, name: Str) {
   if not @people.has(name) {
     expect listed is none
     expect lobby.show(user, db, @id) fails _
+    expect board.show(user, db, @id, @days) fails _
     return
   }
 
@@ -126,6 +132,7 @@ fn Model.check(self, db: State, name: Str) {
     == @people.map(person => (copy person, person == @people[0], person == name))
   expect shown.house == @house and shown.is_host == (name == @people[0])
   expect shown.days_started == @days and shown.is_day_in_play == not @playing.is_empty()
+  expect shown.is_playing == @playing.has(name)
   expect patter.list(user, db, @id).map(said => (copy said.name, said.is_yours))
     == @speakers.map(speaker => (copy speaker, speaker == name))
   if not @playing.is_empty() { @check_board(db, name) }
@@ -135,6 +142,11 @@ fn Model.check_board(self, db: State, name: Str) {
   day = board.show(fake_user(name), db, @id, @days)
   expect day.buskers.map(busker => copy busker.name).sorted() == @playing.sorted()
   expect day.buskers.all(busker => busker.is_house == (Name.from_name(busker.name) is none))
+  for busker in day.buskers {
+    expect busker.has_left == not @buskers().has(busker.name)
+    expect busker.is_on_break == @on_a_break.has(busker.name)
+  }
+
   expect day.my_seat == day.buskers.find_where(busker => busker.name == name)
   expect day.my_cards.size == if @playing.has(name) { 3 } else { 0 }
 }

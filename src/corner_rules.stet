@@ -75,13 +75,25 @@ pub fn new_codes_are_long(before: State, after: State) -> Bool {
 }
 
 // A corner that closes takes its house buskers with it.
-pub fn keep_their_players(before: State, after: State) -> Bool {
+pub fn keep_their_players(before: State, after: State, user_id: Str) -> Bool {
   after.corners.all_changes(before.corners, (id, old_corner, new_corner) => {
     (some(was), some(day)) = (old_corner, before.day_in_play(id)) else return true
     day.seats.all(seat => {
       stays = if new_corner is some(now) { now.has(seat.player) } else { seat.player is :house(_) }
-      stays or not was.has(seat.player)
+      stays or not was.has(seat.player) or seat.player == :person(user_id)
     })
+  })
+}
+
+// The others then wait only three seconds for that seat, and no turn is played by leaving.
+pub fn leavers_go_on_a_break(before: State, after: State, user_id: Str) -> Bool {
+  after.corners.all_changes(before.corners, (id, old_corner, new_corner) => {
+    (some(was), some(now)) = (old_corner, new_corner) else return true
+    if now.people.has(user_id) or not was.people.has(user_id) { return true }
+    day = before.day_in_play(id) else return true
+    left = after.days.get((id, before.days_started(id))) else return false
+    seat = day.seat_of(user_id) else return left == day
+    left.game == day.game and left.seats.get(seat)?.is_on_break == true
   })
 }
 

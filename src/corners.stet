@@ -4,7 +4,7 @@ import server/backend { Tx, User }
 import ../share/corner { CornerName, code_length }
 import ./access
 import ./account
-import ./day { Player }
+import ./day { DayKey, Player }
 import ./luck
 import ./state { Corner, State }
 
@@ -84,27 +84,33 @@ export mutation leave(user: User, edit db: State, id: Text, is_last: Bool = fals
   // Nothing is deleted without that warning, and nothing is left to others after it.
   claim if succeeds { (db.corners.row(id) is none) == is_last }
   claim if not is_last {
-    identical(db.days, old db.days) and identical(db.remarks, old db.remarks)
+    identical(db.hands, old db.hands)
+      and identical(db.remarks, old db.remarks)
+      and every key: DayKey { db.days.row(key)?.game == (old db).days.row(key)?.game }
   }
 
   var corner = access.corner(db, user, id)
-  if db.is_playing(id, :person(user.id)) {
-    fail calls.invalid("You're in today's game. You can leave once it's over.")
-  }
-
   corner.people.retain(person_id => person_id != user.id)
-  if corner.host_id == user.id {
-    corner.host_id = corner.people.first() else {
-      if is_last { return close(edit db, id) }
-      fail calls.invalid("Everyone else has left, so leaving would now delete the corner.")
-    }
+  longest_there = copy corner.people.first() else {
+    if is_last { return close(edit db, id) }
+    fail calls.invalid("Everyone else has left, so leaving would now delete the corner.")
   }
 
   if is_last {
     fail calls.invalid("Someone has just joined, so the corner would stay with them.")
   }
 
+  if corner.host_id == user.id { corner.host_id = longest_there }
   db.corners.put(id, corner)
+  leave_seat_to_stand_in(edit db, id, user.id)
+}
+
+// The seat and its hand stay theirs, in case they come back before the day is over.
+fn leave_seat_to_stand_in(edit db: State, id: Str, person_id: Str) {
+  var day = db.day_in_play(id) else return
+  seat = day.seat_of(person_id) else return
+  day.seats[seat].is_on_break = true
+  db.days.put((id, db.days_started(id)), day)
 }
 
 // The code changes too, so that they can't come straight back.

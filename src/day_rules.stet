@@ -88,6 +88,13 @@ pub fn takes_own_breaks(before: State, after: State, user_id: Str, time: Moment)
   })
 }
 
+// Someone who has left still has a seat, which the rules above would let them use.
+pub fn shuts_out_leavers(before: State, after: State, user_id: Str) -> Bool {
+  after.days.all_changes(before.days, ((corner_id, _), _, _) => {
+    user_id == the_server or before.corners.get(corner_id)?.people.has(user_id) == true
+  })
+}
+
 pub fn passes_own_hat(before: State, after: State, user_id: Str) -> Bool {
   all_edits(before, after, (was, now) => {
     now.game.coins == was.game.coins

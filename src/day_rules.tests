@@ -261,23 +261,47 @@ test "a new day seats each of its corner's buskers, with a hand of their own" {
   }) == rule
 }
 
-test "nobody who is playing goes until the day is over" {
-  rule = "nobody who is playing goes until the day is over"
-  corner = state_of(none).corners.get("corner") else never
-  (user_id, smaller) = each(
-    ("bo", Corner { ..corner, people: ["ann"] }),
-    ("ann", Corner { ..corner, people: ["ann"], code: "ANOTHERCODE2" }),
-    ("ann", Corner { ..corner, people: ["bo"], host_id: "bo" }),
-    ("ann", Corner { ..corner, house: [] }),
-  )
+fn pier() -> Corner { state_of(none).corners.get("corner") else never }
 
-  expect broken(played([]), user_id, 0s, db => db.corners.put("corner", smaller)) == rule
-  expect broken(played([:music; 9]), user_id, 0s, db => db.corners.put("corner", smaller)) is none
+test "nobody is removed while they're playing" {
+  rule = "nobody is removed while they're playing"
+  smaller =
+    each(Corner { ..pier(), people: ["ann"], code: "ANOTHERCODE2" }, Corner { ..pier(), house: [] })
+  expect broken(played([]), "ann", 0s, db => db.corners.put("corner", smaller)) == rule
+  expect broken(played([:music; 9]), "ann", 0s, db => db.corners.put("corner", smaller)) is none
   expect broken(played([]), "ann", 0s, db => {
     db.corners.remove("corner")
     db.days.remove(first_day)
     _ = db.hands.remove_range(:under("corner"))
   }) == rule
+}
+
+test "someone who leaves goes on a break, and the game is as they left it" {
+  rule = "someone who leaves goes on a break, and the game is as they left it"
+  (seat, user_id, smaller, game, one_turn_on) = each(
+    (0, "ann", Corner { ..pier(), people: ["bo"], host_id: "bo" }, played([]), played([:music])),
+    (1, "bo", Corner { ..pier(), people: ["ann"] }, played([:music]), collected([:music])),
+  )
+
+  days = [resting(day_of(game), seat), day_of(game), day_of(one_turn_on)]
+  expect days.map(
+    day => broken(game, user_id, 0s, db => {
+      db.corners.put("corner", smaller)
+      db.days.put(first_day, day)
+    }) else ""
+  ) == ["", rule, rule]
+
+  expect broken(played([:music; 9]), user_id, 0s, db => db.corners.put("corner", smaller)) is none
+}
+
+test "only the server and the people on a corner can change its days" {
+  rule = "only the server and the people on a corner can change its days"
+  var without_bo = state_of(none)
+  without_bo.corners.put("corner", Corner { ..pier(), people: ["ann"] })
+  without_bo.days.put(first_day, resting(day_of(played([:music])), 1))
+  for game in [played([:music]), played([:music, :magic]), collected([:music])] {
+    expect broken_from(without_bo, "bo", 0s, db => db.days.put(first_day, day_of(game))) == rule
+  }
 }
 
 test "a move does just what its record says, and leaves the earlier ones alone" {

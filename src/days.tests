@@ -119,7 +119,7 @@ test "when everyone grabs the hat at once, from two devices each, the crowd pays
   })
 }
 
-test "someone who leaves just as the day starts is either gone or playing" {
+test "someone who leaves just as the day starts has either no seat or a stand-in" {
   play(() => {
     (id, people) = gathered(["ann", "bo", "cy"])
     simulate(only: [], () => {
@@ -130,11 +130,11 @@ test "someone who leaves just as the day starts is either gone or playing" {
       })
 
       expect replies[..2].count(reply => reply.status() == 200) == 1
-      has_left = replies[2].status() == 200
-      expect has_left or replies[2].contains("You're in today's game.")
-      staying: List<Text> = if has_left { ["ann", "bo"] } else { ["ann", "bo", "cy"] }
-      expect people[0].send(Server.lobby.show(id)).people.map(it => it.name) == staying
-      expect people[0].send(Server.board.show(id, 1)).buskers.map(it => it.name).sorted() == staying
+      expect replies[2].status() == 200
+      expect people[0].send(Server.lobby.show(id)).people.map(it => it.name) == ["ann", "bo"]
+      seated = people[0].send(Server.board.show(id, 1)).buskers
+      expect seated.filter(it => not it.has_left).map(it => it.name).sorted() == ["ann", "bo"]
+      expect seated.all(it => it.is_on_break == (it.name == "cy"))
     })
   })
 }
@@ -197,7 +197,7 @@ test "a day keeps the length that it began with, outlasts a restart, and then st
   })
 }
 
-test "a latecomer only watches, and nobody who is playing can go until the day is over" {
+test "a latecomer only watches, and nobody who is playing is removed until the day is over" {
   play(() => {
     (scene, cy) = (started(["ann", "bo"]), joined("cy"))
     (id, watching) = (copy scene.id, Server.board.show(scene.id, 1))
@@ -212,8 +212,6 @@ test "a latecomer only watches, and nobody who is playing can go until the day i
     removing_bo = Server.corners.remove_person(id, id_of(scene.host, id, "bo"))
     expect scene.host.send(removing_bo) fails e
       and e.message.starts_with("They're in today's game.")
-    expect scene.host.send(Server.corners.leave(id)) fails e
-      and e.message.starts_with("You're in today's game.")
     scene.play_to_the_end()
     scene.host.send(removing_bo)
     scene.host.send(Server.corners.leave(id, is_last: true))

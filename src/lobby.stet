@@ -19,6 +19,7 @@ pub data Lobby {
   pace: Pace,
   days_started: Int,
   is_day_in_play: Bool,
+  is_playing: Bool,  // whether you have a seat in that day
 }
 
 export query show(user: User, db: State, id: Text) -> Lobby {
@@ -38,6 +39,7 @@ export query show(user: User, db: State, id: Text) -> Lobby {
     pace: corner.pace,
     days_started: db.days_started(id),
     is_day_in_play: db.day_in_play(id) is not none,
+    is_playing: db.is_playing(id, :person(user.id)),
   }
 }
 

@@ -17,12 +17,14 @@ with scenarios
 
 fn breaks(scene: Scene) -> List<Bool> { scene.board().buskers.map(busker => busker.is_on_break) }
 
-// Has the server take each turn that's left in a corner's day, as it falls due.
+// Has the server take the next turn in a corner's day, as it falls due.
+pub fn play_when_due(edit db: State, id: Str) {
+  var tx = saved_state.fake_tx("", db.day_in_play(id)?.due() else panic("no day is in play"))
+  take_turn(edit db, edit tx, (id, db.days_started(id)))
+}
+
 pub fn play_out(edit db: State, id: Str) {
-  while db.day_in_play(id)?.due() is some(due) {
-    var tx = saved_state.fake_tx("", due)
-    take_turn(edit db, edit tx, (id, db.days_started(id)))
-  }
+  while db.day_in_play(id) is not none { play_when_due(edit db, id) }
 }
 
 test "when time runs out a card is played, and that busker is on a break until they move" {

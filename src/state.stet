@@ -184,10 +184,22 @@ pub State is saved_state.Stored {
     proved require kept_seats
 
     kept_players = tx.keeps_rule(
-      "nobody who is playing goes until the day is over",
-      corner_rules.keep_their_players(before, after),
+      "nobody is removed while they're playing",
+      corner_rules.keep_their_players(before, after, tx.user_id),
     )
     proved require kept_players
+
+    kept_moving = tx.keeps_rule(
+      "someone who leaves goes on a break, and the game is as they left it",
+      corner_rules.leavers_go_on_a_break(before, after, tx.user_id),
+    )
+    proved require kept_moving
+
+    kept_out = tx.keeps_rule(
+      "only the server and the people on a corner can change its days",
+      day_rules.shuts_out_leavers(before, after, tx.user_id),
+    )
+    proved require kept_out
 
     kept_record = tx.keeps_rule(
       "a move does just what its record says, and leaves the earlier ones alone",

@@ -29,6 +29,11 @@ fn situation(day: Board, busker: Busker) -> List<Text> {
   var notes = List<Text>()
   if turn.seat == busker.seat { notes.push("Playing now") }
   if turn.partner == busker.seat and has_crowd { notes.push("Would get half") }
-  if busker.is_on_break { notes.push("On a break") }
+  if busker.has_left {
+    notes.push("Has left")
+  } else if busker.is_on_break {
+    notes.push("On a break")
+  }
+
   notes
 }

@@ -94,7 +94,7 @@ view LeaveButton(id: Str, corner: Lobby) {
       is_last = corner.people.size == 1
       if await dialog.confirm(
         "Leave {corner.name}?",
-        detail: leaving_warning(is_last),
+        detail: leaving_warning(is_last, corner.is_playing),
         accept: "Leave",
         is_destructive: true,
       ) {
@@ -108,7 +108,9 @@ view LeaveButton(id: Str, corner: Lobby) {
   </button>
 }
 
-table leaving_warning(is_last: Bool) -> Str {
-  true  => "You're the last person here, so the corner and its history will be deleted."
-  false => "You'll need an invitation to come back."
+// A day may start while the request is on its way, and the server doesn't refuse it for that.
+table leaving_warning(is_last: Bool, is_playing: Bool) -> Str {
+  true  | _     => "You're the last person here, so the corner and its history will be deleted."
+  false | true  => "A stand-in will play your cards for the rest of the day. You'll need an invitation to come back."
+  false | false => "You'll need an invitation to come back. If a day starts before you've gone, a stand-in will play your cards."
 }
