@@ -3,9 +3,9 @@ import server/scenarios { TestClient, wait }
 import ./account { signed_in }
 import ./corners { gathered, id_of }
 import ./days
-import ./lobby
 import ./main { play }
 import ./people
+import ./board
 
 with scenarios
 
@@ -28,5 +28,25 @@ test "a corner whose host is disabled can start a day again" with test_tabs {
     ask_on_the_page(cy, id)
     wait(168h + 1s)
     expect cy.send(Server.days.start(id)) == 1
+  })
+}
+
+type Absence = disabled | silent | gone_in_mid_day
+
+test "however a host goes missing, any one of the others can get a day started in a week"
+    with test_tabs {
+  (absence, asker) = (each(Absence.disabled, :silent, :gone_in_mid_day), each(1, 2))
+  play(() => {
+    (id, people) = gathered(["ann", "bo", "cy"])
+    match absence {
+      :disabled => disable(people[0], id, "ann")
+      :silent => {}
+      :gone_in_mid_day => _ = people[0].send(Server.days.start(id))
+    }
+
+    ask_on_the_page(people[asker], id)
+    wait(168h + 1s)
+    number = people[asker].send(Server.days.start(id))
+    expect people[asker].send(Server.board.show(id, number)).buskers.size == 3
   })
 }
