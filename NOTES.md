@@ -4,7 +4,6 @@
 - **Are two buskers enough?** With two, every hat is split between the same pair, so only the odd coins separate them. A day may start with two, but the corner says so, and offers house buskers to make up a third.
 - **When has someone "already seen it twice"?** We count the act that drew them in as their first look, and only count acts that they watch from the ring. So they stay for an act's second showing and leave at its third, even if it's their favorite.
 - **May a crowd pay at sunset?** The brief lets only the current player collect, so whoever is still in the ring after the last turn goes home without paying.
-- **Who takes over from a host who is disabled, or never comes back?** Today nobody does, so no day can start there, and the others have to open a new corner without their league. It could pass to whoever has been there longest.
 - **Should a corner keep every day for good?** Today it does, with no limit on an account. A script made 2,000 days in two minutes, and that corner's league then took 16 ms each time that it was drawn. A limit would mean dropping old days or refusing new ones.
 
 ## Rules that always hold
@@ -23,12 +22,13 @@
 - A day seats each of its corner's buskers once, with a hand of their own.
 - Nobody can put someone else on a corner.
 - Only a corner's host sets its day, starts it, adds house buskers, removes someone or replaces its code.
+- A host is replaced only by leaving, or by a request that stood uncancelled for the full 7 days.
 - Only a corner's buskers can see it. Its invitation shows an outsider just its name, its host and how many are there.
 
 ## Who may do what
 - A visitor can read how to play, create an account and sign in.
 - Anyone who is signed in can open a corner, which makes them its host, or join one by its invitation.
-- A corner's buskers can watch its days, take their own turns, talk, pass on its invitation and leave.
+- A corner's buskers can watch its days, take their own turns, talk, pass on its invitation, ask to take over from its host, cancel such a request and leave.
 - Staff and admins look after accounts. That gives them no view of any corner.
 
 ## Other rules
@@ -49,4 +49,7 @@
 - Removing a person changes the corner's invitation, so that they can't come back with the old one.
 - The host can replace the code at any time, even during a day, after a confirmation. The old code and link then act as unknown ones, and everyone on the corner stays.
 - When the host leaves, whoever has been there longest takes over. When the last person leaves, the corner and its history are deleted, along with any unfinished day. They're warned first, and if someone comes or goes so that the warning was wrong, nothing happens until they ask again.
+- Anyone on a corner but its host can ask to take over. A corner has one request at a time, and its screens all show who asked and when it takes effect.
+- Anyone on the corner can cancel a request until it has taken effect. It also ends if its asker leaves or is removed, or the host leaves. A new one waits the full time.
+- If a request still stands after 7 days of 24 hours, its asker becomes host, or as soon after that as the server is running. A day in play carries on. The old host stays as an ordinary busker, and keeps their place among those who have been there longest.
 - A corner keeps the last 50 things that were said on it.

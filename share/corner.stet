@@ -33,3 +33,6 @@ pub const code_length = 12
 
 pub type RemarkText = Text
   where not it.is_blank() and it.char_count() <= 200, "Say something, in up to 200 characters."
+
+// How long a request to take over from the host has to stand.
+pub const takeover_days = 7

@@ -30,6 +30,12 @@ pub fn hosted_corner(db: State, user: User, id: Str) -> Corner {
   found
 }
 
+pub fn corner_to_take_over(db: State, user: User, id: Str) -> Corner {
+  found = corner(db, user, id)
+  if found.host_id == user.id { fail calls.invalid("You're already the host.") }
+  found
+}
+
 // Whoever has a corner's code may join it. They may have typed it in lower case.
 pub fn invited_corner(db: State, code: Str) -> (Text, Corner) {
   db.corners.find(it => it.code, unicode.trim(code).upper_ascii())

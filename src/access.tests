@@ -10,6 +10,7 @@ import ./people { invited }
 import ./lobby
 import ./stand_in
 import ./patter
+import ./takeover
 
 // This fails if a user can see or change what's another's, or use what's only for staff. It finds
 // each export by itself. What the app is meant to share is listed here.
@@ -101,6 +102,8 @@ fn set_up_a_day(host: TestClient, name: Str) -> TestClient {
   (friend, guest) = (joined("friend-{name}"), joined("guest-{name}"))
   for invitee in [copy friend, guest] { _ = invitee.send(Server.corners.join(code_of(host, id))) }
   host.send(Server.corners.remove_person(id, id_of(host, id, "guest-{name}")))
+  friend.send(Server.takeover.ask(id))
+  host.send(Server.takeover.cancel(id))
   host.send(Server.lobby.set_length(id, :lunch_hour))
   _ = host.send(Server.days.start(id))
   scene = days.scene_of(id, [copy host, copy friend])

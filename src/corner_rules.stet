@@ -1,6 +1,7 @@
 // How a saved corner and its talk may change. `State.rules` holds every change to these.
 import ../share/corner { max_buskers }
-import ./state { Corner, State }
+import ./day_rules { the_server }
+import ./state { Corner, State, Takeover }
 
 pub fn are_well_formed(before: State, after: State) -> Bool {
   after.corners.all_changes(before.corners, (_, _, changed) => {
@@ -22,6 +23,10 @@ fn is_well_formed(corner: Corner) -> Bool {
     and corner.busker_count() <= max_buskers
     and has_no_repeats(corner.people)
     and has_no_repeats(corner.house)
+    and match corner.takeover {
+      some(request) => request.asker_id != corner.host_id and corner.people.has(request.asker_id)
+      none => true
+    }
 }
 
 fn has_no_repeats<T: Equal>(items: [T]) -> Bool {
@@ -33,16 +38,19 @@ fn has_no_repeats<T: Equal>(items: [T]) -> Bool {
 pub fn host_decides(before: State, after: State, user_id: Str) -> Bool {
   after.corners.all_changes(before.corners, (_, old_corner, new_corner) => {
     was = old_corner else return new_corner?.host_id == user_id
-    was.host_id == user_id or (new_corner is some(now) and only_comes_or_goes(was, now, user_id))
+    if was.host_id == user_id { return true }
+    now = new_corner else return false
+    only_acts_as_a_guest(was, now, user_id)
+      or (user_id == the_server and now == Corner { ..was, host_id: now.host_id, takeover: none })
   })
 }
 
-fn only_comes_or_goes(was: Corner, now: Corner, person_id: Str) -> Bool {
-  now == Corner { ..was, people: now.people }
+fn only_acts_as_a_guest(was: Corner, now: Corner, person_id: Str) -> Bool {
+  now == Corner { ..was, people: now.people, takeover: now.takeover }
     and now.people.filter(id => id != person_id) == was.people.filter(id => id != person_id)
 }
 
-// `host_decides` lets a host make any change, so the next two limit what they can do to others.
+// `host_decides` lets a host make any change, so the next four limit what they can do to others.
 pub fn people_choose_to_come(before: State, after: State, user_id: Str) -> Bool {
   after.corners.all_changes(before.corners, (_, was, changed) => {
     now = changed else return true
@@ -55,9 +63,33 @@ pub fn people_go_fairly(before: State, after: State, user_id: Str) -> Bool {
     was = old_corner else return true
     now = new_corner else return was.people.all(id => id == user_id)
     nobody_is_removed = was.people.all(id => id == user_id or now.people.has(id))
-    longest_there = was.people.first_where(id => id != user_id)
-    is_handed_on = not now.people.has(user_id) and now.host_id == longest_there
-    (nobody_is_removed or now.code != was.code) and (now.host_id == was.host_id or is_handed_on)
+    nobody_is_removed or now.code != was.code
+  })
+}
+
+pub fn keep_their_hosts(before: State, after: State, user_id: Str, time: Moment) -> Bool {
+  after.corners.all_changes(before.corners, (_, old_corner, new_corner) => {
+    (some(was), some(now)) = (old_corner, new_corner) else return true
+    is_handed_on = was.host_id == user_id
+      and not now.people.has(user_id)
+      and now.host_id == was.people.first_where(id => id != user_id)
+    is_taken_over = user_id == the_server
+      and was.takeover is some(request)
+      and now.host_id == request.asker_id
+      and time >= request.asked_at + 168h
+    now.host_id == was.host_id or is_handed_on or is_taken_over
+  })
+}
+
+// A request can't be backdated, or passed to someone else, so the week above is really its own.
+pub fn requests_are_honest(before: State, after: State, user_id: Str, time: Moment) -> Bool {
+  after.corners.all_changes(before.corners, (_, old_corner, new_corner) => {
+    now = new_corner else return true
+    was = old_corner else return now.takeover is none
+    if now.host_id != was.host_id { return now.takeover is none }
+    if now.takeover == was.takeover { return true }
+    is_new = was.takeover is none and now.takeover == Takeover { asker_id: user_id, asked_at: time }
+    was.people.has(user_id) and (is_new or now.takeover is none)
   })
 }
 

@@ -90,7 +90,7 @@ export mutation leave(user: User, edit db: State, id: Text, is_last: Bool = fals
   }
 
   var corner = access.corner(db, user, id)
-  corner.people.retain(person_id => person_id != user.id)
+  take_off(edit corner, user.id)
   longest_there = copy corner.people.first() else {
     if is_last { return close(edit db, id) }
     fail calls.invalid("Everyone else has left, so leaving would now delete the corner.")
@@ -119,9 +119,17 @@ export mutation remove_person(user: User, edit db: State, edit tx: Tx, id: Text,
   if person_id == user.id { fail calls.invalid("To go yourself, leave the corner.") }
   if not corner.people.has(person_id) { fail calls.invalid("They've already left.") }
   check_is_free_to_remove(db, id, :person(person_id))
-  corner.people.retain(other => other != person_id)
+  take_off(edit corner, person_id)
   corner.code = unused_code(db, edit tx)
   db.corners.put(id, corner)
+}
+
+// A request to take over ends when its asker goes, or the host does.
+fn take_off(edit corner: Corner, person_id: Str) {
+  corner.people.retain(other => other != person_id)
+  if corner.host_id == person_id or corner.takeover?.asker_id == person_id {
+    corner.takeover = none
+  }
 }
 
 // This shuts out whoever has the old code and isn't on the corner.

@@ -8,7 +8,7 @@ import ./hand { Hand, keeps_the_rest }
 import ./state { State }
 
 // The `user_id` of a change that the server's own job makes.
-const the_server = ""
+pub const the_server = ""
 
 pub fn host_starts(before: State, after: State, user_id: Str, time: Moment) -> Bool {
   after.days.all_changes(before.days, ((corner_id, number), was, now) => {

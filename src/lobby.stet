@@ -9,6 +9,9 @@ import ./state { Corner, State }
 
 pub data Person { key id: Text, name: Text, is_host: Bool, is_you: Bool }
 
+// A request to take over from the host, which takes effect at `due`.
+pub data Request { asker: Text, due: Moment }
+
 pub data Lobby {
   name: Text,
   code: Text,
@@ -17,6 +20,7 @@ pub data Lobby {
   house: List<HouseBusker>,
   length: DayLength,
   pace: Pace,
+  takeover: Request?,
   days_started: Int,
   is_day_in_play: Bool,
   is_playing: Bool,  // whether you have a seat in that day
@@ -37,6 +41,10 @@ export query show(user: User, db: State, id: Text) -> Lobby {
     house: corner.house,
     length: corner.length,
     pace: corner.pace,
+    takeover: corner.takeover.map(request => Request {
+      asker: account.name_of(db, request.asker_id),
+      due: request.due(),
+    }),
     days_started: db.days_started(id),
     is_day_in_play: db.day_in_play(id) is not none,
     is_playing: db.is_playing(id, :person(user.id)),

@@ -13,6 +13,7 @@ import ./people
 import ./reset
 import ./stand_in
 import ./state { database }
+import ./takeover
 
 // To keep one user from filling the server, add `calls_per_tenant` (`stet doc OVERLOAD`).
 pub fn config() -> http.Config {
@@ -33,8 +34,10 @@ pub fn add(edit router: backend.Router) {
   people.add_routes(edit router)
   reset.add_routes(edit router)
   stand_in.add_routes(edit router)
+  takeover.add_routes(edit router)
   backend.add_sign_out(edit router, database)
   router.background(() => stand_in.take_turns())
+  router.background(() => takeover.hand_over_corners())
   router.background(() => account_mail.send_codes(database))
   router.background(() => account_mail.send_links(database))
 }

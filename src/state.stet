@@ -4,7 +4,9 @@ import server/members
 import server/private_rows { Private }
 import server/saved_state
 import server/store
-import ../share/corner { CornerName, DayLength, HouseBusker, Pace, RemarkText, max_buskers }
+import ../share/corner {
+  CornerName, DayLength, HouseBusker, Pace, RemarkText, max_buskers, takeover_days,
+}
 import ./corner_rules
 import ./day { Day, DayKey, Player }
 import ./day_rules
@@ -15,6 +17,11 @@ import ./roles { Role }
 pub type UserName = Text
   where not it.is_blank() and it.char_count() <= 100, "Enter a name of up to 100 characters."
 
+// Someone's request to become a corner's host.
+pub data Takeover { asker_id: Text, asked_at: Moment }
+
+pub fn Takeover.due(self) -> Moment { @asked_at + 24h * takeover_days }
+
 // A place where friends meet to play. `people` has their account ids, in the order that they came.
 pub data Corner {
   name: CornerName,
@@ -24,6 +31,7 @@ pub data Corner {
   house: List<HouseBusker> = [],
   length: DayLength = :morning,
   pace: Pace = :easy,
+  takeover: Takeover? = none,
 }
 
 pub fn Corner.busker_count(self) -> Int { @people.size + @house.size }
@@ -36,13 +44,14 @@ pub fn Corner.has(self, player: Player) -> Bool {
   }
 }
 
-pub data CornerIndexes { person: store.Index<Text>, code: store.Index<Text> }
+pub data CornerIndexes { person: store.Index<Text>, code: store.Index<Text>, takeover: store.Due }
 
 pub CornerIndexes is store.Indexes<Text, Corner> {
   fn add_keys(edit self, _id: Text, corner: Corner) {
     claim @code.has(corner.code)
 
     @code.add_unique(corner.code)
+    @takeover.add(corner.takeover?.due())
     for person_id in corner.people { @person.add(person_id) }
   }
 }
@@ -136,7 +145,7 @@ pub State is saved_state.Stored {
     proved require kept_remarks
 
     kept_corners = tx.keeps_rule(
-      "only its host can change a corner, though anyone can come or go",
+      "only its host can change a corner, though anyone can come, go or ask to take over",
       corner_rules.host_decides(before, after, tx.user_id),
     )
     proved require kept_corners
@@ -226,10 +235,22 @@ pub State is saved_state.Stored {
     proved require kept_arrivals
 
     kept_departures = tx.keeps_rule(
-      "a removal changes the code, and a host who leaves hands on to whoever came first",
+      "a removal changes the code",
       corner_rules.people_go_fairly(before, after, tx.user_id),
     )
     proved require kept_departures
+
+    kept_hosts = tx.keeps_rule(
+      "a host is replaced only by leaving, or by a request that has stood for a week",
+      corner_rules.keep_their_hosts(before, after, tx.user_id, tx.now),
+    )
+    proved require kept_hosts
+
+    kept_requests = tx.keeps_rule(
+      "a request to take over is its asker's own, waits from then, and ends with its host",
+      corner_rules.requests_are_honest(before, after, tx.user_id, tx.now),
+    )
+    proved require kept_requests
 
     kept_codes = tx.keeps_rule(
       "a new code is too long to guess",
@@ -241,7 +262,7 @@ pub State is saved_state.Stored {
   // This runs after every change too, and on all the rows when a new build first starts.
   fn invariants(before: State, after: State, edit checks: saved_state.Checks) {
     checks.guard_rule(
-      "a corner has its host on it, has nobody twice, and isn't overfull",
+      "a corner has its host and any asker on it, has nobody twice, and isn't overfull",
       corner_rules.are_well_formed(before, after),
     )
     proved require if corner_rules.all_are_well_formed(before) and checks.have_passed() {

@@ -36,8 +36,8 @@ test "only staff can set someone else's name" {
 
 fn broken_by(now: Corner, user_id: Str) -> Text? { broken_by_saving(anns_corner(), now, user_id) }
 
-test "a corner has its host on it, has nobody twice, and isn't overfull" {
-  rule = "a corner has its host on it, has nobody twice, and isn't overfull"
+test "a corner has its host and any asker on it, has nobody twice, and isn't overfull" {
+  rule = "a corner has its host and any asker on it, has nobody twice, and isn't overfull"
   five = Corner { ..anns_corner(), people: ["ann", "b", "c", "d", "e"] }
   six = Corner { ..five, people: five.people + ["f"] }
   expect broken_by_saving(five, six, "f") is none
@@ -49,10 +49,15 @@ test "a corner has its host on it, has nobody twice, and isn't overfull" {
   expect broken_by_saving(two, Corner { ..two, people: ["bo"] }, "ann") == rule
   expect broken_by_saving(two, Corner { ..two, people: ["ann", "bo", "bo"] }, "bo") == rule
   expect broken_by_saving(two, Corner { ..two, house: [:pip, :zora, :pip] }, "ann") == rule
+
+  asked = asked_by_cy(1h)
+  expect broken_by_saving(asked, Corner { ..asked, people: ["ann", "bo"] }, "cy") == rule
+  by_the_host = Takeover { asker_id: "ann", asked_at: Moment.epoch() }
+  expect broken_by_saving(two, Corner { ..two, takeover: by_the_host }, "ann") == rule
 }
 
-test "only its host can change a corner, though anyone can come or go" {
-  rule = "only its host can change a corner, though anyone can come or go"
+test "only its host can change a corner, though anyone can come, go or ask to take over" {
+  rule = "only its host can change a corner, though anyone can come, go or ask to take over"
   expect broken_by(Corner { ..anns_corner(), length: :all_day }, "ann") is none
   expect broken_by(Corner { ..anns_corner(), length: :all_day }, "bo") == rule
   expect broken_by(Corner { ..anns_corner(), host_id: "bo" }, "bo") == rule
@@ -114,18 +119,55 @@ test "only you can put yourself on a corner" {
   expect broken(anns_corner(), "ann", current => current.corners.put("2", another)) == rule
 }
 
-test "a removal changes the code, and a host who leaves hands on to whoever came first" {
-  rule = "a removal changes the code, and a host who leaves hands on to whoever came first"
+test "a removal changes the code" {
+  rule = "a removal changes the code"
   was = Corner { ..anns_corner(), people: ["ann", "bo", "cy"] }
   without_bo = Corner { ..was, people: ["ann", "cy"] }
   expect broken_by_saving(was, Corner { ..without_bo, code: "ANOTHERCODE2" }, "ann") is none
   expect broken_by_saving(was, without_bo, "ann") == rule
   expect broken(was, "ann", current => current.corners.remove("1")) == rule
+}
 
+const week = 168h
+
+// Ann hosts Bo and Cy, and Cy asked to take over `ago`.
+fn asked_by_cy(ago: Duration) -> Corner {
+  takeover = Takeover { asker_id: "cy", asked_at: Moment.epoch() - ago }
+  Corner { ..anns_corner(), people: ["ann", "bo", "cy"], takeover }
+}
+
+test "a host is replaced only by leaving, or by a request that has stood for a week" {
+  rule = "a host is replaced only by leaving, or by a request that has stood for a week"
+  was = Corner { ..anns_corner(), people: ["ann", "bo", "cy"] }
   without_ann = Corner { ..was, people: ["bo", "cy"] }
   expect broken_by_saving(was, Corner { ..without_ann, host_id: "bo" }, "ann") is none
   expect broken_by_saving(was, Corner { ..without_ann, host_id: "cy" }, "ann") == rule
   expect broken_by_saving(was, Corner { ..was, host_id: "bo" }, "ann") == rule
+
+  taken_over = Corner { ..was, host_id: "cy" }
+  expect broken_by_saving(asked_by_cy(week), taken_over, "") is none
+  expect broken_by_saving(asked_by_cy(week - 1ms), taken_over, "") == rule
+  expect broken_by_saving(was, taken_over, "") == rule
+  expect broken_by_saving(asked_by_cy(week), Corner { ..was, host_id: "bo" }, "") == rule
+
+  // The server can change nothing else as it hands a corner over.
+  expect broken_by_saving(asked_by_cy(week), Corner { ..taken_over, people: ["bo", "cy"] }, "")
+    == "only its host can change a corner, though anyone can come, go or ask to take over"
+}
+
+test "a request to take over is its asker's own, waits from then, and ends with its host" {
+  rule = "a request to take over is its asker's own, waits from then, and ends with its host"
+  (fresh, standing) = (asked_by_cy(0s), asked_by_cy(1h))
+  quiet = Corner { ..fresh, takeover: none }
+  expect broken_by_saving(quiet, fresh, "cy") is none
+  expect broken_by_saving(quiet, fresh, each("ann", "bo", "")) == rule
+  expect broken_by_saving(quiet, standing, "cy") == rule
+  expect broken_by_saving(standing, fresh, "cy") == rule
+
+  for user_id in ["ann", "bo", "cy"] { expect broken_by_saving(standing, quiet, user_id) is none }
+  for user_id in ["di", ""] { expect broken_by_saving(standing, quiet, user_id) == rule }
+  handed_on = Corner { ..standing, host_id: "bo", people: ["bo", "cy"] }
+  expect broken_by_saving(standing, handed_on, "ann") == rule
 }
 
 test "a new code is too long to guess, though a corner may keep an old one" {

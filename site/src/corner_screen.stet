@@ -12,6 +12,7 @@ import ./layout { Shell }
 import ./next_day { FollowNewDays, StartDay }
 import ./past_days { PastDays }
 import ./patter_box { PatterBox }
+import ./takeover { TakeoverBanner }
 import ./troupe { Troupe }
 
 view CornerScreen(id: Text) at "/corners/{id}" in Shell {
@@ -24,6 +25,7 @@ view CornerScreen(id: Text) at "/corners/{id}" in Shell {
       <h1>{@corner.name}</h1>
       <LeaveButton id={id} corner={@corner}/>
     </header>
+    <TakeoverBanner id={id} corner={@corner}/>
     <FollowNewDays id={id} corner={@corner}/>
     <div class="corner-layout">
       <div class="stack">

@@ -12,6 +12,7 @@ import ./next_day { FollowNewDays }
 import ./patter_box { PatterBox }
 import ./results { Results }
 import ./street_scene { StreetScene }
+import ./takeover { TakeoverBanner }
 
 view DayScreen(id: Text, number: Int) at "/corners/{id}/days/{number}" in Shell {
   live corner = await Server.lobby.show(id)
@@ -35,6 +36,7 @@ view DayScreen(id: Text, number: Int) at "/corners/{id}/days/{number}" in Shell 
     if @me?.is_on_break == true {
       <BreakBanner on.click={await Server.stand_in.set_on_break(id, number, false)}/>
     }
+    <TakeoverBanner id={id} corner={@corner}/>
     <FollowNewDays id={id} corner={@corner} shown_day={number}/>
     <div class="day-layout">
       <div class="pitch">

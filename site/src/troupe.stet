@@ -5,6 +5,7 @@ import widgets/dialog
 import ../../share/corner { HouseBusker, max_buskers }
 import ../../src/corners
 import ../../src/lobby { Lobby, Person }
+import ./takeover { AskToTakeOver }
 
 pub view Troupe(id: Str, corner: Lobby) {
   live count = corner.people.size + corner.house.size
@@ -35,6 +36,7 @@ pub view Troupe(id: Str, corner: Lobby) {
         }
       </div>
     }
+    <AskToTakeOver id={id} corner={corner}/>
   </section>
 }
 
