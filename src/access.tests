@@ -114,11 +114,10 @@ fn set_up_a_day(host: TestClient, name: Str) -> TestClient {
   friend
 }
 
-// Both ways of leaving, on a corner of their own and in the middle of its day.
+// Both ways of leaving. This corner has no day, so that the search can remove someone from it.
 fn set_up_leaving(host: TestClient, friend: TestClient) {
   id = host.send(Server.corners.open("A spare corner"))
   _ = friend.send(Server.corners.join(code_of(host, id)))
-  _ = host.send(Server.days.start(id))
   host.send(Server.corners.leave(id, is_last: false))
   friend.send(Server.corners.leave(id, is_last: true))
 }

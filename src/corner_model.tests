@@ -10,6 +10,7 @@ import ./lobby
 import ./patter
 import ./stand_in { play_out }
 import ./state { State }
+import ./takeover { hand_over_if_due }
 
 type Name = ann | bo | cy | di | ed
 type Place = pier | quay
@@ -28,14 +29,19 @@ type Action =
   | dismiss(HouseBusker)
   | start
   | say
+  | ask_to_take_over
+  | cancel_the_request
   | let_the_day_end
+  | wait_half_a_week
 
 type Steps = List<(Place, Actor, Action)> where it.size <= 40
 
 data Model {
   id: Text,
   first_code: Text,
-  people: List<Text>,  // The host is the first.
+  host: Text,
+  people: List<Text>,               // in the order that they came
+  request: (Text, Moment)? = none,  // who asked to take over, and when that takes effect
   house: List<HouseBusker> = [],
   playing: List<Text> = [],
   on_a_break: List<Text> = [],
@@ -47,8 +53,9 @@ data Model {
 fn Model.buskers(self) -> List<Text> { @people + @house.map(busker => Text(busker.title)) }
 
 // Returns whether the step is allowed.
-fn Model.apply(edit self, name: Str, action: Action) -> Bool {
-  (is_on, is_host, is_full) = (@people.has(name), @people.first() == name, @buskers().size == 6)
+fn Model.apply(edit self, name: Str, action: Action, now: Moment) -> Bool {
+  (is_on, is_full) = (@people.has(name), @buskers().size == 6)
+  is_host = is_on and @host == name
   match action {
     :join | :join_with_first_code => {
       if @people.is_empty() or (action is :join_with_first_code and @has_new_code) { return false }
@@ -59,8 +66,12 @@ fn Model.apply(edit self, name: Str, action: Action) -> Bool {
     :leave if is_on => {
       @people.retain(other => other != name)
       @on_a_break.push(name)
+      if is_host { @host = @people.first() else name }
+      if is_host or @request?.0 == name { @request = none }
     }
-    :remove(other) if is_host and @people[1..].has(other.name) and not @playing.has(other.name) => {
+    :remove(other) if is_host and other.name != name and @people.has(other.name) => {
+      if @playing.has(other.name) { return false }
+      if @request?.0 == other.name { @request = none }
       @people.retain(person => person != other.name)
       @has_new_code = true
     }
@@ -75,11 +86,19 @@ fn Model.apply(edit self, name: Str, action: Action) -> Bool {
       @days += 1
     }
     :say if is_on => @speakers.push(name)
+    :ask_to_take_over if is_on and not is_host and @request is none => @request = (name, now + 168h)
+    :cancel_the_request if is_on and @request is not none => @request = none
     :let_the_day_end => @playing.clear()
+    :wait_half_a_week => {}
     else => return false
   }
 
   true
+}
+
+fn Model.pass_time(edit self, now: Moment) {
+  (asker, due) = copy @request else return
+  if now >= due { (@host, @request) = (asker, none) }
 }
 
 fn Model.code(self, db: State) -> Text { db.corners.get(@id)?.code else @first_code }
@@ -98,7 +117,10 @@ fn Model.send(self, edit db: State, edit tx: Tx, action: Action) {
     :dismiss(busker) => lobby.remove_house_busker(user, edit db, @id, busker)
     :start => _ = days.start(user, edit db, edit tx, @id)
     :say => patter.say(user, edit db, edit tx, @id, "Hello")
+    :ask_to_take_over => takeover.ask(user, edit db, edit tx, @id)
+    :cancel_the_request => takeover.cancel(user, edit db, @id)
     :let_the_day_end => play_out(edit db, @id)
+    :wait_half_a_week => {}
   }
 }
 
@@ -112,7 +134,7 @@ fn Model.check(self, db: State, name: Str) {
 
   expect corners.invitation(user, db, @code(db)) == Invitation {
     name: "A corner",
-    host: @people[0],
+    host: @host,
     buskers: @buskers().size,
     is_full: @buskers().size == 6,
     joined_id: if @people.has(name) { @id } else { none },
@@ -129,8 +151,9 @@ fn Model.check(self, db: State, name: Str) {
   expect (listed?.activity == :between_days) == @playing.is_empty()
   shown = lobby.show(user, db, @id)
   expect shown.people.map(person => (copy person.name, person.is_host, person.is_you))
-    == @people.map(person => (copy person, person == @people[0], person == name))
-  expect shown.house == @house and shown.is_host == (name == @people[0])
+    == @people.map(person => (copy person, person == @host, person == name))
+  expect shown.house == @house and shown.is_host == (name == @host)
+  expect shown.takeover.map(request => (copy request.asker, request.due)) == @request
   expect shown.days_started == @days and shown.is_day_in_play == not @playing.is_empty()
   expect shown.is_playing == @playing.has(name)
   expect patter.list(user, db, @id).map(said => (copy said.name, said.is_yours))
@@ -157,22 +180,24 @@ fn opened(edit db: State, names: [Text]) -> Model {
   id = corners.open(fake_user(names[0]), edit db, edit tx, "A corner")
   code = lobby.show(fake_user(names[0]), db, id).code
   for name in names[1..] { _ = corners.join(fake_user(name), edit db, code) }
-  Model { id, first_code: code, people: names }
+  Model { id, first_code: code, host: names[0], people: names }
 }
 
 test "two corners go as the plain model does" (steps: Steps) {
   var db = State {}
   for name in Name.all { db.names.put(name.name, name.name) }
   var models = [opened(edit db, ["ann", "bo", "cy", "di"]), opened(edit db, ["bo", "ann"])]
-  for number, (place, actor, action) in steps {
+  var now = Moment.epoch()
+  for (place, actor, action) in steps {
+    now += if action is :wait_half_a_week { 84h } else { 1s }
     edit model = models[Int(place)]
     name: Text = match actor {
-      :the_host => model.people.first() else "ann"
+      :the_host => model.host
       :someone(person) => person.name
     }
 
-    var after = copy db, tx = saved_state.fake_tx(name, Moment.epoch() + 1s * (number + 1))
-    if model.apply(name, action) {
+    var after = copy db, tx = saved_state.fake_tx(name, now)
+    if model.apply(name, action, now) {
       model.send(edit after, edit tx, action)
       if action is not :let_the_day_end { saved_state.run_rules(db, after, edit tx) }
       expect tx.broken_rule is none
@@ -181,7 +206,13 @@ test "two corners go as the plain model does" (steps: Steps) {
       expect model.send(edit after, edit tx, action) fails _
     }
 
-    for corner in models {
+    for edit corner in models {
+      corner.pass_time(now)
+      var later = copy db, job = saved_state.fake_tx("", now)
+      hand_over_if_due(edit later, edit job, corner.id)
+      saved_state.run_rules(db, later, edit job)
+      expect job.broken_rule is none
+      db = later
       for viewer in Name.all { corner.check(db, viewer.name) }
     }
   }
