@@ -35,3 +35,22 @@ test "a corner keeps its last 50 remarks, and an outsider can't read them or add
     people[0].send(Server.corners.leave(id, is_last: true))
   })
 }
+
+test "half-typed chat is still in the box when a day starts, and only on its own corner"
+    with test_tabs {
+  play(() => {
+    (id, people) = gathered(["ann", "bo"])
+    _ = people[1].send(Server.corners.open("The Pier"))
+    bo = people[1].open_tab("/corners/{id}")
+    bo.type("Say something", "see you at")
+    _ = people[0].send(Server.days.start(id))
+    expect becomes_true(2s, () => bo.address() == "/corners/{id}/days/1")
+    expect bo.value("Say something") == "see you at"
+    expect not bo.screen().contains("saved") and not bo.has_text(css("#notices"), "see you at")
+    expect people[0].send(Server.patter.list(id)).is_empty()
+
+    bo.click(css(".brand"))
+    bo.click("The Pier")
+    expect bo.value("Say something") == ""
+  })
+}
