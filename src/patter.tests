@@ -1,9 +1,10 @@
-import test_tabs { css }
-import server/scenarios { becomes_true }
+import test_tabs { BrowserTab, css }
+import server/scenarios { TestClient, becomes_true, wait }
 import ./account { joined }
 import ./board { open_tabs }
 import ./corners { gathered }
 import ./days { started }
+import ./lobby
 import ./main { play }
 
 with scenarios
@@ -52,5 +53,49 @@ test "half-typed chat is still in the box when a day starts, and only on its own
     bo.click(css(".brand"))
     bo.click("The Pier")
     expect bo.value("Say something") == ""
+  })
+}
+
+type Step = type_more | send | start_a_day | follow_a_link | go_back
+
+fn take_step(step: Step, tab: BrowserTab, host: TestClient, id: Str) {
+  corner = host.send(Server.lobby.show(id))
+  is_on_corner = tab.address() == "/corners/{id}"
+  match step {
+    :type_more => tab.type("Say something", "{tab.value("Say something")} and")
+    :send if tab.value("Say something") != "" => tab.click("Send")
+    :start_a_day => {
+      if corner.is_day_in_play { wait(10m) }
+      _ = host.send(Server.days.start(id))
+    }
+    :follow_a_link if not is_on_corner => tab.click("Back to the corner")
+    :follow_a_link if corner.is_day_in_play => tab.click("Go to the street")
+    :go_back if not is_on_corner => tab.back()
+    else => {}
+  }
+
+  wait(2s)
+}
+
+type Steps = List<Step> where it.size <= 8
+
+test "what's typed stays in the box until it's sent, however a corner's screens change" (
+  steps: Steps,
+) with test_tabs {
+  set_time_limit(3m)
+  play(() => {
+    (id, people) = gathered(["ann", "bo"])
+    people[0].send(Server.lobby.set_pace(id, :brisk))
+    tab = people[1].open_tab("/corners/{id}")
+    var typed: Text = "see you", said = List<Text>()
+    tab.type("Say something", typed)
+    for step in steps {
+      take_step(step, tab, people[0], id)
+      if step is :type_more { typed.add(" and") }
+      if step is :send and typed != "" { said.push(replace(edit typed, "")) }
+      expect tab.value("Say something") == typed
+        and tab.texts(css("#notices")).all(it => it.is_blank())
+      expect people[0].send(Server.patter.list(id)).map(it => it.text) == said
+    }
   })
 }
