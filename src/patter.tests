@@ -1,6 +1,6 @@
 import test_tabs { BrowserTab, css }
 import server/scenarios { TestClient, becomes_true, wait }
-import ./account { joined }
+import ./account { joined, sign_in_by_form }
 import ./board { open_tabs }
 import ./corners { gathered }
 import ./days { started }
@@ -18,7 +18,7 @@ test "what's said during a day reaches the others, and a blank is refused" with 
     expect tabs[0].is_visible("Say something, in up to 200 characters.")
     tabs[0].type("Say something", "One more song!")
     tabs[0].click("Send")
-    expect tabs[0].value("Say something") == ""
+    expect tabs[0].value("Say something") == "" and tabs[0].count(css("input:user-invalid")) == 0
     expect becomes_true(2s, () => tabs[1].texts(css(".remarks p")) == ["{name}: One more song!"])
   })
 }
@@ -47,16 +47,60 @@ test "half-typed chat is still in the box when a day starts, and only on its own
     _ = people[0].send(Server.days.start(id))
     expect becomes_true(2s, () => bo.address() == "/corners/{id}/days/1")
     expect bo.value("Say something") == "see you at"
-    expect not bo.screen().contains("saved") and not bo.has_text(css("#notices"), "see you at")
+    expect not bo.screen().contains("saved") and bo.count(css("#notices")) == 0
     expect people[0].send(Server.patter.list(id)).is_empty()
 
     bo.click(css(".brand"))
     bo.click("The Pier")
     expect bo.value("Say something") == ""
+    bo.click(css(".brand"))
+    bo.click("Market Square")
+    expect bo.value("Say something") == "see you at"
   })
 }
 
-type Step = type_more | send | start_a_day | follow_a_link | go_back
+test "half-typed chat lasts through the end of one day and the start of the next" with test_tabs {
+  play(() => {
+    scene = started(["ann", "bo"])
+    tab = open_tabs(scene)[0]
+    tab.type("Say something", "good game")
+    scene.play_to_the_end()
+    _ = scene.host.send(Server.days.start(scene.id))
+    expect becomes_true(2s, () => tab.address() == "/corners/{scene.id}/days/2")
+    expect tab.value("Say something") == "good game" and tab.count(css("#notices")) == 0
+  })
+}
+
+test "a remark that's on its way as a day starts is sent once, and later typing stays"
+    with test_tabs {
+  play(() => {
+    (id, people) = gathered(["ann", "bo"])
+    bo = people[1].open_tab("/corners/{id}")
+    bo.type("Say something", "Ready")
+    bo.set_network(each(:late_request(5s), :late_reply(5s)), only: "patter/say")
+    bo.click("Send")
+    next = each("", "And you?")
+    if next != "" { bo.type("Say something", next) }
+    _ = people[0].send(Server.days.start(id))
+    wait(10s)
+    expect bo.address() == "/corners/{id}/days/1" and bo.value("Say something") == next
+    expect bo.texts(css(".remarks p")) == ["bo: Ready"]
+  })
+}
+
+test "half-typed chat doesn't stay on the device after signing out" with test_tabs {
+  play(() => {
+    (id, people) = gathered(["ann"])
+    tab = people[0].open_tab("/corners/{id}")
+    tab.type("Say something", "a secret")
+    tab.click("Sign out")
+    sign_in_by_form(tab, "ann", "a-password")
+    tab.visit("/corners/{id}")
+    expect tab.value("Say something") == ""
+  })
+}
+
+type Step = type_more | send | start_a_day | follow_a_link | go_back | reload
 
 fn take_step(step: Step, tab: BrowserTab, host: TestClient, id: Str) {
   corner = host.send(Server.lobby.show(id))
@@ -64,13 +108,11 @@ fn take_step(step: Step, tab: BrowserTab, host: TestClient, id: Str) {
   match step {
     :type_more => tab.type("Say something", "{tab.value("Say something")} and")
     :send if tab.value("Say something") != "" => tab.click("Send")
-    :start_a_day => {
-      if corner.is_day_in_play { wait(10m) }
-      _ = host.send(Server.days.start(id))
-    }
+    :start_a_day if not corner.is_day_in_play => _ = host.send(Server.days.start(id))
     :follow_a_link if not is_on_corner => tab.click("Back to the corner")
     :follow_a_link if corner.is_day_in_play => tab.click("Go to the street")
     :go_back if not is_on_corner => tab.back()
+    :reload => tab.reload()
     else => {}
   }
 
@@ -85,7 +127,6 @@ test "what's typed stays in the box until it's sent, however a corner's screens 
   set_time_limit(3m)
   play(() => {
     (id, people) = gathered(["ann", "bo"])
-    people[0].send(Server.lobby.set_pace(id, :brisk))
     tab = people[1].open_tab("/corners/{id}")
     var typed: Text = "see you", said = List<Text>()
     tab.type("Say something", typed)

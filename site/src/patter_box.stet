@@ -1,9 +1,33 @@
 // A corner's talk, which is the same before, during and after a day.
 import icons { Icon }
+import json { Json }
+import storage
 import ../../src/patter
+
+// What's been typed and not sent. Each of a corner's screens shows it, in a box of its own.
+data Unsent { by_corner: Map<Text, Text> = Map() }
+Unsent is Json
+
+live unsent = storage.slot("unsent patter", Unsent {}, shows_notice: false)
+
+// The box is tied to this, since the page would otherwise report its text as lost with its screen.
+var typed = ""
+
+fn keep(id: Text, text: Text) {
+  @unsent.change(it => {
+    if text.is_empty() { _ = it.by_corner.swap_remove(id) } else { it.by_corner[id] = copy text }
+  })
+}
 
 pub view PatterBox(id: Str) {
   live remarks = Server.patter.list(id)
+  live kept = @unsent.value.by_corner.get(id) else ""
+
+  task show_what_is_kept {
+    restart on @kept
+
+    @typed = @kept
+  }
 
   <section class="card" aria-label="Patter">
     <h2>"Patter"</h2>
@@ -19,13 +43,17 @@ pub view PatterBox(id: Str) {
     </div>
     <form
       on.submit={
+        sent = copy @typed
         await Server.patter.say(id, form)
+        if @unsent.value.by_corner.get(id) == sent { keep(id, "") }
         form.reset()
       }
     >
       <div>
         <input
           name="text"
+          value={edit @typed}
+          on.input={keep(id, value)}
           aria-label="Say something"
           placeholder="Say something"
           required
