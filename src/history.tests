@@ -1,12 +1,14 @@
-import test_tabs { css }
+import test_tabs { BrowserTab, css }
 import server/backend { fake_user }
 import server/scenarios { becomes_true, wait }
 import ../share/street { Purse }
 import ./account { joined }
 import ./board { open_tabs }
+import ./corners { gathered }
 import ./day { Player, Seat }
 import ./days { Scene, started }
 import ./game { Arrival, Game }
+import ./lobby
 import ./main { play }
 import ./stand_in
 import ./state { Corner }
@@ -121,5 +123,40 @@ test "the first screen says where it's your turn, and leads there" {
     expect first.address() == "/corners/{scene.id}/days/1"
     scene.play_to_the_end()
     expect becomes_true(2s, () => second.texts(css(".corner-card .badge")) == ["1 day played"])
+  })
+}
+
+// Whether anything in a table is too wide for its place, and so is cut off or has to be scrolled
+// to.
+fn cuts_something(tab: BrowserTab, card: Str) -> Bool {
+  expect tab.count(css("{card} td")) > 0
+  tab.overflows_horizontally(
+    css("html, {card}, {card} :has(table), {card} tbody *, {card} th, {card} th *")
+  )
+}
+
+test "the results and the league show the winner's whole name" {
+  set_time_limit(2m)
+  play(() => {
+    (id, people) = gathered(["ann"])
+    ann = people[0]
+    ann.send(Server.lobby.add_house_busker(id, :marlo))
+    var number = 0
+    while ann.send(Server.history.show(id)).days.first()?.winners != "Steady Marlo" {
+      number = ann.send(Server.days.start(id))
+      wait(10m)
+    }
+
+    tab = ann.open_tab("/")
+    for width in [1280, 390] {
+      tab.resize(width, 800)
+      for (address, card) in [
+        ("/corners/{id}/days/{number}", ".results"),
+        ("/corners/{id}", ".league"),
+      ] {
+        tab.visit(address)
+        expect tab.texts(css("{card} td")).has("Steady Marlo") and not cuts_something(tab, card)
+      }
+    }
   })
 }
