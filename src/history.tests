@@ -160,3 +160,23 @@ test "the results and the league show the winner's whole name" {
     }
   })
 }
+
+test "no table of a corner cuts a name or a heading, at any width" {
+  set_time_limit(3m)
+  play(() => {
+    // Nobody passes a hat, so they all win, and all are listed in one cell.
+    scene = started(["W".repeat(60), "Wolfgang_Amadeus", "jo"])
+    idle_through(scene, 1)
+    tab = scene.host.open_tab("/")
+    var cut = List<Text>()
+    for (path, card) in [("/days/1", ".results"), ("", ".league"), ("", ".past-days")] {
+      tab.visit("/corners/{scene.id}{path}")
+      for width in [320, 390, 640, 768, 840, 960, 1280, 1920] {
+        tab.resize(width, 800)
+        if cuts_something(tab, card) { cut.push("{card} at {width}") }
+      }
+    }
+
+    expect cut.join(", ") == ""
+  })
+}
