@@ -54,3 +54,4 @@
 - If a request still stands after 7 days of 24 hours, its asker becomes host, or as soon after that as the server is running. A day in play carries on. The old host stays as an ordinary busker, and keeps their place among those who have been there longest.
 - A corner keeps the last 50 things that were said on it.
 - Half-typed chat stays in its own corner's box, unsent and with no notice, on any of that corner's screens. It's kept in that browser until it's sent or cleared, or the person signs out.
+- The results and the order of play beside them, the league and the past days show names and headings whole, wrapping if need be.

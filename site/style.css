@@ -20,6 +20,14 @@ body { background: var(--paper) }
 /* Any heading or sentence may have a name in it that's one long word. */
 h1, h2, h3, p { overflow-wrap: anywhere }
 
+/* A table wraps its names and headings, where a data table would cut them. */
+:is(.results, .league, .past-days) {
+  & table { table-layout: auto; min-width: 0 !important }
+  & th button { height: auto; min-height: 2rem; text-align: inherit }
+  & th, & th * { white-space: normal }
+  & td.wrap { overflow-wrap: anywhere }
+}
+
 /* The top bar is a shop's awning. */
 .shell > header { border: 0 }
 .shell > header::after {
@@ -33,6 +41,7 @@ h1, h2, h3, p { overflow-wrap: anywhere }
 .brand { font: 700 1.25rem var(--font-heading) }
 .top-hat { width: 2rem; height: 2rem }
 .account-link { display: flex; gap: 0.5rem; align-items: center; color: inherit; text-decoration: none }
+.account-link .wide-only { max-width: 30vw; overflow: hidden; text-overflow: ellipsis; white-space: nowrap }
 .card > h2 { margin: 0 }
 
 /* The first screen, and an invitation. */

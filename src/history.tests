@@ -126,13 +126,18 @@ test "the first screen says where it's your turn, and leads there" {
   })
 }
 
-// Whether anything in a table is too wide for its place, and so is cut off or has to be scrolled
-// to.
+// Whether anything in a table is too big for its place, and so is cut off or has to be scrolled to.
+// A heading's cell is left out, since the padding of its button is meant to stick out.
 fn cuts_something(tab: BrowserTab, card: Str) -> Bool {
   expect tab.count(css("{card} td")) > 0
-  tab.overflows_horizontally(
-    css("html, {card}, {card} :has(table), {card} tbody *, {card} th, {card} th *")
-  )
+  if tab.overflows_horizontally(css("html, {card}, {card} :has(table), {card} :is(tbody, th) *")) {
+    return true
+  }
+
+  headings = css("{card} th *")  // Cards have none.
+  tab.is_visible(headings)
+    and tab.bounding_boxes(headings)
+      .any(it => it.height > tab.bounding_box(css("{card} thead")).height)
 }
 
 test "the results and the league show the winner's whole name" {
@@ -174,6 +179,9 @@ test "no table of a corner cuts a name or a heading, at any width" {
       for width in [320, 390, 640, 768, 840, 960, 1280, 1920] {
         tab.resize(width, 800)
         if cuts_something(tab, card) { cut.push("{card} at {width}") }
+        if tab.overflows_horizontally(css("html, .busker strong")) {
+          cut.push("a busker at {width}")
+        }
       }
     }
 

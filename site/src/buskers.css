@@ -5,6 +5,10 @@ ol { display: grid; grid-template-columns: minmax(0, 1fr); margin: 0; padding: 0
 .busker[aria-current] { background: var(--warning-soft); box-shadow: inset 0 0 0 2px var(--gold) }
 .busker > div { display: grid; flex: 1; min-width: 0; line-height: 1.25 }
 strong { overflow: hidden; text-overflow: ellipsis; white-space: nowrap }
+
+/* Beside the results, there's no street to make room for. */
+.final strong { white-space: normal; overflow-wrap: anywhere }
+
 .coin { min-width: 2.1rem; height: 2.1rem; padding-inline: 0.45rem; border-radius: 2rem; font-size: 1rem; animation: pop 0.6s }
 
 /* On a small screen this is a strip above the street, so that the score is always in view. */

@@ -5,7 +5,7 @@ import ../../src/board { Board, Busker }
 pub view Buskers(day: Board) {
   <section class="card" aria-label="Buskers">
     <h2>"Order of play"</h2>
-    <ol>
+    <ol class.final={day.open_turn is none}>
       for busker in day.buskers {
         <li class="busker" aria-current={if day.open_turn?.seat == busker.seat { "true" }}>
           <Avatar name={busker.name}/>

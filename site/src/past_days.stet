@@ -4,7 +4,7 @@ import widgets/relative_time { RelativeTime }
 import ../../src/history { History }
 
 const record_columns = [
-  data_table.column("name", "Busker"),
+  data_table.column("name", "Busker", cell_class: "wrap"),
   data_table.column("days", "Days played", numeric: true),
   data_table.column("wins", "Days won", numeric: true),
   data_table.column("coins", "Coins in all", numeric: true),
@@ -12,7 +12,7 @@ const record_columns = [
 
 const day_columns = [
   data_table.column("number", "Day", width: 90),
-  data_table.column("winners", "Won by"),
+  data_table.column("winners", "Won by", cell_class: "wrap"),
   data_table.column("coins", "Best takings", numeric: true),
   data_table.column("ended", "Ended"),
 ]

@@ -21,7 +21,7 @@ Standing is fields.Fields
 
 const columns = [
   data_table.column("place", "Place"),
-  data_table.column("name", "Busker"),
+  data_table.column("name", "Busker", cell_class: "wrap"),
   data_table.column("hats", "Hats passed", numeric: true),
   data_table.column("collected", "From own hats", numeric: true),
   data_table.column("shared", "From others' hats", numeric: true),
