@@ -10,7 +10,8 @@
 - Only the busker whose turn it is can play a card or pass the hat, and they get one move.
 - Nobody passes your hat for you.
 - Nobody else can put you on a break or end one, except that running out of time begins one.
-- You can only play a card that's in your hand, and nobody else can see your hand.
+- You can only play a card that's in your hand.
+- Nobody else can see or work out your hand by asking the server.
 - An act draws in all of its fans from the line, and nobody else.
 - An act sends away everyone in the ring who has already seen it twice, and nobody else. They don't pay.
 - Passing the hat collects every purse in the ring, and leaves the ring empty.

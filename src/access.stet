@@ -81,10 +81,10 @@ pub fn day_to_play(db: State, user: User, id: Str, number: Int, turn: Int) -> Da
 // Returns none if that seat's hand is someone else's.
 pub fn own_hand(db: State, user: User, id: Str, seat: Int) -> Hand? {
   claim if result is not none {
-    db.hands.row((id, seat)) is some(saved) and saved.owner == user.id
+    db.hands().row((id, seat)) is some(saved) and saved.owner == user.id
   }
 
-  stored = try db.hands.get((id, seat))
+  stored = try db.hands().get((id, seat))
   try stored.read(private_rows.read_as(user.id))
 }
 
@@ -94,6 +94,6 @@ pub fn overdue_hand(db: State, key: DayKey, now: Moment) -> Hand? {
 
   waiting = try db.days.get(key)
   if not waiting.is_overdue(now) { return none }
-  stored = try db.hands.get((key.0, waiting.game.current_seat()))
+  stored = try db.hands().get((key.0, waiting.game.current_seat()))
   try stored.read(private_rows.read_as(waiting.current().player.owner()))
 }

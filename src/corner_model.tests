@@ -184,7 +184,7 @@ fn opened(edit db: State, names: [Text]) -> Model {
 }
 
 test "two corners go as the plain model does" (steps: Steps) {
-  var db = State {}
+  var db = State()
   for name in Name.all { db.names.put(name.name, name.name) }
   var models = [opened(edit db, ["ann", "bo", "cy", "di"]), opened(edit db, ["bo", "ann"])]
   var now = Moment.epoch()

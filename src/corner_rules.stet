@@ -16,7 +16,7 @@ pub spec fn all_are_well_formed(db: State) -> Bool {
   }
 }
 
-pub proof fn a_new_server_is_well_formed() { claim all_are_well_formed(State {}) }
+pub proof fn a_new_server_is_well_formed() { claim all_are_well_formed(State()) }
 
 fn is_well_formed(corner: Corner) -> Bool {
   corner.people.has(corner.host_id)
@@ -144,7 +144,7 @@ pub fn leave_nothing_behind(before: State, after: State) -> Bool {
   after.corners.all_changes(before.corners, (id, _, now) => {
     now is not none
       or (after.days.count_under(id) == 0
-        and after.hands.count_under(id) == 0
+        and after.hands().count_under(id) == 0
         and after.remarks.count_under(id) == 0)
   })
 }

@@ -84,7 +84,7 @@ export mutation leave(user: User, edit db: State, id: Text, is_last: Bool = fals
   // Nothing is deleted without that warning, and nothing is left to others after it.
   claim if succeeds { (db.corners.row(id) is none) == is_last }
   claim if not is_last {
-    identical(db.hands, old db.hands)
+    identical(db.hands(), old db.hands())
       and identical(db.remarks, old db.remarks)
       and every key: DayKey { db.days.row(key)?.game == (old db).days.row(key)?.game }
   }
@@ -159,7 +159,7 @@ pub fn check_is_free_to_remove(db: State, id: Str, player: Player) {
 fn close(edit db: State, id: Str) {
   db.corners.remove(id)
   _ = db.days.remove_range(:under(id))
-  _ = db.hands.remove_range(:under(id))
+  db.remove_hands(id)
   _ = db.remarks.remove_range(:under(id))
 }
 

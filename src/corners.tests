@@ -162,7 +162,7 @@ test "only the host replaces the code, and the old one is then like any unknown 
 }
 
 test "an earlier release's short code is replaced by a long one" {
-  var before = State {}, tx = saved_state.fake_tx("ann", Moment.epoch())
+  var before = State(), tx = saved_state.fake_tx("ann", Moment.epoch())
   before.corners.put("1", Corner {
     name: "Pier",
     code: "PIERPIER",

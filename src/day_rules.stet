@@ -34,7 +34,7 @@ pub fn seats_and_deals(before: State, after: State) -> Bool {
       and corner.people.all(id => day.seats.any(seat => seat.player == :person(id)))
       and corner.house.all(busker => day.seats.any(seat => seat.player == :house(busker)))
       and every at, seat in day.seats {
-        corner.has(seat.player) and after.hands.get((corner_id, at))?.owner == seat.player.owner()
+        corner.has(seat.player) and after.hands().get((corner_id, at))?.owner == seat.player.owner()
       }
   })
 }
@@ -125,7 +125,7 @@ pub fn keeps_terms(before: State, after: State) -> Bool {
 }
 
 pub fn changes_hands_in_turn(before: State, after: State, user_id: Str, time: Moment) -> Bool {
-  after.hands.all_changes(before.hands, ((corner_id, seat), was, now) => {
+  after.hands().all_changes(before.hands(), ((corner_id, seat), was, now) => {
     day = before.day_in_play(corner_id) else return true
     if not after.corners.has(corner_id) { return true }
     seat == day.game.current_seat()
@@ -149,7 +149,7 @@ pub fn plays_from_the_hand(before: State, after: State) -> Bool {
 
 // Returns none unless the current seat's hand is its player's own.
 pub fn current_hand(db: State, corner_id: Str, day: Day) -> Hand? {
-  stored = try db.hands.get((corner_id, day.game.current_seat()))
+  stored = try db.hands().get((corner_id, day.game.current_seat()))
   try stored.read(private_rows.read_as(day.current().player.owner()))
 }
 

@@ -36,7 +36,7 @@ fn resting(take day: Day, seat: Int) -> Day {
 
 // Ann hosts a corner whose first day has `game`.
 fn state_of(game: Game?) -> State {
-  var before = State {}
+  var before = State()
   before.corners.put("corner", Corner {
     name: "Pier",
     code: "PIERPIER",
@@ -48,7 +48,7 @@ fn state_of(game: Game?) -> State {
 
   if game is some(so_far) { before.days.put(first_day, day_of(so_far)) }
   for seat, owner in ["ann", "bo", "house pip"] {
-    before.hands.put(("corner", seat), hand_of(owner))
+    before.put_hand(("corner", seat), hand_of(owner))
   }
 
   before
@@ -159,7 +159,7 @@ test "only the host starts a day, and it's kept as long as its corner" {
 // Ann makes the first move, which leaves her seat with `hand`.
 fn move_first(edit db: State, now: Game, hand: Private<Hand>) {
   db.days.put(first_day, day_of(now))
-  db.hands.put(("corner", 0), hand)
+  db.put_hand(("corner", 0), hand)
 }
 
 test "during a day, a hand changes only with its own move" {
@@ -171,13 +171,13 @@ test "during a day, a hand changes only with its own move" {
     == rule
   expect broken(was, "ann", 0s, db => {
     move_first(edit db, now, hand_of("ann", cards: next_cards))
-    db.hands.put(("corner", 1), hand_of("bo", cards: next_cards))
+    db.put_hand(("corner", 1), hand_of("bo", cards: next_cards))
   }) == rule
 
   // With no move, not even the current busker can change their cards.
   for seat, owner in ["ann", "bo"] {
     redrawn = hand_of(owner, cards: next_cards)
-    expect broken(was, each("ann", "bo", ""), 0s, db => db.hands.put(("corner", seat), redrawn))
+    expect broken(was, each("ann", "bo", ""), 0s, db => db.put_hand(("corner", seat), redrawn))
       == rule
   }
 }
@@ -189,13 +189,13 @@ test "an act is a card from its busker's hand, and they keep their other cards" 
   expect broken(was, "ann", 0s, db => move_first(edit db, now, other_card_gone)) == rule
 
   var unfit = state_of(was)
-  unfit.hands.put(("corner", 0), each(hand_of("ann", cards: [:magic; 3]), hand_of("bo")))
+  unfit.put_hand(("corner", 0), each(hand_of("ann", cards: [:magic; 3]), hand_of("bo")))
   expect broken_from(unfit, "ann", 0s, db => db.days.put(first_day, day_of(now))) == rule
 
   // Passing the hat draws no card.
   expect broken(now, "bo", 0s, db => {
     db.days.put(first_day, day_of(collected([:music])))
-    db.hands.put(("corner", 1), hand_of("bo", cards: [:juggling, :music, :music]))
+    db.put_hand(("corner", 1), hand_of("bo", cards: [:juggling, :music, :music]))
   }) == rule
 }
 
@@ -230,7 +230,7 @@ fn seat_all(edit db: State, players: [Player]) {
   seats = players.map(player => Seat { player })
   game = played([], seats: Seats(seats.size))
   db.days.put(first_day, Day { seats, pace: :easy, game, turn_began: Moment.epoch() })
-  for at, player in players { db.hands.put(("corner", at), hand_of(player.owner())) }
+  for at, player in players { db.put_hand(("corner", at), hand_of(player.owner())) }
 }
 
 test "a new day seats each of its corner's buskers, with a hand of their own" {
@@ -252,12 +252,13 @@ test "a new day seats each of its corner's buskers, with a hand of their own" {
 
   expect broken(none, "ann", 0s, db => {
     seat_all(edit db, [ann, bo, pip])
-    db.hands.put(("corner", each(1, 2)), hand_of("ann"))
+    db.put_hand(("corner", each(1, 2)), hand_of("ann"))
   }) == rule
 
   expect broken(none, "ann", 0s, db => {
     seat_all(edit db, [ann, bo, pip])
-    db.hands.remove(("corner", 2))
+    db.remove_hands("corner")
+    for at, owner in ["ann", "bo"] { db.put_hand(("corner", at), hand_of(owner)) }
   }) == rule
 }
 
@@ -272,7 +273,7 @@ test "nobody is removed while they're playing" {
   expect broken(played([]), "ann", 0s, db => {
     db.corners.remove("corner")
     db.days.remove(first_day)
-    _ = db.hands.remove_range(:under("corner"))
+    db.remove_hands("corner")
   }) == rule
 }
 

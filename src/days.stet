@@ -56,15 +56,15 @@ fn shuffled_seats(corner: Corner, edit tx: Tx) -> List<Seat> {
 }
 
 fn deal(edit db: State, edit tx: Tx, id: Str, seats: [Seat]) {
-  _ = db.hands.remove_range(:under(id))
+  db.remove_hands(id)
   for number, seat in seats {
-    invariant every at in 0..number { db.hands.row((id, at))?.owner == seats[at].player.owner() }
+    invariant every at in 0..number { db.hands().row((id, at))?.owner == seats[at].player.owner() }
     invariant every key: (Text, Int) {
-      key.0 == id or identical(db.hands.row(key), (old db).hands.row(key))
+      key.0 == id or identical(db.hands().row(key), (old db).hands().row(key))
     }
 
     hand = Hand { cards: [luck.card(edit tx), luck.card(edit tx), luck.card(edit tx)] }
-    db.hands.put((id, number), Private(seat.player.owner(), hand))
+    db.put_hand((id, number), Private(seat.player.owner(), hand))
   }
 }
 
@@ -126,7 +126,7 @@ pub fn make_move(edit db: State, edit tx: Tx, key: DayKey, take day: Day, hand: 
   claim match move {
     :perform(act) =>
       day_rules.current_hand(db, key.0, old day) is some(next) and keeps_the_rest(hand, next, act)
-    :pass_hat => identical(db.hands, old db.hands)
+    :pass_hat => identical(db.hands(), old db.hands())
   }
 
   claim db.days.differs_only_at(old db.days, key)
@@ -141,7 +141,7 @@ pub fn make_move(edit db: State, edit tx: Tx, key: DayKey, take day: Day, hand: 
   match move {
     :perform(act) => {
       next_hand = hand.after_playing(act, luck.card(edit tx)) else never
-      db.hands.put((key.0, game.current_seat()), Private(day.current().player.owner(), next_hand))
+      db.put_hand((key.0, game.current_seat()), Private(day.current().player.owner(), next_hand))
       game.perform(act, luck.arrivals(edit tx))
     }
     :pass_hat => game.pass_hat()

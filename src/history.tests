@@ -72,7 +72,7 @@ fn short_day(players: [Player], purse: Purse, ended: Moment) -> Day {
 }
 
 test "the league ranks by wins and then by coins, and keeps two people of one name apart" {
-  var db = State {}
+  var db = State()
   for (id, name) in [("a", "Sam"), ("b", "Sam"), ("c", "Cy")] { db.names.put(id, name) }
   db.corners.put("pier", Corner { name: "Pier", code: "PIERPIER", host_id: "a", people: ["a"] })
   (a, b, c) = (Player.person("a"), Player.person("b"), Player.person("c"))

@@ -30,12 +30,12 @@ fn fan(favorite: Act, purse: Purse) -> Arrival { Arrival { favorite, purse } }
 
 // Bo, Cy and Ann have three rounds to play, in that order. Only magic will draw anyone.
 fn day_by_post() -> State {
-  var db = State {}
+  var db = State()
   db.corners.put(pier, Corner { name: "Pier", code, host_id: "ann", people: ["ann", "bo", "cy"] })
   names = ["bo", "cy", "ann"]
   for seat, name in names {
     db.names.put(name, name)
-    db.hands.put((pier, seat), Private(name, Hand { cards: [:juggling, :magic, :juggling] }))
+    db.put_hand((pier, seat), Private(name, Hand { cards: [:juggling, :magic, :juggling] }))
   }
 
   other = fan(:music, 1)

@@ -85,7 +85,7 @@ test "an invitation's code has 12 characters, and each may be any of 31" {
 // These call the mutations with no server, so that they can afford enough days to judge the odds.
 
 fn new_day(edit tx: Tx) -> State {
-  var db = State {}
+  var db = State()
   people: List<Text> = ["ann", "bo", "cy"]
   for name in people { db.names.put(name, name) }
   db.corners.put("pier", Corner { name: "Pier", code: "PIERPIER", host_id: "ann", people })

@@ -28,6 +28,10 @@ claim never uses private_rows.read_as except [
   state.State.rules,
 ]
 
+// Nothing else can even fetch one, and so no other request's reply or refusal can depend on one.
+claim never uses state.State.hands except [access.own_hand, access.overdue_hand, state.State.rules]
+
+// secrecy.stet proves that these two requests tell nothing about anyone else's hand.
 claim never uses access.own_hand except [board.show, days.take_turn]
 claim never uses access.overdue_hand except [stand_in.take_turns]
 

@@ -1,5 +1,5 @@
 // Proofs that no reply gives away someone else's cards, or shows a corner to an outsider. Nothing
-// calls them. A new query needs one of its own.
+// calls them. A request that main.stet lets near a hand needs one of its own.
 import server/backend { Tx, User }
 import server/private_rows { Private }
 import ../share/turn { Move }
@@ -29,10 +29,10 @@ fn is_blind<T: Owned, E: Owned>(
   swap: Swap,
   ask: fn(State) -> T fails E,
 ) -> ProofOnly<Bool> {
-  stored = db.hands.get(swap.key) else return proof_only(true)
+  stored = db.hands().get(swap.key) else return proof_only(true)
   if stored.owner == user.id { return proof_only(true) }
   before = answer(() => ask(db))
-  db.hands.put(swap.key, Private(stored.owner, swap.hand))
+  db.put_hand(swap.key, Private(stored.owner, swap.hand))
   after = answer(() => ask(db))
   proof_only(identical(before, after))
 }
@@ -122,6 +122,6 @@ pub fn hides_corners(db: State, user: User, id: Text, number: Int) -> ProofOnly<
 }
 
 fn is_as_if_empty<T: Owned>(db: State, ask: fn(State) -> T) -> ProofOnly<Bool> {
-  (real, empty) = (ask(db), ask(State {}))
+  (real, empty) = (ask(db), ask(State()))
   proof_only(identical(real, empty))
 }

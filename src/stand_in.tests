@@ -162,11 +162,11 @@ test "house buskers play a whole day" {
 
 test "the server plays each house busker in their own manner, three seconds after the last move" {
   for (busker, coins) in [(HouseBusker.marlo, [7, 8]), (:zora, [0, 0])] {
-    var db = State {}
+    var db = State()
     seats: List<Seat> = [Seat { player: :person("ann") }, Seat { player: :house(busker) }]
     waiting = Day { seats, pace: :easy, game: with_a_crowd(15), turn_began: Moment.epoch() }
     db.days.put(("pier", 1), waiting)
-    db.hands.put(("pier", 1), Private(seats[1].player.owner(), Hand { cards: [:magic; 3] }))
+    db.put_hand(("pier", 1), Private(seats[1].player.owner(), Hand { cards: [:magic; 3] }))
     expect waiting.due() == Moment.epoch() + 3s
 
     var tx = saved_state.fake_tx("", Moment.epoch() + 3s)

@@ -71,11 +71,23 @@ pub type State {
   pub days: store.Table<DayKey, Day, store.InMemory, DayIndexes> = store.Table(),
 
   // By the corner's id and the seat. Each day's deal replaces the one before.
-  pub hands: store.Table<(Text, Int), Private<Hand>> = store.Table(),
+  hands: store.Table<(Text, Int), Private<Hand>> = store.Table(),
   pub remarks: store.Table<(Text, Text), Remark> = store.Table(),  // by the corner's id and its own
 }
 
 pub State is store.Tables
+
+pub fn State.new() -> State { State {} }
+
+// Even a hand that can't be opened can be compared with a guess. So this is the only way to get at
+// one, and main.stet says who may use it.
+pub fn State.hands(self) -> read store.Table<(Text, Int), Private<Hand>> { @hands }
+
+pub fn State.put_hand(edit self, key: (Text, Int), take hand: Private<Hand>) {
+  @hands.put(key, hand)
+}
+
+pub fn State.remove_hands(edit self, corner_id: Str) { _ = @hands.remove_range(:under(corner_id)) }
 
 // This is also the number of the corner's latest day.
 pub fn State.days_started(self, corner_id: Str) -> Int { @days.count_under(corner_id) }

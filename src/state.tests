@@ -8,7 +8,7 @@ fn anns_corner() -> Corner {
 // Returns the name of the rule that stops `user_id` from making this edit, starting from a State
 // whose only corner is `corner`.
 fn broken(corner: Corner, user_id: Str, role: Int = 0, make_edit: fn(edit State)) -> Text? {
-  var before = State {}
+  var before = State()
   before.corners.insert("1", corner)
   broken_from(before, user_id, role: role, make_edit)
 }
@@ -88,7 +88,7 @@ test "people speak only for themselves, on their own corners" {
 }
 
 test "a remark can't be rewritten, or removed by an outsider" {
-  var before = State {}
+  var before = State()
   before.corners.insert("1", anns_corner())
   before.remarks.insert(("1", "a"), Remark { author_id: "ann", text: "Hi" })
   rule = "people speak only for themselves, on their own corners"
@@ -105,7 +105,7 @@ test "a corner that's closed leaves nothing behind" {
   expect broken(alone, "ann", current => {
     current.corners.remove("1")
     if each(true, false) {
-      current.hands.put(("1", 0), Private("ann", Hand { cards: [:music; 3] }))
+      current.put_hand(("1", 0), Private("ann", Hand { cards: [:music; 3] }))
     } else {
       current.remarks.put(("1", "a"), Remark { author_id: "ann", text: "Hi" })
     }

@@ -23,7 +23,7 @@ refuses() {
   fi
 }
 
-refuses '' <<'END'
+refuses private-field <<'END'
 export query guess(user: User, db: State, id: Text, seat: Int, a: Act, b: Act, c: Act) -> Bool {
   _ = access.corner(db, user, id)
   stored = db.hands.get((id, seat)) else return false
@@ -31,10 +31,35 @@ export query guess(user: User, db: State, id: Text, seat: Int, a: Act, b: Act, c
 }
 END
 
-refuses '' <<'END'
+refuses other-route <<'END'
+export query guess(user: User, db: State, id: Text, seat: Int, a: Act, b: Act, c: Act) -> Bool {
+  _ = access.corner(db, user, id)
+  stored = db.hands().get((id, seat)) else return false
+  stored == Private(stored.owner, Hand { cards: [a, b, c] })
+}
+END
+
+refuses other-route <<'END'
 export mutation dare(user: User, edit db: State, id: Text, seat: Int, a: Act, b: Act, c: Act) {
   _ = access.corner(db, user, id)
-  stored = db.hands.get((id, seat)) else return
+  stored = db.hands().get((id, seat)) else return
   if stored == Private(stored.owner, Hand { cards: [a, b, c] }) { fail calls.invalid("No.") }
+}
+END
+
+# This needs no guess, since it compares one saved hand with another.
+refuses other-route <<'END'
+export query is_same(user: User, db: State, id: Text, other_id: Text, seat: Int) -> Bool {
+  _ = access.corner(db, user, id)
+  db.hands().get((id, seat)) == db.hands().get((other_id, seat))
+}
+END
+
+refuses not-comparable <<'END'
+export query try_out(user: User, db: State, id: Text, seat: Int, a: Act, b: Act, c: Act) -> Bool {
+  day = access.day(db, user, id, db.days_started(id))
+  var guessed = copy db
+  guessed.put_hand((id, seat), Private(day.seats[seat].player.owner(), Hand { cards: [a, b, c] }))
+  guessed == db
 }
 END
