@@ -1,11 +1,5 @@
 # Notes
 
-## Open questions
-- **Are two buskers enough?** With two, every hat is split between the same pair, so only the odd coins separate them. A day may start with two, but the corner says so, and offers house buskers to make up a third.
-- **When has someone "already seen it twice"?** We count the act that drew them in as their first look, and only count acts that they watch from the ring. So they stay for an act's second showing and leave at its third, even if it's their favorite.
-- **May a crowd pay at sunset?** The brief lets only the current player collect, so whoever is still in the ring after the last turn goes home without paying.
-- **Should a corner keep every day for good?** Today it does, with no limit on an account. A script made 2,000 days in two minutes, and that corner's league then took 16 ms each time that it was drawn. A limit would mean dropping old days or refusing new ones.
-
 ## Rules that always hold
 - Only the busker whose turn it is can play a card or pass the hat, and they get one move.
 - Nobody passes your hat for you.
@@ -34,9 +28,12 @@
 
 ## Other rules
 - A corner has up to 6 buskers, and a person can be on up to 20 corners.
+- Two buskers may play. They then share every hat, so the corner says that it's a better game with three.
 - The order of play is shuffled for each day. Everyone gets one turn in each round, and a day has 3, 5, 8 or 12 rounds.
 - The line always has 6 passersby. Each likes any of the three acts with equal chance, and has 1 to 6 coins, or now and then 9. Of 16 purses, four have 2 coins and four have 3, two each have 1, 4 and 5, one has 6 and one has 9.
 - A hand always has 3 cards. A card that's played is replaced by a new one, of any act with equal chance.
+- The act that draws someone in is their first look, and only acts that they watch from the ring count. So they stay for an act's second showing and leave at its third, even if it's their favorite.
+- Nobody pays at sunset. Whoever is still in the ring after the last turn goes home with their purse.
 - The hat can't be passed round an empty ring.
 - The most coins wins the day, and a tie is a shared win.
 - A move is refused if the turn that the person was looking at has passed.
@@ -53,6 +50,7 @@
 - Anyone on a corner but its host can ask to take over. A corner has one request at a time, and its screens all show who asked and when it takes effect.
 - Anyone on the corner can cancel a request until it has taken effect. It also ends if its asker leaves or is removed, or the host leaves. A new one waits the full time.
 - If a request still stands after 7 days of 24 hours, its asker becomes host, or as soon after that as the server is running. A day in play carries on. The old host stays as an ordinary busker, and keeps their place among those who have been there longest.
+- A corner keeps every day that it has had.
 - A corner keeps the last 50 things that were said on it.
 - Half-typed chat stays in its own corner's box, unsent and with no notice, on any of that corner's screens. It's kept in that browser until it's sent or cleared, or the person signs out.
 - The results and the order of play beside them, the league and the past days show names and headings whole, wrapping if need be.
