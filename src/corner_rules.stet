@@ -86,10 +86,13 @@ pub fn requests_are_honest(before: State, after: State, user_id: Str, time: Mome
   after.corners.all_changes(before.corners, (_, old_corner, new_corner) => {
     now = new_corner else return true
     was = old_corner else return now.takeover is none
-    if now.host_id != was.host_id { return now.takeover is none }
-    if now.takeover == was.takeover { return true }
-    is_new = was.takeover is none and now.takeover == Takeover { asker_id: user_id, asked_at: time }
-    was.people.has(user_id) and (is_new or now.takeover is none)
+    match (was.takeover, now.takeover) {
+      (none, none) => true
+      (none, some(request)) => was.people.has(user_id)
+        and request == Takeover { asker_id: user_id, asked_at: time }
+      (some(request), some(kept)) => kept == request and now.host_id == was.host_id
+      (some(request), none) => was.people.has(user_id) or now.host_id == request.asker_id
+    }
   })
 }
 

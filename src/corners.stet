@@ -4,7 +4,8 @@ import server/backend { Tx, User }
 import ../share/corner { CornerName, code_length }
 import ./access
 import ./account
-import ./day { DayKey, Player }
+import ./corner_rules
+import ./day { Day, DayKey, Player }
 import ./luck
 import ./state { Corner, State }
 
@@ -75,10 +76,13 @@ export mutation join(user: User, edit db: State, code: Text) -> Text {
 // `is_last` is whether the person was told that they're the last, and that the corner would go too.
 export mutation leave(user: User, edit db: State, id: Text, is_last: Bool = false) {
   // Nothing else that the others do can keep someone on a corner.
-  claim succeeds
-    == ((old db).corners.row(id) is some(was)
-      and was.people.has(user.id)
-      and is_last == was.people.all(person_id => person_id == user.id))
+  claim if corner_rules.all_are_well_formed(old db) {
+    succeeds
+      == ((old db).corners.row(id) is some(was)
+        and was.people.has(user.id)
+        and is_last == was.people.all(person_id => person_id == user.id))
+  }
+
   claim if succeeds { db.corners.row(id)?.people.has(user.id) != true }
 
   // Nothing is deleted without that warning, and nothing is left to others after it.
@@ -91,22 +95,36 @@ export mutation leave(user: User, edit db: State, id: Text, is_last: Bool = fals
 
   var corner = access.corner(db, user, id)
   take_off(edit corner, user.id)
-  longest_there = copy corner.people.first() else {
-    if is_last { return close(edit db, id) }
-    fail calls.invalid("Everyone else has left, so leaving would now delete the corner.")
+  if corner.host_id == user.id {
+    corner.host_id = corner.people.first() else {
+      if is_last { return close(edit db, id) }
+      fail calls.invalid("Everyone else has left, so leaving would now delete the corner.")
+    }
   }
 
   if is_last {
     fail calls.invalid("Someone has just joined, so the corner would stay with them.")
   }
 
-  if corner.host_id == user.id { corner.host_id = longest_there }
   db.corners.put(id, corner)
   leave_seat_to_stand_in(edit db, id, user.id)
 }
 
 // The seat and its hand stay theirs, in case they come back before the day is over.
 fn leave_seat_to_stand_in(edit db: State, id: Str, person_id: Str) {
+  spec key = (id, old db.days_started(id))
+  claim db.days.differs_only_at(old db.days, key)
+  claim match (old db).day_in_play(id) {
+    some(was) if was.seat_of(person_id) is some(own) => db.days.row(key) is some(now)
+      and identical(now, Day { ..was, seats: now.seats })
+      and now.seats.size == was.seats.size
+      and every at, seat in was.seats {
+        now.seats[at].player == seat.player
+          and now.seats[at].is_on_break == (seat.is_on_break or at == own)
+      }
+    else => identical(db.days, old db.days)
+  }
+
   var day = db.day_in_play(id) else return
   seat = day.seat_of(person_id) else return
   day.seats[seat].is_on_break = true
