@@ -5,6 +5,7 @@ import ./account { join_by_form, joined, signed_in }
 import ./days { scene_of }
 import ./main { play }
 import ./patter
+import ./takeover
 
 with scenarios
 
@@ -217,6 +218,7 @@ test "every screen that shows what people have typed fits on a phone" with test_
     host.send(Server.patter.say(id, "W".repeat(200)))
     _ = host.send(Server.days.start(id))
     scene_of(id, people).play_to_the_end()
+    guest.send(Server.takeover.ask(id))
 
     var too_wide = List<Text>()
     (tab, office) = (guest.open_tab("/"), signed_in("admin").open_tab("/people"))
