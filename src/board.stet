@@ -12,6 +12,7 @@ pub data Busker {
   name: Text,
   coins: Int,
   place: Int,
+  has_won: Bool,
   is_house: Bool,
   is_on_break: Bool,
   has_left: Bool,  // false once the day is over
@@ -52,6 +53,7 @@ fn buskers(db: State, corner: Corner, day: Day) -> List<Busker> {
     name: name_of(db, day.seats[seat].player),
     coins: day.game.coins[seat],
     place: day.game.place_of(seat),
+    has_won: day.game.is_won_by(seat),
     is_house: day.seats[seat].player is :house(_),
     is_on_break: day.seats[seat].is_on_break,
     has_left: not day.game.is_over() and not corner.has(day.seats[seat].player),

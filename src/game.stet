@@ -164,10 +164,21 @@ pub fn Game.pass_hat(edit self) {
   @turns.push(Turn { seat, outcome: :collected(hat) })
 }
 
-// 1 for the winner. Buskers with equal coins share a place.
+// 1 for the richest. Buskers with equal coins share a place.
 pub fn Game.place_of(self, seat: Int) -> Int {
   require 0 <= seat < @coins.size
   claim (result == 1) == (every other in @coins { other <= @coins[seat] })
 
   1 + @coins.count(other => other > @coins[seat])
+}
+
+// A tie is a shared win, unless nobody took a coin.
+pub fn Game.is_won_by(self, seat: Int) -> Bool {
+  require 0 <= seat < @coins.size
+  claim result
+    == (@turns.size == @rounds * @coins.size
+      and @coins[seat] > 0
+      and every other in @coins { other <= @coins[seat] })
+
+  @is_over() and @coins[seat] > 0 and @place_of(seat) == 1
 }

@@ -26,13 +26,13 @@ export query show(user: User, db: State, id: Text) -> History {
 fn past_day(db: State, number: Int, day: Day) -> PastDay {
   var winners = List<Text>()
   for at, seat in day.seats {
-    if day.game.place_of(at) == 1 { winners.push(board.name_of(db, seat.player)) }
+    if day.game.is_won_by(at) { winners.push(board.name_of(db, seat.player)) }
   }
 
   PastDay {
     number,
     ended: day.turn_began,
-    winners: winners.join(", "),
+    winners: if winners.is_empty() { "Nobody" } else { winners.join(", ") },
     coins: day.game.coins.max() else never,
   }
 }
@@ -45,7 +45,7 @@ fn records(db: State, days: [(Int, Day)]) -> List<Record> {
       edit record = by_id.get_or_insert(id, Record { id, name: board.name_of(db, seat.player) })
       record.days += 1
       record.coins += day.game.coins[at]
-      if day.game.place_of(at) == 1 { record.wins += 1 }
+      if day.game.is_won_by(at) { record.wins += 1 }
     }
   }
 

@@ -2,6 +2,7 @@ import test_tabs { BrowserTab, css }
 import server/backend { fake_user }
 import server/scenarios { becomes_true, wait }
 import ../share/street { Purse }
+import ../share/turn { Move }
 import ./account { joined }
 import ./board { open_tabs }
 import ./corners { gathered }
@@ -27,7 +28,7 @@ fn play_one_hat(scene: Scene) -> List<Int> {
   coins
 }
 
-// Everyone takes a break, so no hat is passed, and the day is a tie at no coins.
+// Everyone takes a break, so no hat is passed, and nobody wins the day.
 fn idle_through(scene: Scene, number: Int) {
   for person in scene.seated {
     person.send(Server.stand_in.set_on_break(scene.id, number, true))
@@ -36,7 +37,7 @@ fn idle_through(scene: Scene, number: Int) {
   wait(1m)
 }
 
-test "the league adds up the finished days, and counts a tie as a win for each" {
+test "the league adds up the finished days, and counts no win for a day without a coin" {
   set_time_limit(2m)
   play(() => {
     scene = started(["ann", "bo", "cy"])
@@ -48,13 +49,13 @@ test "the league adds up the finished days, and counts a tie as a win for each" 
     tab = scene.host.open_tab("/corners/{scene.id}")
     rows = tab.texts(css(".league tbody td")).chunks(4).map(cells => cells.join(" "))
     expected = [0, 1, 2].map(
-      seat => "{names[seat]} 2 {if coins[seat] == best { 2 } else { 1 }} {coins[seat]}"
+      seat => "{names[seat]} 2 {if coins[seat] == best { 1 } else { 0 }} {coins[seat]}"
     )
-    expect rows.sorted() == expected.sorted() and rows[0].ends_with(" 2 2 {best}")
+    expect rows.sorted() == expected.sorted() and rows[0].ends_with(" 2 1 {best}")
 
     cells = tab.texts(css(".past-days tbody td"))
     winners = [0, 1, 2].filter(seat => coins[seat] == best).map(seat => copy names[seat])
-    expect cells.size == 8 and cells[0] == "Day 2" and cells[2] == "0"
+    expect cells.size == 8 and cells[..3] == ["Day 2", "Nobody", "0"]
     expect cells[4..7] == ["Day 1", winners.join(", "), "{best}"]
     expect joined("di").send(Server.history.show(scene.id)) fails e and e.kind is :not_found
   })
@@ -97,6 +98,21 @@ test "the league ranks by wins and then by coins, and keeps two people of one na
   ]
 }
 
+test "when everyone lets their time run out, nobody wins the day" {
+  set_time_limit(2m)
+  play(() => {
+    scene = started(["ann", "bo", "cy"])
+    wait(16m)
+    tab = scene.host.open_tab("/corners/{scene.id}/days/1")
+    expect tab.texts(css(".results h2")) == ["Nobody won the day"]
+    expect tab.has_text(css(".results hgroup p"), "No hat was passed.")
+    tab.click("To the corner")
+    expect tab.texts(css(".past-days tbody td"))[..3] == ["Day 1", "Nobody", "0"]
+    expect tab.texts(css(".league tbody td")).chunks(4).map(cells => cells.join(" ")).sorted()
+      == ["ann 1 0 0", "bo 1 0 0", "cy 1 0 0"]
+  })
+}
+
 test "the host starts another day from the results, and the others follow" {
   set_time_limit(2m)
   play(() => {
@@ -106,7 +122,7 @@ test "the host starts another day from the results, and the others follow" {
     (ann, bo) = (tabs[host_seat], tabs[1 - host_seat])
     scene.play_to_the_end()
     wait(2s)
-    expect bo.has_text(css(".results h2"), "share the day")
+    expect bo.has_text(css(".results h2"), "Nobody won the day")
       and not bo.is_visible("Play another day")
     ann.click("Play another day")
     expect becomes_true(2s, () => bo.address() == "/corners/{scene.id}/days/2")
@@ -166,15 +182,41 @@ test "the results and the league show the winner's whole name" {
   })
 }
 
+// Plays days until these two tie for one, and so are listed in one cell. Returns its number.
+fn share_a_day(scene: Scene, first: Str, second: Str) -> Int {
+  var number = 1
+  loop {
+    boards = scene.seated.map(person => person.send(Server.board.show(scene.id, number)))
+    day = boards[0]
+    turn = day.open_turn else {
+      if day.buskers.count(busker => busker.has_won) == 2 { return number }
+      number = scene.host.send(Server.days.start(scene.id))
+      continue
+    }
+
+    mover = boards.find_where(it => it.my_seat == turn.seat) else never
+    takings = street.coins_in_ring(day.onlookers.map(it => it.person))
+    is_the_pair = [turn.seat, turn.partner else turn.seat].all(
+      seat => day.buskers[seat].name == first or day.buskers[seat].name == second
+    )
+    move: Move = if is_the_pair and takings > 0 and takings % 2 == 0 {
+      :pass_hat
+    } else {
+      :perform(boards[mover].my_cards[0])
+    }
+
+    scene.seated[mover].send(Server.days.take_turn(scene.id, number, day.turns.size, move))
+  }
+}
+
 test "no table of a corner cuts a name or a heading, at any width" {
   set_time_limit(3m)
   play(() => {
-    // Nobody passes a hat, so they all win, and all are listed in one cell.
     scene = started(["W".repeat(60), "Wolfgang_Amadeus", "jo"])
-    idle_through(scene, 1)
+    number = share_a_day(scene, "W".repeat(60), "Wolfgang_Amadeus")
     tab = scene.host.open_tab("/")
     var cut = List<Text>()
-    for (path, card) in [("/days/1", ".results"), ("", ".league"), ("", ".past-days")] {
+    for (path, card) in [("/days/{number}", ".results"), ("", ".league"), ("", ".past-days")] {
       tab.visit("/corners/{scene.id}{path}")
       for width in [320, 390, 640, 768, 840, 960, 1280, 1920] {
         tab.resize(width, 800)

@@ -37,7 +37,7 @@ pub view Results(day: Board, children: view()) {
     default_sort: "place",
     is_paged: false,
   )
-  live winners = day.buskers.filter(busker => busker.place == 1)
+  live winners = day.buskers.filter(busker => busker.has_won)
   live unpaid = street.coins_in_ring(day.onlookers.map(onlooker => onlooker.person))
 
   <section class="card stack results">
@@ -46,7 +46,10 @@ pub view Results(day: Board, children: view()) {
       <hgroup role="status">
         <h2>{words.headline(@winners.map(busker => busker.name))}</h2>
         <p>
-          "The best takings were {words.coins(@winners[0].coins)}."
+          match @winners.first() {
+            some(winner) => "The best takings were {words.coins(winner.coins)}."
+            none => "No hat was passed."
+          }
           if @unpaid > 0 {
             " The last crowd went home with {words.coins(@unpaid)} in its pockets."
           }

@@ -57,7 +57,7 @@ pub fn time_left(left: Duration) -> Text {
 }
 
 pub fn headline(winners: [Text]) -> Text {
-  last = winners.last() else return ""
+  last = winners.last() else return "Nobody won the day"
   if winners.size == 1 { return "{last} wins the day" }
   "{winners[..winners.size - 1].join(", ")} and {last} share the day"
 }

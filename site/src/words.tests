@@ -27,5 +27,6 @@ expect time_left(5m) == "5:00"
 expect time_left(8500ms) == "0:09"
 expect time_left(0s - 2s) == "0:00"
 
+expect headline([]) == "Nobody won the day"
 expect headline(["Ann"]) == "Ann wins the day"
 expect headline(["Ann", "Bo", "Cy"]) == "Ann, Bo and Cy share the day"
