@@ -98,7 +98,9 @@ fn Model.apply(edit self, name: Str, action: Action, now: Moment) -> Bool {
 
 fn Model.pass_time(edit self, now: Moment) {
   (asker, due) = copy @request else return
-  if now >= due { (@host, @request) = (asker, none) }
+  if now < due { return }
+  @people.push(@people.remove(@people.find(@host) else never))
+  (@host, @request) = (asker, none)
 }
 
 fn Model.code(self, db: State) -> Text { db.corners.get(@id)?.code else @first_code }

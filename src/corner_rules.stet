@@ -40,9 +40,13 @@ pub fn host_decides(before: State, after: State, user_id: Str) -> Bool {
     was = old_corner else return new_corner?.host_id == user_id
     if was.host_id == user_id { return true }
     now = new_corner else return false
-    only_acts_as_a_guest(was, now, user_id)
-      or (user_id == the_server and now == Corner { ..was, host_id: now.host_id, takeover: none })
+    only_acts_as_a_guest(was, now, user_id) or (user_id == the_server and only_hands_over(was, now))
   })
+}
+
+fn only_hands_over(was: Corner, now: Corner) -> Bool {
+  now == Corner { ..was, host_id: now.host_id, people: now.people, takeover: none }
+    and now.people == was.people.filter(id => id != was.host_id) + [was.host_id]
 }
 
 fn only_acts_as_a_guest(was: Corner, now: Corner, person_id: Str) -> Bool {

@@ -23,6 +23,7 @@ pub data Takeover { asker_id: Text, asked_at: Moment }
 pub fn Takeover.due(self) -> Moment { @asked_at + 24h * takeover_days }
 
 // A place where friends meet to play. `people` has their account ids, in the order that they came.
+// A host who is replaced by a request counts as having come then.
 pub data Corner {
   name: CornerName,
   code: Text,  // Whoever has this may join.

@@ -144,14 +144,20 @@ test "a host is replaced only by leaving, or by a request that has stood for a w
   expect broken_by_saving(was, Corner { ..without_ann, host_id: "cy" }, "ann") == rule
   expect broken_by_saving(was, Corner { ..was, host_id: "bo" }, "ann") == rule
 
-  taken_over = Corner { ..was, host_id: "cy" }
+  taken_over = Corner { ..was, host_id: "cy", people: ["bo", "cy", "ann"] }
   expect broken_by_saving(asked_by_cy(week), taken_over, "") is none
   expect broken_by_saving(asked_by_cy(week - 1ms), taken_over, "") == rule
   expect broken_by_saving(was, taken_over, "") == rule
-  expect broken_by_saving(asked_by_cy(week), Corner { ..was, host_id: "bo" }, "") == rule
+  expect broken_by_saving(asked_by_cy(week), Corner { ..taken_over, host_id: "bo" }, "") == rule
 
-  // The server can change nothing else as it hands a corner over.
-  expect broken_by_saving(asked_by_cy(week), Corner { ..taken_over, people: ["bo", "cy"] }, "")
+  // The server moves the old host to the end as it hands a corner over, and changes nothing else.
+  overdone = each(
+    Corner { ..taken_over, people: ["bo", "cy"] },
+    Corner { ..taken_over, people: ["ann", "bo", "cy"] },
+    Corner { ..taken_over, people: ["cy", "bo", "ann"] },
+    Corner { ..taken_over, pace: :brisk },
+  )
+  expect broken_by_saving(asked_by_cy(week), overdone, "")
     == "only its host can change a corner, though anyone can come, go or ask to take over"
 }
 

@@ -46,5 +46,8 @@ fn hand_over(edit db: State, edit tx: Tx, id: Text) {
   corner = db.corners.get(id) else panic("a row that's due is there")
   request = corner.takeover else panic("a corner that's due has a request")
   if tx.now < request.due() { panic("the request is due") }
-  db.corners.put(id, Corner { ..corner, host_id: request.asker_id, takeover: none })
+
+  // The old host goes last, so that the corner doesn't fall back to them first.
+  people = corner.people.filter(other => other != corner.host_id) + [corner.host_id]
+  db.corners.put(id, Corner { ..corner, host_id: request.asker_id, people, takeover: none })
 }

@@ -95,9 +95,21 @@ test "a request takes effect after a full week, through a restart, and the old h
     wait(2s)
     expect cy.send(starting) == 1 and host_of(bo, id) == "cy"
     shown = bo.send(Server.lobby.show(id))
-    expect shown.people.map(it => it.name) == ["ann", "bo", "cy"] and shown.takeover is none
+    expect shown.people.map(it => it.name) == ["bo", "cy", "ann"] and shown.takeover is none
     expect bo.send(Server.takeover.cancel(id)) fails e
       and e.message == "That request has already ended."
+  })
+}
+
+test "a corner doesn't fall back to its replaced host first" {
+  play(() => {
+    (id, people) = gathered(["ann", "bo", "cy"])
+    [ann, _, cy] = people else never
+    cy.send(Server.takeover.ask(id))
+    wait(168h + 1s)
+    expect host_of(ann, id) == "cy"
+    cy.send(Server.corners.leave(id))
+    expect host_of(ann, id) == "bo"
   })
 }
 
