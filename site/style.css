@@ -51,6 +51,7 @@ h1, h2, h3, p { overflow-wrap: anywhere }
 .corner-card:hover { border-color: var(--primary) }
 .corner-card > * { margin: 0 }
 .corner-card h3 { font: 700 1.3rem var(--font-heading) }
+.corner-card .takeover { display: block }
 .corner-cards + .columns { margin-top: 2rem }
 .notice > * { align-self: center }
 .notice { width: 100%; max-width: 32rem; margin-inline: auto; text-align: center }

@@ -156,6 +156,7 @@ fn Model.check(self, db: State, name: Str) {
     == @people.map(person => (copy person, person == @host, person == name))
   expect shown.house == @house and shown.is_host == (name == @host)
   expect shown.takeover.map(request => (copy request.asker, request.due)) == @request
+  expect listed?.takeover == shown.takeover
   expect shown.days_started == @days and shown.is_day_in_play == not @playing.is_empty()
   expect shown.is_playing == @playing.has(name)
   expect patter.list(user, db, @id).map(said => (copy said.name, said.is_yours))

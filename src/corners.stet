@@ -8,6 +8,7 @@ import ./corner_rules
 import ./day { Day, DayKey, Player }
 import ./luck
 import ./state { Corner, State }
+import ./takeover { Request }
 
 const max_corners_each = 20
 
@@ -19,6 +20,7 @@ pub data ListedCorner {
   buskers: List<Text>,
   days_started: Int,
   activity: Activity,
+  takeover: Request?,
 }
 
 export query mine(user: User, db: State) -> List<ListedCorner> {
@@ -32,6 +34,7 @@ export query mine(user: User, db: State) -> List<ListedCorner> {
       some(day) => if day.is_turn_of(user.id) { :your_turn } else { :others_turn }
       none => :between_days
     },
+    takeover: takeover.request_on(db, corner),
   })
 }
 

@@ -6,11 +6,9 @@ import ./access
 import ./account
 import ./corners
 import ./state { Corner, State }
+import ./takeover { Request }
 
 pub data Person { key id: Text, name: Text, is_host: Bool, is_you: Bool }
-
-// A request to take over from the host, which takes effect at `due`.
-pub data Request { asker: Text, due: Moment }
 
 pub data Lobby {
   name: Text,
@@ -41,10 +39,7 @@ export query show(user: User, db: State, id: Text) -> Lobby {
     house: corner.house,
     length: corner.length,
     pace: corner.pace,
-    takeover: corner.takeover.map(request => Request {
-      asker: account.name_of(db, request.asker_id),
-      due: request.due(),
-    }),
+    takeover: takeover.request_on(db, corner),
     days_started: db.days_started(id),
     is_day_in_play: db.day_in_play(id) is not none,
     is_playing: db.is_playing(id, :person(user.id)),

@@ -3,7 +3,16 @@ import calls
 import server/backend { Tx, User }
 import server/jobs
 import ./access
+import ./account
 import ./state { Corner, State, Takeover, database }
+
+// A request as the corner's buskers see it. It takes effect at `due`.
+pub data Request { asker: Text, due: Moment }
+
+pub fn request_on(db: State, corner: Corner) -> Request? {
+  request = try corner.takeover
+  Request { asker: account.name_of(db, request.asker_id), due: request.due() }
+}
 
 export mutation ask(user: User, edit db: State, edit tx: Tx, id: Text) {
   // It takes nothing from the host, so their absence can't stop it.

@@ -210,3 +210,20 @@ test "each of a corner's screens says who asked and when, and can cancel it" wit
     expect tabs[2].is_visible("Ask to take over")
   })
 }
+
+test "the first screen shows a request on its own corner's card" with test_tabs {
+  play(() => {
+    (id, people) = gathered(["ann", "bo", "cy"])
+    [ann, bo, cy] = people else never
+    _ = ann.send(Server.corners.open("The Pier"))
+    wait_until("2027-03-01T12:00:00Z")
+    tab = ann.open_tab("/")
+    cy.send(Server.takeover.ask(id))
+    expect becomes_true(2s, () => tab.count(css(".takeover")) == 1)
+    card = css(".corner-card", showing: "Market Square")
+    expect tab.has_text(card, "cy has asked to take over as host.")
+    expect tab.has_text(card, "That takes effect on Mar 8, 2027, 12:00")
+    bo.send(Server.takeover.cancel(id))
+    expect becomes_true(2s, () => tab.count(css(".takeover")) == 0)
+  })
+}

@@ -3,6 +3,7 @@ import router
 import ../../src/corners { ListedCorner }
 import ./layout { Field, Shell }
 import ./promenade { Promenade }
+import ./takeover { TakeoverNotice }
 
 view HomeScreen() at "/" in Shell {
   live mine = await Server.corners.mine()
@@ -56,7 +57,7 @@ view CornerCard(corner: ListedCorner) {
   }
 
   <li>
-    <a class="card corner-card" href={address} aria-label={corner.name}>
+    <a class="card corner-card" href={address} aria-label={corner.name} aria-describedby={if corner.takeover is not none { "takeover-{corner.id}" }}>
       <h3>{corner.name}</h3>
       <p class="muted">{corner.buskers.join(", ")}</p>
       match corner.activity {
@@ -66,6 +67,9 @@ view CornerCard(corner: ListedCorner) {
         :between_days => <span class="badge">
           "{corner.days_started.with_noun("day", "days")} played"
         </span>
+      }
+      if corner.takeover is some(request) {
+        <TakeoverNotice request={request} id="takeover-{corner.id}" class="alert warning takeover"/>
       }
     </a>
   </li>

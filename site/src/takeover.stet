@@ -3,7 +3,7 @@ import locale
 import widgets/dialog
 import ../../share/corner { takeover_days }
 import ../../src/lobby { Lobby }
-import ../../src/takeover
+import ../../src/takeover { Request }
 
 pub view AskToTakeOver(id: Str, corner: Lobby) {
   if not corner.is_host and corner.takeover is none {
@@ -31,11 +31,15 @@ pub view AskToTakeOver(id: Str, corner: Lobby) {
 pub view TakeoverBanner(id: Str, corner: Lobby) {
   if corner.takeover is some(request) {
     <div class="card day-banner takeover" role="status">
-      <p>
-        <strong>"{request.asker} has asked to take over as host."</strong>
-        " That takes effect on {locale.date_time(request.due)}, unless someone cancels it."
-      </p>
+      <TakeoverNotice request={request}/>
       <button on.click={await Server.takeover.cancel(id)}>"Cancel the request"</button>
     </div>
   }
+}
+
+pub view TakeoverNotice(request: Request, ...p) {
+  <p ...>
+    <strong>"{request.asker} has asked to take over as host."</strong>
+    " That takes effect on {locale.date_time(request.due)}, unless someone cancels it."
+  </p>
 }
