@@ -151,6 +151,7 @@ pub fn leave_nothing_behind(before: State, after: State) -> Bool {
   after.corners.all_changes(before.corners, (id, _, now) => {
     now is not none
       or (after.days.count_under(id) == 0
+        and after.festivals.count_under(id) == 0
         and after.hands().count_under(id) == 0
         and after.remarks.count_under(id) == 0)
   })

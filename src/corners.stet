@@ -180,6 +180,7 @@ pub fn check_is_free_to_remove(db: State, id: Str, player: Player) {
 fn close(edit db: State, id: Str) {
   db.corners.remove(id)
   _ = db.days.remove_range(:under(id))
+  _ = db.festivals.remove_range(:under(id))
   db.remove_hands(id)
   _ = db.remarks.remove_range(:under(id))
 }

@@ -5,11 +5,12 @@ import ../share/street
 import ./day { Day }
 import ./game { Game }
 import ./hand { Hand, keeps_the_rest }
-import ./state { State }
+import ./state { Corner, State }
 
 // The `user_id` of a change that the server's own job makes.
 pub const the_server = ""
 
+// festival_rules.stet gives the length, the pace and the seats of a festival's day.
 pub fn host_starts(before: State, after: State, user_id: Str, time: Moment) -> Bool {
   after.days.all_changes(before.days, ((corner_id, number), was, now) => {
     day = now else return not after.corners.has(corner_id)
@@ -18,25 +19,30 @@ pub fn host_starts(before: State, after: State, user_id: Str, time: Moment) -> B
       and corner.host_id == user_id
       and before.day_in_play(corner_id) is none
       and number == before.days_started(corner_id) + 1
-      and day.game.rounds == corner.length.rounds
-      and day.pace == corner.pace
+      and (after.festival_under_way(corner_id) is not none
+        or (day.game.rounds == corner.length.rounds and day.pace == corner.pace))
       and day.game.turns.is_empty()
       and day.turn_began == time
   })
 }
 
-// Nobody is on a corner twice, so with as many seats as buskers, nobody has two.
 pub fn seats_and_deals(before: State, after: State) -> Bool {
   after.days.all_changes(before.days, ((corner_id, _), was, now) => {
     (none, some(day)) = (was, now) else return true
     corner = after.corners.get(corner_id) else return false
-    day.seats.size == corner.busker_count()
-      and corner.people.all(id => day.seats.any(seat => seat.player == :person(id)))
-      and corner.house.all(busker => day.seats.any(seat => seat.player == :house(busker)))
+    (after.festival_under_way(corner_id) is not none or seats_everyone(day, corner))
       and every at, seat in day.seats {
-        corner.has(seat.player) and after.hands().get((corner_id, at))?.owner == seat.player.owner()
+        after.hands().get((corner_id, at))?.owner == seat.player.owner()
       }
   })
+}
+
+// Nobody is on a corner twice, so with as many seats as buskers, nobody has two.
+fn seats_everyone(day: Day, corner: Corner) -> Bool {
+  day.seats.size == corner.busker_count()
+    and corner.people.all(id => day.seats.any(seat => seat.player == :person(id)))
+    and corner.house.all(busker => day.seats.any(seat => seat.player == :house(busker)))
+    and day.seats.all(seat => corner.has(seat.player))
 }
 
 // A turn's clock starts at the move before it, and nothing else resets it.
@@ -70,11 +76,16 @@ fn is_one_turn_on(was: Game, now: Game) -> Bool {
 }
 
 // A break cuts a turn to three seconds, so whoever could give someone one could take their turns.
-// Your own move ends your break, and the server's move for you begins one.
+// Your own move ends your break, and the server's move for you begins one. A day starts with one
+// for just those who have left.
 pub fn takes_own_breaks(before: State, after: State, user_id: Str, time: Moment) -> Bool {
-  after.days.all_changes(before.days, (_, old_day, new_day) => {
+  after.days.all_changes(before.days, ((corner_id, _), old_day, new_day) => {
     now = new_day else return true
-    was = old_day else return now.seats.all(seat => not seat.is_on_break)
+    was = old_day else {
+      corner = after.corners.get(corner_id) else return false
+      return now.seats.all(seat => seat.is_on_break == not corner.has(seat.player))
+    }
+
     now.seats.size == was.seats.size and every at, seat in was.seats {
       is_on_break = now.seats[at].is_on_break
       has_moved = now.game != was.game and at == was.game.current_seat()

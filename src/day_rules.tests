@@ -233,8 +233,8 @@ fn seat_all(edit db: State, players: [Player]) {
   for at, player in players { db.put_hand(("corner", at), hand_of(player.owner())) }
 }
 
-test "a new day seats each of its corner's buskers, with a hand of their own" {
-  rule = "a new day seats each of its corner's buskers, with a hand of their own"
+test "a new day seats each of its buskers, with a hand of their own" {
+  rule = "a new day seats each of its buskers, with a hand of their own"
   (ann, bo, pip) = (Player.person("ann"), Player.person("bo"), Player.house(:pip))
   expect broken(none, "ann", 0s, db => seat_all(edit db, [pip, bo, ann])) is none
   wrong_seats: List<List<Player>> = [

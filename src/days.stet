@@ -2,6 +2,7 @@
 import calls
 import server/backend { Tx, User }
 import server/private_rows { Private }
+import ../share/corner { DayLength, Pace }
 import ../share/street
 import ../share/turn { Move }
 import ./access
@@ -12,47 +13,63 @@ import ./hand { Hand, keeps_the_rest }
 import ./luck
 import ./state { Corner, State }
 
-// Returns the new day's number.
+// Starts a single day, and returns its number.
 export mutation start(user: User, edit db: State, edit tx: Tx, id: Text) -> Int {
-  claim succeeds
-    == ((old db).corners.row(id) is some(saved)
-      and saved.people.has(user.id)
-      and saved.host_id == user.id
-      and 2 <= saved.busker_count() <= 6
-      and (old db).day_in_play(id) is none)
+  claim succeeds == may_start(old db, user, id)
   claim if succeeds {
     (old db).days.row((id, result)) is none and db.days.row((id, result)) is not none
   }
 
   corner = access.hosted_corner(db, user, id)
-  if db.day_in_play(id) is not none { fail calls.invalid("A day has already started.") }
-  seats = shuffled_seats(corner, edit tx)
-  seat_count = Seats.of(seats.size)
-    else fail calls.invalid("A day needs two buskers. Invite a friend, or add a house busker.")
+  check_nothing_is_under_way(db, id)
+  if corner.busker_count() < 2 {
+    fail calls.invalid("A day needs two buskers. Invite a friend, or add a house busker.")
+  }
 
-  deal(edit db, edit tx, id, seats)
-  game = Game(seat_count, Rounds(corner.length.rounds), luck.arrivals(edit tx))
-  number = db.days_started(id) + 1
-  db.days.insert((id, number), Day { seats, pace: corner.pace, game, turn_began: tx.now })
-  number
+  seats = shuffled_buskers(corner, edit tx).map(player => Seat { player })
+  begin(edit db, edit tx, id, seats, corner.length, corner.pace)
 }
 
-fn shuffled_seats(corner: Corner, edit tx: Tx) -> List<Seat> {
+pub spec fn may_start(db: State, user: User, id: Str) -> Bool {
+  db.corners.row(id) is some(corner)
+    and corner.people.has(user.id)
+    and corner.host_id == user.id
+    and corner.busker_count() >= 2
+    and db.day_in_play(id) is none
+    and db.festival_under_way(id) is none
+}
+
+pub fn check_nothing_is_under_way(db: State, id: Str) {
+  if db.festival_under_way(id) is not none { fail calls.invalid("A festival is under way.") }
+  if db.day_in_play(id) is not none { fail calls.invalid("A day has already started.") }
+}
+
+pub fn shuffled_buskers(corner: Corner, edit tx: Tx) -> List<Player> {
   claim result.size == corner.busker_count()
-  claim every id in corner.people {
-    any seat in result { seat.player == :person(id) }
-  }
+  claim every id in corner.people { result.has(:person(id)) }
+  claim every busker in corner.house { result.has(:house(busker)) }
+  claim every player in result { corner.has(player) }
 
-  claim every busker in corner.house {
-    any seat in result { seat.player == :house(busker) }
-  }
+  var players = corner.people.map(id => Player.person(id))
+  players += corner.house.map(busker => Player.house(busker))
+  luck.shuffle(edit tx, edit players)
+  players
+}
 
-  claim every seat in result { corner.has(seat.player) and not seat.is_on_break }
-
-  var seats = corner.people.map(id => Seat { player: :person(id) })
-  seats += corner.house.map(busker => Seat { player: :house(busker) })
-  luck.shuffle(edit tx, edit seats)
-  seats
+// Saves the corner's next day, with a new street and new hands, and returns its number.
+pub fn begin(
+  edit db: State,
+  edit tx: Tx,
+  id: Str,
+  seats: [Seat],
+  length: DayLength,
+  pace: Pace,
+) -> Int {
+  deal(edit db, edit tx, id, seats)
+  game = Game(Seats(seats.size), Rounds(length.rounds), luck.arrivals(edit tx))
+  number = db.days_started(id) + 1
+  db.days.insert((id, number), Day { seats, pace, game, turn_began: tx.now })
+  number
 }
 
 fn deal(edit db: State, edit tx: Tx, id: Str, seats: [Seat]) {

@@ -8,6 +8,8 @@ import ./game { Seats }
 pub data Festival { entrants: List<Player>, length: DayLength, pace: Pace, first_day: Int }
   where 2 <= entrants.size <= 6
 
+pub fn Festival.last_day(self) -> Int { @first_day + @entrants.size - 1 }
+
 // The order of play on one of its days, which are counted from 0.
 pub fn Festival.order(self, day: Int) -> List<Player> {
   require 0 <= day < @entrants.size

@@ -6,6 +6,7 @@ import ./account_mail
 import ./board
 import ./corners
 import ./days
+import ./festivals
 import ./history
 import ./lobby
 import ./patter
@@ -28,6 +29,7 @@ pub fn add(edit router: backend.Router) {
   board.add_routes(edit router)
   corners.add_routes(edit router)
   days.add_routes(edit router)
+  festivals.add_routes(edit router)
   history.add_routes(edit router)
   lobby.add_routes(edit router)
   patter.add_routes(edit router)

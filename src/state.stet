@@ -10,6 +10,8 @@ import ../share/corner {
 import ./corner_rules
 import ./day { Day, DayKey, Player }
 import ./day_rules
+import ./festival { Festival }
+import ./festival_rules
 import ./hand { Hand }
 import ./roles { Role }
 
@@ -71,6 +73,9 @@ pub type State {
   pub corners: store.Table<Text, Corner, store.InMemory, CornerIndexes> = store.Table(),  // by id
   pub days: store.Table<DayKey, Day, store.InMemory, DayIndexes> = store.Table(),
 
+  // By the corner's id, and the festival's number there, from 1.
+  pub festivals: store.Table<(Text, Int), Festival> = store.Table(),
+
   // By the corner's id and the seat. Each day's deal replaces the one before.
   hands: store.Table<(Text, Int), Private<Hand>> = store.Table(),
   pub remarks: store.Table<(Text, Text), Remark> = store.Table(),  // by the corner's id and its own
@@ -109,6 +114,19 @@ pub fn State.is_playing(self, corner_id: Str, player: Player) -> Bool {
   @day_in_play(corner_id) is some(day) and day.seats.any(seat => seat.player == player)
 }
 
+// This is also the number of the corner's latest festival.
+pub fn State.festivals_started(self, corner_id: Str) -> Int { @festivals.count_under(corner_id) }
+
+// A festival is under way between its days too.
+pub fn State.festival_under_way(self, corner_id: Str) -> Festival? {
+  latest = try @festivals.get((corner_id, @festivals_started(corner_id)))
+  if @has_ended(corner_id, latest) { none } else { latest }
+}
+
+pub fn State.has_ended(self, corner_id: Str, festival: Festival) -> Bool {
+  @days.get((corner_id, festival.last_day()))?.game.is_over() == true
+}
+
 pub const database = saved_state.Database<State>.new()
 
 // Users sign in with an email address that they've shown is theirs. Their session is in a cookie.
@@ -130,7 +148,7 @@ pub State is saved_state.Stored {
   // nothing is saved. `stet prove` shows that no change breaks one that has a `proved require`.
   fn rules(before: State, after: State, edit tx: saved_state.Tx) {
     // A new table won't compile until it's listed here.
-    State { names, corners: _, days: _, hands: _, remarks: _ } = after
+    State { names, corners: _, days: _, festivals: _, hands: _, remarks: _ } = after
 
     only_own_name = names.all_changes(before.names, (member_id, _, _) => member_id == tx.user_id)
     tx.guard_rule(
@@ -193,17 +211,17 @@ pub State is saved_state.Stored {
     )
     proved require kept_terms
 
+    kept_seats = tx.keeps_rule(
+      "a new day seats each of its buskers, with a hand of their own",
+      day_rules.seats_and_deals(before, after),
+    )
+    proved require kept_seats
+
     kept_breaks = tx.keeps_rule(
       "a break is its busker's choice, unless they've run out of time",
       day_rules.takes_own_breaks(before, after, tx.user_id, tx.now),
     )
     proved require kept_breaks
-
-    kept_seats = tx.keeps_rule(
-      "a new day seats each of its corner's buskers, with a hand of their own",
-      day_rules.seats_and_deals(before, after),
-    )
-    proved require kept_seats
 
     kept_players = tx.keeps_rule(
       "nobody is removed while they're playing",
@@ -270,6 +288,22 @@ pub State is saved_state.Stored {
       corner_rules.new_codes_are_long(before, after),
     )
     proved require kept_codes
+
+    kept_entries = tx.keeps_rule(
+      "only the host starts a festival, for everyone there, and it's kept as long as its corner",
+      festival_rules.host_starts(before, after, tx.user_id),
+    )
+    proved require kept_entries
+
+    kept_festivals =
+      tx.keeps_rule("a festival keeps its terms", festival_rules.keep_their_terms(before, after))
+    proved require kept_festivals
+
+    kept_orders = tx.keeps_rule(
+      "a festival's day has its length, its pace and the order that was drawn",
+      festival_rules.set_their_days(before, after),
+    )
+    proved require kept_orders
   }
 
   // This runs after every change too, and on all the rows when a new build first starts.

@@ -1,0 +1,139 @@
+// These tests break each rule about a festival on purpose, since no mutation does.
+import server/private_rows { Private }
+import server/saved_state
+import ../share/corner { Pace }
+import ./day { Day, Player, Seat }
+import ./festival { Festival }
+import ./game { Rounds, Seats, played }
+import ./hand { Hand }
+import ./state { Corner }
+
+const ann = Player.person("ann")
+const bo = Player.person("bo")
+const pip = Player.house(:pip)
+
+fn pier() -> Corner {
+  Corner {
+    name: "Pier",
+    code: "PIERPIERPIER",
+    host_id: "ann",
+    people: ["ann", "bo"],
+    house: [:pip],
+    length: :lunch_hour,
+  }
+}
+
+fn drawn() -> Festival {
+  Festival { entrants: [ann, bo, pip], length: :lunch_hour, pace: :easy, first_day: 1 }
+}
+
+fn fresh_day(players: [Player], rounds: Rounds = 3, pace: Pace = :easy) -> Day {
+  game = played([], seats: Seats(players.size), rounds: rounds)
+  Day { seats: players.map(player => Seat { player }), pace, game, turn_began: Moment.epoch() }
+}
+
+fn deal(edit db: State, number: Int, day: Day) {
+  db.days.put(("pier", number), day)
+  for at, seat in day.seats {
+    db.put_hand(("pier", at), Private(seat.player.owner(), Hand { cards: [:music; 3] }))
+  }
+}
+
+// The corner, once so many of its festival's days are over. With none, it has had no festival.
+fn after_days(count: Int) -> State {
+  var db = State()
+  db.corners.put("pier", pier())
+  if count > 0 { db.festivals.put(("pier", 1), drawn()) }
+  for day in 0..count {
+    deal(edit db, day + 1, Day { ..fresh_day(drawn().order(day)), game: played([:music; 9]) })
+  }
+
+  db
+}
+
+// Returns the name of the rule that stops this edit.
+fn broken(before: State, user_id: Str, make_edit: fn(edit State)) -> Text? {
+  var after = copy before, tx = saved_state.fake_tx(user_id, Moment.epoch())
+  make_edit(edit after)
+  saved_state.run_rules(before, after, edit tx)
+  tx.broken_rule.map(error => "{error.text()}")
+}
+
+fn begin(edit db: State, number: Int, festival: Festival) {
+  db.festivals.put(("pier", number), festival)
+  day = fresh_day(festival.order(0), Rounds(festival.length.rounds), festival.pace)
+  deal(edit db, db.days_started("pier") + 1, day)
+}
+
+test "only the host starts a festival, for everyone there, and it's kept as long as its corner" {
+  rule = "only the host starts a festival, for everyone there, and it's kept as long as its corner"
+  expect broken(after_days(0), "ann", db => begin(edit db, 1, drawn())) is none
+  for festival in [
+    Festival { ..drawn(), entrants: [ann, bo] },
+    Festival { ..drawn(), entrants: [ann, bo, bo] },
+    Festival { ..drawn(), entrants: [ann, ann, pip] },
+    Festival { ..drawn(), entrants: [ann, bo, pip, ann] },
+    Festival { ..drawn(), length: :all_day },
+    Festival { ..drawn(), pace: :brisk },
+    Festival { ..drawn(), first_day: 0 },
+  ] {
+    expect broken(after_days(0), "ann", db => begin(edit db, 1, festival)) == rule
+  }
+
+  // Its first day begins at once.
+  expect broken(after_days(0), each("ann", "bo"), db => db.festivals.put(("pier", 1), drawn()))
+    == rule
+
+  (after_two, after_three) =
+    (Festival { ..drawn(), first_day: 3 }, Festival { ..drawn(), first_day: 4 })
+  expect broken(after_days(2), "ann", db => begin(edit db, 2, after_two)) == rule
+  expect broken(after_days(3), "ann", db => begin(edit db, 2, after_three)) is none
+  expect broken(after_days(3), "ann", db => db.festivals.remove(("pier", 1))) == rule
+}
+
+test "a festival keeps its terms" {
+  altered = each(
+    Festival { ..drawn(), entrants: [bo, ann, pip] },
+    Festival { ..drawn(), length: :all_day },
+    Festival { ..drawn(), pace: :brisk },
+    Festival { ..drawn(), first_day: 2 },
+  )
+  expect broken(after_days(each(1, 3)), "ann", db => db.festivals.put(("pier", 1), altered))
+    == "a festival keeps its terms"
+}
+
+test "a festival's day has its length, its pace and the order that was drawn" {
+  var before = after_days(1)
+  before.corners.put("pier", Corner { ..pier(), length: :all_day, pace: :brisk })
+  expect broken(before, "ann", db => deal(edit db, 2, fresh_day([bo, pip, ann]))) is none
+  for day in [
+    fresh_day([ann, bo, pip]),
+    fresh_day([bo, ann, pip]),
+    fresh_day([bo, pip]),
+    fresh_day([bo, pip, ann], rounds: 12),
+    fresh_day([bo, pip, ann], pace: :brisk),
+  ] {
+    expect broken(before, "ann", db => deal(edit db, 2, day))
+      == "a festival's day has its length, its pace and the order that was drawn"
+  }
+}
+
+test "a festival's day starts with a break for just those who have left" {
+  var before = after_days(1), day = fresh_day([bo, pip, ann])
+  before.corners.put("pier", Corner { ..pier(), people: ["ann"] })
+  rule = "a break is its busker's choice, unless they've run out of time"
+  expect broken(before, "ann", db => deal(edit db, 2, day)) == rule
+  day.seats[0].is_on_break = true
+  expect broken(before, "ann", db => deal(edit db, 2, day)) is none
+  expect broken(after_days(1), "ann", db => deal(edit db, 2, day)) == rule
+}
+
+test "a corner that's closed leaves no festival behind" {
+  var before = after_days(3)
+  before.corners.put("pier", Corner { ..pier(), people: ["ann"] })
+  expect broken(before, "ann", db => {
+    db.corners.remove("pier")
+    _ = db.days.remove_range(:under("pier"))
+    db.remove_hands("pier")
+  }) == "a corner that's closed leaves nothing behind"
+}

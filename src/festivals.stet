@@ -1,0 +1,58 @@
+// Starting a festival, and each of its later days.
+import calls
+import server/backend { Tx, User }
+import ./access
+import ./day { Seat }
+import ./days
+import ./festival { Festival }
+import ./state { Corner, State }
+
+// Its first day begins at once. Returns the festival's number on the corner.
+export mutation start(user: User, edit db: State, edit tx: Tx, id: Text) -> Int {
+  claim succeeds == days.may_start(old db, user, id)
+
+  corner = access.hosted_corner(db, user, id)
+  days.check_nothing_is_under_way(db, id)
+  if corner.busker_count() < 2 {
+    fail calls.invalid("A festival needs two buskers. Invite a friend, or add a house busker.")
+  }
+
+  festival = Festival {
+    entrants: days.shuffled_buskers(corner, edit tx),
+    length: corner.length,
+    pace: corner.pace,
+    first_day: db.days_started(id) + 1,
+  }
+
+  begin_next_day(edit db, edit tx, id, corner, festival)
+  number = db.festivals_started(id) + 1
+  db.festivals.insert((id, number), festival)
+  number
+}
+
+// `number` is the one that the day will have on the corner, so that a request which comes twice, or
+// from a screen that's out of date, can't start the day after.
+export mutation start_day(user: User, edit db: State, edit tx: Tx, id: Text, number: Int) {
+  // It doesn't matter who else is still on the corner.
+  claim succeeds
+    == ((old db).corners.row(id) is some(saved)
+      and saved.people.has(user.id)
+      and saved.host_id == user.id
+      and (old db).festival_under_way(id) is not none
+      and (old db).day_in_play(id) is none
+      and number == (old db).days_started(id) + 1)
+  claim if succeeds { db.days.row((id, number)) is not none }
+
+  corner = access.hosted_corner(db, user, id)
+  festival = db.festival_under_way(id) else fail calls.invalid("That festival has ended.")
+  if db.day_in_play(id) is not none { fail calls.invalid("A day has already started.") }
+  if number != db.days_started(id) + 1 { fail calls.invalid("That isn't the next day.") }
+  begin_next_day(edit db, edit tx, id, corner, festival)
+}
+
+// An entrant who has left still has a seat, and a stand-in plays it.
+fn begin_next_day(edit db: State, edit tx: Tx, id: Str, corner: Corner, festival: Festival) {
+  order = festival.order(db.days_started(id) + 1 - festival.first_day)
+  seats = order.map(player => Seat { player, is_on_break: not corner.has(player) })
+  _ = days.begin(edit db, edit tx, id, seats, festival.length, festival.pace)
+}
