@@ -172,6 +172,10 @@ export mutation replace_code(user: User, edit db: State, edit tx: Tx, id: Text) 
 }
 
 pub fn check_is_free_to_remove(db: State, id: Str, player: Player) {
+  if db.is_entered(id, player) {
+    fail calls.invalid("They're in the festival. You can remove them once it has ended.")
+  }
+
   if db.is_playing(id, player) {
     fail calls.invalid("They're in today's game. You can remove them once it's over.")
   }

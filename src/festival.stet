@@ -5,10 +5,16 @@ import ./game { Seats }
 
 // No other day can start while it's under way, so its days are the corner's days from `first_day`
 // on. `entrants` are in the order that they were drawn in, which settles every day's order of play.
-pub data Festival { entrants: List<Player>, length: DayLength, pace: Pace, first_day: Int }
+pub data Festival {
+  entrants: List<Player>,
+  length: DayLength,
+  pace: Pace,
+  first_day: Int,
+  called_off_after: Int? = none,  // the number of the day
+}
   where 2 <= entrants.size <= 6
 
-pub fn Festival.last_day(self) -> Int { @first_day + @entrants.size - 1 }
+pub fn Festival.last_day(self) -> Int { @called_off_after else (@first_day + @entrants.size - 1) }
 
 // The order of play on one of its days, which are counted from 0.
 pub fn Festival.order(self, day: Int) -> List<Player> {

@@ -1,5 +1,6 @@
 // How a saved festival may change, and who plays its days. `State.rules` holds every change to
 // these.
+import ./festival { Festival }
 import ./state { State }
 
 // Nobody is on a corner twice, so with as many entrants as buskers, nobody is entered twice.
@@ -13,6 +14,7 @@ pub fn host_starts(before: State, after: State, user_id: Str) -> Bool {
       and number == before.festivals_started(corner_id) + 1
       and festival.first_day == before.days_started(corner_id) + 1
       and after.days.has((corner_id, festival.first_day))
+      and festival.called_off_after is none
       and festival.length == corner.length
       and festival.pace == corner.pace
       and festival.entrants.size == corner.busker_count()
@@ -21,8 +23,15 @@ pub fn host_starts(before: State, after: State, user_id: Str) -> Bool {
   })
 }
 
-pub fn keep_their_terms(before: State, after: State) -> Bool {
-  after.festivals.all_changes(before.festivals, (_, was, now) => was is none or now is none)
+// So one that has ended never changes, and nor do its days, which are over.
+pub fn keep_their_terms(before: State, after: State, user_id: Str) -> Bool {
+  after.festivals.all_changes(before.festivals, ((corner_id, _), old_festival, new_festival) => {
+    (some(was), some(now)) = (old_festival, new_festival) else return true
+    before.corners.get(corner_id)?.host_id == user_id
+      and not before.has_ended(corner_id, was)
+      and before.day_in_play(corner_id) is none
+      and now == Festival { ..was, called_off_after: before.days_started(corner_id) }
+  })
 }
 
 // So no other day can start meanwhile. `day_rules.keeps_terms` keeps each day as it began.
@@ -34,5 +43,16 @@ pub fn set_their_days(before: State, after: State) -> Bool {
       and day.seats.map(seat => seat.player) == festival.order(number - festival.first_day)
       and day.game.rounds == festival.length.rounds
       and day.pace == festival.pace
+  })
+}
+
+// They can still leave. A corner that closes takes its festival with it.
+pub fn keep_their_entrants(before: State, after: State, user_id: Str) -> Bool {
+  after.corners.all_changes(before.corners, (id, old_corner, new_corner) => {
+    (some(was), some(now)) = (old_corner, new_corner) else return true
+    festival = before.festival_under_way(id) else return true
+    festival.entrants.all(
+      player => now.has(player) or not was.has(player) or player == :person(user_id)
+    )
   })
 }

@@ -76,6 +76,7 @@ test "only the host starts a festival, for everyone there, and it's kept as long
     Festival { ..drawn(), length: :all_day },
     Festival { ..drawn(), pace: :brisk },
     Festival { ..drawn(), first_day: 0 },
+    Festival { ..drawn(), called_off_after: 1 },
   ] {
     expect broken(after_days(0), "ann", db => begin(edit db, 1, festival)) == rule
   }
@@ -91,15 +92,42 @@ test "only the host starts a festival, for everyone there, and it's kept as long
   expect broken(after_days(3), "ann", db => db.festivals.remove(("pier", 1))) == rule
 }
 
-test "a festival keeps its terms" {
+fn broken_by_saving(before: State, user_id: Str, festival: Festival) -> Text? {
+  broken(before, user_id, db => db.festivals.put(("pier", 1), festival))
+}
+
+test "a festival only changes by its host calling it off, between its days" {
+  rule = "a festival only changes by its host calling it off, between its days"
+  called_off = Festival { ..drawn(), called_off_after: 1 }
+  expect broken_by_saving(after_days(1), "ann", called_off) is none
+  expect broken_by_saving(after_days(1), each("bo", ""), called_off) == rule
+  expect broken_by_saving(after_days(2), "ann", called_off) == rule
+  expect broken_by_saving(after_days(3), "ann", Festival { ..drawn(), called_off_after: 3 }) == rule
+
+  var in_mid_day = after_days(0), ended = after_days(1)
+  begin(edit in_mid_day, 1, drawn())
+  expect broken_by_saving(in_mid_day, "ann", called_off) == rule
+  ended.festivals.put(("pier", 1), called_off)
+  expect broken_by_saving(ended, "ann", drawn()) == rule
+
   altered = each(
     Festival { ..drawn(), entrants: [bo, ann, pip] },
     Festival { ..drawn(), length: :all_day },
     Festival { ..drawn(), pace: :brisk },
     Festival { ..drawn(), first_day: 2 },
   )
-  expect broken(after_days(each(1, 3)), "ann", db => db.festivals.put(("pier", 1), altered))
-    == "a festival keeps its terms"
+  expect broken_by_saving(after_days(each(1, 3)), "ann", altered) == rule
+  expect broken_by_saving(after_days(1), "ann", Festival { ..altered, called_off_after: 1 }) == rule
+}
+
+test "no entrant is removed while their festival is under way" {
+  smaller =
+    each(Corner { ..pier(), people: ["ann"], code: "ANOTHERCODE2" }, Corner { ..pier(), house: [] })
+  expect broken(after_days(1), "ann", db => db.corners.put("pier", smaller))
+    == "no entrant is removed while their festival is under way"
+  expect broken(after_days(3), "ann", db => db.corners.put("pier", smaller)) is none
+  without_bo = Corner { ..pier(), people: ["ann"] }
+  expect broken(after_days(1), "bo", db => db.corners.put("pier", without_bo)) is none
 }
 
 test "a festival's day has its length, its pace and the order that was drawn" {

@@ -1,4 +1,4 @@
-// Starting a festival, and each of its later days.
+// Starting a festival and each of its later days, and calling it off.
 import calls
 import server/backend { Tx, User }
 import ./access
@@ -34,13 +34,7 @@ export mutation start(user: User, edit db: State, edit tx: Tx, id: Text) -> Int 
 // from a screen that's out of date, can't start the day after.
 export mutation start_day(user: User, edit db: State, edit tx: Tx, id: Text, number: Int) {
   // It doesn't matter who else is still on the corner.
-  claim succeeds
-    == ((old db).corners.row(id) is some(saved)
-      and saved.people.has(user.id)
-      and saved.host_id == user.id
-      and (old db).festival_under_way(id) is not none
-      and (old db).day_in_play(id) is none
-      and number == (old db).days_started(id) + 1)
+  claim succeeds == (is_between_days(old db, user, id) and number == (old db).days_started(id) + 1)
   claim if succeeds { db.days.row((id, number)) is not none }
 
   corner = access.hosted_corner(db, user, id)
@@ -48,6 +42,31 @@ export mutation start_day(user: User, edit db: State, edit tx: Tx, id: Text, num
   if db.day_in_play(id) is not none { fail calls.invalid("A day has already started.") }
   if number != db.days_started(id) + 1 { fail calls.invalid("That isn't the next day.") }
   begin_next_day(edit db, edit tx, id, corner, festival)
+}
+
+// `number` is the festival's, so that a screen that's out of date can't call off a later one.
+export mutation call_off(user: User, edit db: State, id: Text, number: Int) {
+  claim succeeds == (is_between_days(old db, user, id) and number == (old db).festivals_started(id))
+  claim if succeeds { db.festival_under_way(id) is none }
+  claim identical(db.days, old db.days)
+
+  _ = access.hosted_corner(db, user, id)
+  festival = db.festival_under_way(id) else fail calls.invalid("That festival has ended.")
+  if number != db.festivals_started(id) { fail calls.invalid("That festival has ended.") }
+  if db.day_in_play(id) is not none {
+    fail calls.invalid("A day is under way. You can call the festival off once it's over.")
+  }
+
+  db.festivals.put((id, number), Festival { ..festival, called_off_after: db.days_started(id) })
+}
+
+// Whether `user` hosts a corner whose festival is waiting for its next day.
+spec fn is_between_days(db: State, user: User, id: Str) -> Bool {
+  db.corners.row(id) is some(corner)
+    and corner.people.has(user.id)
+    and corner.host_id == user.id
+    and db.festival_under_way(id) is not none
+    and db.day_in_play(id) is none
 }
 
 // An entrant who has left still has a seat, and a stand-in plays it.

@@ -1,7 +1,8 @@
 import tasks
 import server/scenarios { TestClient, wait }
+import ./account { joined }
 import ./board
-import ./corners { gathered }
+import ./corners { code_of, gathered, id_of }
 import ./lobby
 import ./main { play }
 
@@ -116,5 +117,56 @@ test "the last person takes a festival with them" {
     people[0].send(Server.corners.leave(id))
     people[1].send(Server.corners.leave(id, is_last: true))
     expect tables.all(table => scenarios.stored_rows(table).is_empty())
+  })
+}
+
+test "a latecomer watches and can be removed, but no entrant can until the host calls it off" {
+  play(() => {
+    ((id, people), di) = (gathered(["ann", "bo"]), joined("di"))
+    [ann, bo] = people else never
+    ann.send(Server.lobby.add_house_busker(id, :zora))
+    calling_off = Server.festivals.call_off(id, ann.send(Server.festivals.start(id)))
+    let_the_day_go_by()
+    _ = di.send(Server.corners.join(code_of(ann, id)))
+    ann.send(Server.lobby.add_house_busker(id, :pip))
+    removals = [
+      Server.corners.remove_person(id, id_of(ann, id, "bo")),
+      Server.lobby.remove_house_busker(id, :zora),
+    ]
+    for removing in removals {
+      expect ann.send(removing) fails e and e.message.starts_with("They're in the festival.")
+    }
+
+    ann.send(Server.festivals.start_day(id, 2))
+    expect order_on(di, id, 2).sorted() == ["Zora the Great", "ann", "bo"]
+    watched = di.send(Server.board.show(id, 2))
+    expect watched.my_seat is none and watched.my_cards.is_empty()
+    ann.send(Server.lobby.remove_house_busker(id, :pip))
+    expect ann.send(calling_off) fails e and e.message.starts_with("A day is under way.")
+    let_the_day_go_by()
+    expect bo.send(calling_off) fails e and e.kind is :forbidden
+    ann.send(calling_off)
+    for late in [copy calling_off, Server.festivals.start_day(id, 3)] {
+      expect ann.send(late) fails e and e.message == "That festival has ended."
+    }
+
+    for removing in removals { ann.send(removing) }
+    expect ann.send(Server.festivals.start(id)) == 2
+    expect order_on(di, id, 3).sorted() == ["ann", "di"]
+    let_the_day_go_by()
+    expect ann.send(calling_off) fails e and e.message == "That festival has ended."
+  })
+}
+
+test "of starting the next day and calling the festival off at once, one is done" {
+  play(() => {
+    (id, people) = at_a_festival(["ann", "bo"])
+    let_the_day_go_by()
+    calls = [Server.festivals.start_day(id, 2), Server.festivals.call_off(id, 1)]
+    simulate(only: [], () => {
+      replies = tasks.map_index(2, i => people[0].post_call(calls[i]))
+      expect replies.count(reply => reply.status() == 200) == 1
+      expect people[0].send(Server.lobby.show(id)).is_day_in_play == (replies[0].status() == 200)
+    })
   })
 }

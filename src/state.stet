@@ -124,7 +124,12 @@ pub fn State.festival_under_way(self, corner_id: Str) -> Festival? {
 }
 
 pub fn State.has_ended(self, corner_id: Str, festival: Festival) -> Bool {
-  @days.get((corner_id, festival.last_day()))?.game.is_over() == true
+  festival.called_off_after is not none
+    or @days.get((corner_id, festival.last_day()))?.game.is_over() == true
+}
+
+pub fn State.is_entered(self, corner_id: Str, player: Player) -> Bool {
+  @festival_under_way(corner_id)?.entrants.has(player) == true
 }
 
 pub const database = saved_state.Database<State>.new()
@@ -296,7 +301,7 @@ pub State is saved_state.Stored {
     proved require kept_entries
 
     kept_festivals =
-      tx.keeps_rule("a festival keeps its terms", festival_rules.keep_their_terms(before, after))
+      tx.keeps_rule("a festival only changes by its host calling it off, between its days", festival_rules.keep_their_terms(before, after, tx.user_id))
     proved require kept_festivals
 
     kept_orders = tx.keeps_rule(
@@ -304,6 +309,12 @@ pub State is saved_state.Stored {
       festival_rules.set_their_days(before, after),
     )
     proved require kept_orders
+
+    kept_entrants = tx.keeps_rule(
+      "no entrant is removed while their festival is under way",
+      festival_rules.keep_their_entrants(before, after, tx.user_id),
+    )
+    proved require kept_entrants
   }
 
   // This runs after every change too, and on all the rows when a new build first starts.
