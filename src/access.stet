@@ -5,6 +5,7 @@ import unicode
 import server/backend { User }
 import server/private_rows
 import ./day { Day, DayKey }
+import ./festival { Festival }
 import ./hand { Hand }
 import ./state { Corner, Remark, State }
 
@@ -60,6 +61,25 @@ pub fn day(db: State, user: User, id: Str, number: Int) -> Day {
 pub fn days(db: State, user: User, id: Str) -> List<(Int, Day)> {
   _ = corner(db, user, id)
   db.days.all().under(id).map(row => (row.key().1, row.value()))
+}
+
+// The oldest comes first, and each has its number.
+pub fn festivals(db: State, user: User, id: Str) -> List<(Int, Festival)> {
+  _ = corner(db, user, id)
+  db.festivals.all().under(id).map(row => (row.key().1, row.value()))
+}
+
+// Returns the festival's number too. The day needn't have begun.
+pub fn festival_of_day(db: State, user: User, id: Str, number: Int) -> (Int, Festival)? {
+  _ = corner(db, user, id)
+  (key, festival) = try db.festivals.find(it => it.day, (id, number))
+  (key.1, festival)
+}
+
+// Those of a festival's days that have begun, in order.
+pub fn festival_days(db: State, user: User, id: Str, festival: Festival) -> List<Day> {
+  begun = min(festival.last_day(), db.days_started(id)) - festival.first_day + 1
+  List.filled_by(begun, at => day(db, user, id, festival.first_day + at))
 }
 
 // Returns the day if it's waiting for a move from `user`. `turn` is how many turns they had seen

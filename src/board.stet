@@ -5,6 +5,7 @@ import ../share/turn { Turn }
 import ./access
 import ./account
 import ./day { Day, Player }
+import ./standings { Program }
 import ./state { Corner, State }
 
 pub data Busker {
@@ -32,6 +33,7 @@ pub data Board {
   open_turn: OpenTurn?,  // none once the day is over
   my_seat: Int?,         // none for someone who is only watching
   my_cards: List<Act>,
+  festival: Program?,  // none for a single day
 }
 
 export query show(user: User, db: State, id: Text, number: Int) -> Board {
@@ -44,6 +46,7 @@ export query show(user: User, db: State, id: Text, number: Int) -> Board {
     open_turn: open_turn(day),
     my_seat: day.seat_of(user.id),
     my_cards: my_cards(db, user, id, day),
+    festival: standings.program(db, user, id, number),
   }
 }
 

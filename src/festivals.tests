@@ -1,5 +1,5 @@
 import tasks
-import server/scenarios { TestClient, wait }
+import server/scenarios { TestClient, kill, wait }
 import ./account { joined }
 import ./board
 import ./corners { code_of, gathered, id_of }
@@ -168,5 +168,26 @@ test "of starting the next day and calling the festival off at once, one is done
       expect replies.count(reply => reply.status() == 200) == 1
       expect people[0].send(Server.lobby.show(id)).is_day_in_play == (replies[0].status() == 200)
     })
+  })
+}
+
+test "each day is played in the order that was shown at the start, through restarts" {
+  set_time_limit(2m)
+  size = each(4, 5, 6)
+  play(() => {
+    (id, people) = gathered(["ann", "bo", "cy", "di", "ed"][..size - 1])
+    ann = people[0]
+    ann.send(Server.lobby.set_length(id, :lunch_hour))
+    ann.send(Server.lobby.add_house_busker(id, :pip))
+    _ = ann.send(Server.festivals.start(id))
+    shown = ann.send(Server.lobby.show(id)).festival?.orders else never
+    expect shown.size == size and festival.are_fair(shown)
+    for day, order in shown {
+      if day > 0 { ann.send(Server.festivals.start_day(id, day + 1)) }
+      expect order_on(ann, id, day + 1) == order
+      let_the_day_go_by()
+      kill()
+      scenarios.start([])
+    }
   })
 }

@@ -1,25 +1,30 @@
-// A corner's finished days, and how its buskers have done over all of them.
+// A corner's finished days and festivals, and how its buskers have done over all of them.
 import fields
 import server/backend { User }
 import ./access
 import ./board
 import ./day { Day }
+import ./standings { Standings }
 import ./state { State }
 
 pub data PastDay { number: Int, ended: Moment, winners: Text, coins: Int }
-pub data Record { id: Text, name: Text, days: Int = 0, wins: Int = 0, coins: Int = 0 }
+pub data Record { id: Text, name: Text, days: Int = 0, wins: Int = 0, coins: Int = 0, festivals_won: Int = 0 }
 
 pub PastDay is fields.Fields
 pub Record is fields.Fields
 
-// `days` has the newest first, and `records` the most wins, and then the most coins.
-pub data History { days: List<PastDay>, records: List<Record> }
+// `days` and `festivals` have the newest first, and `records` the most wins, and then the most coins.
+pub data History { days: List<PastDay>, festivals: List<Standings>, records: List<Record> }
 
 export query show(user: User, db: State, id: Text) -> History {
   finished = access.days(db, user, id).filter(((_, day)) => day.game.is_over())
+  festivals = access.festivals(db, user, id)
+    .filter(((_, festival)) => db.has_ended(id, festival))
+    .map(((number, festival)) => standings.of(db, user, id, number, festival))
   History {
     days: finished.reversed().map(((number, day)) => past_day(db, number, day)),
-    records: records(db, finished).sorted_by(record => (-record.wins, -record.coins)),
+    festivals: festivals.reversed(),
+    records: records(db, finished, festivals).sorted_by(record => (-record.wins, -record.coins)),
   }
 }
 
@@ -37,7 +42,7 @@ fn past_day(db: State, number: Int, day: Day) -> PastDay {
   }
 }
 
-fn records(db: State, days: [(Int, Day)]) -> List<Record> {
+fn records(db: State, days: [(Int, Day)], festivals: [Standings]) -> List<Record> {
   var by_id = Map<Text, Record>()
   for (_, day) in days {
     for at, seat in day.seats {
@@ -46,6 +51,12 @@ fn records(db: State, days: [(Int, Day)]) -> List<Record> {
       record.days += 1
       record.coins += day.game.coins[at]
       if day.game.is_won_by(at) { record.wins += 1 }
+    }
+  }
+
+  for festival in festivals {
+    for entrant in festival.entrants {
+      if entrant.has_won { by_id[entrant.id].festivals_won += 1 }
     }
   }
 

@@ -5,6 +5,7 @@ import ./access
 import ./board
 import ./corners { gathered }
 import ./days { scene_of }
+import ./festivals
 import ./lobby
 import ./main { play }
 import ./stand_in
@@ -115,6 +116,29 @@ test "any order of play is as likely as another, and a card says nothing about a
   }
 
   expect_usual_purses(deals.flat_map(deal => deal[0].onlookers.map(it => it.person.purse)))
+}
+
+test "each entrant has the same chance of any place on a festival's first day" {
+  var tx = saved_state.fake_tx("ann", Moment.epoch()), firsts = List<List<Text>>()
+  people: List<Text> = ["ann", "bo", "cy"]
+  for _ in 0..600 {
+    var db = State()
+    for name in people { db.names.put(name, name) }
+    db.corners.put("pier", Corner {
+      name: "Pier",
+      code: "PIERPIER",
+      host_id: "ann",
+      people,
+      house: [:pip],
+    })
+
+    _ = festivals.start(fake_user("ann"), edit db, edit tx, "pier")
+    firsts.push(seen_by(db, "ann").buskers.map(busker => busker.name))
+  }
+
+  for name in people + ["Penny Pip"] {
+    for place in 0..4 { expect has_odds(firsts, 1, 4, order => order[place] == name) }
+  }
 }
 
 test "a played card is replaced by any act, and the line by any passersby" {

@@ -65,6 +65,17 @@ pub DayIndexes is store.Indexes<DayKey, Day> {
   fn add_keys(edit self, _key: DayKey, day: Day) { @due.add(day.due()) }
 }
 
+// The corner's id, and the festival's number there, from 1.
+pub type FestivalKey = (Text, Int)
+
+pub data FestivalIndexes { day: store.Index<DayKey> }
+
+pub FestivalIndexes is store.Indexes<FestivalKey, Festival> {
+  fn add_keys(edit self, key: FestivalKey, festival: Festival) {
+    for number in festival.first_day..=festival.last_day() { @day.add_unique((key.0, number)) }
+  }
+}
+
 pub data Remark { author_id: Text, text: RemarkText }
 
 pub type State {
@@ -72,9 +83,7 @@ pub type State {
   pub names: store.Table<Text, UserName> = store.Table(),
   pub corners: store.Table<Text, Corner, store.InMemory, CornerIndexes> = store.Table(),  // by id
   pub days: store.Table<DayKey, Day, store.InMemory, DayIndexes> = store.Table(),
-
-  // By the corner's id, and the festival's number there, from 1.
-  pub festivals: store.Table<(Text, Int), Festival> = store.Table(),
+  pub festivals: store.Table<FestivalKey, Festival, store.InMemory, FestivalIndexes> = store.Table(),
 
   // By the corner's id and the seat. Each day's deal replaces the one before.
   hands: store.Table<(Text, Int), Private<Hand>> = store.Table(),
