@@ -21,12 +21,24 @@ body { background: var(--paper) }
 h1, h2, h3, p { overflow-wrap: anywhere }
 
 /* A table wraps its names and headings, where a data table would cut them. */
-:is(.results, .league, .past-days) {
+:is(.results, .league, .past-days, .standings) {
   & table { table-layout: auto; min-width: 0 !important }
   & th button { height: auto; min-height: 2rem; text-align: inherit }
   & th, & th * { white-space: normal }
   & td.wrap { overflow-wrap: anywhere }
 }
+
+/* Where six days leave no room for a name, it has a line to itself, above its coins. */
+.standings { container-type: inline-size }
+@container (width < 36rem) {
+  .standings :is(table, thead, tbody) { display: block }
+  .standings tr { display: flex; flex-wrap: wrap; align-items: center; height: auto; padding-block: 0.3rem; border-bottom: 1px solid var(--border) }
+  .standings :is(th, td) { flex: 1 1 2rem; min-width: 0; height: auto; padding: 0; border: 0; box-shadow: none; font-size: 0.8rem; text-align: center }
+  .standings th:nth-child(-n + 2) { position: absolute; clip-path: inset(50%) }
+  .standings td:first-child { flex: 0 0 1.25rem; text-align: start }
+  .standings td.wrap { flex: 0 0 calc(100% - 1.25rem); max-width: none; font-size: 0.9rem; font-weight: 600; text-align: start }
+}
+.standings td:last-child { font-weight: 700 }
 
 /* The top bar is a shop's awning. */
 .shell > header { border: 0 }

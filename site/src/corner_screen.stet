@@ -8,8 +8,9 @@ import ../../src/corners
 import ../../src/history
 import ../../src/lobby { Lobby }
 import ./day_settings { DaySettings }
+import ./festival_card { FestivalCard }
 import ./layout { Shell }
-import ./next_day { FollowNewDays, StartDay }
+import ./next_day { BetweenFestivalDays, FollowNewDays, StartDay }
 import ./past_days { PastDays }
 import ./patter_box { PatterBox }
 import ./takeover { TakeoverBanner }
@@ -29,10 +30,17 @@ view CornerScreen(id: Text) at "/corners/{id}" in Shell {
     <FollowNewDays id={id} corner={@corner}/>
     <div class="corner-layout">
       <div class="stack">
+        if @corner.festival is some(festival) {
+          <FestivalCard festival={festival} day_number={@corner.days_started}>
+            if not @corner.is_day_in_play {
+              <BetweenFestivalDays id={id} corner={@corner} festival={festival.standings}/>
+            }
+          </FestivalCard>
+        }
         <section class="card stack">
-          <h2>"The next day"</h2>
+          <h2>{if @corner.festival is none { "The next day" } else { "After the festival" }}</h2>
           <DaySettings id={id} corner={@corner}/>
-          if not @corner.is_day_in_play { <StartDay id={id} corner={@corner}/> }
+          if not @corner.is_day_in_play and @corner.festival is none { <StartDay id={id} corner={@corner}/> }
         </section>
         if not @history.days.is_empty() { <PastDays id={id} history={@history}/> }
       </div>
@@ -94,9 +102,10 @@ view LeaveButton(id: Str, corner: Lobby) {
     on.click={
       // Others may come or go while the question is open, so the server is told which was asked.
       is_last = corner.people.size == 1
+      is_entrant = corner.festival?.standings.entrants.any(entrant => entrant.is_you) == true
       if await dialog.confirm(
         "Leave {corner.name}?",
-        detail: leaving_warning(is_last, corner.is_playing),
+        detail: leaving_warning(is_last, is_entrant, corner.is_playing),
         accept: "Leave",
         is_destructive: true,
       ) {
@@ -110,9 +119,10 @@ view LeaveButton(id: Str, corner: Lobby) {
   </button>
 }
 
-// A day may start while the request is on its way, and the server doesn't refuse it for that.
-table leaving_warning(is_last: Bool, is_playing: Bool) -> Str {
-  true  | _     => "You're the last person here, so the corner and its history will be deleted."
-  false | true  => "A stand-in will play your cards for the rest of the day. You'll need an invitation to come back."
-  false | false => "You'll need an invitation to come back. If a day starts before you've gone, a stand-in will play your cards."
+// A day or a festival may start while the request is on its way, and the server doesn't refuse it for that.
+table leaving_warning(is_last: Bool, is_entrant: Bool, is_playing: Bool) -> Str {
+  true  | _ | _     => "You're the last person here, so the corner and its history will be deleted."
+  false | true | _ => "A stand-in will play your cards for your remaining days of the festival. You'll need an invitation to come back."
+  false | false | true  => "A stand-in will play your cards for the rest of the day. You'll need an invitation to come back."
+  false | false | false => "You'll need an invitation to come back. If a day or a festival starts before you've gone, a stand-in will play your cards."
 }

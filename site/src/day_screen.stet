@@ -6,13 +6,15 @@ import ../../src/lobby
 import ../../src/stand_in
 import ./buskers { Buskers }
 import ./diary { Diary }
+import ./festival_card { FestivalCard }
 import ./layout { Shell }
 import ./moves { Moves, is_my_turn }
-import ./next_day { FollowNewDays }
+import ./next_day { FollowNewDays, StartFestivalDay }
 import ./patter_box { PatterBox }
 import ./results { Results }
 import ./street_scene { StreetScene }
 import ./takeover { TakeoverBanner }
+import ./words
 
 view DayScreen(id: Text, number: Int) at "/corners/{id}/days/{number}" in Shell {
   live corner = await Server.lobby.show(id)
@@ -28,7 +30,7 @@ view DayScreen(id: Text, number: Int) at "/corners/{id}/days/{number}" in Shell 
       <a class="button ghost icon" href="/corners/{id}" aria-label="Back to the corner">
         <Icon name={icons.arrow_left}/>
       </a>
-      <hgroup><h1>{@corner.name}</h1><p>"Day {number} · {progress(@day)}"</p></hgroup>
+      <hgroup><h1>{@corner.name}</h1><p>"{words.day_title(number, @day.festival)} · {progress(@day)}"</p></hgroup>
       if @me?.is_on_break == false {
         <BreakButton on.click={await Server.stand_in.set_on_break(id, number, true)}/>
       }
@@ -44,15 +46,25 @@ view DayScreen(id: Text, number: Int) at "/corners/{id}/days/{number}" in Shell 
           <Results day={@day}>
             <a class="button" href="/corners/{id}">"To the corner"</a>
             if @corner.is_host and not @corner.is_day_in_play {
-              <button class="primary" on.click={_ = await Server.days.start(id)}>
-                "Play another day"
-              </button>
+              if @corner.festival is some(festival) {
+                <StartFestivalDay id={id} festival={festival.standings}/>
+              } else {
+                <button class="primary" on.click={_ = await Server.days.start(id)}>
+                  "Play another day"
+                </button>
+              }
             }
           </Results>
+          if @day.festival is some(festival) {
+            <FestivalCard festival={festival} day_number={number}/>
+          }
         }
         <StreetScene day={@day}/>
         if @day.open_turn is some(turn) {
           <Moves id={id} number={number} day={@day} turn={turn}/>
+          if @day.festival is some(festival) {
+            <FestivalCard festival={festival} day_number={number}/>
+          }
         }
       </div>
       <aside>

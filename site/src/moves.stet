@@ -27,7 +27,13 @@ pub view Moves(id: Str, number: Int, day: Board, turn: OpenTurn) {
       if not @current.is_house and not @current.is_on_break { <Countdown due={turn.due}/> }
     </header>
     if day.my_seat is none {
-      <p class="muted">"You're watching this day, and will play in the next."</p>
+      <p class="muted">
+        if day.festival is none {
+          "You're watching this day, and will play in the next."
+        } else {
+          "You're watching this festival, and will play once it has ended."
+        }
+      </p>
     } else {
       <div class="options">
         for i, act in day.my_cards key i {

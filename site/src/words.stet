@@ -1,6 +1,7 @@
 // The sentences that describe the street.
 import ../../share/street { Act, Effect, Passerby }
 import ../../share/turn { Hat, Turn }
+import ../../src/standings { Program, Standings }
 
 pub fn coins(count: Int) -> Text { count.with_noun("coin", "coins") }
 pub fn people(count: Int) -> Text { count.with_noun("person", "people") }
@@ -56,8 +57,21 @@ pub fn time_left(left: Duration) -> Text {
   "{seconds / 60}:{(seconds % 60).zero_pad(2)}"
 }
 
-pub fn headline(winners: [Text]) -> Text {
-  last = winners.last() else return "Nobody won the day"
-  if winners.size == 1 { return "{last} wins the day" }
-  "{winners[..winners.size - 1].join(", ")} and {last} share the day"
+pub fn headline(winners: [Text], prize: Str = "day") -> Text {
+  last = winners.last() else return "Nobody won the {prize}"
+  if winners.size == 1 { return "{last} wins the {prize}" }
+  "{winners[..winners.size - 1].join(", ")} and {last} share the {prize}"
+}
+
+// How a festival ended.
+pub fn outcome(festival: Standings) -> Text {
+  if festival.stage is :called_off { return "Called off" }
+  winners = festival.entrants.filter(entrant => entrant.has_won)
+  headline(winners.map(entrant => entrant.name), prize: "festival")
+}
+
+// `number` is the day's on its corner, but a festival counts its own.
+pub fn day_title(number: Int, festival: Program?) -> Text {
+  standings = festival?.standings else return "Day {number}"
+  "Day {number - standings.first_day + 1} of {standings.entrants.size}"
 }

@@ -30,3 +30,4 @@ expect time_left(0s - 2s) == "0:00"
 expect headline([]) == "Nobody won the day"
 expect headline(["Ann"]) == "Ann wins the day"
 expect headline(["Ann", "Bo", "Cy"]) == "Ann, Bo and Cy share the day"
+expect headline(["Di", "Ed"], prize: "festival") == "Di and Ed share the festival"
