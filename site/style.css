@@ -27,13 +27,14 @@ h1, h2, h3, p { overflow-wrap: anywhere }
   & th, & th * { white-space: normal }
   & td.wrap { overflow-wrap: anywhere }
 }
+.league td.wrap { min-width: 6rem }
 
 /* Where six days leave no room for a name, it has a line to itself, above its coins. */
 .standings { container-type: inline-size }
 @container (width < 36rem) {
   .standings :is(table, thead, tbody) { display: block }
-  .standings tr { display: flex; flex-wrap: wrap; align-items: center; height: auto; padding-block: 0.3rem; border-bottom: 1px solid var(--border) }
-  .standings :is(th, td) { flex: 1 1 2rem; min-width: 0; height: auto; padding: 0; border: 0; box-shadow: none; font-size: 0.8rem; text-align: center }
+  .standings tr { display: flex; flex-wrap: wrap; align-items: center; height: auto; padding-block: 0.2rem; border-bottom: 1px solid var(--border) }
+  .standings :is(th, td) { flex: 1 1 2rem; min-width: 0; height: auto; padding: 2px 0; border: 0; box-shadow: none; font-size: 0.8rem; text-align: center }
   .standings th:nth-child(-n + 2) { position: absolute; clip-path: inset(50%) }
   .standings td:first-child { flex: 0 0 1.25rem; text-align: start }
   .standings td.wrap { flex: 0 0 calc(100% - 1.25rem); max-width: none; font-size: 0.9rem; font-weight: 600; text-align: start }
@@ -71,7 +72,7 @@ h1, h2, h3, p { overflow-wrap: anywhere }
 
 /* A corner. */
 .corner-layout { display: grid; grid-template-columns: minmax(0, 3fr) minmax(0, 2fr); gap: 1rem; align-items: start }
-@media (width < 52rem) { .corner-layout { grid-template-columns: minmax(0, 1fr) } }
+@media (width < 60rem) { .corner-layout { grid-template-columns: minmax(0, 1fr) } }
 .invitation-code { font: 700 1.4rem ui-monospace, monospace; letter-spacing: 0.12em; user-select: all }
 .troupe > li { align-items: center; gap: 0.75rem; overflow-wrap: anywhere }
 .choices { display: grid; max-width: none; grid-template-columns: repeat(auto-fit, minmax(7.5rem, 1fr)); gap: 0.5rem }

@@ -5,6 +5,7 @@ import ./account { joined }
 import ./board
 import ./corners { code_of, gathered }
 import ./festivals { at_a_festival, let_the_day_go_by }
+import ./history { cuts_something }
 import ./lobby
 import ./main { play }
 import ../share/corner { HouseBusker }
@@ -141,8 +142,100 @@ test "the host calls a festival off between its days, after a confirmation" {
     expect ann.is_visible("Start day 2 of 2")
     ann.click("Call off the festival")
     ann.click("Call it off")
-    expect ann.is_visible("Start a festival")
+    expect ann.is_visible("Start a festival") and ann.count(css(".winner")) == 0
+    expect ann.texts(css(".past-festivals h3")) == ["Festival 1 · Called off"]
+    expect shown_rows(ann, ".past-festivals").sorted() == ["1 ann 0 0", "1 bo 0 0"]
     bo.visit("/corners/{id}/days/1")
     expect bo.has_text(css(".festival"), "Called off")
+  })
+}
+
+// Starts a festival and lets its days go by, all but the last.
+fn play_up_to_the_last_day(host: TestClient, id: Str) {
+  _ = host.send(Server.festivals.start(id))
+  standings = host.send(Server.lobby.show(id)).festival?.standings else never
+  for later in 1..standings.entrants.size {
+    let_the_day_go_by()
+    host.send(Server.festivals.start_day(id, standings.first_day + later))
+  }
+}
+
+test "after the last day everyone sees who won, and the corner and its league keep the result" {
+  set_time_limit(3m)
+  play(() => {
+    (id, people) = with_the_house(["ann", "bo"])
+    [ann, bo] = people else never
+    play_up_to_the_last_day(ann, id)
+    (playing, waiting) = (ann.open_tab("/corners/{id}/days/5"), bo.open_tab("/corners/{id}"))
+    for tab in [playing, waiting] { expect tab.count(css(".winner")) == 0 }
+    for person in people { person.send(Server.stand_in.set_on_break(id, 5, true)) }
+    wait(1m)
+
+    rows = expected_rows(ann, id, [1, 2, 3, 4, 5])
+    expect_standings(playing, ".festival", rows)
+    expect_standings(waiting, ".past-festivals", rows)
+    for record in shown_rows(waiting, ".league") {
+      name = record.cut_text(" 5 ").0
+      has_won = rows.any(row => row.starts_with("1 {name} "))
+      expect record.ends_with(if has_won { " 1" } else { " 0" })
+      for tab in [playing, waiting] { expect tab.has_text(css(".winner"), name) == has_won }
+      expect waiting.has_text(css(".past-festivals h3"), name) == has_won
+    }
+
+    playing.click("Play another day")
+    wait(2s)
+    waiting.visit("/corners/{id}")
+    for tab in [playing, waiting] { expect tab.count(css(".winner, .festival")) == 0 }
+  })
+}
+
+test "past festivals are listed newest first, five to a page, and one without a coin has no winner" {
+  set_time_limit(3m)
+  play(() => {
+    (id, people) = at_a_festival(["ann", "bo", "cy"])
+    ann = people[0]
+    for number in 1..=5 {
+      let_the_day_go_by()
+      ann.send(Server.festivals.call_off(id, number))
+      if number < 5 { _ = ann.send(Server.festivals.start(id)) }
+    }
+
+    play_up_to_the_last_day(ann, id)
+    let_the_day_go_by()
+    tab = ann.open_tab("/corners/{id}")
+    expect tab.texts(css(".winner")) == ["Nobody won the festival"]
+    headings = css(".past-festivals h3")
+    expect tab.texts(headings)[0] == "Festival 6 · Nobody won the festival"
+    expect tab.texts(headings)[1..] == [5, 4, 3, 2].map(number => "Festival {number} · Called off")
+    tab.click(css(".past-festivals nav button", text: "2"))
+    expect tab.texts(headings) == ["Festival 1 · Called off"]
+  })
+}
+
+test "a festival of six cuts no name or heading, at any width" {
+  set_time_limit(3m)
+  play(() => {
+    (id, people) = with_the_house(["W".repeat(60), "Wolfgang_Amadeus", "jo"])
+    play_up_to_the_last_day(people[0], id)
+    let_the_day_go_by()
+    tab = people[0].open_tab("/")
+    var cut = List<Text>()
+    for (path, card) in [("/days/6", ".festival"), ("", ".past-festivals"), ("", ".league")] {
+      tab.visit("/corners/{id}{path}")
+      for width in [320, 390, 640, 768, 840, 960, 1280, 1920] {
+        tab.resize(width, 800)
+        if cuts_something(tab, card) { cut.push("{card} at {width}") }
+      }
+    }
+
+    expect cut.join(", ") == ""
+  })
+}
+
+test "the rules explain festivals" {
+  play(() => {
+    tab = joined("ann").open_tab("/")
+    tab.click("How to play")
+    expect tab.has_text(css("dialog"), "everyone has each place in the order of play once")
   })
 }

@@ -8,12 +8,21 @@ import ./standings { Standings }
 import ./state { State }
 
 pub data PastDay { number: Int, ended: Moment, winners: Text, coins: Int }
-pub data Record { id: Text, name: Text, days: Int = 0, wins: Int = 0, coins: Int = 0, festivals_won: Int = 0 }
+
+pub data Record {
+  id: Text,
+  name: Text,
+  days: Int = 0,
+  wins: Int = 0,
+  coins: Int = 0,
+  festivals_won: Int = 0,
+}
 
 pub PastDay is fields.Fields
 pub Record is fields.Fields
 
-// `days` and `festivals` have the newest first, and `records` the most wins, and then the most coins.
+// `days` and `festivals` have the newest first, and `records` the most wins, and then the most
+// coins.
 pub data History { days: List<PastDay>, festivals: List<Standings>, records: List<Record> }
 
 export query show(user: User, db: State, id: Text) -> History {

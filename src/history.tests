@@ -47,11 +47,11 @@ test "the league adds up the finished days, and counts no win for a day without 
     _ = scene.host.send(Server.days.start(scene.id))
 
     tab = scene.host.open_tab("/corners/{scene.id}")
-    rows = tab.texts(css(".league tbody td")).chunks(4).map(cells => cells.join(" "))
+    rows = tab.texts(css(".league tbody td")).chunks(5).map(cells => cells.join(" "))
     expected = [0, 1, 2].map(
-      seat => "{names[seat]} 2 {if coins[seat] == best { 1 } else { 0 }} {coins[seat]}"
+      seat => "{names[seat]} 2 {if coins[seat] == best { 1 } else { 0 }} {coins[seat]} 0"
     )
-    expect rows.sorted() == expected.sorted() and rows[0].ends_with(" 2 1 {best}")
+    expect rows.sorted() == expected.sorted() and rows[0].ends_with(" 2 1 {best} 0")
 
     cells = tab.texts(css(".past-days tbody td"))
     winners = [0, 1, 2].filter(seat => coins[seat] == best).map(seat => copy names[seat])
@@ -108,8 +108,8 @@ test "when everyone lets their time run out, nobody wins the day" {
     expect tab.has_text(css(".results hgroup p"), "No hat was passed.")
     tab.click("To the corner")
     expect tab.texts(css(".past-days tbody td"))[..3] == ["Day 1", "Nobody", "0"]
-    expect tab.texts(css(".league tbody td")).chunks(4).map(cells => cells.join(" ")).sorted()
-      == ["ann 1 0 0", "bo 1 0 0", "cy 1 0 0"]
+    expect tab.texts(css(".league tbody td")).chunks(5).map(cells => cells.join(" ")).sorted()
+      == ["ann 1 0 0 0", "bo 1 0 0 0", "cy 1 0 0 0"]
   })
 }
 
@@ -143,10 +143,13 @@ test "the first screen says where it's your turn, and leads there" {
 }
 
 // Whether anything in a table is too big for its place, and so is cut off or has to be scrolled to.
-// A heading's cell is left out, since the padding of its button is meant to stick out.
-fn cuts_something(tab: BrowserTab, card: Str) -> Bool {
+// A heading's cell is left out, since the padding of its button is meant to stick out, and so is
+// text that's only for a screen reader.
+pub fn cuts_something(tab: BrowserTab, card: Str) -> Bool {
   expect tab.count(css("{card} td")) > 0
-  if tab.overflows_horizontally(css("html, {card}, {card} :has(table), {card} :is(tbody, th) *")) {
+  if tab.overflows_horizontally(
+    css("html, {card}, {card} :has(table), {card} :is(tbody, th) :not(.sr-only)")
+  ) {
     return true
   }
 

@@ -12,6 +12,7 @@ import ./festival_card { FestivalCard }
 import ./layout { Shell }
 import ./next_day { BetweenFestivalDays, FollowNewDays, StartDay }
 import ./past_days { PastDays }
+import ./past_festivals { PastFestivals, WinnerBanner }
 import ./patter_box { PatterBox }
 import ./takeover { TakeoverBanner }
 import ./troupe { Troupe }
@@ -28,6 +29,7 @@ view CornerScreen(id: Text) at "/corners/{id}" in Shell {
     </header>
     <TakeoverBanner id={id} corner={@corner}/>
     <FollowNewDays id={id} corner={@corner}/>
+    <WinnerBanner festival={@history.festivals.first()} day_number={@corner.days_started}/>
     <div class="corner-layout">
       <div class="stack">
         if @corner.festival is some(festival) {
@@ -42,6 +44,7 @@ view CornerScreen(id: Text) at "/corners/{id}" in Shell {
           <DaySettings id={id} corner={@corner}/>
           if not @corner.is_day_in_play and @corner.festival is none { <StartDay id={id} corner={@corner}/> }
         </section>
+        if not @history.festivals.is_empty() { <PastFestivals festivals={@history.festivals}/> }
         if not @history.days.is_empty() { <PastDays id={id} history={@history}/> }
       </div>
       <div class="stack">

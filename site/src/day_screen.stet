@@ -10,6 +10,7 @@ import ./festival_card { FestivalCard }
 import ./layout { Shell }
 import ./moves { Moves, is_my_turn }
 import ./next_day { FollowNewDays, StartFestivalDay }
+import ./past_festivals { WinnerBanner }
 import ./patter_box { PatterBox }
 import ./results { Results }
 import ./street_scene { StreetScene }
@@ -40,6 +41,7 @@ view DayScreen(id: Text, number: Int) at "/corners/{id}/days/{number}" in Shell 
     }
     <TakeoverBanner id={id} corner={@corner}/>
     <FollowNewDays id={id} corner={@corner} shown_day={number}/>
+    <WinnerBanner festival={@day.festival?.standings} day_number={number}/>
     <div class="day-layout">
       <div class="pitch">
         if @day.open_turn is none {

@@ -21,6 +21,10 @@ pub view HowToPlay() {
       view picture() { <TopHat/> }
       "That collects every purse and clears the ring. But half goes to the last other busker who performed, and you keep any odd coin. The most coins at sunset wins."
     </Step>
+    <Step title="Hold a festival">
+      view picture() { <Icon name={icons.trophy}/> }
+      "Some seats are luckier than others, so the host can start a festival instead of a single day. It has one day for each busker, and everyone has each place in the order of play once. The most coins in all wins, and days won settle a tie. Latecomers watch, and a stand-in plays for anyone who leaves."
+    </Step>
   </ol>
 }
 
@@ -46,7 +50,8 @@ pub view HowToPlayButton() {
   </button>
   if @is_open {
     <dialog.Dialog class="rules" aria-label="The rules" on.close={@is_open = false}>
-      <h2>"How to play"</h2>
+      // The focus would otherwise start at the button, and scroll a phone past the first step.
+      <h2 tabindex="-1" autofocus>"How to play"</h2>
       <HowToPlay/>
       <p class="muted">
         "A tip: after you perform, you're only paid if the very next busker passes the hat. So leave them a crowd that's too good, or too restless, to play on to."

@@ -8,6 +8,7 @@ const record_columns = [
   data_table.column("days", "Days played", numeric: true),
   data_table.column("wins", "Days won", numeric: true),
   data_table.column("coins", "Coins in all", numeric: true),
+  data_table.column("festivals_won", "Festivals won", numeric: true),
 ]
 
 const day_columns = [
