@@ -57,7 +57,7 @@
 - A corner keeps the last 50 things that were said on it.
 - Half-typed chat stays in its own corner's box, unsent and with no notice, on any of that corner's screens. It's kept in that browser until it's sent or cleared, or the person signs out.
 - The results and the order of play beside them, the league, the past days and a festival's standings and orders show names and headings whole, wrapping if need be.
-- On your turn, the line, a ring of eight and your moves are visible together at 1280 by 800 and 390 by 800, even with a request to take over.
+- On your turn, the line, a ring of eight and your moves are visible together at 1280 by 800 and 390 by 800, even with a request to take over. To make room, a phone shortens a long name of the corner or the asker during play.
 
 ## Festivals
 - When no day or festival is under way, the host can start a festival. Its entrants are everyone on the corner then, house buskers included, and at least two. It has one day for each of them, and the first begins at once.

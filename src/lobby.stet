@@ -22,7 +22,7 @@ pub data Lobby {
   takeover: Request?,
   days_started: Int,
   is_day_in_play: Bool,
-  is_playing: Bool,  // whether you have a seat in that day
+  is_playing: Bool,    // whether you have a seat in that day
   festival: Program?,  // the one that's under way
 }
 
@@ -45,7 +45,11 @@ export query show(user: User, db: State, id: Text) -> Lobby {
     days_started: db.days_started(id),
     is_day_in_play: db.day_in_play(id) is not none,
     is_playing: db.is_playing(id, :person(user.id)),
-    festival: if db.festival_under_way(id) is some(festival) { standings.program(db, user, id, festival.first_day) } else { none },
+    festival: if db.festival_under_way(id) is some(festival) {
+      standings.program(db, user, id, festival.first_day)
+    } else {
+      none
+    },
   }
 }
 

@@ -26,7 +26,7 @@ view DayScreen(id: Text, number: Int) at "/corners/{id}/days/{number}" in Shell 
     @day.buskers.first_where(busker => @day.my_seat == busker.seat and @day.open_turn is not none)
 
   <title>"{if is_my_turn(@day) { "Your turn · " } else { "" }}{@corner.name} · Pass the Hat"</title>
-  <main class="day">
+  <main class="day" class.in-play={@day.open_turn is not none}>
     <header class="row">
       <a class="button ghost icon" href="/corners/{id}" aria-label="Back to the corner">
         <Icon name={icons.arrow_left}/>
@@ -36,10 +36,6 @@ view DayScreen(id: Text, number: Int) at "/corners/{id}/days/{number}" in Shell 
         <BreakButton on.click={await Server.stand_in.set_on_break(id, number, true)}/>
       }
     </header>
-    if @me?.is_on_break == true {
-      <BreakBanner on.click={await Server.stand_in.set_on_break(id, number, false)}/>
-    }
-    <TakeoverBanner id={id} corner={@corner}/>
     <FollowNewDays id={id} corner={@corner} shown_day={number}/>
     <WinnerBanner festival={@day.festival?.standings} day_number={number}/>
     <div class="day-layout">
@@ -70,6 +66,10 @@ view DayScreen(id: Text, number: Int) at "/corners/{id}/days/{number}" in Shell 
         }
       </div>
       <aside>
+        if @me?.is_on_break == true {
+          <BreakBanner on.click={await Server.stand_in.set_on_break(id, number, false)}/>
+        }
+        <TakeoverBanner id={id} corner={@corner}/>
         <Buskers day={@day}/>
         <Diary day={@day}/>
         <PatterBox id={id}/>

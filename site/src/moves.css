@@ -40,13 +40,15 @@ strong { font: 700 1.1rem var(--font-heading) }
 
 @media (width < 40rem) {
   .moves { gap: 0.3rem; padding: 0.35rem 0.5rem 0.6rem }
-  .prompt { font-size: 0.875rem }
-  strong { font-size: 1rem }
+  .prompt { font-size: 0.8rem; line-height: 1.25 }
+  header > :global(.countdown) { font-size: 0.75rem }
+  strong { font-size: min(1rem, 4vw) }
   .options { grid-template-columns: repeat(3, minmax(0, 1fr)); gap: 0.5rem }
-  .art { height: 2.4rem; margin: 0 }
-  .art > :global(*) { width: 1.9rem; height: 1.9rem }
-  .forecast { font-size: 0.72rem }
-  .options > .hat { grid-column: 1 / -1; grid-template: auto / 4rem auto minmax(0, 1fr); gap: 0.6rem; align-items: center; margin: 0; padding: 0.35rem }
-  .hat .art > :global(*) { width: 2.4rem; height: 2.4rem }
-  .hat .forecast { align-content: center; font-size: 0.85rem; text-align: end }
+  .options > button { grid-template: auto 1fr / auto minmax(0, 1fr); align-items: center; padding: 0.25rem }
+  .art { width: min(2rem, 8vw); height: 2rem; margin: 0 }
+  .art > :global(*) { width: 1.5rem; height: 1.5rem }
+  .forecast { grid-column: 1 / -1; font-size: 0.72rem }
+  .options > .hat { grid-column: 1 / -1; grid-template: auto / auto auto minmax(0, 1fr); gap: 0.6rem; margin: 0 }
+  .hat .art > :global(*) { width: 1.9rem; height: 1.9rem }
+  .hat .forecast { grid-column: auto; align-content: center; min-height: 0; font-size: 0.8rem; line-height: 1.25; text-align: end }
 }

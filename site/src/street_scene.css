@@ -22,4 +22,13 @@ ul { position: relative; display: flex; justify-content: center; margin: 0; list
   .line { padding-top: 3.25rem }
   .square { padding: 1.5rem 0.35rem 0.35rem }
   .ring { gap: 0.35rem 0.25rem; min-height: 8.5rem; padding: 1rem 0.25rem 0.5rem; border-radius: 2rem }
+
+  /* A second row in the ring takes its room from the sky, and from everyone's height. */
+  .street:has(.ring > :global(:nth-child(6))) {
+    & h2 { inset: 0.25rem auto auto 0.35rem; padding-block: 0; font-size: 0.8rem }
+    & .line { --figure-width: min(2.5rem, 11vw); gap: 4vw; padding-block: 1.6rem 0.2rem; border-bottom-width: 4px }
+    & .square { padding: 0.9rem 0.35rem 0.2rem }
+    & .ring { --figure-width: min(2.4rem, 11vw); row-gap: 0.15rem; padding-block: 0.5rem 0.25rem }
+    & :global(.purse) { inset-inline-end: -30%; font-size: 0.8rem }
+  }
 }

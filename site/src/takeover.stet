@@ -39,7 +39,7 @@ pub view TakeoverBanner(id: Str, corner: Lobby) {
 
 pub view TakeoverNotice(request: Request, ...p) {
   <p ...>
-    <strong>"{request.asker} has asked to take over as host."</strong>
+    <strong><span class="asker">{request.asker}</span>" has asked to take over as host."</strong>
     " That takes effect on {locale.date_time(request.due)}, unless someone cancels it."
   </p>
 }
