@@ -2,9 +2,11 @@ import server/access_test { Customer }
 import server/request_search
 import server/scenarios { TestClient, anonymous }
 import server/two_worlds
+import ../share/corner { HouseBusker }
 import ./account { joined, signed_in }
 import ./corners { code_of, id_of }
 import ./days
+import ./festivals
 import ./main { play }
 import ./people { invited }
 import ./lobby
@@ -86,6 +88,7 @@ fn set_up_users(name: Str) -> Customer {
   ((clerk, _), (leaver, leaver_id)) =
     (invited("clerk-{name}", :staff), invited("left-{name}", :staff))
   friend = set_up_a_day(user, name)
+  set_up_festivals(user)
   set_up_leaving(user, friend)
   Customer {
     people: [user, friend],
@@ -112,6 +115,24 @@ fn set_up_a_day(host: TestClient, name: Str) -> TestClient {
   scene.play_to_the_end()
   host.send(Server.stand_in.set_on_break(id, host.send(Server.days.start(id)), false))
   friend
+}
+
+// One festival is called off, and the next is left between its days, for the search to go on from.
+fn set_up_festivals(host: TestClient) {
+  id = host.send(Server.corners.open("A festive corner"))
+  for busker in [HouseBusker.pip, :marlo] { host.send(Server.lobby.add_house_busker(id, busker)) }
+  host.send(Server.lobby.set_length(id, :lunch_hour))
+  for number in 1..=3 {
+    if number == 3 {
+      host.send(Server.festivals.start_day(id, 3))
+    } else {
+      _ = host.send(Server.festivals.start(id))
+    }
+
+    host.send(Server.stand_in.set_on_break(id, number, true))
+    scenarios.wait(30s)
+    if number == 1 { host.send(Server.festivals.call_off(id, 1)) }
+  }
 }
 
 // Both ways of leaving. This corner has no day, so that the search can remove someone from it.

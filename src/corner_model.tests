@@ -2,13 +2,16 @@
 // called with no server, and after each step, everyone's screens are compared with the model.
 import server/backend { Tx, fake_user }
 import server/saved_state
-import ../share/corner { HouseBusker }
+import ../share/corner { DayLength, HouseBusker }
 import ./board
 import ./corners { Invitation }
 import ./days
+import ./festivals
+import ./history
 import ./lobby
 import ./patter
 import ./stand_in { play_out }
+import ./standings { Standings }
 import ./state { State }
 import ./takeover { hand_over_if_due }
 
@@ -27,7 +30,11 @@ type Action =
   | replace_code
   | hire(HouseBusker)
   | dismiss(HouseBusker)
+  | set_length(DayLength)
   | start
+  | start_a_festival
+  | start_its_next_day
+  | call_it_off
   | say
   | ask_to_take_over
   | cancel_the_request
@@ -35,6 +42,13 @@ type Action =
   | wait_half_a_week
 
 type Steps = List<(Place, Actor, Action)> where it.size <= 40
+
+data Festival {
+  entrants: List<Text>,
+  rounds: Int,
+  days: List<Int> = [],
+  is_called_off: Bool = false,
+}
 
 data Model {
   id: Text,
@@ -46,6 +60,10 @@ data Model {
   playing: List<Text> = [],
   on_a_break: List<Text> = [],
   days: Int = 0,
+  rounds: Int = 5,
+  todays_rounds: Int = 0,
+  festival: Festival? = none,
+  past_festivals: List<Festival> = [],  // newest first
   speakers: List<Text> = [],
   has_new_code: Bool = false,
 }
@@ -56,6 +74,8 @@ fn Model.buskers(self) -> List<Text> { @people + @house.map(busker => Text(buske
 fn Model.apply(edit self, name: Str, action: Action, now: Moment) -> Bool {
   (is_on, is_full) = (@people.has(name), @buskers().size == 6)
   is_host = is_on and @host == name
+  is_between_days = is_host and @playing.is_empty()
+  may_start = is_between_days and @festival is none and @buskers().size >= 2
   match action {
     :join | :join_with_first_code => {
       if @people.is_empty() or (action is :join_with_first_code and @has_new_code) { return false }
@@ -70,7 +90,7 @@ fn Model.apply(edit self, name: Str, action: Action, now: Moment) -> Bool {
       if is_host or @request?.0 == name { @request = none }
     }
     :remove(other) if is_host and other.name != name and @people.has(other.name) => {
-      if @playing.has(other.name) { return false }
+      if @must_stay(other.name) { return false }
       if @request?.0 == other.name { @request = none }
       @people.retain(person => person != other.name)
       @has_new_code = true
@@ -78,22 +98,48 @@ fn Model.apply(edit self, name: Str, action: Action, now: Moment) -> Bool {
     :replace_code if is_host => @has_new_code = true
     :hire(busker) if is_host and @house.has(busker) => {}
     :hire(busker) if is_host and not is_full => @house.push(busker)
-    :dismiss(busker) if is_host and not @playing.has(busker.title) =>
+    :dismiss(busker) if is_host and not @must_stay(busker.title) =>
       @house.retain(other => other != busker)
-    :start if is_host and @playing.is_empty() and @buskers().size >= 2 => {
-      @playing = @buskers()
-      @on_a_break.clear()
-      @days += 1
+    :set_length(length) if is_host => @rounds = length.rounds
+    :start if may_start => @begin_a_day()
+    :start_a_festival if may_start => {
+      @festival = Festival { entrants: @buskers(), rounds: @rounds }
+      @begin_a_day()
     }
+    :start_its_next_day if is_between_days and @festival is not none => @begin_a_day()
+    :call_it_off if is_between_days and @festival is not none =>
+      @end_the_festival(is_called_off: true)
     :say if is_on => @speakers.push(name)
     :ask_to_take_over if is_on and not is_host and @request is none => @request = (name, now + 168h)
     :cancel_the_request if is_on and @request is not none => @request = none
-    :let_the_day_end => @playing.clear()
+    :let_the_day_end => {
+      @playing.clear()
+      if @festival is some(it) and it.days.size == it.entrants.size {
+        @end_the_festival(is_called_off: false)
+      }
+    }
     :wait_half_a_week => {}
     else => return false
   }
 
   true
+}
+
+fn Model.must_stay(self, name: Str) -> Bool {
+  @playing.has(name) or @festival?.entrants.has(name) == true
+}
+
+fn Model.begin_a_day(edit self) {
+  @days += 1
+  @playing = @festival?.entrants else @buskers()
+  @todays_rounds = @festival?.rounds else @rounds
+  @on_a_break = @playing.filter(name => not @buskers().has(name))
+  if edit @festival is some(festival) { festival.days.push(@days) }
+}
+
+fn Model.end_the_festival(edit self, is_called_off: Bool) {
+  ended = @festival.take() else never
+  @past_festivals.insert(0, Festival { ..ended, is_called_off })
 }
 
 fn Model.pass_time(edit self, now: Moment) {
@@ -117,7 +163,12 @@ fn Model.send(self, edit db: State, edit tx: Tx, action: Action) {
     :replace_code => corners.replace_code(user, edit db, edit tx, @id)
     :hire(busker) => lobby.add_house_busker(user, edit db, @id, busker)
     :dismiss(busker) => lobby.remove_house_busker(user, edit db, @id, busker)
+    :set_length(length) => lobby.set_length(user, edit db, @id, length)
     :start => _ = days.start(user, edit db, edit tx, @id)
+    :start_a_festival => _ = festivals.start(user, edit db, edit tx, @id)
+    :start_its_next_day =>
+      festivals.start_day(user, edit db, edit tx, @id, db.days_started(@id) + 1)
+    :call_it_off => festivals.call_off(user, edit db, @id, db.festivals_started(@id))
     :say => patter.say(user, edit db, edit tx, @id, "Hello")
     :ask_to_take_over => takeover.ask(user, edit db, edit tx, @id)
     :cancel_the_request => takeover.cancel(user, edit db, @id)
@@ -173,8 +224,41 @@ fn Model.check_board(self, db: State, name: Str) {
     expect busker.is_on_break == @on_a_break.has(busker.name)
   }
 
+  expect day.rounds == @todays_rounds
   expect day.my_seat == day.buskers.find_where(busker => busker.name == name)
   expect day.my_cards.size == if @playing.has(name) { 3 } else { 0 }
+}
+
+fn Model.check_festivals(self, db: State) {
+  if @people.is_empty() {
+    expect db.festivals_started(@id) == 0
+    return
+  }
+
+  shown = lobby.show(fake_user(@host), db, @id).festival?.standings
+  expect (shown is none) == (@festival is none)
+  if (shown, @festival) is (some(standings), some(festival)) {
+    @check_standings(db, festival, standings)
+    expect standings.entrants.all(it => it.has_left == not @buskers().has(it.name))
+  }
+
+  past = history.show(fake_user(@host), db, @id).festivals
+  expect past.size == @past_festivals.size
+  for at, festival in @past_festivals {
+    @check_standings(db, festival, past[at])
+    expect past[at].stage == if festival.is_called_off { :called_off } else { :played_out }
+  }
+}
+
+fn Model.check_standings(self, db: State, festival: Festival, shown: Standings) {
+  boards = festival.days.map(number => board.show(fake_user(@host), db, @id, number))
+  expect shown.entrants.map(it => copy it.name).sorted() == festival.entrants.sorted()
+  for entrant in shown.entrants {
+    seats = boards.map(day => day.buskers.first_where(it => it.name == entrant.name) else never)
+    expect entrant.days.map(day => day.coins) == seats.map(it => it.coins)
+    expect entrant.total == seats.sum(it => it.coins)
+    expect Set.of(seats.map(it => it.seat)).size == seats.size  // They have no place twice.
+  }
 }
 
 // The first of `names` opens a corner, and the others join it.
@@ -186,7 +270,27 @@ fn opened(edit db: State, names: [Text]) -> Model {
   Model { id, first_code: code, host: names[0], people: names }
 }
 
-test "two corners go as the plain model does" (steps: Steps) {
+test "two corners go as the plain model does" (steps: Steps) { follow(steps) }
+
+type Interruptions = List<(Actor, Action)> where it.size <= 3
+
+// Random steps seldom get to the end of a festival, so these come between a host's that do.
+test "so does a festival, whoever comes or goes" (interruptions: [Interruptions; 8]) {
+  set_time_limit(2m)
+  var steps = List<(Place, Actor, Action)>()
+  for action in [Action.set_length(:lunch_hour), :hire(:pip), :start_a_festival] {
+    steps.push((:quay, :the_host, action))
+  }
+
+  for at, others in interruptions {
+    steps += others.map(((actor, action)) => (Place.quay, actor, action))
+    steps.push((:quay, :the_host, if at % 2 == 0 { :let_the_day_end } else { :start_its_next_day }))
+  }
+
+  follow(steps)
+}
+
+fn follow(steps: [(Place, Actor, Action)]) {
   var db = State()
   for name in Name.all { db.names.put(name.name, name.name) }
   var models = [opened(edit db, ["ann", "bo", "cy", "di"]), opened(edit db, ["bo", "ann"])]
@@ -217,6 +321,7 @@ test "two corners go as the plain model does" (steps: Steps) {
       expect job.broken_rule is none
       db = later
       for viewer in Name.all { corner.check(db, viewer.name) }
+      corner.check_festivals(db)
     }
   }
 }
