@@ -4,10 +4,11 @@ import calls
 import unicode
 import server/backend { User }
 import server/private_rows
+import server/store
 import ./day { Day, DayKey }
 import ./festival { Festival }
 import ./hand { Hand }
-import ./state { Corner, Remark, State }
+import ./state { Corner, DayIndexes, Remark, State }
 
 // The corners that `user` is on, each with its id, newest first.
 pub fn own_corners(db: State, user: User) -> List<(Text, Corner)> {
@@ -78,8 +79,19 @@ pub fn festival_of_day(db: State, user: User, id: Str, number: Int) -> (Int, Fes
 
 // Those of a festival's days that have begun, in order.
 pub fn festival_days(db: State, user: User, id: Str, festival: Festival) -> List<Day> {
+  claim if succeeds { festival.first_day + result.size - 1 == min(festival.last_day(), db.days_started(id)) }
+  claim if succeeds {
+    every later, found in result { identical(db.days.row((id, festival.first_day + later)), some(found)) }
+  }
+
+  _ = corner(db, user, id)
   begun = min(festival.last_day(), db.days_started(id)) - festival.first_day + 1
-  List.filled_by(begun, at => day(db, user, id, festival.first_day + at))
+  days_from(db.days, id, festival.first_day, begun)
+}
+
+// This is given just the days, so that secrecy.stet's proofs needn't follow its loop.
+fn days_from(all: store.Table<DayKey, Day, store.InMemory, DayIndexes>, id: Str, first: Int, count: Size) -> List<Day> {
+  List.filled_by(count, later => all.get((id, first + later)) else panic("a corner keeps every day"))
 }
 
 // Returns the day if it's waiting for a move from `user`. `turn` is how many turns they had seen

@@ -26,7 +26,7 @@ export mutation start(user: User, edit db: State, edit tx: Tx, id: Text) -> Int 
     fail calls.invalid("A day needs two buskers. Invite a friend, or add a house busker.")
   }
 
-  seats = shuffled_buskers(corner, edit tx).map(player => Seat { player })
+  seats = seats_for(shuffled_buskers(corner, edit tx), corner)
   begin(edit db, edit tx, id, seats, corner.length, corner.pace)
 }
 
@@ -54,6 +54,20 @@ pub fn shuffled_buskers(corner: Corner, edit tx: Tx) -> List<Player> {
   players += corner.house.map(busker => Player.house(busker))
   luck.shuffle(edit tx, edit players)
   players
+}
+
+// A festival's entrant who has left still has a seat, and a stand-in plays it.
+pub fn seats_for(order: [Player], corner: Corner) -> List<Seat> {
+  claim result.map(seat => seat.player) == order and result.size == order.size
+  claim every player in order {
+    any seat in result { seat.player == player }
+  }
+
+  claim every seat in result {
+    order.has(seat.player) and seat.is_on_break == not corner.has(seat.player)
+  }
+
+  order.map(player => Seat { player, is_on_break: not corner.has(player) })
 }
 
 // Saves the corner's next day, with a new street and new hands, and returns its number.

@@ -20,6 +20,8 @@ pub fn Festival.last_day(self) -> Int { @called_off_after else (@first_day + @en
 pub fn Festival.order(self, day: Int) -> List<Player> {
   require 0 <= day < @entrants.size
   claim result.size == @entrants.size
+  claim every entrant in @entrants { result.has(entrant) }
+  claim every player in result { @entrants.has(player) }
   claim every place, player in result {
     player == @entrants[entrant_at(Seats(@entrants.size), day, place)]
   }

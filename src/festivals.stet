@@ -2,7 +2,6 @@
 import calls
 import server/backend { Tx, User }
 import ./access
-import ./day { Seat }
 import ./days
 import ./festival { Festival }
 import ./state { Corner, State }
@@ -24,7 +23,17 @@ export mutation start(user: User, edit db: State, edit tx: Tx, id: Text) -> Int 
     first_day: db.days_started(id) + 1,
   }
 
-  begin_next_day(edit db, edit tx, id, corner, festival)
+  seats = days.seats_for(festival.order(0), corner)
+  prove every person_id in corner.people {
+    any seat in seats { seat.player == :person(person_id) }
+  }
+
+  prove every busker in corner.house {
+    any seat in seats { seat.player == :house(busker) }
+  }
+
+  prove every seat in seats { corner.has(seat.player) }
+  _ = days.begin(edit db, edit tx, id, seats, festival.length, festival.pace)
   number = db.festivals_started(id) + 1
   db.festivals.insert((id, number), festival)
   number
@@ -41,7 +50,8 @@ export mutation start_day(user: User, edit db: State, edit tx: Tx, id: Text, num
   festival = db.festival_under_way(id) else fail calls.invalid("That festival has ended.")
   if db.day_in_play(id) is not none { fail calls.invalid("A day has already started.") }
   if number != db.days_started(id) + 1 { fail calls.invalid("That isn't the next day.") }
-  begin_next_day(edit db, edit tx, id, corner, festival)
+  seats = days.seats_for(festival.order(number - festival.first_day), corner)
+  _ = days.begin(edit db, edit tx, id, seats, festival.length, festival.pace)
 }
 
 // `number` is the festival's, so that a screen that's out of date can't call off a later one.
@@ -67,11 +77,4 @@ spec fn is_between_days(db: State, user: User, id: Str) -> Bool {
     and corner.host_id == user.id
     and db.festival_under_way(id) is not none
     and db.day_in_play(id) is none
-}
-
-// An entrant who has left still has a seat, and a stand-in plays it.
-fn begin_next_day(edit db: State, edit tx: Tx, id: Str, corner: Corner, festival: Festival) {
-  order = festival.order(db.days_started(id) + 1 - festival.first_day)
-  seats = order.map(player => Seat { player, is_on_break: not corner.has(player) })
-  _ = days.begin(edit db, edit tx, id, seats, festival.length, festival.pace)
 }

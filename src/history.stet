@@ -28,8 +28,8 @@ pub data History { days: List<PastDay>, festivals: List<Standings>, records: Lis
 export query show(user: User, db: State, id: Text) -> History {
   finished = access.days(db, user, id).filter(((_, day)) => day.game.is_over())
   festivals = access.festivals(db, user, id)
-    .filter(((_, festival)) => db.has_ended(id, festival))
     .map(((number, festival)) => standings.of(db, user, id, number, festival))
+    .filter(festival => festival.stage is not :under_way)
   History {
     days: finished.reversed().map(((number, day)) => past_day(db, number, day)),
     festivals: festivals.reversed(),

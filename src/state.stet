@@ -128,6 +128,14 @@ pub fn State.festivals_started(self, corner_id: Str) -> Int { @festivals.count_u
 
 // A festival is under way between its days too.
 pub fn State.festival_under_way(self, corner_id: Str) -> Festival? {
+  // The rules use this too, so they wouldn't notice a slip in it.
+  claim match @festivals.row((corner_id, @festivals.count_in(:under(corner_id)))) {
+    some(it) if it.called_off_after is none
+      and @days.row((corner_id, it.first_day + it.entrants.size - 1))?.game.is_over() != true =>
+      identical(result, some(it))
+    else => result is none
+  }
+
   latest = try @festivals.get((corner_id, @festivals_started(corner_id)))
   if @has_ended(corner_id, latest) { none } else { latest }
 }

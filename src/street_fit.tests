@@ -9,7 +9,6 @@ import ./days
 import ./festivals
 import ./lobby
 import ./main { play }
-import ./stand_in
 import ./takeover
 
 with scenarios, test_tabs

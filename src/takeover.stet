@@ -55,6 +55,7 @@ fn hand_over(edit db: State, edit tx: Tx, id: Text) {
   corner = db.corners.get(id) else panic("a row that's due is there")
   request = corner.takeover else panic("a corner that's due has a request")
   if tx.now < request.due() { panic("the request is due") }
+  if not corner.people.has(corner.host_id) { panic("a corner's host is on it") }
 
   // The old host goes last, so that the corner doesn't fall back to them first.
   people = corner.people.filter(other => other != corner.host_id) + [corner.host_id]
