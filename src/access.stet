@@ -79,9 +79,14 @@ pub fn festival_of_day(db: State, user: User, id: Str, number: Int) -> (Int, Fes
 
 // Those of a festival's days that have begun, in order.
 pub fn festival_days(db: State, user: User, id: Str, festival: Festival) -> List<Day> {
-  claim if succeeds { festival.first_day + result.size - 1 == min(festival.last_day(), db.days_started(id)) }
   claim if succeeds {
-    every later, found in result { identical(db.days.row((id, festival.first_day + later)), some(found)) }
+    festival.first_day + result.size - 1 == min(festival.last_day(), db.days_started(id))
+  }
+
+  claim if succeeds {
+    every later, found in result {
+      identical(db.days.row((id, festival.first_day + later)), some(found))
+    }
   }
 
   _ = corner(db, user, id)
@@ -90,8 +95,16 @@ pub fn festival_days(db: State, user: User, id: Str, festival: Festival) -> List
 }
 
 // This is given just the days, so that secrecy.stet's proofs needn't follow its loop.
-fn days_from(all: store.Table<DayKey, Day, store.InMemory, DayIndexes>, id: Str, first: Int, count: Size) -> List<Day> {
-  List.filled_by(count, later => all.get((id, first + later)) else panic("a corner keeps every day"))
+fn days_from(
+  all: store.Table<DayKey, Day, store.InMemory, DayIndexes>,
+  id: Str,
+  first: Int,
+  count: Size,
+) -> List<Day> {
+  List.filled_by(
+    count,
+    later => all.get((id, first + later)) else panic("a corner keeps every day"),
+  )
 }
 
 // Returns the day if it's waiting for a move from `user`. `turn` is how many turns they had seen

@@ -11,8 +11,7 @@ pub data Festival {
   pace: Pace,
   first_day: Int,
   called_off_after: Int? = none,  // the number of the day
-}
-  where 2 <= entrants.size <= 6
+} where 2 <= entrants.size <= 6
 
 pub fn Festival.last_day(self) -> Int { @called_off_after else (@first_day + @entrants.size - 1) }
 

@@ -4,7 +4,7 @@ import server/backend { Tx, User }
 import ./access
 import ./days
 import ./festival { Festival }
-import ./state { Corner, State }
+import ./state { State }
 
 // Its first day begins at once. Returns the festival's number on the corner.
 export mutation start(user: User, edit db: State, edit tx: Tx, id: Text) -> Int {
@@ -24,6 +24,8 @@ export mutation start(user: User, edit db: State, edit tx: Tx, id: Text) -> Int 
   }
 
   seats = days.seats_for(festival.order(0), corner)
+
+  // So the first day seats everyone, whatever other rows the store has.
   prove every person_id in corner.people {
     any seat in seats { seat.player == :person(person_id) }
   }

@@ -83,7 +83,8 @@ pub type State {
   pub names: store.Table<Text, UserName> = store.Table(),
   pub corners: store.Table<Text, Corner, store.InMemory, CornerIndexes> = store.Table(),  // by id
   pub days: store.Table<DayKey, Day, store.InMemory, DayIndexes> = store.Table(),
-  pub festivals: store.Table<FestivalKey, Festival, store.InMemory, FestivalIndexes> = store.Table(),
+  pub festivals: store.Table<FestivalKey, Festival, store.InMemory, FestivalIndexes> =
+    store.Table(),
 
   // By the corner's id and the seat. Each day's deal replaces the one before.
   hands: store.Table<(Text, Int), Private<Hand>> = store.Table(),
@@ -130,9 +131,10 @@ pub fn State.festivals_started(self, corner_id: Str) -> Int { @festivals.count_u
 pub fn State.festival_under_way(self, corner_id: Str) -> Festival? {
   // The rules use this too, so they wouldn't notice a slip in it.
   claim match @festivals.row((corner_id, @festivals.count_in(:under(corner_id)))) {
-    some(it) if it.called_off_after is none
-      and @days.row((corner_id, it.first_day + it.entrants.size - 1))?.game.is_over() != true =>
-      identical(result, some(it))
+    some(it)
+      if it.called_off_after is none
+        and @days.row((corner_id, it.first_day + it.entrants.size - 1))?.game.is_over() != true =>
+          identical(result, some(it))
     else => result is none
   }
 
@@ -317,8 +319,10 @@ pub State is saved_state.Stored {
     )
     proved require kept_entries
 
-    kept_festivals =
-      tx.keeps_rule("a festival only changes by its host calling it off, between its days", festival_rules.keep_their_terms(before, after, tx.user_id))
+    kept_festivals = tx.keeps_rule(
+      "a festival only changes by its host calling it off, between its days",
+      festival_rules.keep_their_terms(before, after, tx.user_id),
+    )
     proved require kept_festivals
 
     kept_orders = tx.keeps_rule(

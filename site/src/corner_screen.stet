@@ -40,9 +40,13 @@ view CornerScreen(id: Text) at "/corners/{id}" in Shell {
           </FestivalCard>
         }
         <section class="card stack">
-          <h2>{if @corner.festival is none { "The next day" } else { "After the festival" }}</h2>
+          <h2>
+            {if @corner.festival is none { "The next day" } else { "After the festival" }}
+          </h2>
           <DaySettings id={id} corner={@corner}/>
-          if not @corner.is_day_in_play and @corner.festival is none { <StartDay id={id} corner={@corner}/> }
+          if not @corner.is_day_in_play and @corner.festival is none {
+            <StartDay id={id} corner={@corner}/>
+          }
         </section>
         if not @history.festivals.is_empty() { <PastFestivals festivals={@history.festivals}/> }
         if not @history.days.is_empty() { <PastDays id={id} history={@history}/> }
@@ -122,10 +126,11 @@ view LeaveButton(id: Str, corner: Lobby) {
   </button>
 }
 
-// A day or a festival may start while the request is on its way, and the server doesn't refuse it for that.
+// A day or a festival may start while the request is on its way, and the server doesn't refuse it
+// for that.
 table leaving_warning(is_last: Bool, is_entrant: Bool, is_playing: Bool) -> Str {
-  true  | _ | _     => "You're the last person here, so the corner and its history will be deleted."
-  false | true | _ => "A stand-in will play your cards for your remaining days of the festival. You'll need an invitation to come back."
+  true  | _     | _     => "You're the last person here, so the corner and its history will be deleted."
+  false | true  | _     => "A stand-in will play your cards for your remaining days of the festival. You'll need an invitation to come back."
   false | false | true  => "A stand-in will play your cards for the rest of the day. You'll need an invitation to come back."
   false | false | false => "You'll need an invitation to come back. If a day or a festival starts before you've gone, a stand-in will play your cards."
 }

@@ -31,7 +31,9 @@ view DayScreen(id: Text, number: Int) at "/corners/{id}/days/{number}" in Shell 
       <a class="button ghost icon" href="/corners/{id}" aria-label="Back to the corner">
         <Icon name={icons.arrow_left}/>
       </a>
-      <hgroup><h1>{@corner.name}</h1><p>"{words.day_title(number, @day.festival)} · {progress(@day)}"</p></hgroup>
+      <hgroup>
+        <h1>{@corner.name}</h1><p>"{words.day_title(number, @day.festival)} · {progress(@day)}"</p>
+      </hgroup>
       if @me?.is_on_break == false {
         <BreakButton on.click={await Server.stand_in.set_on_break(id, number, true)}/>
       }

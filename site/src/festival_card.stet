@@ -18,7 +18,9 @@ pub view FestivalCard(festival: Program, day_number: Int, children: view() = vie
     </hgroup>
     children()
     <StandingsTable standings={festival.standings} label="The festival's standings"/>
-    <small class="muted">"Places go by total coins, and then by days won, which are in gold."</small>
+    <small class="muted">
+      "Places go by total coins, and then by days won, which are in gold."
+    </small>
     <h3>"Each day's order of play"</h3>
     <dl class="orders">
       for day, order in festival.orders key day {

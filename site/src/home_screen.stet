@@ -57,7 +57,12 @@ view CornerCard(corner: ListedCorner) {
   }
 
   <li>
-    <a class="card corner-card" href={address} aria-label={corner.name} aria-describedby={if corner.takeover is not none { "takeover-{corner.id}" }}>
+    <a
+      class="card corner-card"
+      href={address}
+      aria-label={corner.name}
+      aria-describedby={if corner.takeover is not none { "takeover-{corner.id}" }}
+    >
       <h3>{corner.name}</h3>
       <p class="muted">{corner.buskers.join(", ")}</p>
       match corner.activity {

@@ -36,6 +36,7 @@ pub view StartDay(id: Str, corner: Lobby) {
 
 view WaitingForHost(corner: Lobby, day: Str) {
   host = corner.people.first_where(person => person.is_host) else return
+
   <p class="muted">"Waiting for {host.name} to start {day}."</p>
 }
 

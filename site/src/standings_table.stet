@@ -12,18 +12,18 @@ pub view StandingsTable(standings: Standings, label: Str) {
     entrant = standings.entrants[at]
     Row { at, place: entrant.place, name: entrant.name, total: entrant.total }
   })
-  live table = data_table.table(
-    @rows.sorted_by(row => row.place),
-    row => "{row.at}",
-    columns(standings),
-  )
+
+  live table =
+    data_table.table(@rows.sorted_by(row => row.place), row => "{row.at}", columns(standings))
 
   <data_table.Table table={@table} label={label} cards={false} class="standings">
     view cell(row, field) {
       entrant = standings.entrants.get(row.at) else return
       if field.to_int() is some(day) {
         match entrant.days.get(day) {
-          some(takings) if takings.has_won => <span class="coin">"{takings.coins}"<span class="sr-only">" (won)"</span></span>
+          some(takings) if takings.has_won => <span class="coin">
+            "{takings.coins}"<span class="sr-only">" (won)"</span>
+          </span>
           some(takings) => "{takings.coins}"
           none => <span class="muted">"–"</span>
         }
@@ -42,6 +42,9 @@ fn columns(standings: Standings) -> List<data_table.Column> {
     data_table.column("place", "Place", sortable: false),
     data_table.column("name", "Busker", sortable: false, cell_class: "wrap"),
   ]
-    + List.filled_by(days, day => data_table.column("{day}", "Day {day + 1}", numeric: true, has_data: false))
+    + List.filled_by(
+      days,
+      day => data_table.column("{day}", "Day {day + 1}", numeric: true, has_data: false),
+    )
     + [data_table.column("total", "Total", sortable: false, numeric: true)]
 }
