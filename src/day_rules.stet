@@ -2,7 +2,7 @@
 // made it. game.stet proves that the coins agree with the turns that a game records.
 import server/private_rows
 import ../share/street
-import ./day { Day }
+import ./day { Day, Seat }
 import ./game { Game }
 import ./hand { Hand, keeps_the_rest }
 import ./state { Corner, State }
@@ -31,10 +31,14 @@ pub fn seats_and_deals(before: State, after: State) -> Bool {
     (none, some(day)) = (was, now) else return true
     corner = after.corners.get(corner_id) else return false
     (after.festival_under_way(corner_id) is not none or seats_everyone(day, corner))
-      and every at, seat in day.seats {
-        after.hands().get((corner_id, at))?.owner == seat.player.owner()
-      }
+      and is_dealt(after, corner_id, day.seats)
   })
+}
+
+pub fn is_dealt(db: State, corner_id: Str, seats: [Seat]) -> Bool {
+  every at, seat in seats {
+    db.hands().get((corner_id, at))?.owner == seat.player.owner()
+  }
 }
 
 // Nobody is on a corner twice, so with as many seats as buskers, nobody has two.
@@ -83,7 +87,7 @@ pub fn takes_own_breaks(before: State, after: State, user_id: Str, time: Moment)
     now = new_day else return true
     was = old_day else {
       corner = after.corners.get(corner_id) else return false
-      return now.seats.all(seat => seat.is_on_break == not corner.has(seat.player))
+      return only_leavers_rest(now.seats, corner)
     }
 
     now.seats.size == was.seats.size and every at, seat in was.seats {
@@ -97,6 +101,10 @@ pub fn takes_own_breaks(before: State, after: State, user_id: Str, time: Moment)
       }
     }
   })
+}
+
+pub fn only_leavers_rest(seats: [Seat], corner: Corner) -> Bool {
+  seats.all(seat => seat.is_on_break == not corner.has(seat.player))
 }
 
 // Someone who has left still has a seat, which the rules above would let them use.

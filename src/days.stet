@@ -67,6 +67,8 @@ pub fn seats_for(order: [Player], corner: Corner) -> List<Seat> {
     order.has(seat.player) and seat.is_on_break == not corner.has(seat.player)
   }
 
+  claim day_rules.only_leavers_rest(result, corner)
+
   order.map(player => Seat { player, is_on_break: not corner.has(player) })
 }
 
@@ -79,6 +81,16 @@ pub fn begin(
   length: DayLength,
   pace: Pace,
 ) -> Int {
+  claim identical(db.corners, old db.corners) and identical(db.festivals, old db.festivals)
+  claim result == (old db).days_started(id) + 1
+    and db.days.differs_only_at(old db.days, (id, result))
+  claim (old db).days.row((id, result)) is none
+  claim db.days.row((id, result)) is some(saved)
+    and identical(saved.seats[..], seats)
+    and saved.game.turns.is_empty()
+    and not saved.game.is_over()
+  claim day_rules.is_dealt(db, id, seats)
+
   deal(edit db, edit tx, id, seats)
   game = Game(Seats(seats.size), Rounds(length.rounds), luck.arrivals(edit tx))
   number = db.days_started(id) + 1

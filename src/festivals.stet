@@ -2,6 +2,7 @@
 import calls
 import server/backend { Tx, User }
 import ./access
+import ./day_rules
 import ./days
 import ./festival { Festival }
 import ./state { State }
@@ -38,6 +39,9 @@ export mutation start(user: User, edit db: State, edit tx: Tx, id: Text) -> Int 
   _ = days.begin(edit db, edit tx, id, seats, festival.length, festival.pace)
   number = db.festivals_started(id) + 1
   db.festivals.insert((id, number), festival)
+  prove db.days.row((id, (old db).days_started(id) + 1)) is some(day)
+    and db.corners.row(id) is some(saved)
+    and day_rules.only_leavers_rest(day.seats, saved)
   number
 }
 
@@ -54,6 +58,11 @@ export mutation start_day(user: User, edit db: State, edit tx: Tx, id: Text, num
   if number != db.days_started(id) + 1 { fail calls.invalid("That isn't the next day.") }
   seats = days.seats_for(festival.order(number - festival.first_day), corner)
   _ = days.begin(edit db, edit tx, id, seats, festival.length, festival.pace)
+  prove identical(db.festival_under_way(id), some(festival))
+  prove db.days.row((id, number)) is some(day) and day_rules.is_dealt(db, id, day.seats)
+  prove db.days.row((id, number)) is some(day)
+    and db.corners.row(id) is some(saved)
+    and day_rules.only_leavers_rest(day.seats, saved)
 }
 
 // `number` is the festival's, so that a screen that's out of date can't call off a later one.

@@ -71,7 +71,7 @@ pub fn outcome(festival: Standings) -> Text {
 }
 
 // `number` is the day's on its corner, but a festival counts its own.
-pub fn day_title(number: Int, festival: Program?) -> Text {
+pub fn day_title(number: Int, festival: read Program?) -> Text {
   standings = festival?.standings else return "Day {number}"
   "Day {number - standings.first_day + 1} of {standings.entrants.size}"
 }
