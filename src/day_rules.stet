@@ -80,16 +80,9 @@ fn is_one_turn_on(was: Game, now: Game) -> Bool {
 }
 
 // A break cuts a turn to three seconds, so whoever could give someone one could take their turns.
-// Your own move ends your break, and the server's move for you begins one. A day starts with one
-// for just those who have left.
+// Your own move ends your break, and the server's move for you begins one.
 pub fn takes_own_breaks(before: State, after: State, user_id: Str, time: Moment) -> Bool {
-  after.days.all_changes(before.days, ((corner_id, _), old_day, new_day) => {
-    now = new_day else return true
-    was = old_day else {
-      corner = after.corners.get(corner_id) else return false
-      return only_leavers_rest(now.seats, corner)
-    }
-
+  all_edits(before, after, (was, now) => {
     now.seats.size == was.seats.size and every at, seat in was.seats {
       is_on_break = now.seats[at].is_on_break
       has_moved = now.game != was.game and at == was.game.current_seat()
@@ -100,6 +93,14 @@ pub fn takes_own_breaks(before: State, after: State, user_id: Str, time: Moment)
         else => is_on_break == seat.is_on_break
       }
     }
+  })
+}
+
+// Only a festival's day can seat someone who has left.
+pub fn starts_breaks_for_leavers(before: State, after: State) -> Bool {
+  after.days.all_changes(before.days, ((corner_id, _), was, now) => {
+    (none, some(day)) = (was, now) else return true
+    after.corners.get(corner_id) is some(corner) and only_leavers_rest(day.seats, corner)
   })
 }
 

@@ -209,7 +209,8 @@ test "a break is its busker's choice, unless they've run out of time" {
       == rule
   }
 
-  expect broken(none, "ann", 0s, db => db.days.put(first_day, resting(fresh, 1))) == rule
+  expect broken(none, "ann", 0s, db => db.days.put(first_day, resting(fresh, 1)))
+    == "a day starts with a break for just those who have left"
 
   // Only Bo can end Bo's break.
   var on_break = state_of(game)

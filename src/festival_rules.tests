@@ -149,7 +149,7 @@ test "a festival's day has its length, its pace and the order that was drawn" {
 test "a festival's day starts with a break for just those who have left" {
   var before = after_days(1), day = fresh_day([bo, pip, ann])
   before.corners.put("pier", Corner { ..pier(), people: ["ann"] })
-  rule = "a break is its busker's choice, unless they've run out of time"
+  rule = "a day starts with a break for just those who have left"
   expect broken(before, "ann", db => deal(edit db, 2, day)) == rule
   day.seats[0].is_on_break = true
   expect broken(before, "ann", db => deal(edit db, 2, day)) is none

@@ -247,6 +247,12 @@ pub State is saved_state.Stored {
     )
     proved require kept_breaks
 
+    kept_first_breaks = tx.keeps_rule(
+      "a day starts with a break for just those who have left",
+      day_rules.starts_breaks_for_leavers(before, after),
+    )
+    proved require kept_first_breaks
+
     kept_players = tx.keeps_rule(
       "nobody is removed while they're playing",
       corner_rules.keep_their_players(before, after, tx.user_id),
