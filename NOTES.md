@@ -1,9 +1,14 @@
 # Notes
 
+## Open question
+- Should an entrant who sits out during a festival miss its later days? The ticket leaves a sitter out of any day that the host starts, but every day of a festival has to have the same line-up, and only being off the corner starts someone on a break. Those rules win for now: the entrant is seated as usual until the festival has ended, and is told so. So one who is away can still hold each of those days up for one turn, unless they take a break.
+
 ## Rules that always hold
 - Only the busker whose turn it is can play a card or pass the hat, and they get one move.
 - Nobody passes your hat for you.
 - Nobody else can put you on a break or end one, except that running out of time begins one, and so does being off the corner when a day of your festival starts.
+- Only you decide whether you're sitting out.
+- Sitting out, or being dealt in again, never changes a day that has begun, or anyone's coins.
 - You can only play a card that's in your hand.
 - Nobody else can see or work out your hand by asking the server.
 - An act draws in all of its fans from the line, and nobody else.
@@ -14,7 +19,7 @@
 - Nobody loses coins that they've earned.
 - Someone's leaving never stalls a day for the others, changes coins already earned or passes anyone's hat.
 - A day has the length and the pace that the host chose before it began, and a day that's over never changes.
-- A single day seats each of its corner's buskers once, and a festival's day each of its entrants, with a hand of their own.
+- A single day seats just those of its corner's buskers who aren't sitting out, and a festival's day just its entrants, each once and with a hand of their own.
 - In a festival that's played to its end, every entrant has each place in the order exactly once, whoever comes or goes.
 - Every day of a festival has the same line-up, length and pace.
 - An entrant's total is exactly their coins from that festival's days, and a festival that has ended never changes.
@@ -26,12 +31,12 @@
 ## Who may do what
 - A visitor can read how to play, create an account and sign in.
 - Anyone who is signed in can open a corner, which makes them its host, or join one by its invitation.
-- A corner's buskers can watch its days, take their own turns, talk, pass on its invitation, ask to take over from its host, cancel such a request and leave.
+- A corner's buskers can watch its days, take their own turns, sit out, talk, pass on its invitation, ask to take over from its host, cancel such a request and leave.
 - Staff and admins look after accounts. That gives them no view of any corner.
 
 ## Other rules
 - A corner has up to 6 buskers, and a person can be on up to 20 corners.
-- Two buskers may play. They then share every hat, so the corner says that it's a better game with three.
+- Starting a day or a festival takes two buskers who aren't sitting out, house buskers included. Two share every hat, so the corner then says that it's a better game with three.
 - The order of play is shuffled for each single day. Everyone gets one turn in each round, and a day has 3, 5, 8 or 12 rounds.
 - The line always has 6 passersby. Each likes any of the three acts with equal chance, and has 1 to 6 coins, or now and then 9. Of 16 purses, four have 2 coins and four have 3, two each have 1, 4 and 5, one has 6 and one has 9.
 - A hand always has 3 cards. A card that's played is replaced by a new one, of any act with equal chance.
@@ -43,7 +48,7 @@
 - The host gives each turn 30 seconds, 5 minutes or a day. Someone who runs out of time is put on a break, and anyone can take one.
 - During a break a stand-in plays that person's cards, three seconds into each turn, but never passes their hat. They still get their share of other people's hats. Making a move ends the break.
 - House buskers are played by the server, which looks only at the street and that busker's own hand. Pip passes the hat for 8 coins, Marlo for 14 and Zora for 21, or for less if no card would add to the ring or it's the last turn.
-- Someone who joins during a single day watches it, and plays in the next. Nobody who is playing can be removed until it's over, and that includes a house busker.
+- Someone who joins during a single day watches it, and plays in the next unless they sit out. Nobody who is playing can be removed until it's over, and that includes a house busker.
 - Anyone can leave during a day, after a warning that a stand-in will play their cards. They go at once, and see no more than any outsider. Their seat keeps its name and coins, goes on a break, and is shown as having left until the day is over. That day counts for them in the league, and the next single day has no seat for them.
 - Someone who rejoins during that day has their seat and hand back, still on a break. They join as anyone does, so it takes the current code and a free place, and they count as the newest there.
 - An invitation's code has 12 characters, so that nobody can guess one. A corner that an earlier release gave 8 keeps them until its code next changes.
@@ -57,12 +62,20 @@
 - A corner keeps the last 50 things that were said on it.
 - Half-typed chat stays in its own corner's box, unsent and with no notice, on any of that corner's screens. It's kept in that browser until it's sent or cleared, or the person signs out.
 - The results and the order of play beside them, the league, the past days and a festival's standings and orders show names and headings whole, wrapping if need be.
+- On a phone, the league gives each busker two lines at most, unless their name wraps, with all four figures. The order of play beside the results splits a word there only if it's wider than that whole card.
 - On your turn, the line, a ring of eight and your moves are visible together at 1280 by 800 and 390 by 800, even with a request to take over. To make room, a phone shortens a long name of the corner or the asker during play.
 
+## Sitting out
+- Each person on a corner, the host too, can sit out or be dealt in again at any time, from the corner's screen. It's for that corner alone, and lasts until they change it, leave or are removed. Asking for what's already so does nothing. Nobody starts out sitting out, and house buskers never do.
+- Whoever is sitting out when a single day or a festival starts is left out of all of it, even if they're dealt in meanwhile. They watch with no cards, as a latecomer does, and it doesn't count for them in the league.
+- Someone who sits out while they have a seat or are in a festival plays on until that has ended, and the corner's screen tells them so.
+- They still fill one of the six places, and can talk, host and take over.
+- The list of buskers shows "Sitting out" beside their name. Their own card on the first screen says "You're sitting out", unless it's their turn.
+
 ## Festivals
-- When no day or festival is under way, the host can start a festival. Its entrants are everyone on the corner then, house buskers included, and at least two. It has one day for each of them, and the first begins at once.
+- When no day or festival is under way, the host can start a festival. Its entrants are everyone on the corner who isn't sitting out then, house buskers included, and at least two. It has one day for each of them, and the first begins at once.
 - Every day's order is drawn at the start, and shown. Each entrant has the same chance of any place on the first day. With four or more, nobody comes straight after the same busker on more than two days, counting the first seat as after the last.
-- Whoever is host starts each later day, even if they aren't an entrant or everyone else has left. No other day or festival can start meanwhile. A request for a day that has already started is refused, even if that day is over.
+- Whoever is host starts each later day, even if they aren't an entrant or everyone else has left or is sitting out. No other day or festival can start meanwhile. A request for a day that has already started is refused, even if that day is over.
 - Its days follow the usual rules and count in the league. They have the length and pace that it began with, so changes to those apply afterwards.
 - Whoever joins or is added later watches until it has ended. No entrant can be removed until then, even between days.
 - An entrant can leave, after a warning that a stand-in will play their remaining days. They're shown as having left until it has ended, start each day on a break, keep earning and can win. Rejoining gives the seat back, and takes the current code and a free place. Entrants who are on the corner start each day off a break.
