@@ -107,6 +107,7 @@ fn set_up_a_day(host: TestClient, name: Str) -> TestClient {
   host.send(Server.corners.remove_person(id, id_of(host, id, "guest-{name}")))
   friend.send(Server.takeover.ask(id))
   host.send(Server.takeover.cancel(id))
+  for choice in [true, false] { friend.send(Server.lobby.set_sitting_out(id, choice)) }
   host.send(Server.lobby.set_length(id, :lunch_hour))
   _ = host.send(Server.days.start(id))
   scene = days.scene_of(id, [copy host, copy friend])

@@ -23,6 +23,7 @@ fn is_well_formed(corner: Corner) -> Bool {
     and corner.busker_count() <= max_buskers
     and has_no_repeats(corner.people)
     and has_no_repeats(corner.house)
+    and corner.sitting_out.all(id => corner.people.has(id))
     and match corner.takeover {
       some(request) => request.asker_id != corner.host_id and corner.people.has(request.asker_id)
       none => true
@@ -50,15 +51,25 @@ fn only_hands_over(was: Corner, now: Corner) -> Bool {
 }
 
 fn only_acts_as_a_guest(was: Corner, now: Corner, person_id: Str) -> Bool {
-  now == Corner { ..was, people: now.people, takeover: now.takeover }
+  now == Corner { ..was, people: now.people, takeover: now.takeover, sitting_out: now.sitting_out }
     and now.people.filter(id => id != person_id) == was.people.filter(id => id != person_id)
 }
 
-// `host_decides` lets a host make any change, so the next four limit what they can do to others.
+// `host_decides` lets a host make any change, so the next five limit what they can do to others.
 pub fn people_choose_to_come(before: State, after: State, user_id: Str) -> Bool {
   after.corners.all_changes(before.corners, (_, was, changed) => {
     now = changed else return true
     now.people.all(id => id == user_id or (was is some(earlier) and earlier.people.has(id)))
+  })
+}
+
+// Nobody is sitting out as they arrive. `is_well_formed` has it end when they go.
+pub fn people_choose_to_sit_out(before: State, after: State, user_id: Str) -> Bool {
+  after.corners.all_changes(before.corners, (_, old_corner, new_corner) => {
+    now = new_corner else return true
+    was = old_corner else return now.sitting_out.is_empty()
+    now.sitting_out.all(id => was.sitting_out.has(id) or (id == user_id and was.people.has(id)))
+      and was.sitting_out.all(id => now.sitting_out.has(id) or id == user_id or not now.people.has(id))
   })
 }
 

@@ -20,6 +20,7 @@ pub data ListedCorner {
   buskers: List<Text>,
   days_started: Int,
   activity: Activity,
+  is_sitting_out: Bool,
   takeover: Request?,
 }
 
@@ -34,6 +35,7 @@ export query mine(user: User, db: State) -> List<ListedCorner> {
       some(day) => if day.is_turn_of(user.id) { :your_turn } else { :others_turn }
       none => :between_days
     },
+    is_sitting_out: corner.sitting_out.has(user.id),
     takeover: takeover.request_on(db, corner),
   })
 }
@@ -148,6 +150,7 @@ export mutation remove_person(user: User, edit db: State, edit tx: Tx, id: Text,
 // A request to take over ends when its asker goes, or the host does.
 fn take_off(edit corner: Corner, person_id: Str) {
   corner.people.retain(other => other != person_id)
+  corner.sitting_out.retain(other => other != person_id)
   if corner.host_id == person_id or corner.takeover?.asker_id == person_id {
     corner.takeover = none
   }

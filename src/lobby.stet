@@ -1,4 +1,4 @@
-// A corner between days: who is there, and what the host has chosen.
+// A corner between days: who is there, who is sitting out, and what the host has chosen.
 import calls
 import server/backend { User }
 import ../share/corner { DayLength, HouseBusker, Pace }
@@ -9,7 +9,7 @@ import ./standings { Program }
 import ./state { Corner, State }
 import ./takeover { Request }
 
-pub data Person { key id: Text, name: Text, is_host: Bool, is_you: Bool }
+pub data Person { key id: Text, name: Text, is_host: Bool, is_you: Bool, is_sitting_out: Bool }
 
 pub data Lobby {
   name: Text,
@@ -37,6 +37,7 @@ export query show(user: User, db: State, id: Text) -> Lobby {
       name: account.name_of(db, person_id),
       is_host: person_id == corner.host_id,
       is_you: person_id == user.id,
+      is_sitting_out: corner.sitting_out.has(person_id),
     }),
     house: corner.house,
     length: corner.length,
@@ -51,6 +52,29 @@ export query show(user: User, db: State, id: Text) -> Lobby {
       none
     },
   }
+}
+
+// This says which is wanted, so that asking from two tabs doesn't undo it.
+export mutation set_sitting_out(user: User, edit db: State, id: Text, is_sitting_out: Bool) {
+  // Nothing stops someone who is on the corner, and nothing else about any corner changes.
+  claim succeeds == ((old db).corners.row(id)?.people.has(user.id) == true)
+  claim db.corners.differs_only_at(old db.corners, id)
+  claim if succeeds {
+    (old db).corners.row(id) is some(was)
+      and db.corners.row(id) is some(now)
+      and now.sitting_out.has(user.id) == is_sitting_out
+      and identical(now, Corner { ..was, sitting_out: now.sitting_out })
+  }
+
+  // Seats, breaks, clocks, coins and cards are all in these.
+  claim identical(db.days, old db.days)
+    and identical(db.festivals, old db.festivals)
+    and identical(db.hands(), old db.hands())
+
+  var corner = access.corner(db, user, id)
+  corner.sitting_out.retain(other => other != user.id)
+  if is_sitting_out { corner.sitting_out.push(user.id) }
+  db.corners.put(id, corner)
 }
 
 export mutation set_length(user: User, edit db: State, id: Text, length: DayLength) {

@@ -35,6 +35,7 @@ pub data Corner {
   length: DayLength = :morning,
   pace: Pace = :easy,
   takeover: Takeover? = none,
+  sitting_out: List<Text> = [],  // those of `people` who have asked not to be dealt in
 }
 
 pub fn Corner.busker_count(self) -> Int { @people.size + @house.size }
@@ -200,7 +201,7 @@ pub State is saved_state.Stored {
     proved require kept_remarks
 
     kept_corners = tx.keeps_rule(
-      "only its host can change a corner, though anyone can come, go or ask to take over",
+      "only its host can change a corner, though anyone can come, go, sit out or ask to take over",
       corner_rules.host_decides(before, after, tx.user_id),
     )
     proved require kept_corners
@@ -295,6 +296,12 @@ pub State is saved_state.Stored {
     )
     proved require kept_arrivals
 
+    kept_choices = tx.keeps_rule(
+      "only you decide whether you're sitting out",
+      corner_rules.people_choose_to_sit_out(before, after, tx.user_id),
+    )
+    proved require kept_choices
+
     kept_departures = tx.keeps_rule(
       "a removal changes the code",
       corner_rules.people_go_fairly(before, after, tx.user_id),
@@ -347,7 +354,7 @@ pub State is saved_state.Stored {
   // This runs after every change too, and on all the rows when a new build first starts.
   fn invariants(before: State, after: State, edit checks: saved_state.Checks) {
     checks.guard_rule(
-      "a corner has its host and any asker on it, has nobody twice, and isn't overfull",
+      "a corner has its host, any asker and all who sit out on it, has nobody twice, and isn't overfull",
       corner_rules.are_well_formed(before, after),
     )
     proved require if corner_rules.all_are_well_formed(before) and checks.have_passed() {

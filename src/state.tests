@@ -36,8 +36,8 @@ test "only staff can set someone else's name" {
 
 fn broken_by(now: Corner, user_id: Str) -> Text? { broken_by_saving(anns_corner(), now, user_id) }
 
-test "a corner has its host and any asker on it, has nobody twice, and isn't overfull" {
-  rule = "a corner has its host and any asker on it, has nobody twice, and isn't overfull"
+test "a corner has its host, any asker and all who sit out on it, has nobody twice, and isn't overfull" {
+  rule = "a corner has its host, any asker and all who sit out on it, has nobody twice, and isn't overfull"
   five = Corner { ..anns_corner(), people: ["ann", "b", "c", "d", "e"] }
   six = Corner { ..five, people: five.people + ["f"] }
   expect broken_by_saving(five, six, "f") is none
@@ -50,14 +50,18 @@ test "a corner has its host and any asker on it, has nobody twice, and isn't ove
   expect broken_by_saving(two, Corner { ..two, people: ["ann", "bo", "bo"] }, "bo") == rule
   expect broken_by_saving(two, Corner { ..two, house: [:pip, :zora, :pip] }, "ann") == rule
 
+  resting = Corner { ..two, sitting_out: ["bo"] }
+  expect broken_by_saving(resting, Corner { ..resting, people: ["ann"] }, "bo") == rule
+
   asked = asked_by_cy(1h)
   expect broken_by_saving(asked, Corner { ..asked, people: ["ann", "bo"] }, "cy") == rule
   by_the_host = Takeover { asker_id: "ann", asked_at: Moment.epoch() }
   expect broken_by_saving(two, Corner { ..two, takeover: by_the_host }, "ann") == rule
 }
 
-test "only its host can change a corner, though anyone can come, go or ask to take over" {
-  rule = "only its host can change a corner, though anyone can come, go or ask to take over"
+test "only its host can change a corner, though anyone can come, go, sit out or ask to take over" {
+  rule =
+    "only its host can change a corner, though anyone can come, go, sit out or ask to take over"
   expect broken_by(Corner { ..anns_corner(), length: :all_day }, "ann") is none
   expect broken_by(Corner { ..anns_corner(), length: :all_day }, "bo") == rule
   expect broken_by(Corner { ..anns_corner(), host_id: "bo" }, "bo") == rule
@@ -119,6 +123,24 @@ test "only you can put yourself on a corner" {
   expect broken(anns_corner(), "ann", current => current.corners.put("2", another)) == rule
 }
 
+test "only you decide whether you're sitting out" {
+  rule = "only you decide whether you're sitting out"
+  dealt_in = Corner { ..anns_corner(), people: ["ann", "bo", "cy"] }
+  resting = Corner { ..dealt_in, sitting_out: ["bo"] }
+  for (was, now) in [(copy dealt_in, copy resting), (copy resting, copy dealt_in)] {
+    expect broken_by_saving(was, now, "bo") is none
+    for other in ["ann", "cy", "di", ""] { expect broken_by_saving(was, now, other) == rule }
+  }
+
+  removed = Corner { ..dealt_in, people: ["ann", "cy"], code: "ANOTHERCODE2" }
+  expect broken_by_saving(resting, removed, "ann") is none
+
+  // Nobody starts out sitting out.
+  expect broken_by(Corner { ..dealt_in, sitting_out: ["cy"] }, "cy") == rule
+  another = Corner { ..removed, people: ["ann"], sitting_out: ["ann"] }
+  expect broken(anns_corner(), "ann", current => current.corners.put("2", another)) == rule
+}
+
 test "a removal changes the code" {
   rule = "a removal changes the code"
   was = Corner { ..anns_corner(), people: ["ann", "bo", "cy"] }
@@ -158,7 +180,7 @@ test "a host is replaced only by leaving, or by a request that has stood for a w
     Corner { ..taken_over, pace: :brisk },
   )
   expect broken_by_saving(asked_by_cy(week), overdone, "")
-    == "only its host can change a corner, though anyone can come, go or ask to take over"
+    == "only its host can change a corner, though anyone can come, go, sit out or ask to take over"
 }
 
 test "a request to take over is its asker's own, waits from then, and ends with its host" {
