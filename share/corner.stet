@@ -2,6 +2,12 @@
 
 pub const max_buskers = 6
 
+// Why `what` can't start, which is "day" or "festival".
+pub fn too_few_buskers(what: Str, is_anyone_sitting_out: Bool) -> Text {
+  who = if is_anyone_sitting_out { "two buskers who aren't sitting out" } else { "two buskers" }
+  "A {what} needs {who}. Invite a friend, or add a house busker."
+}
+
 pub type CornerName = Text
   where not it.is_blank() and it.char_count() <= 40, "Enter a name of up to 40 characters."
 

@@ -31,6 +31,8 @@ type Action =
   | hire(HouseBusker)
   | dismiss(HouseBusker)
   | set_length(DayLength)
+  | sit_out
+  | deal_me_in
   | start
   | start_a_festival
   | start_its_next_day
@@ -57,6 +59,7 @@ data Model {
   people: List<Text>,               // in the order that they came
   request: (Text, Moment)? = none,  // who asked to take over, and when that takes effect
   house: List<HouseBusker> = [],
+  sitting_out: Set<Text> = Set(),
   playing: List<Text> = [],
   on_a_break: List<Text> = [],
   days: Int = 0,
@@ -70,12 +73,14 @@ data Model {
 
 fn Model.buskers(self) -> List<Text> { @people + @house.map(busker => Text(busker.title)) }
 
+fn Model.dealt_in(self) -> List<Text> { @buskers().filter(name => not @sitting_out.has(name)) }
+
 // Returns whether the step is allowed.
 fn Model.apply(edit self, name: Str, action: Action, now: Moment) -> Bool {
   (is_on, is_full) = (@people.has(name), @buskers().size == 6)
   is_host = is_on and @host == name
   is_between_days = is_host and @playing.is_empty()
-  may_start = is_between_days and @festival is none and @buskers().size >= 2
+  may_start = is_between_days and @festival is none and @dealt_in().size >= 2
   match action {
     :join | :join_with_first_code => {
       if @people.is_empty() or (action is :join_with_first_code and @has_new_code) { return false }
@@ -85,6 +90,7 @@ fn Model.apply(edit self, name: Str, action: Action, now: Moment) -> Bool {
     }
     :leave if is_on => {
       @people.retain(other => other != name)
+      _ = @sitting_out.swap_remove(name)
       @on_a_break.push(name)
       if is_host { @host = @people.first() else name }
       if is_host or @request?.0 == name { @request = none }
@@ -93,6 +99,7 @@ fn Model.apply(edit self, name: Str, action: Action, now: Moment) -> Bool {
       if @must_stay(other.name) { return false }
       if @request?.0 == other.name { @request = none }
       @people.retain(person => person != other.name)
+      _ = @sitting_out.swap_remove(other.name)
       @has_new_code = true
     }
     :replace_code if is_host => @has_new_code = true
@@ -101,9 +108,11 @@ fn Model.apply(edit self, name: Str, action: Action, now: Moment) -> Bool {
     :dismiss(busker) if is_host and not @must_stay(busker.title) =>
       @house.retain(other => other != busker)
     :set_length(length) if is_host => @rounds = length.rounds
+    :sit_out if is_on => _ = @sitting_out.add(name)
+    :deal_me_in if is_on => _ = @sitting_out.swap_remove(name)
     :start if may_start => @begin_a_day()
     :start_a_festival if may_start => {
-      @festival = Festival { entrants: @buskers(), rounds: @rounds }
+      @festival = Festival { entrants: @dealt_in(), rounds: @rounds }
       @begin_a_day()
     }
     :start_its_next_day if is_between_days and @festival is not none => @begin_a_day()
@@ -131,7 +140,7 @@ fn Model.must_stay(self, name: Str) -> Bool {
 
 fn Model.begin_a_day(edit self) {
   @days += 1
-  @playing = @festival?.entrants else @buskers()
+  @playing = @festival?.entrants else @dealt_in()
   @todays_rounds = @festival?.rounds else @rounds
   @on_a_break = @playing.filter(name => not @buskers().has(name))
   if edit @festival is some(festival) { festival.days.push(@days) }
@@ -164,6 +173,8 @@ fn Model.send(self, edit db: State, edit tx: Tx, action: Action) {
     :hire(busker) => lobby.add_house_busker(user, edit db, @id, busker)
     :dismiss(busker) => lobby.remove_house_busker(user, edit db, @id, busker)
     :set_length(length) => lobby.set_length(user, edit db, @id, length)
+    :sit_out => lobby.set_sitting_out(user, edit db, @id, true)
+    :deal_me_in => lobby.set_sitting_out(user, edit db, @id, false)
     :start => _ = days.start(user, edit db, edit tx, @id)
     :start_a_festival => _ = festivals.start(user, edit db, edit tx, @id)
     :start_its_next_day =>
@@ -205,6 +216,8 @@ fn Model.check(self, db: State, name: Str) {
   shown = lobby.show(user, db, @id)
   expect shown.people.map(person => (copy person.name, person.is_host, person.is_you))
     == @people.map(person => (copy person, person == @host, person == name))
+  expect shown.people.all(person => person.is_sitting_out == @sitting_out.has(person.name))
+  expect listed?.is_sitting_out == @sitting_out.has(name)
   expect shown.house == @house and shown.is_host == (name == @host)
   expect shown.takeover.map(request => (copy request.asker, request.due)) == @request
   expect listed?.takeover == shown.takeover
@@ -275,7 +288,7 @@ test "two corners go as the plain model does" (steps: Steps) { follow(steps) }
 type Interruptions = List<(Actor, Action)> where it.size <= 3
 
 // Random steps seldom get to the end of a festival, so these come between a host's that do.
-test "so does a festival, whoever comes or goes" (interruptions: [Interruptions; 8]) {
+test "so does a festival, whoever comes, goes or sits out" (interruptions: [Interruptions; 8]) {
   set_time_limit(2m)
   var steps = List<(Place, Actor, Action)>()
   for action in [Action.set_length(:lunch_hour), :hire(:pip), :start_a_festival] {

@@ -30,7 +30,7 @@ pub fn seats_and_deals(before: State, after: State) -> Bool {
   after.days.all_changes(before.days, ((corner_id, _), was, now) => {
     (none, some(day)) = (was, now) else return true
     corner = after.corners.get(corner_id) else return false
-    (after.festival_under_way(corner_id) is not none or seats_everyone(day, corner))
+    (after.festival_under_way(corner_id) is not none or seats_the_line_up(day, corner))
       and is_dealt(after, corner_id, day.seats)
   })
 }
@@ -41,10 +41,12 @@ pub fn is_dealt(db: State, corner_id: Str, seats: [Seat]) -> Bool {
   }
 }
 
-// Nobody is on a corner twice, so with as many seats as buskers, nobody has two.
-fn seats_everyone(day: Day, corner: Corner) -> Bool {
-  day.seats.size == corner.busker_count()
-    and corner.people.all(id => day.seats.any(seat => seat.player == :person(id)))
+// Nobody is on a corner twice, so with a seat for each who is dealt in, nobody has two.
+fn seats_the_line_up(day: Day, corner: Corner) -> Bool {
+  day.seats.size == corner.line_up_size()
+    and corner.people.all(
+      id => day.seats.any(seat => seat.player == :person(id)) != corner.sitting_out.has(id)
+    )
     and corner.house.all(busker => day.seats.any(seat => seat.player == :house(busker)))
     and day.seats.all(seat => corner.has(seat.player))
 }

@@ -265,6 +265,18 @@ test "a new day seats each of its buskers, with a hand of their own" {
 
 fn pier() -> Corner { state_of(none).corners.get("corner") else never }
 
+test "a single day has no seat for someone who is sitting out" {
+  (ann, bo, pip) = (Player.person("ann"), Player.person("bo"), Player.house(:pip))
+  var before = state_of(none)
+  before.corners.put("corner", Corner { ..pier(), sitting_out: ["bo"] })
+  expect broken_from(before, "ann", 0s, db => seat_all(edit db, [pip, ann])) is none
+  wrong_seats: List<List<Player>> = [[ann, bo, pip], [ann, bo], [bo, pip], [ann, pip, ann]]
+  for players in wrong_seats {
+    expect broken_from(before, "ann", 0s, db => seat_all(edit db, players))
+      == "a new day seats each of its buskers, with a hand of their own"
+  }
+}
+
 test "nobody is removed while they're playing" {
   rule = "nobody is removed while they're playing"
   smaller =

@@ -2,7 +2,7 @@
 import calls
 import server/backend { Tx, User }
 import server/private_rows { Private }
-import ../share/corner { DayLength, Pace }
+import ../share/corner { DayLength, Pace, too_few_buskers }
 import ../share/street
 import ../share/turn { Move }
 import ./access
@@ -22,10 +22,7 @@ export mutation start(user: User, edit db: State, edit tx: Tx, id: Text) -> Int 
 
   corner = access.hosted_corner(db, user, id)
   check_nothing_is_under_way(db, id)
-  if corner.busker_count() < 2 {
-    fail calls.invalid("A day needs two buskers. Invite a friend, or add a house busker.")
-  }
-
+  check_has_two_to_play(corner, "day")
   seats = seats_for(shuffled_buskers(corner, edit tx), corner)
   begin(edit db, edit tx, id, seats, corner.length, corner.pace)
 }
@@ -34,7 +31,8 @@ pub spec fn may_start(db: State, user: User, id: Str) -> Bool {
   db.corners.row(id) is some(corner)
     and corner.people.has(user.id)
     and corner.host_id == user.id
-    and corner.busker_count() >= 2
+    and corner.people.count(person_id => not corner.sitting_out.has(person_id)) + corner.house.size
+      >= 2
     and db.day_in_play(id) is none
     and db.festival_under_way(id) is none
 }
@@ -44,13 +42,21 @@ pub fn check_nothing_is_under_way(db: State, id: Str) {
   if db.day_in_play(id) is not none { fail calls.invalid("A day has already started.") }
 }
 
+pub fn check_has_two_to_play(corner: Corner, what: Str) {
+  if corner.line_up_size() < 2 {
+    fail calls.invalid(too_few_buskers(what, not corner.sitting_out.is_empty()))
+  }
+}
+
+// This leaves out whoever is sitting out.
 pub fn shuffled_buskers(corner: Corner, edit tx: Tx) -> List<Player> {
-  claim result.size == corner.busker_count()
-  claim every id in corner.people { result.has(:person(id)) }
+  claim result.size == corner.line_up_size()
+  claim every id in corner.people { result.has(:person(id)) == not corner.sitting_out.has(id) }
   claim every busker in corner.house { result.has(:house(busker)) }
   claim every player in result { corner.has(player) }
 
-  var players = corner.people.map(id => Player.person(id))
+  var players =
+    corner.people.filter(id => not corner.sitting_out.has(id)).map(id => Player.person(id))
   players += corner.house.map(busker => Player.house(busker))
   luck.shuffle(edit tx, edit players)
   players

@@ -3,7 +3,8 @@
 import ./festival { Festival }
 import ./state { State }
 
-// Nobody is on a corner twice, so with as many entrants as buskers, nobody is entered twice.
+// Nobody is on a corner twice, so with an entrant for each who is dealt in, nobody is entered
+// twice.
 pub fn host_starts(before: State, after: State, user_id: Str) -> Bool {
   after.festivals.all_changes(before.festivals, ((corner_id, number), was, now) => {
     festival = now else return not after.corners.has(corner_id)
@@ -17,8 +18,8 @@ pub fn host_starts(before: State, after: State, user_id: Str) -> Bool {
       and festival.called_off_after is none
       and festival.length == corner.length
       and festival.pace == corner.pace
-      and festival.entrants.size == corner.busker_count()
-      and corner.people.all(id => festival.entrants.has(:person(id)))
+      and festival.entrants.size == corner.line_up_size()
+      and corner.people.all(id => festival.entrants.has(:person(id)) != corner.sitting_out.has(id))
       and corner.house.all(busker => festival.entrants.has(:house(busker)))
   })
 }

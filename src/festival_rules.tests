@@ -65,8 +65,9 @@ fn begin(edit db: State, number: Int, festival: Festival) {
   deal(edit db, db.days_started("pier") + 1, day)
 }
 
-test "only the host starts a festival, for everyone there, and it's kept as long as its corner" {
-  rule = "only the host starts a festival, for everyone there, and it's kept as long as its corner"
+test "only the host starts a festival, for all who are dealt in, and it's kept as long as its corner" {
+  rule =
+    "only the host starts a festival, for all who are dealt in, and it's kept as long as its corner"
   expect broken(after_days(0), "ann", db => begin(edit db, 1, drawn())) is none
   for festival in [
     Festival { ..drawn(), entrants: [ann, bo] },
@@ -90,6 +91,23 @@ test "only the host starts a festival, for everyone there, and it's kept as long
   expect broken(after_days(2), "ann", db => begin(edit db, 2, after_two)) == rule
   expect broken(after_days(3), "ann", db => begin(edit db, 2, after_three)) is none
   expect broken(after_days(3), "ann", db => db.festivals.remove(("pier", 1))) == rule
+}
+
+test "a festival doesn't enter someone who is sitting out, but keeps an entrant who does so later" {
+  var before = after_days(0), between_days = after_days(1)
+  resting = Corner { ..pier(), sitting_out: ["bo"] }
+  before.corners.put("pier", resting)
+  without_bo = Festival { ..drawn(), entrants: [ann, pip] }
+  expect broken(before, "ann", db => begin(edit db, 1, without_bo)) is none
+  for festival in [drawn(), Festival { ..drawn(), entrants: [bo, pip] }] {
+    expect broken(before, "ann", db => begin(edit db, 1, festival))
+      == "only the host starts a festival, for all who are dealt in, and it's kept as long as its corner"
+  }
+
+  between_days.corners.put("pier", resting)
+  expect broken(between_days, "ann", db => deal(edit db, 2, fresh_day([bo, pip, ann]))) is none
+  expect broken(between_days, "ann", db => deal(edit db, 2, fresh_day([pip, ann])))
+    == "a festival's day has its length, its pace and the order that was drawn"
 }
 
 fn broken_by_saving(before: State, user_id: Str, festival: Festival) -> Text? {

@@ -13,10 +13,7 @@ export mutation start(user: User, edit db: State, edit tx: Tx, id: Text) -> Int 
 
   corner = access.hosted_corner(db, user, id)
   days.check_nothing_is_under_way(db, id)
-  if corner.busker_count() < 2 {
-    fail calls.invalid("A festival needs two buskers. Invite a friend, or add a house busker.")
-  }
-
+  days.check_has_two_to_play(corner, "festival")
   festival = Festival {
     entrants: days.shuffled_buskers(corner, edit tx),
     length: corner.length,
@@ -26,9 +23,10 @@ export mutation start(user: User, edit db: State, edit tx: Tx, id: Text) -> Int 
 
   seats = days.seats_for(festival.order(0), corner)
 
-  // So the first day seats everyone, whatever other rows the store has.
+  // So the first day seats just those who are dealt in, whatever other rows the store has.
   prove every person_id in corner.people {
-    any seat in seats { seat.player == :person(person_id) }
+    (any seat in seats { seat.player == :person(person_id) })
+      == not corner.sitting_out.has(person_id)
   }
 
   prove every busker in corner.house {
@@ -48,7 +46,7 @@ export mutation start(user: User, edit db: State, edit tx: Tx, id: Text) -> Int 
 // `number` is the one that the day will have on the corner, so that a request which comes twice, or
 // from a screen that's out of date, can't start the day after.
 export mutation start_day(user: User, edit db: State, edit tx: Tx, id: Text, number: Int) {
-  // It doesn't matter who else is still on the corner.
+  // It doesn't matter who else is still on the corner, or who is sitting out.
   claim succeeds == (is_between_days(old db, user, id) and number == (old db).days_started(id) + 1)
   claim if succeeds { db.days.row((id, number)) is not none }
 

@@ -3,9 +3,14 @@ import tasks
 import server/scenarios { TestClient, kill }
 import ../share/corner { HouseBusker }
 import ./account { joined }
+import ./board
 import ./corners { code_of, gathered, id_of }
+import ./days { scene_of, started }
+import ./festivals { let_the_day_go_by }
+import ./history
 import ./lobby
 import ./main { play }
+import ./patter
 import ./takeover
 
 with scenarios
@@ -92,5 +97,143 @@ test "someone who is sitting out can take over, and both hosts go on sitting out
     cy.send(Server.takeover.ask(id))
     scenarios.wait(169h)
     expect cy.send(Server.lobby.show(id)).is_host and who_sits_out(cy, id) == ["cy", "ann"]
+  })
+}
+
+// ## Who plays
+
+fn seated_on(viewer: TestClient, id: Str, number: Int) -> List<Text> {
+  viewer.send(Server.board.show(id, number)).buskers.map(it => copy it.name).sorted()
+}
+
+fn days_played(viewer: TestClient, id: Str) -> List<Text> {
+  viewer.send(Server.history.show(id)).records.map(it => "{it.name} {it.days}").sorted()
+}
+
+test "someone who is sitting out watches the day and talks, and it doesn't count for them" {
+  play(() => {
+    (id, people) = gathered(["ann", "bo", "cy"])
+    [ann, _, cy] = people else never
+    sit_out(cy, id)
+    ann.send(Server.lobby.set_length(id, :lunch_hour))
+    expect seated_on(cy, id, ann.send(Server.days.start(id))) == ["ann", "bo"]
+    (scene, watched) = (scene_of(id, people[..2]), cy.send(Server.board.show(id, 1)))
+    expect watched.onlookers.size == 6 and watched.my_seat is none and watched.my_cards.is_empty()
+    expect cy.send(scene.move(:perform(:music))) fails e and e.message == "It isn't your turn."
+    cy.send(Server.patter.say(id, "Bravo"))
+    expect ann.send(Server.patter.list(id)).map(it => copy it.name) == ["cy"]
+    scene.play_to_the_end()
+    expect scene.board().turns.size == 6 and days_played(cy, id) == ["ann 1", "bo 1"]
+  })
+}
+
+test "someone who is dealt in during a day goes on watching it, and plays in the next" {
+  play(() => {
+    (id, people) = gathered(["ann", "bo", "cy"])
+    [ann, _, cy] = people else never
+    sit_out(cy, id)
+    _ = ann.send(Server.days.start(id))
+    let_the_day_go_by()
+    kill()
+    scenarios.start([])
+    expect seated_on(cy, id, ann.send(Server.days.start(id))) == ["ann", "bo"]
+    watched = cy.send(Server.board.show(id, 2))
+    deal_in(cy, id)
+    expect cy.send(Server.board.show(id, 2)) == watched and watched.my_seat is none
+    let_the_day_go_by()
+    expect seated_on(cy, id, ann.send(Server.days.start(id))) == ["ann", "bo", "cy"]
+  })
+}
+
+test "someone who sits out on their own turn plays the day to its end, and misses the next" {
+  play(() => {
+    scene = started(["ann", "bo", "cy"])
+    id = copy scene.id
+    scene.draw_a_crowd()
+    scene.seated[scene.current_seat()].send(scene.move(:pass_hat))
+    while scene.board().buskers[scene.current_seat()].name != "bo" { scene.perform() }
+    (seat, boards) = (scene.current_seat(), [0, 1, 2].map(at => scene.board(at)))
+    scenarios.wait(1m)  // so that it would show if his clock started again
+    sit_out(scene.seated[seat], id)
+    expect [0, 1, 2].map(at => scene.board(at)) == boards
+    expect not scene.board().buskers[seat].is_on_break
+    expect scene.seated[seat].send(Server.corners.mine())[0].activity is :your_turn
+    scene.play_to_the_end()
+    expect days_played(scene.host, id) == ["ann 1", "bo 1", "cy 1"]
+    expect seated_on(scene.host, id, scene.host.send(Server.days.start(id))) == ["ann", "cy"]
+  })
+}
+
+test "starting takes two buskers who aren't sitting out, and a house busker counts" {
+  play(() => {
+    (id, people) = gathered(["ann", "bo", "cy"])
+    ann = people[0]
+    for guest in people[1..] { sit_out(guest, id) }
+    expect ann.send(Server.days.start(id)) fails e
+      and e.message.starts_with("A day needs two buskers who aren't sitting out.")
+    expect ann.send(Server.festivals.start(id)) fails e
+      and e.message.starts_with("A festival needs two buskers who aren't sitting out.")
+
+    ann.send(Server.lobby.add_house_busker(id, :pip))
+    _ = ann.send(Server.festivals.start(id))
+    festival = ann.send(Server.lobby.show(id)).festival else never
+    expect festival.orders.size == 2
+    expect festival.standings.entrants.map(it => copy it.name).sorted() == ["Penny Pip", "ann"]
+  })
+}
+
+test "a host who is sitting out sets the day and starts it, even for house buskers alone" {
+  guests = each(["bo", "cy"][..], [])
+  play(() => {
+    (id, people) = gathered(["ann"] + guests)
+    ann = people[0]
+    sit_out(ann, id)
+    if guests.is_empty() {
+      for busker in [HouseBusker.pip, :zora] { ann.send(Server.lobby.add_house_busker(id, busker)) }
+    }
+
+    ann.send(Server.lobby.set_length(id, :afternoon))
+    watched = ann.send(Server.board.show(id, ann.send(Server.days.start(id))))
+    expect watched.rounds == 8 and watched.my_seat is none and watched.my_cards.is_empty()
+    let_the_day_go_by()
+    expect days_played(ann, id)
+      == if guests.is_empty() { ["Penny Pip 1", "Zora the Great 1"] } else { ["bo 1", "cy 1"] }
+  })
+}
+
+test "a festival keeps its line-up, whoever sits out or is dealt in meanwhile" {
+  play(() => {
+    (id, people) = gathered(["ann", "bo", "cy"])
+    [ann, bo, cy] = people else never
+    sit_out(cy, id)
+    _ = ann.send(Server.festivals.start(id))
+    let_the_day_go_by()
+    for entrant in [copy ann, copy bo] { sit_out(entrant, id) }
+    deal_in(cy, id)
+    ann.send(Server.festivals.start_day(id, 2))
+    expect seated_on(cy, id, 2) == ["ann", "bo"]
+    expect bo.send(Server.board.show(id, 2)).buskers.all(it => not it.is_on_break)
+    let_the_day_go_by()
+    deal_in(ann, id)
+    expect seated_on(cy, id, ann.send(Server.days.start(id))) == ["ann", "cy"]
+  })
+}
+
+test "someone who sits out just as the day starts has either no seat or an ordinary one" {
+  play(() => {
+    (id, people) = gathered(["ann", "bo", "cy"])
+    simulate(only: [], () => {
+      replies = tasks.map_index(2, i => if i == 0 {
+        people[0].post_call(Server.days.start(id))
+      } else {
+        people[2].post_call(Server.lobby.set_sitting_out(id, true))
+      })
+
+      expect replies.all(reply => reply.status() == 200) and who_sits_out(people[0], id) == ["cy"]
+      day = people[2].send(Server.board.show(id, 1))
+      expect (day.buskers.size, day.my_cards.size)
+        == if day.my_seat is none { (2, 0) } else { (3, 3) }
+      expect day.buskers.all(it => not it.is_on_break)
+    })
   })
 }

@@ -41,6 +41,11 @@ pub data Corner {
 pub fn Corner.busker_count(self) -> Int { @people.size + @house.size }
 pub fn Corner.is_full(self) -> Bool { @busker_count() >= max_buskers }
 
+// How many buskers a new day or festival would have.
+pub fn Corner.line_up_size(self) -> Int {
+  @people.count(id => not @sitting_out.has(id)) + @house.size
+}
+
 pub fn Corner.has(self, player: Player) -> Bool {
   match player {
     :person(id) => @people.has(id)
@@ -327,7 +332,7 @@ pub State is saved_state.Stored {
     proved require kept_codes
 
     kept_entries = tx.keeps_rule(
-      "only the host starts a festival, for everyone there, and it's kept as long as its corner",
+      "only the host starts a festival, for all who are dealt in, and it's kept as long as its corner",
       festival_rules.host_starts(before, after, tx.user_id),
     )
     proved require kept_entries
