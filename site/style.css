@@ -75,6 +75,8 @@ h1, h2, h3, p { overflow-wrap: anywhere }
 @media (width < 60rem) { .corner-layout { grid-template-columns: minmax(0, 1fr) } }
 .invitation-code { font: 700 1.4rem ui-monospace, monospace; letter-spacing: 0.12em; user-select: all }
 .troupe > li { align-items: center; gap: 0.75rem; overflow-wrap: anywhere }
+.sit-out { flex-wrap: nowrap; justify-content: space-between }
+.sit-out button { flex: none }
 .choices { display: grid; max-width: none; grid-template-columns: repeat(auto-fit, minmax(7.5rem, 1fr)); gap: 0.5rem }
 .choice { position: relative; display: grid; grid-template-columns: 1fr; gap: 0; padding: 0.6rem 0.75rem; border: 1px solid var(--border); border-radius: var(--radius) }
 .choice input { position: absolute; inset: 0; width: 100%; height: 100%; margin: 0; opacity: 0 }

@@ -217,7 +217,8 @@ fn Model.check(self, db: State, name: Str) {
   expect shown.people.map(person => (copy person.name, person.is_host, person.is_you))
     == @people.map(person => (copy person, person == @host, person == name))
   expect shown.people.all(person => person.is_sitting_out == @sitting_out.has(person.name))
-  expect listed?.is_sitting_out == @sitting_out.has(name)
+  expect shown.is_sitting_out == @sitting_out.has(name)
+  expect listed?.is_sitting_out == shown.is_sitting_out and shown.line_up_size == @dealt_in().size
   expect shown.house == @house and shown.is_host == (name == @host)
   expect shown.takeover.map(request => (copy request.asker, request.due)) == @request
   expect listed?.takeover == shown.takeover

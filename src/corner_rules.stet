@@ -69,7 +69,9 @@ pub fn people_choose_to_sit_out(before: State, after: State, user_id: Str) -> Bo
     now = new_corner else return true
     was = old_corner else return now.sitting_out.is_empty()
     now.sitting_out.all(id => was.sitting_out.has(id) or (id == user_id and was.people.has(id)))
-      and was.sitting_out.all(id => now.sitting_out.has(id) or id == user_id or not now.people.has(id))
+      and was.sitting_out.all(
+        id => now.sitting_out.has(id) or id == user_id or not now.people.has(id)
+      )
   })
 }
 

@@ -15,8 +15,10 @@ pub data Lobby {
   name: Text,
   code: Text,
   is_host: Bool,
+  is_sitting_out: Bool,
   people: List<Person>,
   house: List<HouseBusker>,
+  line_up_size: Int,  // how many buskers a new day or festival would have
   length: DayLength,
   pace: Pace,
   takeover: Request?,
@@ -32,6 +34,7 @@ export query show(user: User, db: State, id: Text) -> Lobby {
     name: corner.name,
     code: corner.code,
     is_host: corner.host_id == user.id,
+    is_sitting_out: corner.sitting_out.has(user.id),
     people: corner.people.map(person_id => Person {
       id: person_id,
       name: account.name_of(db, person_id),
@@ -40,6 +43,7 @@ export query show(user: User, db: State, id: Text) -> Lobby {
       is_sitting_out: corner.sitting_out.has(person_id),
     }),
     house: corner.house,
+    line_up_size: corner.line_up_size(),
     length: corner.length,
     pace: corner.pace,
     takeover: takeover.request_on(db, corner),

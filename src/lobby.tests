@@ -185,7 +185,7 @@ test "the rules are there for a visitor, and a click away for a player" with tes
     expect open_tab("/", browser: "visitor").is_visible("Or pass the hat")
     tab = joined("ann").open_tab("/")
     tab.click("How to play")
-    expect tab.is_visible("Or pass the hat")
+    expect tab.is_visible("Or pass the hat") and tab.is_visible("Sit out for a while")
     tab.click("Got it")
     expect not tab.is_visible("Or pass the hat")
   })
@@ -219,6 +219,7 @@ test "every screen that shows what people have typed fits on a phone" with test_
     _ = host.send(Server.days.start(id))
     scene_of(id, people).play_to_the_end()
     guest.send(Server.takeover.ask(id))
+    host.send(Server.lobby.set_sitting_out(id, true))
 
     var too_wide = List<Text>()
     (tab, office) = (guest.open_tab("/"), signed_in("admin").open_tab("/people"))
@@ -238,6 +239,7 @@ test "every screen that shows what people have typed fits on a phone" with test_
 
     tab.click("Leave the corner")
     if is_too_wide(tab) { too_wide.push("the question") }
+    host.send(Server.lobby.set_sitting_out(id, false))
     tab.visit("/corners/{id}/days/{host.send(Server.days.start(id))}")
     if is_too_wide(tab) { too_wide.push("the street") }
     expect too_wide == []

@@ -1,12 +1,13 @@
 // Sitting out without leaving the corner.
 import tasks
-import server/scenarios { TestClient, kill }
+import test_tabs { css }
+import server/scenarios { TestClient, becomes_true, kill }
 import ../share/corner { HouseBusker }
 import ./account { joined }
 import ./board
 import ./corners { code_of, gathered, id_of }
 import ./days { scene_of, started }
-import ./festivals { let_the_day_go_by }
+import ./festivals { at_a_festival, let_the_day_go_by }
 import ./history
 import ./lobby
 import ./main { play }
@@ -235,5 +236,106 @@ test "someone who sits out just as the day starts has either no seat or an ordin
         == if day.my_seat is none { (2, 0) } else { (3, 3) }
       expect day.buskers.all(it => not it.is_on_break)
     })
+  })
+}
+
+// ## Through the page
+
+test "everyone sees who sits out, and they watch until the day after they're dealt in"
+    with test_tabs {
+  set_time_limit(2m)
+  play(() => {
+    (id, people) = gathered(["ann", "bo", "cy"])
+    tabs = people.map(person => person.open_tab("/corners/{id}"))
+    [ann, bo, cy] = tabs else never
+    expect tabs.all(tab => tab.is_visible("Sit out") and not tab.is_visible(css("main .alert")))
+    cy.click("Sit out")
+    scenarios.wait(2s)
+    for tab in tabs {
+      expect tab.texts(css(".troupe li:nth-child(3) .badge")) == ["Sitting out"]
+      expect tab.texts(css(".troupe .badge")) == ["Host", "Sitting out"]
+      expect tab.has_text(css("main .alert"), "It's a better game with three.")
+    }
+
+    expect tabs.map(tab => tab.is_visible("Deal me in")) == [false, false, true]
+    for tab in [copy bo, copy cy] { tab.visit("/") }
+    expect cy.is_visible("You're sitting out") and not bo.is_visible("You're sitting out")
+    bo.close()
+    cy.click("Market Square")
+
+    ann.click("Start the day")
+    expect becomes_true(2s, () => cy.address() == "/corners/{id}/days/1")
+    expect cy.count(css(".line .body")) == 6 and cy.count(css(".act-card, .hat")) == 0
+    expect cy.has_text(css(".moves"), "You're sitting out, so you're only watching.")
+    cy.click("Back to the corner")
+    cy.click("Deal me in")
+    expect cy.texts(css(".troupe .badge")) == ["Host"]
+    cy.click("Go to the street")
+    expect cy.is_visible("You're watching this day, and will play in the next.")
+
+    scene_of(id, people[..2]).play_to_the_end()
+    scenarios.wait(2s)
+    ann.click("Play another day")
+    expect becomes_true(2s, () => cy.count(css(".act-card")) == 3)
+  })
+}
+
+test "a player who sits out is told that they play on, and is still told of their turn"
+    with test_tabs {
+  set_time_limit(2m)
+  play(() => {
+    scene = started(["ann", "bo", "cy"])
+    tab = scene.seated[0].open_tab("/corners/{scene.id}")
+    tab.click("Sit out")
+    expect tab.is_visible("You're still in this day, and will sit out once it's over.")
+    tab.click("Leave the corner")
+    expect tab.has_text(css("dialog"), "A stand-in will play your cards for the rest of the day.")
+    tab.visit("/")
+    expect tab.texts(css(".corner-card .badge")) == ["Your turn"]
+    scene.perform()
+    scenarios.wait(2s)
+    expect tab.texts(css(".corner-card .badge")) == ["Day 1 is under way", "You're sitting out"]
+
+    scene.play_to_the_end()
+    tab.visit("/corners/{scene.id}")
+    expect tab.is_visible("You'll be left out of new days and festivals.")
+    tab.click("Leave the corner")
+    expect tab.is_visible("You'll need an invitation to come back.")
+  })
+}
+
+test "an entrant who sits out is told that they're still in the festival" with test_tabs {
+  play(() => {
+    (id, people) = at_a_festival(["ann", "bo"])
+    let_the_day_go_by()
+    tab = people[1].open_tab("/corners/{id}")
+    tab.click("Sit out")
+    expect tab.is_visible("You're still in this festival, and will sit out once it has ended.")
+  })
+}
+
+test "the host is told why nothing can start, with one busker left or none" with test_tabs {
+  set_time_limit(2m)
+  play(() => {
+    (id, people) = gathered(["ann", "bo", "cy"])
+    _ = people[0].send(Server.days.start(id))
+    let_the_day_go_by()
+    for guest in people[1..] { sit_out(guest, id) }
+    reason = "A day needs two buskers who aren't sitting out."
+    tab = people[0].open_tab("/corners/{id}/days/1")
+    tab.click("Play another day")
+    expect tab.has_text(css("#notices"), reason)
+
+    tab.click("To the corner")
+    for button in ["Sit out", "Deal me in"] {
+      expect tab.has_text(css("main .alert"), reason) and tab.is_visible("3 of 6")
+      expect tab.is_disabled("Start the day") and tab.is_disabled("Start a festival")
+      tab.click(button)
+    }
+
+    tab.click("Add Penny Pip")
+    expect tab.has_text(css("main .alert"), "It's a better game with three.")
+    tab.click("Start a festival")
+    expect becomes_true(2s, () => tab.has_text(css(".day > header"), "Day 1 of 2"))
   })
 }

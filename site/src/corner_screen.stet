@@ -10,7 +10,7 @@ import ../../src/lobby { Lobby }
 import ./day_settings { DaySettings }
 import ./festival_card { FestivalCard }
 import ./layout { Shell }
-import ./next_day { BetweenFestivalDays, FollowNewDays, StartDay }
+import ./next_day { BetweenFestivalDays, FollowNewDays, StartDay, is_in_festival }
 import ./past_days { PastDays }
 import ./past_festivals { PastFestivals, WinnerBanner }
 import ./patter_box { PatterBox }
@@ -109,10 +109,14 @@ view LeaveButton(id: Str, corner: Lobby) {
     on.click={
       // Others may come or go while the question is open, so the server is told which was asked.
       is_last = corner.people.size == 1
-      is_entrant = corner.festival?.standings.entrants.any(entrant => entrant.is_you) == true
       if await dialog.confirm(
         "Leave {corner.name}?",
-        detail: leaving_warning(is_last, is_entrant, corner.is_playing),
+        detail: leaving_warning(
+          is_last,
+          is_in_festival(corner),
+          corner.is_playing,
+          corner.is_sitting_out,
+        ),
         accept: "Leave",
         is_destructive: true,
       ) {
@@ -128,9 +132,15 @@ view LeaveButton(id: Str, corner: Lobby) {
 
 // A day or a festival may start while the request is on its way, and the server doesn't refuse it
 // for that.
-table leaving_warning(is_last: Bool, is_entrant: Bool, is_playing: Bool) -> Str {
-  true  | _     | _     => "You're the last person here, so the corner and its history will be deleted."
-  false | true  | _     => "A stand-in will play your cards for your remaining days of the festival. You'll need an invitation to come back."
-  false | false | true  => "A stand-in will play your cards for the rest of the day. You'll need an invitation to come back."
-  false | false | false => "You'll need an invitation to come back. If a day or a festival starts before you've gone, a stand-in will play your cards."
+table leaving_warning(
+  is_last: Bool,
+  is_entrant: Bool,
+  is_playing: Bool,
+  is_sitting_out: Bool,
+) -> Str {
+  true  | _     | _     | _     => "You're the last person here, so the corner and its history will be deleted."
+  false | true  | _     | _     => "A stand-in will play your cards for your remaining days of the festival. You'll need an invitation to come back."
+  false | false | true  | _     => "A stand-in will play your cards for the rest of the day. You'll need an invitation to come back."
+  false | false | false | true  => "You'll need an invitation to come back."
+  false | false | false | false => "You'll need an invitation to come back. If a day or a festival starts before you've gone, a stand-in will play your cards."
 }

@@ -61,7 +61,13 @@ view DayScreen(id: Text, number: Int) at "/corners/{id}/days/{number}" in Shell 
         }
         <StreetScene day={@day}/>
         if @day.open_turn is some(turn) {
-          <Moves id={id} number={number} day={@day} turn={turn}/>
+          <Moves
+            id={id}
+            number={number}
+            day={@day}
+            turn={turn}
+            is_sitting_out={@corner.is_sitting_out}
+          />
           if @day.festival is some(festival) {
             <FestivalCard festival={festival} day_number={number}/>
           }

@@ -73,6 +73,9 @@ view CornerCard(corner: ListedCorner) {
           "{corner.days_started.with_noun("day", "days")} played"
         </span>
       }
+      if corner.is_sitting_out and corner.activity is not :your_turn {
+        <span class="badge">"You're sitting out"</span>
+      }
       if corner.takeover is some(request) {
         <TakeoverNotice request={request} id="takeover-{corner.id}" class="alert warning takeover"/>
       }

@@ -25,6 +25,10 @@ pub view HowToPlay() {
       view picture() { <Icon name={icons.trophy}/> }
       "Some seats are luckier than others, so the host can start a festival instead of a single day. It has one day for each busker, and everyone has each place in the order of play once. The most coins in all wins, and days won settle a tie. Latecomers watch, and a stand-in plays for anyone who leaves."
     </Step>
+    <Step title="Sit out for a while">
+      view picture() { <Icon name={icons.armchair}/> }
+      "If you'll be away, press “Sit out” on the corner's screen, and nobody has to wait for you. You keep your place there, but only watch new days and festivals, which don't count for you in the league, until you press “Deal me in”. You still finish a day or a festival that you're already in."
+    </Step>
   </ol>
 }
 

@@ -9,7 +9,7 @@ import ./words
 
 pub fn is_my_turn(day: Board) -> Bool { day.open_turn is some(turn) and day.my_seat == turn.seat }
 
-pub view Moves(id: Str, number: Int, day: Board, turn: OpenTurn) {
+pub view Moves(id: Str, number: Int, day: Board, turn: OpenTurn, is_sitting_out: Bool) {
   live people = day.onlookers.map(onlooker => onlooker.person)
   live takings = street.coins_in_ring(@people)
   live current = day.buskers[turn.seat]
@@ -28,7 +28,9 @@ pub view Moves(id: Str, number: Int, day: Board, turn: OpenTurn) {
     </header>
     if day.my_seat is none {
       <p class="muted">
-        if day.festival is none {
+        if is_sitting_out {
+          "You're sitting out, so you're only watching. You can be dealt in again from the corner."
+        } else if day.festival is none {
           "You're watching this day, and will play in the next."
         } else {
           "You're watching this festival, and will play once it has ended."

@@ -1,6 +1,7 @@
 // Starting a day or a festival, and getting everyone to it.
 import router
 import widgets/dialog
+import ../../share/corner { too_few_buskers }
 import ../../src/days
 import ../../src/festivals
 import ../../src/lobby { Lobby }
@@ -8,10 +9,12 @@ import ../../src/standings { Standings }
 import ./words
 
 pub view StartDay(id: Str, corner: Lobby) {
-  live buskers = corner.people.size + corner.house.size
+  live buskers = corner.line_up_size
 
-  if @buskers == 1 {
-    <p class="alert">"A day needs two buskers. Invite a friend, or add a house busker."</p>
+  if @buskers < 2 {
+    <p class="alert">
+      {too_few_buskers("day", corner.people.any(person => person.is_sitting_out))}
+    </p>
   } else if @buskers == 2 {
     <p class="alert">
       "With two buskers, you share every hat and only the odd coins count. It's a better game with three."
@@ -27,7 +30,7 @@ pub view StartDay(id: Str, corner: Lobby) {
       </button>
     </div>
     <small class="muted">
-      "A festival has one day for each busker, so that everyone has every seat, and the most coins in all wins."
+      "A festival has one day for each busker who isn't sitting out, so that everyone has every seat, and the most coins in all wins."
     </small>
   } else {
     <WaitingForHost corner={corner} day="the day"/>
@@ -38,6 +41,11 @@ view WaitingForHost(corner: Lobby, day: Str) {
   host = corner.people.first_where(person => person.is_host) else return
 
   <p class="muted">"Waiting for {host.name} to start {day}."</p>
+}
+
+// Whether this person is an entrant of the one that's under way.
+pub fn is_in_festival(corner: Lobby) -> Bool {
+  corner.festival?.standings.entrants.any(entrant => entrant.is_you) == true
 }
 
 pub view BetweenFestivalDays(id: Str, corner: Lobby, festival: Standings) {

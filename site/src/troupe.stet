@@ -5,6 +5,7 @@ import widgets/dialog
 import ../../share/corner { HouseBusker, max_buskers }
 import ../../src/corners
 import ../../src/lobby { Lobby, Person }
+import ./sitting_out { SitOut }
 import ./takeover { AskToTakeOver }
 
 pub view Troupe(id: Str, corner: Lobby) {
@@ -21,6 +22,7 @@ pub view Troupe(id: Str, corner: Lobby) {
         <HouseRow id={id} busker={busker} may_remove={corner.is_host}/>
       }
     </ul>
+    <SitOut id={id} corner={corner}/>
     if corner.is_host and @count < max_buskers and not @for_hire.is_empty() {
       <p class="muted">"Short of friends? A house busker plays by itself."</p>
       <div class="row">
@@ -46,6 +48,7 @@ view PersonRow(id: Str, person: Person, may_remove: Bool) {
     <div>
       <strong>{person.name}</strong> if person.is_you { <span class="muted">" (you)"</span> }
     </div>
+    if person.is_sitting_out { <span class="badge">"Sitting out"</span> }
     if person.is_host { <span class="badge primary">"Host"</span> }
     if may_remove {
       <RemoveButton
