@@ -1,6 +1,7 @@
 import test_tabs { BrowserTab, css }
 import server/backend { fake_user }
 import server/scenarios { becomes_true, wait }
+import ../share/corner { HouseBusker }
 import ../share/street { Purse }
 import ../share/turn { Move }
 import ./account { joined }
@@ -231,5 +232,45 @@ test "no table of a corner cuts a name or a heading, at any width" {
     }
 
     expect cut.join(", ") == ""
+  })
+}
+
+// The three house buskers and these people have finished a day. Returns the first one's phone.
+fn phone_after_a_day(names: [Str]) -> (Text, BrowserTab) {
+  (id, people) = gathered(names)
+  for busker in HouseBusker.all { people[0].send(Server.lobby.add_house_busker(id, busker)) }
+  _ = people[0].send(Server.days.start(id))
+  wait(31m)
+  tab = people[0].open_tab("/corners/{id}")
+  tab.resize(390, 800)
+  (id, tab)
+}
+
+test "on a phone, the league has each busker's name on one line and their figures on the next" {
+  set_time_limit(2m)
+  play(() => {
+    (_, tab) = phone_after_a_day(["Ann", "Bartholomew", "Cy"])
+    headings: List<Text> = ["Days played", "Days won", "Coins in all", "Festivals won"]
+    expect tab.texts(css(".league th"))[1..] == headings and not cuts_something(tab, ".league")
+    (rows, columns) =
+      (tab.bounding_boxes(css(".league tbody tr")), tab.bounding_boxes(css(".league th")))
+    cells = tab.bounding_boxes(css(".league tbody td"))
+    expect rows.size == 6 and cells.size == 30 and rows.all(row => row.height < 55.0)
+    for at, cell in cells {
+      name = cells[at - at % 5]
+      expect 15.0 < cell.height < 25.0 and cell.x == columns[at % 5].x
+      expect at % 5 == 0 or (cell.y - name.y - name.height).abs() < 1.0
+    }
+
+    // It can still be sorted, and the arrow leaves room for the heading.
+    tab.click("Busker")
+    expect tab.texts(css(".league td.wrap"))[..3] == ["Ann", "Bartholomew", "Cy"]
+    for width in [390, 320] {
+      tab.resize(width, 800)
+      for heading in headings {
+        tab.click(heading)
+        expect not cuts_something(tab, ".league")
+      }
+    }
   })
 }

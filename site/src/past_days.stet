@@ -25,7 +25,7 @@ pub view PastDays(id: Str, history: History) {
 
   <section class="card stack league">
     <h2>"Top of the bill"</h2>
-    <data_table.Table table={@records} label="Top of the bill"/>
+    <data_table.Table table={@records} label="Top of the bill" cards={false}/>
   </section>
   <section class="card stack past-days">
     <h2>"Past days"</h2>
