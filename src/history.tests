@@ -274,3 +274,19 @@ test "on a phone, the league has each busker's name on one line and their figure
     }
   })
 }
+
+test "on a phone, the order of play beside the results only splits a word that's wider than it" {
+  set_time_limit(2m)
+
+  // 27 of these letters fit the card, but not beside a coin.
+  name = each(Text("Bartholomew"), Text("Wolfeschlegelsteinhausen"), "W".repeat(27), "W".repeat(40))
+  play(() => {
+    (id, tab) = phone_after_a_day(["Ann", name, "Cy"])
+    tab.visit("/corners/{id}/days/1")
+    line = tab.bounding_box(css(".busker strong", text: "Cy")).height
+    shown = tab.bounding_box(css(".busker strong", text: name))
+    expect (shown.height / line).round() == if name.size == 40 { 2.0 } else { 1.0 }
+    expect tab.bounding_boxes(css(".busker .coin")).all(coin => not coin.overlaps(shown))
+    expect not tab.overflows_horizontally(css("html, .final, .busker strong"))
+  })
+}

@@ -19,6 +19,12 @@ strong { overflow: hidden; text-overflow: ellipsis; white-space: nowrap }
   .busker { flex-direction: row-reverse; gap: 0.35rem; min-height: 2.1rem; padding: 0.15rem 0.35rem; font-size: 0.8rem }
   small { font-size: 0.68rem }
   .coin { min-width: 1.6rem; height: 1.6rem; padding-inline: 0.3rem; font-size: 0.8rem }
+
+  /* Each busker is as wide as their longest word, which goes above their coins if it needs the room. */
+  .final { display: flex; flex-wrap: wrap }
+  .final .busker { flex: auto; flex-wrap: wrap; justify-content: start; min-width: 0 }
+  .final .busker > div { display: block; flex: auto; width: min-content; min-width: 4rem }
+  .final strong { display: block; overflow-wrap: break-word }
 }
 
 @keyframes pop { 40% { scale: 1.5 } }
