@@ -1,6 +1,7 @@
 // Sitting out without leaving the corner.
 import tasks
 import test_tabs { css }
+import server/backend { fake_user }
 import server/scenarios { TestClient, becomes_true, kill }
 import ../share/corner { HouseBusker }
 import ./account { joined }
@@ -12,6 +13,7 @@ import ./history
 import ./lobby
 import ./main { play }
 import ./patter
+import ./state { Corner, State }
 import ./takeover
 
 with scenarios
@@ -99,6 +101,20 @@ test "someone who is sitting out can take over, and both hosts go on sitting out
     scenarios.wait(169h)
     expect cy.send(Server.lobby.show(id)).is_host and who_sits_out(cy, id) == ["cy", "ann"]
   })
+}
+
+// The store gives a row that was saved without a field that field's default, as this does.
+test "nobody is sitting out on a corner that an earlier release saved" {
+  var db = State()
+  db.corners.put("pier", Corner {
+    name: "Pier",
+    code: "PIERPIER",
+    host_id: "a",
+    people: ["a", "b"],
+  })
+
+  shown = lobby.show(fake_user("a"), db, "pier")
+  expect shown.line_up_size == 2 and shown.people.all(person => not person.is_sitting_out)
 }
 
 // ## Who plays
