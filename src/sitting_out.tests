@@ -1,9 +1,11 @@
 // Sitting out without leaving the corner.
 import tasks
-import test_tabs { css }
+import test_tabs { BrowserTab, css }
 import server/backend { fake_user }
 import server/scenarios { TestClient, becomes_true, kill }
 import ../share/corner { HouseBusker }
+import ../share/street
+import ../share/turn { Move }
 import ./account { joined }
 import ./board
 import ./corners { code_of, gathered, id_of }
@@ -13,6 +15,7 @@ import ./history
 import ./lobby
 import ./main { play }
 import ./patter
+import ./stand_in
 import ./state { Corner, State }
 import ./takeover
 
@@ -229,7 +232,7 @@ test "a festival keeps its line-up, whoever sits out or is dealt in meanwhile" {
     deal_in(cy, id)
     ann.send(Server.festivals.start_day(id, 2))
     expect seated_on(cy, id, 2) == ["ann", "bo"]
-    expect bo.send(Server.board.show(id, 2)).buskers.all(it => not it.is_on_break)
+    expect on_a_break(bo, id, 2) == ["ann", "bo"]
     let_the_day_go_by()
     deal_in(ann, id)
     expect seated_on(cy, id, ann.send(Server.days.start(id))) == ["ann", "cy"]
@@ -251,6 +254,143 @@ test "someone who sits out just as the day starts has either no seat or an ordin
       expect (day.buskers.size, day.my_cards.size)
         == if day.my_seat is none { (2, 0) } else { (3, 3) }
       expect day.buskers.all(it => not it.is_on_break)
+    })
+  })
+}
+
+// ## In a festival
+
+fn on_a_break(viewer: TestClient, id: Str, number: Int) -> List<Text> {
+  buskers = viewer.send(Server.board.show(id, number)).buskers
+  buskers.filter(it => it.is_on_break).map(it => copy it.name).sorted()
+}
+
+// Ann and Bo play a day to its end, and pass the hat whenever they can just after Cy's act. Returns
+// the coins that Cy should have from that.
+fn play_around_cy(people: [TestClient], id: Str, number: Int) -> Int {
+  var owed = 0
+  loop {
+    day = people[0].send(Server.board.show(id, number))
+    turn = day.open_turn else return owed
+    mover = ["ann", "bo"].find(day.buskers[turn.seat].name) else {
+      scenarios.wait(2500ms)
+      expect people[0].send(Server.board.show(id, number)).turns == day.turns
+      scenarios.wait(1s)
+      turns = people[0].send(Server.board.show(id, number)).turns
+      expect turns.size == day.turns.size + 1 and turns.last()?.outcome is some(:performed(_, _))
+      continue
+    }
+
+    takings = street.coins_in_ring(day.onlookers.map(it => it.person))
+    is_after_cy = turn.partner is some(seat) and day.buskers[seat].name == "cy"
+    var move = Move.perform(people[mover].send(Server.board.show(id, number)).my_cards[0])
+    if is_after_cy and takings > 0 { (move, owed) = (:pass_hat, owed + takings / 2) }
+    people[mover].send(Server.days.take_turn(id, number, day.turns.size, move))
+  }
+}
+
+test "nobody waits for an entrant who is sitting out, who keeps their seat and still earns" {
+  set_time_limit(2m)
+  play(() => {
+    (id, people) = gathered(["ann", "bo", "cy"])
+    [ann, _, cy] = people else never
+    ann.send(Server.lobby.set_length(id, :lunch_hour))
+    ann.send(Server.lobby.set_pace(id, :by_post))
+    _ = ann.send(Server.festivals.start(id))
+    orders = ann.send(Server.lobby.show(id)).festival?.orders else never
+    scene_of(id, people).play_to_the_end()
+    sit_out(cy, id)
+    kill()
+    scenarios.start([])
+    var earned = 0
+    for number in 2..=3 {
+      ann.send(Server.festivals.start_day(id, number))
+      expect on_a_break(ann, id, number) == ["cy"]
+      owed = play_around_cy(people, id, number)
+      buskers = ann.send(Server.board.show(id, number)).buskers
+      expect buskers.map(it => copy it.name) == orders[number - 1]
+      expect buskers.first_where(it => it.name == "cy")?.coins == owed
+      earned += owed
+    }
+
+    expect earned > 0 and days_played(ann, id) == ["ann 3", "bo 3", "cy 3"]
+    expect seated_on(ann, id, ann.send(Server.days.start(id))) == ["ann", "bo"]
+  })
+}
+
+type Comeback = deal_in | end_the_break | move
+
+test "being dealt in doesn't end an entrant's break, and ending it doesn't deal them in" {
+  set_time_limit(2m)
+  comeback = each(Comeback.all)
+  play(() => {
+    (id, people) = at_a_festival(["ann", "bo", "cy"])
+    [ann, _, cy] = people else never
+    scene_of(id, people).perform()
+    first_day = cy.send(Server.board.show(id, 1))
+    sit_out(cy, id)
+    expect cy.send(Server.board.show(id, 1)) == first_day and on_a_break(ann, id, 1) == []
+    let_the_day_go_by()
+    ann.send(Server.festivals.start_day(id, 2))
+    expect on_a_break(ann, id, 2) == ["cy"]
+
+    second_day = cy.send(Server.board.show(id, 2))
+    match comeback {
+      :deal_in => {
+        deal_in(cy, id)
+        expect cy.send(Server.board.show(id, 2)) == second_day
+      }
+      :end_the_break => cy.send(Server.stand_in.set_on_break(id, 2, false))
+      :move => for turn in 0..=(second_day.my_seat else never) {
+        mover =
+          people.first_where(it => it.send(Server.board.show(id, 2)).my_seat == turn) else never
+        card = mover.send(Server.board.show(id, 2)).my_cards[0]
+        mover.send(Server.days.take_turn(id, 2, turn, :perform(card)))
+      }
+    }
+
+    is_dealt_in = comeback is :deal_in
+    expect on_a_break(ann, id, 2) == if is_dealt_in { ["cy"] } else { [] }
+    expect who_sits_out(ann, id) == if is_dealt_in { [] } else { ["cy"] }
+    let_the_day_go_by()
+    ann.send(Server.festivals.start_day(id, 3))
+    expect on_a_break(ann, id, 3) == if is_dealt_in { [] } else { ["cy"] }
+  })
+}
+
+test "stand-ins play a day that every entrant sits out, and one who rejoins is back for the next" {
+  play(() => {
+    (id, people) = at_a_festival(["ann", "bo", "cy"])
+    [ann, _, cy] = people else never
+    let_the_day_go_by()
+    for person in people { sit_out(person, id) }
+    ann.send(Server.festivals.start_day(id, 2))
+    scenarios.wait(28s)
+    day = ann.send(Server.board.show(id, 2))
+    expect day.turns.size == 9 and day.buskers.all(it => it.coins == 0 and not it.has_won)
+
+    cy.send(Server.corners.leave(id))
+    _ = cy.send(Server.corners.join(code_of(ann, id)))
+    ann.send(Server.festivals.start_day(id, 3))
+    expect who_sits_out(ann, id) == ["ann", "bo"] and on_a_break(ann, id, 3) == ["ann", "bo"]
+  })
+}
+
+test "an entrant who sits out just as a day starts keeps their seat, and changes nobody else's break" {
+  play(() => {
+    (id, people) = at_a_festival(["ann", "bo", "cy"])
+    let_the_day_go_by()
+    sit_out(people[1], id)
+    simulate(only: [], () => {
+      replies = tasks.map_index(2, i => if i == 0 {
+        people[0].post_call(Server.festivals.start_day(id, 2))
+      } else {
+        people[2].post_call(Server.lobby.set_sitting_out(id, true))
+      })
+
+      expect replies.all(reply => reply.status() == 200)
+      expect seated_on(people[0], id, 2) == ["ann", "bo", "cy"]
+      expect on_a_break(people[0], id, 2).filter(name => name != "cy") == ["bo"]
     })
   })
 }
@@ -309,10 +449,10 @@ test "a player who sits out is told that they play on, and is still told of thei
     tab.visit("/")
     expect tab.texts(css(".corner-card .badge")) == ["Your turn"]
     scene.perform()
-    scenarios.wait(2s)
-    expect tab.texts(css(".corner-card .badge")) == ["Day 1 is under way", "You're sitting out"]
+    expect badges(tab) == ["Day 1 is under way", "Sitting out after this day"]
 
     scene.play_to_the_end()
+    expect badges(tab) == ["1 day played", "You're sitting out"]
     tab.visit("/corners/{scene.id}")
     expect tab.is_visible("You'll be left out of new days and festivals.")
     tab.click("Leave the corner")
@@ -327,6 +467,49 @@ test "an entrant who sits out is told that they're still in the festival" with t
     tab = people[1].open_tab("/corners/{id}")
     tab.click("Sit out")
     expect tab.is_visible("You're still in this festival, and will sit out once it has ended.")
+  })
+}
+
+fn badges(tab: BrowserTab) -> List<Text> {
+  scenarios.wait(2s)
+  tab.texts(css(".corner-card .badge"))
+}
+
+test "an entrant's card says that they sit out after the festival, until it has ended"
+    with test_tabs {
+  set_time_limit(2m)
+  is_called_off = each(true, false)
+  play(() => {
+    ((id, people), di) = (at_a_festival(["ann", "bo", "cy"]), joined("di"))
+    [ann, _, cy] = people else never
+    _ = di.send(Server.corners.join(code_of(ann, id)))
+    for person in [copy cy, copy di] { sit_out(person, id) }
+    (entrant, latecomer, scene) = (cy.open_tab("/"), di.open_tab("/"), scene_of(id, people))
+    for busker in scene.board().buskers {
+      expect badges(entrant)
+        == if busker.name == "cy" {
+          ["Your turn"]
+        } else {
+          ["Day 1 is under way", "Sitting out after this festival"]
+        }
+
+      expect badges(latecomer) == ["Day 1 is under way", "You're sitting out"]
+      scene.perform()
+    }
+
+    scene.play_to_the_end()
+    expect badges(entrant) == ["1 day played", "Sitting out after this festival"]
+    expect badges(latecomer) == ["1 day played", "You're sitting out"]
+    if is_called_off {
+      ann.send(Server.festivals.call_off(id, 1))
+    } else {
+      for number in 2..=3 {
+        ann.send(Server.festivals.start_day(id, number))
+        let_the_day_go_by()
+      }
+    }
+
+    for tab in [entrant, latecomer] { expect badges(tab)[1..] == ["You're sitting out"] }
   })
 }
 
