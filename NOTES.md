@@ -1,12 +1,9 @@
 # Notes
 
-## Open question
-- Should an entrant who sits out during a festival miss its later days? The ticket leaves a sitter out of any day that the host starts, but every day of a festival has to have the same line-up, and only being off the corner starts someone on a break. Those rules win for now: the entrant is seated as usual until the festival has ended, and is told so. So one who is away can still hold each of those days up for one turn, unless they take a break.
-
 ## Rules that always hold
 - Only the busker whose turn it is can play a card or pass the hat, and they get one move.
 - Nobody passes your hat for you.
-- Nobody else can put you on a break or end one, except that running out of time begins one, and so does being off the corner when a day of your festival starts.
+- Nobody else can put you on a break or end one, except that running out of time begins one, and so does being off the corner or sitting out when a day of your festival starts.
 - Only you decide whether you're sitting out.
 - Sitting out, or being dealt in again, never changes a day that has begun, or anyone's coins.
 - You can only play a card that's in your hand.
@@ -68,7 +65,8 @@
 ## Sitting out
 - Each person on a corner, the host too, can sit out or be dealt in again at any time, from the corner's screen. It's for that corner alone, and lasts until they change it, leave or are removed. Asking for what's already so does nothing. Nobody starts out sitting out, and house buskers never do.
 - Whoever is sitting out when a single day or a festival starts is left out of all of it, even if they're dealt in meanwhile. They watch with no cards, as a latecomer does, and it doesn't count for them in the league.
-- Someone who sits out while they have a seat or are in a festival plays on until that has ended, and the corner's screen tells them so.
+- Someone who sits out while they have a seat or are in a festival stays in it until it has ended, and the corner's screen tells them so.
+- An entrant who is sitting out when a later day starts keeps their seat, and starts that day on a break. They keep earning and can win, and the day counts in the league. Ending the break or moving doesn't deal them in, and being dealt in doesn't end the break. The corner's screen and "How to play" say that a stand-in plays those days.
 - They still fill one of the six places, and can talk, host and take over.
 - The list of buskers shows "Sitting out" beside their name. Their own card on the first screen says "You're sitting out", unless it's their turn.
 
@@ -78,7 +76,7 @@
 - Whoever is host starts each later day, even if they aren't an entrant or everyone else has left or is sitting out. No other day or festival can start meanwhile. A request for a day that has already started is refused, even if that day is over.
 - Its days follow the usual rules and count in the league. They have the length and pace that it began with, so changes to those apply afterwards.
 - Whoever joins or is added later watches until it has ended. No entrant can be removed until then, even between days.
-- An entrant can leave, after a warning that a stand-in will play their remaining days. They're shown as having left until it has ended, start each day on a break, keep earning and can win. Rejoining gives the seat back, and takes the current code and a free place. Entrants who are on the corner start each day off a break.
+- An entrant can leave, after a warning that a stand-in will play their remaining days. They're shown as having left until it has ended, start each day on a break, keep earning and can win. Rejoining gives the seat back, and takes the current code and a free place. Entrants who are on the corner and not sitting out start each day off a break.
 - The corner's screen and the festival's days show which day it is, as in "Day 2 of 4", and the standings: each entrant's coins for each day, including today's so far, and their total. The first screen and the past days go by the corner's own count of days.
 - Places go by total coins, then by days won, and otherwise are shared. A day is only won once it's over. After the last day, those in first place win, unless nobody took a coin.
 - Between its days, the host can call it off, after a confirmation. It then has no winner, and its finished days still count.

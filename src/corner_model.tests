@@ -142,7 +142,7 @@ fn Model.begin_a_day(edit self) {
   @days += 1
   @playing = @festival?.entrants else @dealt_in()
   @todays_rounds = @festival?.rounds else @rounds
-  @on_a_break = @playing.filter(name => not @buskers().has(name))
+  @on_a_break = @playing.filter(name => not @dealt_in().has(name))
   if edit @festival is some(festival) { festival.days.push(@days) }
 }
 

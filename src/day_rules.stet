@@ -98,16 +98,19 @@ pub fn takes_own_breaks(before: State, after: State, user_id: Str, time: Moment)
   })
 }
 
-// Only a festival's day can seat someone who has left.
-pub fn starts_breaks_for_leavers(before: State, after: State) -> Bool {
+// Only a festival's day can seat someone who has left or is sitting out.
+pub fn starts_breaks_for_the_absent(before: State, after: State) -> Bool {
   after.days.all_changes(before.days, ((corner_id, _), was, now) => {
     (none, some(day)) = (was, now) else return true
-    after.corners.get(corner_id) is some(corner) and only_leavers_rest(day.seats, corner)
+    after.corners.get(corner_id) is some(corner) and only_the_absent_rest(day.seats, corner)
   })
 }
 
-pub fn only_leavers_rest(seats: [Seat], corner: Corner) -> Bool {
-  seats.all(seat => seat.is_on_break == not corner.has(seat.player))
+pub fn only_the_absent_rest(seats: [Seat], corner: Corner) -> Bool {
+  seats.all(seat => {
+    is_sitting_out = seat.player is :person(id) and corner.sitting_out.has(id)
+    seat.is_on_break == (is_sitting_out or not corner.has(seat.player))
+  })
 }
 
 // Someone who has left still has a seat, which the rules above would let them use.

@@ -210,7 +210,7 @@ test "a break is its busker's choice, unless they've run out of time" {
   }
 
   expect broken(none, "ann", 0s, db => db.days.put(first_day, resting(fresh, 1)))
-    == "a day starts with a break for just those who have left"
+    == "a day starts with a break for just those who have left or are sitting out"
 
   // Only Bo can end Bo's break.
   var on_break = state_of(game)

@@ -69,11 +69,8 @@ pub fn seats_for(order: [Player], corner: Corner) -> List<Seat> {
     any seat in result { seat.player == player }
   }
 
-  claim every seat in result {
-    order.has(seat.player) and seat.is_on_break == not corner.has(seat.player)
-  }
-
-  claim day_rules.only_leavers_rest(result, corner)
+  claim every seat in result { order.has(seat.player) }
+  claim day_rules.only_the_absent_rest(result, corner)
 
   order.map(player => Seat { player, is_on_break: not corner.has(player) })
 }

@@ -61,7 +61,11 @@ fn broken(before: State, user_id: Str, make_edit: fn(edit State)) -> Text? {
 
 fn begin(edit db: State, number: Int, festival: Festival) {
   db.festivals.put(("pier", number), festival)
-  day = fresh_day(festival.order(0), Rounds(festival.length.rounds), festival.pace)
+  var day = fresh_day(festival.order(0), Rounds(festival.length.rounds), festival.pace)
+  for edit seat in day.seats {
+    seat.is_on_break = db.corners.get("pier")?.sitting_out.has(seat.player.owner()) == true
+  }
+
   deal(edit db, db.days_started("pier") + 1, day)
 }
 
@@ -105,7 +109,9 @@ test "a festival doesn't enter someone who is sitting out, but keeps an entrant 
   }
 
   between_days.corners.put("pier", resting)
-  expect broken(between_days, "ann", db => deal(edit db, 2, fresh_day([bo, pip, ann]))) is none
+  var second_day = fresh_day([bo, pip, ann])
+  second_day.seats[0].is_on_break = true
+  expect broken(between_days, "ann", db => deal(edit db, 2, second_day)) is none
   expect broken(between_days, "ann", db => deal(edit db, 2, fresh_day([pip, ann])))
     == "a festival's day has its length, its pace and the order that was drawn"
 }
@@ -164,10 +170,13 @@ test "a festival's day has its length, its pace and the order that was drawn" {
   }
 }
 
-test "a festival's day starts with a break for just those who have left" {
+test "a festival's day starts with a break for just those who have left or are sitting out" {
   var before = after_days(1), day = fresh_day([bo, pip, ann])
-  before.corners.put("pier", Corner { ..pier(), people: ["ann"] })
-  rule = "a day starts with a break for just those who have left"
+  before.corners.put(
+    "pier",
+    each(Corner { ..pier(), people: ["ann"] }, Corner { ..pier(), sitting_out: ["bo"] }),
+  )
+  rule = "a day starts with a break for just those who have left or are sitting out"
   expect broken(before, "ann", db => deal(edit db, 2, day)) == rule
   day.seats[0].is_on_break = true
   expect broken(before, "ann", db => deal(edit db, 2, day)) is none

@@ -39,7 +39,7 @@ export mutation start(user: User, edit db: State, edit tx: Tx, id: Text) -> Int 
   db.festivals.insert((id, number), festival)
   prove db.days.row((id, (old db).days_started(id) + 1)) is some(day)
     and db.corners.row(id) is some(saved)
-    and day_rules.only_leavers_rest(day.seats, saved)
+    and day_rules.only_the_absent_rest(day.seats, saved)
   number
 }
 
@@ -60,7 +60,7 @@ export mutation start_day(user: User, edit db: State, edit tx: Tx, id: Text, num
   prove db.days.row((id, number)) is some(day) and day_rules.is_dealt(db, id, day.seats)
   prove db.days.row((id, number)) is some(day)
     and db.corners.row(id) is some(saved)
-    and day_rules.only_leavers_rest(day.seats, saved)
+    and day_rules.only_the_absent_rest(day.seats, saved)
 }
 
 // `number` is the festival's, so that a screen that's out of date can't call off a later one.

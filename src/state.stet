@@ -254,8 +254,8 @@ pub State is saved_state.Stored {
     proved require kept_breaks
 
     kept_first_breaks = tx.keeps_rule(
-      "a day starts with a break for just those who have left",
-      day_rules.starts_breaks_for_leavers(before, after),
+      "a day starts with a break for just those who have left or are sitting out",
+      day_rules.starts_breaks_for_the_absent(before, after),
     )
     proved require kept_first_breaks
 
