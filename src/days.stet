@@ -62,7 +62,7 @@ pub fn shuffled_buskers(corner: Corner, edit tx: Tx) -> List<Player> {
   players
 }
 
-// A festival's entrant who has left still has a seat, and a stand-in plays it.
+// A festival's entrant who has left or is sitting out still has a seat, and a stand-in plays it.
 pub fn seats_for(order: [Player], corner: Corner) -> List<Seat> {
   claim result.map(seat => seat.player) == order and result.size == order.size
   claim every player in order {
@@ -72,7 +72,7 @@ pub fn seats_for(order: [Player], corner: Corner) -> List<Seat> {
   claim every seat in result { order.has(seat.player) }
   claim day_rules.only_the_absent_rest(result, corner)
 
-  order.map(player => Seat { player, is_on_break: not corner.has(player) })
+  order.map(player => Seat { player, is_on_break: not corner.deals_in(player) })
 }
 
 // Saves the corner's next day, with a new street and new hands, and returns its number.

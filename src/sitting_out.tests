@@ -460,13 +460,17 @@ test "a player who sits out is told that they play on, and is still told of thei
   })
 }
 
-test "an entrant who sits out is told that they're still in the festival" with test_tabs {
+test "an entrant who sits out is told that a stand-in will play their later days" with test_tabs {
   play(() => {
     (id, people) = at_a_festival(["ann", "bo"])
     let_the_day_go_by()
     tab = people[1].open_tab("/corners/{id}")
     tab.click("Sit out")
-    expect tab.is_visible("You're still in this festival, and will sit out once it has ended.")
+    expect tab.is_visible(
+      "You're still in this festival, and will sit out once it has ended. A stand-in will play your cards on any later days."
+    )
+    tab.click("How to play")
+    expect tab.has_text(css("dialog"), "start each later day on a break, so a stand-in will play")
   })
 }
 

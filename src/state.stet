@@ -53,6 +53,13 @@ pub fn Corner.has(self, player: Player) -> Bool {
   }
 }
 
+pub fn Corner.deals_in(self, player: Player) -> Bool {
+  match player {
+    :person(id) => @people.has(id) and not @sitting_out.has(id)
+    :house(busker) => @house.has(busker)
+  }
+}
+
 pub data CornerIndexes { person: store.Index<Text>, code: store.Index<Text>, takeover: store.Due }
 
 pub CornerIndexes is store.Indexes<Text, Corner> {

@@ -27,7 +27,7 @@ pub view HowToPlay() {
     </Step>
     <Step title="Sit out for a while">
       view picture() { <Icon name={icons.armchair}/> }
-      "If you'll be away, press “Sit out” on the corner's screen, and nobody has to wait for you. You keep your place there, but only watch new days and festivals, which don't count for you in the league, until you press “Deal me in”. You still finish a day or a festival that you're already in."
+      "If you'll be away, press “Sit out” on the corner's screen, and nobody has to wait for you. You keep your place there, but only watch new days and festivals, which don't count for you in the league, until you press “Deal me in”. You still finish a day that you're already in. In a festival you keep your seat and can still win, but start each later day on a break, so a stand-in will play your cards."
     </Step>
   </ol>
 }

@@ -18,7 +18,7 @@ pub view SitOut(id: Str, corner: Lobby) {
 
 table hint(is_sitting_out: Bool, is_entrant: Bool, is_playing: Bool) -> Str {
   false | _     | _     => "Going to be away?"
-  true  | true  | _     => "You're still in this festival, and will sit out once it has ended."
+  true  | true  | _     => "You're still in this festival, and will sit out once it has ended. A stand-in will play your cards on any later days."
   true  | false | true  => "You're still in this day, and will sit out once it's over."
   true  | false | false => "You'll be left out of new days and festivals."
 }
