@@ -68,7 +68,7 @@
 - Someone who sits out while they have a seat or are in a festival stays in it until it has ended, and the corner's screen tells them so.
 - An entrant who is sitting out when a later day starts keeps their seat, and starts that day on a break. They keep earning and can win, and the day counts in the league. Ending the break or moving doesn't deal them in, and being dealt in doesn't end the break. The corner's screen and "How to play" say that a stand-in plays those days.
 - They still fill one of the six places, and can talk, host and take over.
-- The list of buskers shows "Sitting out" beside their name. Their own card on the first screen says "You're sitting out", unless it's their turn.
+- The list of buskers shows "Sitting out" beside their name. Their own card on the first screen says "Sitting out after this festival" while they're in one, "Sitting out after this day" while they have a seat in a single day in play, and otherwise "You're sitting out". None of those shows on their turn.
 
 ## Festivals
 - When no day or festival is under way, the host can start a festival. Its entrants are everyone on the corner who isn't sitting out then, house buskers included, and at least two. It has one day for each of them, and the first begins at once.

@@ -21,6 +21,8 @@ pub data ListedCorner {
   days_started: Int,
   activity: Activity,
   is_sitting_out: Bool,
+  is_entrant: Bool,  // whether you're in the festival that's under way
+  is_playing: Bool,  // whether you have a seat in the day that's in play
   takeover: Request?,
 }
 
@@ -36,6 +38,8 @@ export query mine(user: User, db: State) -> List<ListedCorner> {
       none => :between_days
     },
     is_sitting_out: corner.sitting_out.has(user.id),
+    is_entrant: db.is_entered(id, :person(user.id)),
+    is_playing: db.is_playing(id, :person(user.id)),
     takeover: takeover.request_on(db, corner),
   })
 }

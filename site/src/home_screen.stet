@@ -74,11 +74,17 @@ view CornerCard(corner: ListedCorner) {
         </span>
       }
       if corner.is_sitting_out and corner.activity is not :your_turn {
-        <span class="badge">"You're sitting out"</span>
+        <span class="badge">{sitting_out_label(corner.is_entrant, corner.is_playing)}</span>
       }
       if corner.takeover is some(request) {
         <TakeoverNotice request={request} id="takeover-{corner.id}" class="alert warning takeover"/>
       }
     </a>
   </li>
+}
+
+table sitting_out_label(is_entrant: Bool, is_playing: Bool) -> Str {
+  true  | _     => "Sitting out after this festival"
+  false | true  => "Sitting out after this day"
+  false | false => "You're sitting out"
 }
