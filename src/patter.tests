@@ -3,7 +3,7 @@ import server/scenarios { TestClient, becomes_true, wait }
 import ./account { joined, sign_in_by_form }
 import ./board { open_tabs }
 import ./corners { gathered }
-import ./days { started }
+import ./days { scene_of, started }
 import ./lobby
 import ./main { play }
 
@@ -88,6 +88,58 @@ test "a remark that's on its way as a day starts is sent once, and later typing 
   })
 }
 
+// Types at five keys a second, wherever the focus is.
+fn key_in(tab: BrowserTab, letters: Str) {
+  for letter in letters.chars {
+    tab.press("{letter}")
+    wait(200ms)
+  }
+}
+
+fn has_no_notice(tab: BrowserTab) -> Bool { tab.texts(css("#notices")).all(it => it.is_blank()) }
+
+test "a remark that's being typed as a day starts is sent whole, with no notice" with test_tabs {
+  set_time_limit(3m)
+  (path, width, delay) = (each("", "/days/1"), each(1280, 390), each(0ms, 150ms))
+  play(() => {
+    (id, people) = gathered(["ann", "bo", "cy"])
+    people[0].send(Server.lobby.set_length(id, :lunch_hour))
+    _ = people[0].send(Server.days.start(id))
+    scene_of(id, people).play_to_the_end()
+    tabs = people.map(person => person.open_tab("/corners/{id}{path}"))
+    [_, bo, cy] = tabs else never
+    bo.resize(width, 800)
+    bo.click("Say something")
+    key_in(bo, "congr")
+    if delay > 0ms { bo.set_network(:late_reply(delay), only: "board/show") }
+    _ = people[0].send(Server.days.start(id))
+    key_in(bo, "atu")
+    expect bo.address() == "/corners/{id}/days/2" and bo.count(css(".act-card")) == 3
+    key_in(bo, "lations")
+    bo.press("enter")
+    wait(2s)
+    for tab in tabs {
+      expect tab.texts(css(".remarks p")) == ["bo: congratulations"]
+    }
+
+    expect bo.value("Say something") == "" and has_no_notice(bo)
+    expect not cy.is_focused("Say something")
+  })
+}
+
+test "someone who has paused when a day starts can go on typing without a click" with test_tabs {
+  play(() => {
+    (id, people) = gathered(["ann", "bo"])
+    bo = people[1].open_tab("/corners/{id}")
+    bo.type("Say something", "congr")
+    wait(5s)
+    _ = people[0].send(Server.days.start(id))
+    wait(5s)
+    key_in(bo, "ats")
+    expect bo.address() == "/corners/{id}/days/1" and bo.value("Say something") == "congrats"
+  })
+}
+
 test "half-typed chat doesn't stay on the device after signing out" with test_tabs {
   play(() => {
     (id, people) = gathered(["ann"])
@@ -134,8 +186,7 @@ test "what's typed stays in the box until it's sent, however a corner's screens 
       take_step(step, tab, people[0], id)
       if step is :type_more { typed.add(" and") }
       if step is :send and typed != "" { said.push(replace(edit typed, "")) }
-      expect tab.value("Say something") == typed
-        and tab.texts(css("#notices")).all(it => it.is_blank())
+      expect tab.value("Say something") == typed and has_no_notice(tab)
       expect people[0].send(Server.patter.list(id)).map(it => it.text) == said
     }
   })
