@@ -191,3 +191,57 @@ test "what's typed stays in the box until it's sent, however a corner's screens 
     }
   })
 }
+
+type Key = a | b | c | left | backspace | enter
+type Keys = List<Key> where it.size <= 8
+
+// A text box, and what has been sent from it.
+data Typing { before_caret: Text = "", after_caret: Text = "", said: List<Text> = [] }
+
+fn Typing.text(self) -> Text { @before_caret + @after_caret }
+
+fn Typing.press(edit self, key: Key, tab: BrowserTab) {
+  match key {
+    :a | :b | :c => @before_caret.add(key.name)
+    :left | :backspace if @before_caret != "" => {
+      last = @before_caret.size - 1
+      if key is :left { @after_caret = Text(@before_caret[last..]) + @after_caret }
+      @before_caret.truncate(last)
+    }
+    :enter if @text() != "" => {
+      wait(500ms)  // A quicker one would count as a double press.
+      self = Typing { said: @said + [@text()] }
+    }
+    else => return
+  }
+
+  tab.press(key.name)
+}
+
+test "a day's starting costs nobody a key or their place in the text, whenever it comes" (
+  earlier: Keys,
+  later: Keys,
+  pause_ms: u8,
+  lag_ms: u8,
+) with test_tabs {
+  set_time_limit(3m)
+  play(() => {
+    (id, people) = gathered(["ann", "bo"])
+    tab = people[1].open_tab("/corners/{id}")
+    var typing = Typing {}
+    tab.click("Say something")
+    for key in earlier { typing.press(key, tab) }
+    tab.set_network(:late_reply(4ms * lag_ms), only: "board/show")
+    _ = people[0].send(Server.days.start(id))
+    for key in later {
+      wait(1ms * pause_ms)
+      typing.press(key, tab)
+    }
+
+    wait(3s)
+    typing.press(:a, tab)
+    expect tab.address() == "/corners/{id}/days/1" and has_no_notice(tab)
+    expect tab.value("Say something") == typing.text()
+    expect people[0].send(Server.patter.list(id)).map(it => it.text) == typing.said
+  })
+}
