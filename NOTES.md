@@ -23,6 +23,7 @@
 - Nobody can put someone else on a corner.
 - Only a corner's host sets its day, starts a day or a festival, calls a festival off, adds house buskers, removes someone or replaces its code.
 - A host is replaced only by leaving, or by a request that stood uncancelled for the full 7 days.
+- A day's starting never costs anyone a letter of what they're typing.
 - Only a corner's buskers can see it, and that includes its festivals. Its invitation shows an outsider just its name, its host and how many are there.
 
 ## Who may do what
@@ -58,6 +59,7 @@
 - A corner keeps every day and festival that it has had.
 - A corner keeps the last 50 things that were said on it.
 - Half-typed chat stays in its own corner's box, unsent and with no notice, on any of that corner's screens. It's kept in that browser until it's sent or cleared, or the person signs out.
+- A day opens at once for someone who is in the chat box, and they keep the focus and their place in the text. Nobody else is put in it.
 - The results and the order of play beside them, the league, the past days and a festival's standings and orders show names and headings whole, wrapping if need be.
 - On a phone, the league gives each busker two lines at most, unless their name wraps, with all four figures. The order of play beside the results splits a word there only if it's wider than that whole card.
 - On your turn, the line, a ring of eight and your moves are visible together at 1280 by 800 and 390 by 800, even with a request to take over. To make room, a phone shortens a long name of the corner or the asker during play.

@@ -80,9 +80,32 @@ h1, h2, h3, p { overflow-wrap: anywhere }
 .notice { width: 100%; max-width: 32rem; margin-inline: auto; text-align: center }
 .notice .top-hat { width: 5rem; height: 5rem }
 
+/* Each of a corner's screens has a top and two columns, and the frame puts the talk under the second. */
+.corner-frame { display: grid; align-content: start; align-items: start; width: 100%; margin-inline: auto }
+.corner-layout, .day-layout { display: contents }
+.corner-frame:has(> .corner-top) { grid-template-columns: minmax(0, 3fr) minmax(0, 2fr); gap: 1.25rem 1rem; max-width: 76rem; padding: 2rem 2.5rem 3rem }
+.corner-frame:has(> .day) { grid-template-columns: minmax(0, 1fr) 19rem; gap: 0.75rem 1rem; max-width: 78rem; padding: 1.25rem 1rem 1rem }
+@media (width >= 60rem) {
+  .corner-frame { grid-template-rows: auto auto 1fr }
+  .corner-frame > :first-child { grid-column: 1 / -1 }
+  :is(.corner-layout, .day-layout) > :first-child { grid-row: span 2 }
+}
+@media (width < 60rem) {
+  .corner-frame:has(> .corner-top, > .day) { grid-template-columns: minmax(0, 1fr) }
+  .corner-frame:has(> .day) { gap: 0.5rem; padding: 1rem 0.5rem }
+}
+@media (width < 40rem) {
+  .corner-frame:has(> .corner-top) { padding: 1.25rem 1rem 3rem }
+  .corner-frame:has(> .in-play) { gap: 0.35rem }
+}
+
+/* The error page for a day that doesn't exist is drawn in the frame, and needs no talk. */
+.corner-frame > main + section { display: none }
+
 /* A corner. */
-.corner-layout { display: grid; grid-template-columns: minmax(0, 3fr) minmax(0, 2fr); gap: 1rem; align-items: start }
-@media (width < 60rem) { .corner-layout { grid-template-columns: minmax(0, 1fr) } }
+.corner-top { display: grid; grid-template-columns: minmax(0, 1fr); gap: 1rem }
+.corner-top h1 { flex: auto }
+@media (width >= 40rem) { .corner-top > header { margin-bottom: 0.5rem } }
 .invitation-code { font: 700 1.4rem ui-monospace, monospace; letter-spacing: 0.12em; user-select: all }
 .troupe > li { align-items: center; gap: 0.75rem; overflow-wrap: anywhere }
 .sit-out { flex-wrap: nowrap; justify-content: space-between }

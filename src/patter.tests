@@ -140,6 +140,21 @@ test "someone who has paused when a day starts can go on typing without a click"
   })
 }
 
+test "there's no chat beside an error" with test_tabs {
+  play(() => {
+    (id, people) = gathered(["ann", "bo"])
+    tab = people[1].open_tab("/corners/{id}/days/1")
+    expect tab.is_visible("That corner has had no such day.")
+      and not tab.is_visible("Say something")
+    tab.visit("/corners/{id}")
+    expect tab.is_visible("Say something")
+    people[1].send(Server.corners.leave(id))
+    wait(2s)
+    expect tab.has_text(css("h1"), "You aren't on that corner.")
+    expect not tab.is_visible("Say something") and has_no_notice(tab)
+  })
+}
+
 test "half-typed chat doesn't stay on the device after signing out" with test_tabs {
   play(() => {
     (id, people) = gathered(["ann"])

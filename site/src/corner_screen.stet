@@ -7,57 +7,55 @@ import widgets/toasts
 import ../../src/corners
 import ../../src/history
 import ../../src/lobby { Lobby }
+import ./corner_frame { CornerFrame }
 import ./day_settings { DaySettings }
 import ./festival_card { FestivalCard }
-import ./layout { Shell }
 import ./next_day { BetweenFestivalDays, FollowNewDays, StartDay, is_in_festival }
 import ./past_days { PastDays }
 import ./past_festivals { PastFestivals, WinnerBanner }
-import ./patter_box { PatterBox }
 import ./takeover { TakeoverBanner }
 import ./troupe { Troupe }
 
-view CornerScreen(id: Text) at "/corners/{id}" in Shell {
+view CornerScreen(id: Text) at "/corners/{id}" in CornerFrame {
   live corner = await Server.lobby.show(id)
   live history = await Server.history.show(id)
 
   <title>"{@corner.name} · Pass the Hat"</title>
-  <main class="flow">
-    <header>
+  <div class="flow corner-top">
+    <header class="row">
       <h1>{@corner.name}</h1>
       <LeaveButton id={id} corner={@corner}/>
     </header>
     <TakeoverBanner id={id} corner={@corner}/>
     <FollowNewDays id={id} corner={@corner}/>
     <WinnerBanner festival={@history.festivals.first()} day_number={@corner.days_started}/>
-    <div class="corner-layout">
-      <div class="stack">
-        if @corner.festival is some(festival) {
-          <FestivalCard festival={festival} day_number={@corner.days_started}>
-            if not @corner.is_day_in_play {
-              <BetweenFestivalDays id={id} corner={@corner} festival={festival.standings}/>
-            }
-          </FestivalCard>
-        }
-        <section class="card stack">
-          <h2>
-            {if @corner.festival is none { "The next day" } else { "After the festival" }}
-          </h2>
-          <DaySettings id={id} corner={@corner}/>
-          if not @corner.is_day_in_play and @corner.festival is none {
-            <StartDay id={id} corner={@corner}/>
+  </div>
+  <div class="flow corner-layout">
+    <div class="stack">
+      if @corner.festival is some(festival) {
+        <FestivalCard festival={festival} day_number={@corner.days_started}>
+          if not @corner.is_day_in_play {
+            <BetweenFestivalDays id={id} corner={@corner} festival={festival.standings}/>
           }
-        </section>
-        if not @history.festivals.is_empty() { <PastFestivals festivals={@history.festivals}/> }
-        if not @history.days.is_empty() { <PastDays id={id} history={@history}/> }
-      </div>
-      <div class="stack">
-        <Troupe id={id} corner={@corner}/>
-        <InviteCard id={id} corner={@corner}/>
-        <PatterBox id={id}/>
-      </div>
+        </FestivalCard>
+      }
+      <section class="card stack">
+        <h2>
+          {if @corner.festival is none { "The next day" } else { "After the festival" }}
+        </h2>
+        <DaySettings id={id} corner={@corner}/>
+        if not @corner.is_day_in_play and @corner.festival is none {
+          <StartDay id={id} corner={@corner}/>
+        }
+      </section>
+      if not @history.festivals.is_empty() { <PastFestivals festivals={@history.festivals}/> }
+      if not @history.days.is_empty() { <PastDays id={id} history={@history}/> }
     </div>
-  </main>
+    <div class="stack">
+      <Troupe id={id} corner={@corner}/>
+      <InviteCard id={id} corner={@corner}/>
+    </div>
+  </div>
 }
 
 view InviteCard(id: Str, corner: Lobby) {

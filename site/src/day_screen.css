@@ -1,9 +1,8 @@
-.day { display: grid; gap: 0.75rem; width: 100%; max-width: 78rem; margin-inline: auto; padding: 1.25rem 1rem 1rem; align-content: start }
+.day { display: grid; gap: inherit }
 .day > header { flex-wrap: nowrap; min-width: 0 }
 hgroup { display: flex; flex-wrap: wrap; gap: 0 0.75rem; align-items: baseline; min-width: 0 }
 hgroup p { margin: 0 }
 h1 { min-width: 0; margin: 0; font-size: 1.4rem }
-.day-layout { display: grid; grid-template-columns: minmax(0, 1fr) 19rem; gap: 1rem; align-items: start }
 .pitch, aside { display: grid; grid-template-columns: minmax(0, 1fr); gap: 0.75rem }
 
 /* Notices go beside the street, where they don't push it under the hand. */
@@ -12,9 +11,8 @@ h1 { min-width: 0; margin: 0; font-size: 1.4rem }
 }
 
 @media (width < 60rem) {
-  .day { gap: 0.5rem; padding: 1rem 0.5rem }
+  .day { order: -3 }
   h1 { font-size: 1.15rem }
-  .day-layout { grid-template-columns: minmax(0, 1fr); gap: 0.5rem }
   .pitch, aside { display: contents }
   aside > :global(.day-banner) { order: -2 }
 
@@ -24,7 +22,6 @@ h1 { min-width: 0; margin: 0; font-size: 1.4rem }
 
 /* On a phone, what's above the street has to leave room for it and the hand, however long a name is. */
 @media (width < 40rem) {
-  .in-play, .in-play .day-layout { gap: 0.35rem }
   .in-play > header { --gap: 0.25rem }
   .in-play hgroup { flex-wrap: nowrap; gap: 0.5rem }
   .in-play hgroup p { flex: none; font-size: 0.8rem }

@@ -5,19 +5,18 @@ import ../../src/days
 import ../../src/lobby
 import ../../src/stand_in
 import ./buskers { Buskers }
+import ./corner_frame { CornerFrame }
 import ./diary { Diary }
 import ./festival_card { FestivalCard }
-import ./layout { Shell }
 import ./moves { Moves, is_my_turn }
 import ./next_day { FollowNewDays, StartFestivalDay }
 import ./past_festivals { WinnerBanner }
-import ./patter_box { PatterBox }
 import ./results { Results }
 import ./street_scene { StreetScene }
 import ./takeover { TakeoverBanner }
 import ./words
 
-view DayScreen(id: Text, number: Int) at "/corners/{id}/days/{number}" in Shell {
+view DayScreen(id: Text, number: Int) at "/corners/{id}/days/{number}" in CornerFrame {
   live corner = await Server.lobby.show(id)
   live day = await Server.board.show(id, number)
 
@@ -26,7 +25,7 @@ view DayScreen(id: Text, number: Int) at "/corners/{id}/days/{number}" in Shell 
     @day.buskers.first_where(busker => @day.my_seat == busker.seat and @day.open_turn is not none)
 
   <title>"{if is_my_turn(@day) { "Your turn · " } else { "" }}{@corner.name} · Pass the Hat"</title>
-  <main class="day" class.in-play={@day.open_turn is not none}>
+  <div class="day" class.in-play={@day.open_turn is not none}>
     <header class="row">
       <a class="button ghost icon" href="/corners/{id}" aria-label="Back to the corner">
         <Icon name={icons.arrow_left}/>
@@ -40,50 +39,49 @@ view DayScreen(id: Text, number: Int) at "/corners/{id}/days/{number}" in Shell 
     </header>
     <FollowNewDays id={id} corner={@corner} shown_day={number}/>
     <WinnerBanner festival={@day.festival?.standings} day_number={number}/>
-    <div class="day-layout">
-      <div class="pitch">
-        if @day.open_turn is none {
-          <Results day={@day}>
-            <a class="button" href="/corners/{id}">"To the corner"</a>
-            if @corner.is_host and not @corner.is_day_in_play {
-              if @corner.festival is some(festival) {
-                <StartFestivalDay id={id} festival={festival.standings}/>
-              } else {
-                <button class="primary" on.click={_ = await Server.days.start(id)}>
-                  "Play another day"
-                </button>
-              }
+  </div>
+  <div class="day-layout" class.in-play={@day.open_turn is not none}>
+    <div class="pitch">
+      if @day.open_turn is none {
+        <Results day={@day}>
+          <a class="button" href="/corners/{id}">"To the corner"</a>
+          if @corner.is_host and not @corner.is_day_in_play {
+            if @corner.festival is some(festival) {
+              <StartFestivalDay id={id} festival={festival.standings}/>
+            } else {
+              <button class="primary" on.click={_ = await Server.days.start(id)}>
+                "Play another day"
+              </button>
             }
-          </Results>
-          if @day.festival is some(festival) {
-            <FestivalCard festival={festival} day_number={number}/>
           }
+        </Results>
+        if @day.festival is some(festival) {
+          <FestivalCard festival={festival} day_number={number}/>
         }
-        <StreetScene day={@day}/>
-        if @day.open_turn is some(turn) {
-          <Moves
-            id={id}
-            number={number}
-            day={@day}
-            turn={turn}
-            is_sitting_out={@corner.is_sitting_out}
-          />
-          if @day.festival is some(festival) {
-            <FestivalCard festival={festival} day_number={number}/>
-          }
+      }
+      <StreetScene day={@day}/>
+      if @day.open_turn is some(turn) {
+        <Moves
+          id={id}
+          number={number}
+          day={@day}
+          turn={turn}
+          is_sitting_out={@corner.is_sitting_out}
+        />
+        if @day.festival is some(festival) {
+          <FestivalCard festival={festival} day_number={number}/>
         }
-      </div>
-      <aside>
-        if @me?.is_on_break == true {
-          <BreakBanner on.click={await Server.stand_in.set_on_break(id, number, false)}/>
-        }
-        <TakeoverBanner id={id} corner={@corner}/>
-        <Buskers day={@day}/>
-        <Diary day={@day}/>
-        <PatterBox id={id}/>
-      </aside>
+      }
     </div>
-  </main>
+    <aside>
+      if @me?.is_on_break == true {
+        <BreakBanner on.click={await Server.stand_in.set_on_break(id, number, false)}/>
+      }
+      <TakeoverBanner id={id} corner={@corner}/>
+      <Buskers day={@day}/>
+      <Diary day={@day}/>
+    </aside>
+  </div>
 }
 
 view BreakButton(...button) {

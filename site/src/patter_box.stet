@@ -2,15 +2,15 @@
 import icons { Icon }
 import json { Json }
 import storage
-import ../../src/patter
+import ../../src/patter { Said }
 
-// What's been typed and not sent. Each of a corner's screens shows it, in a box of its own.
+// What's been typed and not sent. Each corner has its own.
 data Unsent { by_corner: Map<Text, Text> = Map() }
 Unsent is Json
 
 live unsent = storage.slot("unsent patter", Unsent {}, shows_notice: false)
 
-// The box is tied to this, since the page would otherwise report its text as lost with its screen.
+// The box is tied to this, since the page would otherwise report its text as lost with the box.
 var typed = ""
 
 fn keep(id: Text, text: Text) {
@@ -19,8 +19,7 @@ fn keep(id: Text, text: Text) {
   })
 }
 
-pub view PatterBox(id: Str) {
-  live remarks = Server.patter.list(id)
+pub view PatterBox(id: Str, remarks: [Said]) {
   live kept = @unsent.value.by_corner.get(id) else ""
 
   task show_what_is_kept {
@@ -33,10 +32,10 @@ pub view PatterBox(id: Str) {
     <h2>"Patter"</h2>
     <div class="remarks" role="log" tabindex="0">
       <div>
-        if @remarks?.is_empty() == true {
+        if remarks.is_empty() {
           <p class="muted">"Talk them into it. Nobody has to keep a promise."</p>
         }
-        for said in @remarks else [] {
+        for said in remarks {
           <p><strong class.primary={said.is_yours}>"{said.name}: "</strong>{said.text}</p>
         }
       </div>
