@@ -1,0 +1,104 @@
+// What people have written, beside the page's own words. A browser can draw a text in another order
+// than the page has it, so these read what Chromium has drawn.
+import test_tabs { BrowserTab, css }
+import unicode
+import server/scenarios { TestClient, kill, start }
+import ./account { joined_as }
+import ./corners { code_of }
+import ./days { scene_of }
+import ./festivals
+import ./lobby
+import ./main { play }
+import ./patter
+
+with scenarios, test_tabs
+
+// The first of `names` opens a corner, and the others join it.
+fn gathered_at(corner: Str, names: [Str]) -> (Text, List<TestClient>) {
+  people = List.filled_by(names.size, at => joined_as("user{at}", names[at]))
+  id = people[0].send(Server.corners.open(corner))
+  for guest in people[1..] { _ = guest.send(Server.corners.join(code_of(people[0], id))) }
+  people[0].send(Server.lobby.set_length(id, :lunch_hour))
+  (id, people)
+}
+
+fn words_in(text: Str) -> List<Text> {
+  unicode
+    .split_where(text, c => not unicode.is_letter(c) and not c.is_digit())
+    .filter(word => word != "")
+    .map(word => Text(word))
+}
+
+// The words and figures in the first `width` pixels of a line, from left to right. A test can't ask
+// where a word is, so this double-clicks its way along, and pastes each selection into `field`.
+fn words_as_drawn(
+  tab: BrowserTab,
+  line: Str,
+  width: F64,
+  field: Str = "Say something",
+) -> List<Text> {
+  var words = List<Text>()
+  for x in 3..(width.to_int() else never) by 7 {
+    tab.point_at(css(line), F64(x), 10.0)
+    tab.double_click(css(line))
+    tab.press("ctrl+c")
+    tab.type(field, "")
+    tab.press("ctrl+v")
+    for word in words_in(tab.value(field)) {
+      if words.last() != word { words.push(word) }
+    }
+  }
+
+  words
+}
+
+const right_to_left: [Str] = ["Ann", "אלכסנדרה", "דן"]
+
+test "a festival's orders are drawn from left to right as they're played" {
+  set_time_limit(5m)
+  width = each(1280, 390)
+  play(() => {
+    (id, people) = gathered_at("Dock", right_to_left)
+    _ = people[0].send(Server.festivals.start(id))
+    tab = people[0].open_tab("/corners/{id}")
+    tab.resize(width, 800)
+    for day, order in people[0].send(Server.lobby.show(id)).festival?.orders else never {
+      expect words_as_drawn(tab, ".orders > :nth-child({day + 1}) dd", 140.0)
+        == words_in(order.join(" "))
+    }
+  })
+}
+
+test "a remark comes whole after its speaker, and a corner's card has its names in order" {
+  set_time_limit(3m)
+  play(() => {
+    (id, people) = gathered_at("Dock", right_to_left)
+    people[2].send(Server.patter.say(id, "5 coins if you pass"))
+    tab = people[0].open_tab("/corners/{id}")
+    expect words_as_drawn(tab, ".remarks p", 130.0) == ["דן", "5", "coins", "if", "you", "pass"]
+    tab.visit("/")
+    expect words_as_drawn(tab, ".corner-card p", 120.0, field: "Name your corner")
+      == ["Ann", "אלכסנדרה", "דן"]
+  })
+}
+
+test "saved names that would reverse a line leave the account of a hat reading forwards" {
+  set_time_limit(3m)
+  play(() => {
+    (id, people) = gathered_at("Dock\u{202e}", ["Ann", "Bo\u{202e}", "Cy\u{2069}\u{202e}"])
+    kill()
+    start([])
+    _ = people[0].send(Server.days.start(id))
+    scene = scene_of(id, people)
+    names = scene.board().buskers.map(busker => words_in(busker.name).join(" "))
+    while scene.ring_coins() == 0 or names[scene.current_seat()] != "Bo" { scene.perform() }
+    (coins, partner) = (scene.ring_coins(), copy names[(scene.current_seat() + 2) % 3])
+    people[1].send(scene.move(:pass_hat))
+    shares = "{(coins + 1) / 2} to Bo and {coins / 2} to {partner}"
+    account = "Bo passed the hat for {coins} coins: {shares}."
+    tab = people[0].open_tab("/corners/{id}/days/1")
+    expect words_as_drawn(tab, ".latest p", tab.bounding_box(css(".latest p")).width)
+      == words_in(account)
+    expect tab.texts(css(".latest p, .diary li:first-child p")) == [account, account]
+  })
+}
