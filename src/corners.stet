@@ -2,6 +2,7 @@
 import calls
 import server/backend { Tx, User }
 import ../share/corner { CornerName, code_length }
+import ../share/writing { SelfContained }
 import ./access
 import ./account
 import ./corner_rules
@@ -16,7 +17,7 @@ pub type Activity = between_days | others_turn | your_turn
 
 pub data ListedCorner {
   key id: Text,
-  name: Text,
+  name: SelfContained,
   buskers: List<Text>,
   days_started: Int,
   activity: Activity,
@@ -59,7 +60,7 @@ export mutation open(user: User, edit db: State, edit tx: Tx, name: CornerName) 
 }
 
 // What someone sees of a corner before they join. `joined_id` is its id, if they already have.
-pub data Invitation { name: Text, host: Text, buskers: Int, is_full: Bool, joined_id: Text? }
+pub data Invitation { name: SelfContained, host: Text, buskers: Int, is_full: Bool, joined_id: Text? }
 
 export query invitation(user: User, db: State, code: Text) -> Invitation {
   (id, corner) = access.invited_corner(db, code)

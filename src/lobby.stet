@@ -2,6 +2,7 @@
 import calls
 import server/backend { User }
 import ../share/corner { DayLength, HouseBusker, Pace }
+import ../share/writing { SelfContained }
 import ./access
 import ./account
 import ./corners
@@ -12,7 +13,7 @@ import ./takeover { Request }
 pub data Person { key id: Text, name: Text, is_host: Bool, is_you: Bool, is_sitting_out: Bool }
 
 pub data Lobby {
-  name: Text,
+  name: SelfContained,
   code: Text,
   is_host: Bool,
   is_sitting_out: Bool,

@@ -1,13 +1,14 @@
 // The talk on a corner, where buskers plead, bluff and make deals that nothing holds them to.
 import server/backend { Tx, User }
 import ../share/corner { RemarkText }
+import ../share/writing { SelfContained }
 import ./access
 import ./account
 import ./state { Remark, State }
 
 const remarks_kept = 50
 
-pub data Said { key id: Text, name: Text, text: Text, is_yours: Bool }
+pub data Said { key id: Text, name: Text, text: SelfContained, is_yours: Bool }
 
 // The oldest comes first.
 export query list(user: User, db: State, id: Text) -> List<Said> {

@@ -1,15 +1,17 @@
 // What people have written, beside the page's own words. A browser can draw a text in another order
-// than the page has it, so these read what Chromium has drawn.
+// than the page has it, so it isn't enough to compare texts.
 import test_tabs { BrowserTab, css }
 import unicode
 import server/scenarios { TestClient, kill, start }
-import ./account { joined_as }
+import ../share/writing { Piece, is_undisturbed, written_from }
+import ./account { joined, joined_as, signed_in }
 import ./corners { code_of }
 import ./days { scene_of }
-import ./festivals
+import ./festivals { let_the_day_go_by }
 import ./lobby
 import ./main { play }
 import ./patter
+import ./takeover
 
 with scenarios, test_tabs
 
@@ -100,5 +102,47 @@ test "saved names that would reverse a line leave the account of a hat reading f
     expect words_as_drawn(tab, ".latest p", tab.bounding_box(css(".latest p")).width)
       == words_in(account)
     expect tab.texts(css(".latest p, .diary li:first-child p")) == [account, account]
+  })
+}
+
+fn expect_undisturbed(tab: BrowserTab) {
+  expect tab.screen().contains("Zed")
+  for line in tab.screen().lines() + [tab.title()] { expect is_undisturbed(line) }
+}
+
+type Pieces = List<Piece> where it.size <= 5
+
+test "whatever people name themselves or their corner, or say, it disturbs no screen" (
+  pieces: Pieces,
+) {
+  set_time_limit(5m)
+  written = "Zed{written_from(pieces)}"
+  play(() => {
+    (id, people) = gathered_at(written, [written, written])
+    [host, guest] = people else never
+    guest.send(Server.patter.say(id, written))
+    guest.send(Server.takeover.ask(id))
+    expect_undisturbed(joined("di").open_tab("/join/{code_of(host, id)}"))
+    expect_undisturbed(signed_in("admin").open_tab("/people"))
+
+    // The two share one hat, so they tie if it's even.
+    _ = host.send(Server.festivals.start(id))
+    scene = scene_of(id, people)
+    scene.draw_a_crowd()
+    tab = guest.open_tab("/corners/{id}/days/1")
+    expect_undisturbed(tab)
+    scene.seated[scene.current_seat()].send(scene.move(:pass_hat))
+    scene.play_to_the_end()
+    tab.visit("/corners/{id}")
+    expect_undisturbed(tab)
+    host.send(Server.festivals.start_day(id, 2))
+    let_the_day_go_by()
+    for address in ["/", "/corners/{id}/days/1", "/corners/{id}/days/2", "/corners/{id}"] {
+      tab.visit(address)
+      expect_undisturbed(tab)
+    }
+
+    tab.click("Leave the corner")
+    expect_undisturbed(tab)
   })
 }
