@@ -8,6 +8,27 @@ pub type SelfContained = Text where keeps_to_itself(it)
 const isolate = "\u{2068}"
 const end_isolate = "\u{2069}"
 
+// Most text is returned as it is. What's saved stays as it was written.
+pub fn self_contained(written: Str) -> SelfContained {
+  claim never panics  // So the test in its type always passes.
+
+  var text = ""
+  for c in written.chars {
+    invariant not text.chars.any(it => sets_direction(it) or ends_paragraph(it))
+
+    if not sets_direction(c) {
+      text.push_char(if ends_paragraph(c) { ' ' } else { c })
+    }
+  }
+
+  if text.chars.any(is_right_to_left) { "{isolate}{text}{end_isolate}" } else { text }
+}
+
+// For a name's initials, which would otherwise begin with the isolate.
+pub fn bare(text: Str) -> Str {
+  text.strip_prefix(isolate)?.strip_suffix(end_isolate) else text
+}
+
 fn keeps_to_itself(text: Str) -> Bool {
   match text.strip_prefix(isolate)?.strip_suffix(end_isolate) {
     some(inside) => not inside.chars.any(c => sets_direction(c) or ends_paragraph(c))

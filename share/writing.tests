@@ -1,26 +1,28 @@
+import unicode
+
 // One of each kind of character that Unicode's bidirectional algorithm treats in its own way.
-pub table Piece | text: Str | acts: Acts {
-  latin | "a" | :in_place
-  digit | "5" | :in_place
-  space | " " | :in_place
-  bracket | "(" | :in_place
-  hebrew | "\u{5d3}" | :pulls
-  arabic | "\u{639}" | :pulls
-  arabic_digit | "\u{665}" | :pulls
-  adlam | "\u{1e900}" | :pulls
-  right_to_left_mark | "\u{200f}" | :pulls
-  embed_left | "\u{202a}" | :pulls
-  embed_right | "\u{202b}" | :pulls
-  end_embedding | "\u{202c}" | :pulls
-  override_left | "\u{202d}" | :pulls
-  override_right | "\u{202e}" | :pulls
-  isolate_left | "\u{2066}" | :opens
-  isolate_right | "\u{2067}" | :opens
-  isolate_either | "\u{2068}" | :opens
-  close_isolate | "\u{2069}" | :closes
-  next_line | "\u{85}" | :closes_all
-  separator | "\u{1c}" | :closes_all
-  next_paragraph | "\u{2029}" | :closes_all
+pub table Piece      | text: Str   | acts: Acts {
+  latin              | "a"         | :in_place
+  digit              | "5"         | :in_place
+  space              | " "         | :in_place
+  bracket            | "("         | :in_place
+  hebrew             | "\u{5d3}"   | :pulls
+  arabic             | "\u{639}"   | :pulls
+  arabic_digit       | "\u{665}"   | :pulls
+  adlam              | "\u{1e900}" | :pulls
+  right_to_left_mark | "\u{200f}"  | :pulls
+  embed_left         | "\u{202a}"  | :pulls
+  embed_right        | "\u{202b}"  | :pulls
+  end_embedding      | "\u{202c}"  | :pulls
+  override_left      | "\u{202d}"  | :pulls
+  override_right     | "\u{202e}"  | :pulls
+  isolate_left       | "\u{2066}"  | :opens
+  isolate_right      | "\u{2067}"  | :opens
+  isolate_either     | "\u{2068}"  | :opens
+  close_isolate      | "\u{2069}"  | :closes
+  next_line          | "\u{85}"    | :closes_all
+  separator          | "\u{1c}"    | :closes_all
+  next_paragraph     | "\u{2029}"  | :closes_all
 }
 
 // One that pulls can move its neighbors, as far as the ends of the isolate that it's in.
@@ -43,3 +45,28 @@ pub fn is_undisturbed(line: Str) -> Bool {
 
   depth == 0
 }
+
+test "no writing disturbs a line, and none loses a letter or a figure" (pieces: List<Piece>) {
+  shown = self_contained(written_from(pieces))
+  expect is_undisturbed("17 to {shown}, and 17 to {shown}.")
+  letters = pieces.filter(piece => piece.text.chars.all(unicode.is_word_char))
+  expect unicode.split_where(shown, c => not unicode.is_word_char(c)).join("")
+    == written_from(letters)
+}
+
+test "every letter of a right-to-left script is set apart" {
+  scripts = [
+    "Adlm", "Arab", "Gara", "Hebr", "Hung", "Mand", "Mend", "Nkoo", "Rohg", "Samr", "Syrc", "Thaa",
+  ]
+  for code in 0..0x20000 {
+    c = Char.of(code) else continue
+    if scripts.has(unicode.script(c).label) { expect is_right_to_left(c) }
+  }
+}
+
+expect self_contained("Zoë O'Neil (李) 🎩") == "Zoë O'Neil (李) 🎩"
+expect self_contained("Cy\u{2069}\u{202e}") == "Cy"
+expect self_contained("דן!") == "\u{2068}דן!\u{2069}" and bare(self_contained("דן!")) == "דן!"
+
+// A Persian word can need the non-joiner.
+expect bare(self_contained("علی\u{200c}رضا")) == "علی\u{200c}رضا"

@@ -2,14 +2,16 @@
 import calls
 import server/backend { Password, Session, User }
 import ../share/joining { anyone_may_join }
-import ../share/writing { SelfContained }
+import ../share/writing { SelfContained, self_contained }
 import ./account_mail
 import ./roles { Role }
 import ./state { database, State }
 
 pub type UserName = state.UserName
 
-pub fn name_of(db: State, user_id: Str) -> SelfContained { db.names.get(user_id) else "" }
+pub fn name_of(db: State, user_id: Str) -> SelfContained {
+  self_contained(db.names.get(user_id) else "")
+}
 
 export query my_name(user: User, db: State) -> Text { name_of(db, user.id) }
 

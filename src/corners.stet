@@ -2,7 +2,7 @@
 import calls
 import server/backend { Tx, User }
 import ../share/corner { CornerName, code_length }
-import ../share/writing { SelfContained }
+import ../share/writing { SelfContained, self_contained }
 import ./access
 import ./account
 import ./corner_rules
@@ -30,7 +30,7 @@ pub data ListedCorner {
 export query mine(user: User, db: State) -> List<ListedCorner> {
   access.own_corners(db, user).map(((id, corner)) => ListedCorner {
     id,
-    name: corner.name,
+    name: self_contained(corner.name),
     buskers: corner.people.map(person_id => account.name_of(db, person_id))
       + corner.house.map(busker => Text(busker.title)),
     days_started: db.days_started(id),
@@ -60,12 +60,18 @@ export mutation open(user: User, edit db: State, edit tx: Tx, name: CornerName) 
 }
 
 // What someone sees of a corner before they join. `joined_id` is its id, if they already have.
-pub data Invitation { name: SelfContained, host: Text, buskers: Int, is_full: Bool, joined_id: Text? }
+pub data Invitation {
+  name: SelfContained,
+  host: Text,
+  buskers: Int,
+  is_full: Bool,
+  joined_id: Text?,
+}
 
 export query invitation(user: User, db: State, code: Text) -> Invitation {
   (id, corner) = access.invited_corner(db, code)
   Invitation {
-    name: corner.name,
+    name: self_contained(corner.name),
     host: account.name_of(db, corner.host_id),
     buskers: corner.busker_count(),
     is_full: corner.is_full(),

@@ -2,7 +2,7 @@
 import calls
 import server/backend { User }
 import ../share/corner { DayLength, HouseBusker, Pace }
-import ../share/writing { SelfContained }
+import ../share/writing { SelfContained, self_contained }
 import ./access
 import ./account
 import ./corners
@@ -32,7 +32,7 @@ pub data Lobby {
 export query show(user: User, db: State, id: Text) -> Lobby {
   corner = access.corner(db, user, id)
   Lobby {
-    name: corner.name,
+    name: self_contained(corner.name),
     code: corner.code,
     is_host: corner.host_id == user.id,
     is_sitting_out: corner.sitting_out.has(user.id),

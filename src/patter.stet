@@ -1,7 +1,7 @@
 // The talk on a corner, where buskers plead, bluff and make deals that nothing holds them to.
 import server/backend { Tx, User }
 import ../share/corner { RemarkText }
-import ../share/writing { SelfContained }
+import ../share/writing { SelfContained, self_contained }
 import ./access
 import ./account
 import ./state { Remark, State }
@@ -15,7 +15,7 @@ export query list(user: User, db: State, id: Text) -> List<Said> {
   access.remarks(db, user, id).map(((remark_id, remark)) => Said {
     id: remark_id,
     name: account.name_of(db, remark.author_id),
-    text: remark.text,
+    text: self_contained(remark.text),
     is_yours: remark.author_id == user.id,
   })
 }

@@ -32,21 +32,17 @@ fn words_in(text: Str) -> List<Text> {
 }
 
 // The words and figures in the first `width` pixels of a line, from left to right. A test can't ask
-// where a word is, so this double-clicks its way along, and pastes each selection into `field`.
-fn words_as_drawn(
-  tab: BrowserTab,
-  line: Str,
-  width: F64,
-  field: Str = "Say something",
-) -> List<Text> {
+// where a word is, so this double-clicks its way along, and pastes each selection into the chat
+// box.
+fn words_as_drawn(tab: BrowserTab, line: Str, width: F64, step: Int = 7) -> List<Text> {
   var words = List<Text>()
-  for x in 3..(width.to_int() else never) by 7 {
+  for x in 3..(width.to_int() else never) by step {
     tab.point_at(css(line), F64(x), 10.0)
     tab.double_click(css(line))
     tab.press("ctrl+c")
-    tab.type(field, "")
+    tab.type("Say something", "")
     tab.press("ctrl+v")
-    for word in words_in(tab.value(field)) {
+    for word in words_in(tab.value("Say something")) {
       if words.last() != word { words.push(word) }
     }
   }
@@ -77,10 +73,25 @@ test "a remark comes whole after its speaker, and a corner's card has its names 
     (id, people) = gathered_at("Dock", right_to_left)
     people[2].send(Server.patter.say(id, "5 coins if you pass"))
     tab = people[0].open_tab("/corners/{id}")
-    expect words_as_drawn(tab, ".remarks p", 130.0) == ["דן", "5", "coins", "if", "you", "pass"]
+    expect words_as_drawn(tab, ".remarks p", 130.0, step: 3)
+      == ["דן", "5", "coins", "if", "you", "pass"]
     tab.visit("/")
-    expect words_as_drawn(tab, ".corner-card p", 120.0, field: "Name your corner")
-      == ["Ann", "אלכסנדרה", "דן"]
+    card = copy tab.texts(css(".corner-card p"))[0]  // A click on it would follow its link.
+    expect is_undisturbed(card) and words_in(card) == ["Ann", "אלכסנדרה", "דן"]
+  })
+}
+
+test "a right-to-left name has its own initial, and its place when the league is sorted" {
+  play(() => {
+    (id, people) = gathered_at("Dock", ["דן", "Bo", "Ann דן"])
+    _ = people[0].send(Server.days.start(id))
+    let_the_day_go_by()
+    tab = people[0].open_tab("/corners/{id}/days/1")
+    expect tab.texts(css(".avatar")).sorted() == ["Aד", "B", "ד", "ד"]
+    tab.click("To the corner")
+    expect tab.texts(css(".avatar")) == ["ד", "ד", "B", "Aד"]
+    tab.click("Busker")
+    expect tab.texts(css(".league td.wrap")).map(name => words_in(name)[0]) == ["Ann", "Bo", "דן"]
   })
 }
 
@@ -105,18 +116,17 @@ test "saved names that would reverse a line leave the account of a hat reading f
   })
 }
 
+// An avatar's initials have a box to themselves.
 fn expect_undisturbed(tab: BrowserTab) {
-  expect tab.screen().contains("Zed")
-  for line in tab.screen().lines() + [tab.title()] { expect is_undisturbed(line) }
+  texts = tab.texts(css("body :not(.avatar, .avatar *, svg *, :has(.avatar))")) + [tab.title()]
+  expect texts.any(text => text.contains("Zed"))
+  expect texts.filter(text => not is_undisturbed(text)) == []
 }
 
-type Pieces = List<Piece> where it.size <= 5
-
-test "whatever people name themselves or their corner, or say, it disturbs no screen" (
-  pieces: Pieces,
-) {
-  set_time_limit(5m)
-  written = "Zed{written_from(pieces)}"
+// share/writing.tests draws other mixtures. These find any place that doesn't go through it.
+test "whatever people name themselves or their corner, or say, it disturbs no screen" {
+  set_time_limit(3m)
+  written = "Zed{each(Text(Piece.hebrew.text), written_from(Piece.all))}"
   play(() => {
     (id, people) = gathered_at(written, [written, written])
     [host, guest] = people else never
@@ -125,10 +135,10 @@ test "whatever people name themselves or their corner, or say, it disturbs no sc
     expect_undisturbed(joined("di").open_tab("/join/{code_of(host, id)}"))
     expect_undisturbed(signed_in("admin").open_tab("/people"))
 
-    // The two share one hat, so they tie if it's even.
+    host.send(Server.lobby.set_length(id, :all_day))
     _ = host.send(Server.festivals.start(id))
     scene = scene_of(id, people)
-    scene.draw_a_crowd()
+    while scene.ring_coins() == 0 or scene.ring_coins() % 2 == 1 { scene.perform() }  // for a tie
     tab = guest.open_tab("/corners/{id}/days/1")
     expect_undisturbed(tab)
     scene.seated[scene.current_seat()].send(scene.move(:pass_hat))
@@ -142,6 +152,7 @@ test "whatever people name themselves or their corner, or say, it disturbs no sc
       expect_undisturbed(tab)
     }
 
+    expect tab.has_text(css(".winner"), "share the festival")
     tab.click("Leave the corner")
     expect_undisturbed(tab)
   })

@@ -3,6 +3,7 @@ import avatar { Avatar }
 import tab
 import widgets/dialog
 import widgets/toasts
+import ../../share/writing
 import ../../src/account
 import ./drawings { TopHat }
 import ./how_to_play { HowToPlayButton }
@@ -42,7 +43,7 @@ pub view Shell(children: view()) in Layout {
       <div class="row end">
         <HowToPlayButton/>
         <a class="account-link" href="/account" aria-label="Your account">
-          <Avatar name={@name}/>
+          <Avatar name={writing.bare(@name)}/>
           <span class="wide-only">{@name}</span>
         </a>
         // This waits for unfinished saves itself, and holds even if the tab is closed meanwhile.

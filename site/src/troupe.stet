@@ -3,6 +3,7 @@ import avatar { Avatar }
 import icons { Icon }
 import widgets/dialog
 import ../../share/corner { HouseBusker, max_buskers }
+import ../../share/writing
 import ../../src/corners
 import ../../src/lobby { Lobby, Person }
 import ./sitting_out { SitOut }
@@ -44,7 +45,7 @@ pub view Troupe(id: Str, corner: Lobby) {
 
 view PersonRow(id: Str, person: Person, may_remove: Bool) {
   <li>
-    <Avatar name={person.name}/>
+    <Avatar name={writing.bare(person.name)}/>
     <div>
       <strong>{person.name}</strong> if person.is_you { <span class="muted">" (you)"</span> }
     </div>
