@@ -157,3 +157,12 @@ test "whatever people name themselves or their corner, or say, it disturbs no sc
     expect_undisturbed(tab)
   })
 }
+
+test "a remark can't pile its accents up over the ones before it" {
+  play(() => {
+    (id, people) = gathered_at("Dock", ["Ann"])
+    people[0].send(Server.patter.say(id, "y" + "\u{30a}".repeat(199)))
+    expect people[0].open_tab("/corners/{id}").texts(css(".remarks p"))
+      == ["Ann: y" + "\u{30a}".repeat(5)]
+  })
+}
