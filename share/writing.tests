@@ -70,3 +70,37 @@ expect self_contained("דן!") == "\u{2068}דן!\u{2069}" and bare(self_containe
 
 // A Persian word can need the non-joiner.
 expect bare(self_contained("علی\u{200c}رضا")) == "علی\u{200c}رضا"
+
+// The joiners take no room, so marks go on piling up across them.
+table Stroke       | text: Str  | height: Int {
+  letter           | "a"        | 0
+  ring_above       | "\u{30a}"  | 1
+  thai_tone        | "\u{e49}"  | 1
+  enclosing_circle | "\u{20dd}" | 1
+  joiner           | "\u{200d}" | 0
+  override         | "\u{202e}" | 0
+}
+
+test "marks neither pile up out of their line, nor land on the word before" (
+  runs: List<(Stroke, u8)>,
+) {
+  written = runs.map(((stroke, count)) => stroke.text.repeat(count % 8)).join("")
+  for at, marks in self_contained(written).split_text("a") {
+    height = Stroke.all.sum(stroke => stroke.height * (marks.split_text(stroke.text).size - 1))
+    expect height <= if at == 0 { 0 } else { 5 }
+  }
+}
+
+test "real names keep all of their marks" {
+  // Vietnamese, Hebrew with its chant, Thai, Tibetan, Burmese and a keycap
+  for name in [
+    "Nguye\u{302}\u{303}n",
+    "\u{5e9}\u{5bc}\u{5c1}\u{5b8}\u{5bd}\u{591}",
+    "น้ำผึ้ง",
+    "བསྒྲུབས",
+    "ကျော်",
+    "1\u{fe0f}\u{20e3}",
+  ] {
+    expect bare(self_contained(name)) == name
+  }
+}
