@@ -61,7 +61,7 @@
 - A corner keeps the last 50 things that were said on it.
 - Half-typed chat stays in its own corner's box, unsent and with no notice, on any of that corner's screens. It's kept in that browser until it's sent or cleared, or the person signs out.
 - A day opens at once for someone who is in the chat box, and they keep the focus and their place in the text. Nobody else is put in it.
-- Lists of names run from left to right, and a remark comes whole after its speaker. Each name or remark reads in the direction of its own first letter. Characters that force a direction, such as U+202E, are accepted and saved but not shown, and a line break is shown as a space.
+- Lists of names run from left to right, and a remark comes whole after its speaker. Each name or remark reads in the direction of its own first letter. Characters that force a direction, such as U+202E, are accepted and saved but not shown, and a line break is shown as a space. A letter shows at most five accents or other marks, and one that comes before any letter isn't shown.
 - The results and the order of play beside them, the league, the past days and a festival's standings and orders show names and headings whole, wrapping if need be.
 - On a phone, the league gives each busker two lines at most, unless their name wraps, with all four figures. The order of play beside the results splits a word there only if it's wider than that whole card.
 - On your turn, the line, a ring of eight and your moves are visible together at 1280 by 800 and 390 by 800, even with a request to take over. To make room, a phone shortens a long name of the corner or the asker during play.

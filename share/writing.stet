@@ -1,24 +1,35 @@
 // Names and remarks, made safe to put in a sentence or a list. A browser lays out each line by
 // Unicode's bidirectional algorithm (UAX #9), in which one character can move all of the others.
+import unicode
 
-// Text that can't change how anything around it reads.
+// Text that can't change the order of anything around it.
 pub type SelfContained = Text where keeps_to_itself(it)
 
 // What's between these two is laid out by itself, in the direction of its first letter.
 const isolate = "\u{2068}"
 const end_isolate = "\u{2069}"
 
+// Marks such as accents pile up on their letter, and would cover the lines around it. This many is
+// enough for Hebrew with its chant.
+const max_marks = 5
+
 // Most text is returned as it is. What's saved stays as it was written.
 pub fn self_contained(written: Str) -> SelfContained {
   claim never panics  // So the test in its type always passes.
 
-  var text = ""
+  var text = "", room_for_marks = 0
   for c in written.chars {
     invariant not text.chars.any(it => sets_direction(it) or ends_paragraph(it))
 
-    if not sets_direction(c) {
-      text.push_char(if ends_paragraph(c) { ' ' } else { c })
+    if sets_direction(c) { continue }
+    if unicode.mark_category(c) is some(:nonspacing_mark | :enclosing_mark) {
+      if room_for_marks == 0 { continue }
+      room_for_marks -= 1
+    } else if unicode.char_width(c) > 0 {
+      room_for_marks = max_marks
     }
+
+    text.push_char(if ends_paragraph(c) { ' ' } else { c })
   }
 
   if text.chars.any(is_right_to_left) { "{isolate}{text}{end_isolate}" } else { text }
