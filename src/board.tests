@@ -1,10 +1,11 @@
 // These play through the page, and check what it shows against a score sheet that the test keeps
 // for itself. The sheet learns only who is in the line, and shares no code with the game.
 import test_tabs { BrowserTab, css }
-import server/scenarios { becomes_true, wait }
+import server/scenarios { becomes_true, move_clock, wait }
 import ./corners { gathered }
-import ./days { Scene, started }
-import ./main { play }
+import ./days { Scene, scene_of, started }
+import ./lobby
+import ./main { play, play_with_a_steady_server }
 import ./stand_in
 
 with scenarios, test_tabs
@@ -270,6 +271,32 @@ test "whatever the network does, the countdown never promises too much, and is s
     }
 
     expect time_left_on(tab) is some(left) and left >= due - Clock.now() - 1s
+  })
+}
+
+test "the countdown is right again five seconds after the device's clock is changed" {
+  set_time_limit(2m)
+  change = each(-2m, 1h, -1h)
+  play_with_a_steady_server(() => {
+    (id, people) = gathered(["ann", "bo", "cy"])
+    people[0].send(Server.lobby.set_pace(id, :brisk))
+    _ = people[0].send(Server.days.start(id))
+    scene = scene_of(id, people)
+    move_clock(2m)
+    tab = people[1].open_tab("/corners/{id}/days/1")
+    wait(2s)
+    scene.perform()
+    move_clock(change)
+    wait(5s)
+    expect time_left_on(tab) is some(left) and 24s <= left <= 26s
+    scene.perform()
+    wait(500ms)
+    expect time_left_on(tab) == 30s
+
+    wait(29s)
+    expect scene.board().turns.size == 2
+    wait(1s)
+    expect scene.board().turns.size == 3
   })
 }
 
