@@ -300,6 +300,48 @@ test "the countdown is right again five seconds after the device's clock is chan
   })
 }
 
+// Each says how far the clock is moved, and how long it is until the next.
+type ClockChanges = List<(Int, u8)> where it.size <= 4
+
+test "however the device's clock is changed, the countdown never promises too much, and is soon right" (
+  changes: ClockChanges,
+  lag_ms: u8,
+) {
+  set_time_limit(2m)
+  play_with_a_steady_server(() => {
+    scene = started(["ann", "bo"])
+    due = scene.board().open_turn?.due else never
+    tab = open_tabs(scene)[0]
+    tab.set_network(:late_reply(1ms * lag_ms), only: "stand_in/time", optional: true)
+    for (change, pause) in changes {
+      move_clock(1ms * (change % 86_400_000))
+      wait(4ms * pause)
+      if time_left_on(tab) is some(left) {
+        expect left <= due - scene.host.send(Server.stand_in.time()) + 1500ms
+      }
+    }
+
+    wait(5s)
+    true_left = due - scene.host.send(Server.stand_in.time())
+    expect time_left_on(tab) is some(left) and true_left - 1s <= left <= true_left + 1500ms
+  })
+}
+
+// A sleeping device's date moves on with the server's, while its monotonic clock may stand still.
+test "the countdown doesn't give back the time that a device has slept, even if it wakes offline" {
+  play(() => {
+    tab = open_tabs(started(["ann", "bo"]))[0]
+    wait(2s)
+    tab.set_network(:offline)
+    move_clock(2m)
+    wait(1s)
+    expect (time_left_on(tab) else 0s) <= 178s
+    tab.set_network(:ok)
+    wait(5s)
+    expect time_left_on(tab) is some(left) and 171s <= left <= 173s
+  })
+}
+
 test "there's no countdown for a turn that the server is about to take" {
   play(() => {
     scene = started(["ann", "bo"])
