@@ -45,6 +45,7 @@
 - The most coins wins the day, and a tie is a shared win. If nobody took a coin, nobody wins, even on a day that an earlier release saved.
 - A move is refused if the turn that the person was looking at has passed.
 - The host gives each turn 30 seconds, 5 minutes or a day. Someone who runs out of time is put on a break, and anyone can take one.
+- The countdown goes by the server's clock. If the device's clock is changed, or the device wakes from sleep, the countdown is hidden until the server has been asked the time again, which takes under five seconds on a good connection.
 - During a break a stand-in plays that person's cards, three seconds into each turn, but never passes their hat. They still get their share of other people's hats. Making a move ends the break.
 - House buskers are played by the server, which looks only at the street and that busker's own hand. Pip passes the hat for 8 coins, Marlo for 14 and Zora for 21, or for less if no card would add to the ring or it's the last turn.
 - Someone who joins during a single day watches it, and plays in the next unless they sit out. Nobody who is playing can be removed until it's over, and that includes a house busker.
