@@ -300,6 +300,19 @@ test "the countdown is right again five seconds after the device's clock is chan
   })
 }
 
+test "a turn never starts with more than its time, wherever it falls between two ticks" {
+  play(() => {
+    scene = started(["ann", "bo"], length: :morning)
+    tab = open_tabs(scene)[0]
+    for turn in 0..9 {
+      wait(2s + 70ms * turn)
+      scene.perform()
+      expect becomes_true(1s, () => tab.count(css(".diary li")) == turn + 1)
+      expect time_left_on(tab) == 5m
+    }
+  })
+}
+
 // Each says how far the clock is moved, and how long it is until the next.
 type ClockChanges = List<(Int, u8)> where it.size <= 4
 
