@@ -35,6 +35,8 @@ pub view Countdown(due: Moment) {
   }
 
   task tick {
+    restart on due
+
     loop {
       @now = Clock.monotonic()
 
