@@ -56,7 +56,11 @@ fn records(db: State, days: [(Int, Day)], festivals: [Standings]) -> List<Record
   for (_, day) in days {
     for at, seat in day.seats {
       id = seat.player.owner()
-      edit record = by_id.get_or_insert(id, Record { id, name: board.name_of(db, seat.player) })
+      if not by_id.has(id) {
+        by_id[id] = Record { id, name: board.name_of(db, seat.player) }
+      }
+
+      edit record = by_id[id]
       record.days += 1
       record.coins += day.game.coins[at]
       if day.game.is_won_by(at) { record.wins += 1 }
