@@ -4,12 +4,13 @@ import server/scenarios { TestClient, anonymous }
 import server/two_worlds
 import ../share/corner { HouseBusker }
 import ./account { joined, signed_in }
-import ./corners { code_of, id_of }
+import ./corners
 import ./days
 import ./festivals
 import ./main { play }
 import ./people { invited }
 import ./lobby
+import ./scene_helpers { code_of, id_of, scene_of }
 import ./stand_in
 import ./patter
 import ./takeover
@@ -110,7 +111,7 @@ fn set_up_a_day(host: TestClient, name: Str) -> TestClient {
   for choice in [true, false] { friend.send(Server.lobby.set_sitting_out(id, choice)) }
   host.send(Server.lobby.set_length(id, :lunch_hour))
   _ = host.send(Server.days.start(id))
-  scene = days.scene_of(id, [copy host, copy friend])
+  scene = scene_of(id, [copy host, copy friend])
   scene.draw_a_crowd()
   scene.seated[scene.current_seat()].send(scene.move(:pass_hat))
   scene.play_to_the_end()

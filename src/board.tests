@@ -2,10 +2,9 @@
 // for itself. The sheet learns only who is in the line, and shares no code with the game.
 import test_tabs { BrowserTab, css }
 import server/scenarios { becomes_true, move_clock, wait }
-import ./corners { gathered }
-import ./days { Scene, scene_of, started }
-import ./lobby
+import ./days
 import ./main { play, play_with_a_steady_server }
+import ./scene_helpers { gathered, open_tabs, scene_of, started }
 import ./stand_in
 
 with scenarios, test_tabs
@@ -117,10 +116,6 @@ fn Sheet.check_results(self, tab: BrowserTab, names: [Text]) {
   summary = copy tab.texts(css(".results hgroup p"))[0]
   expect summary.starts_with("The best takings were {in_coins(@coins[richest_first[0]])}.")
   expect summary.contains("went home with {in_coins(worth(@ring))}") == not @ring.is_empty()
-}
-
-pub fn open_tabs(scene: Scene) -> List<BrowserTab> {
-  scene.seated.map(person => person.open_tab("/corners/{scene.id}/days/1"))
 }
 
 test "three friends play a whole day, and every screen agrees with the score sheet" {
@@ -278,8 +273,7 @@ test "the countdown is right again five seconds after the device's clock is chan
   set_time_limit(2m)
   change = each(-2m, 1h, -1h)
   play_with_a_steady_server(() => {
-    (id, people) = gathered(["ann", "bo", "cy"])
-    people[0].send(Server.lobby.set_pace(id, :brisk))
+    (id, people) = gathered(["ann", "bo", "cy"], pace: :brisk)
     _ = people[0].send(Server.days.start(id))
     scene = scene_of(id, people)
     move_clock(2m)

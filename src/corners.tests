@@ -7,23 +7,9 @@ import ./account { join_by_form, joined }
 import ./days
 import ./lobby
 import ./main { play }
+import ./scene_helpers { code_of, gathered, id_of }
 
 with scenarios
-
-// Signs these people up, and puts them on a corner that the first one hosts. Returns its id too.
-pub fn gathered(names: [Str]) -> (Text, List<TestClient>) {
-  people = names.map(joined)
-  id = people[0].send(Server.corners.open("Market Square"))
-  for guest in people[1..] { _ = guest.send(Server.corners.join(code_of(people[0], id))) }
-  (id, people)
-}
-
-pub fn code_of(member: TestClient, id: Str) -> Text { member.send(Server.lobby.show(id)).code }
-
-pub fn id_of(member: TestClient, id: Str, name: Str) -> Text {
-  people = member.send(Server.lobby.show(id)).people
-  copy (people.first_where(person => person.name == name) else panic("they aren't there")).id
-}
 
 test "a newcomer opens corners, and sees the newest first" with test_tabs {
   play(() => {

@@ -5,57 +5,12 @@ import ../share/corner { DayLength }
 import ../share/street { Act }
 import ./account { joined }
 import ./board { Board }
-import ./corners { code_of, gathered, id_of }
+import ./corners
 import ./lobby
 import ./main { play }
+import ./scene_helpers { code_of, gathered, id_of, scene_of, started }
 
 with scenarios
-
-// The first day on a corner. The deal is random, so scenes look at it before they act.
-// `seated` has the people in their order of play.
-pub data Scene { id: Text, host: TestClient, seated: List<TestClient> }
-
-pub fn started(names: [Str], length: DayLength = :lunch_hour) -> Scene {
-  (id, people) = gathered(names)
-  people[0].send(Server.lobby.set_length(id, length))
-  _ = people[0].send(Server.days.start(id))
-  scene_of(id, people)
-}
-
-// `people` starts with the host.
-pub fn scene_of(id: Str, people: [TestClient]) -> Scene {
-  seated = people.sorted_by(person => person.send(Server.board.show(id, 1)).my_seat else 0)
-  Scene { id, host: people[0], seated }
-}
-
-pub fn Scene.board(self, seat: Int = 0) -> Board { @seated[seat].send(Server.board.show(@id, 1)) }
-
-pub fn Scene.move(self, move: Move) -> ExportCall<()> {
-  Server.days.take_turn(@id, 1, @board().turns.size, move)
-}
-
-pub fn Scene.current_seat(self) -> Int { @board().turns.size % @seated.size }
-
-// Plays the current busker's card with the most fans in the line.
-pub fn Scene.perform(self) {
-  seat = @current_seat()
-  board = @board(seat)
-  act = board.my_cards.max_by(card => board.onlookers.count(it => it.person.is_drawn_by(card)))
-    else never
-  @seated[seat].send(@move(:perform(act)))
-}
-
-pub fn Scene.ring_coins(self) -> Int {
-  street.coins_in_ring(@board().onlookers.map(it => it.person))
-}
-
-pub fn Scene.draw_a_crowd(self) {
-  while @ring_coins() == 0 { @perform() }
-}
-
-pub fn Scene.play_to_the_end(self) {
-  while @board().open_turn is not none { @perform() }
-}
 
 test "only the host starts a day, with two buskers or more, and one day at a time" {
   play(() => {
@@ -220,9 +175,8 @@ test "a latecomer only watches, and nobody who is playing is removed until the d
 
 test "a host who starts each day at once can't keep a player from leaving" {
   play(() => {
-    (id, people) = gathered(["ann", "bo", "cy"])
+    (id, people) = gathered(["ann", "bo", "cy"], length: :lunch_hour)
     [ann, _, cy] = people else never
-    ann.send(Server.lobby.set_length(id, :lunch_hour))
     _ = ann.send(Server.days.start(id))
     scene_of(id, people).play_to_the_end()
     _ = ann.send(Server.days.start(id))

@@ -3,25 +3,19 @@ import test_tabs { BrowserTab, css }
 import server/scenarios { TestClient, becomes_true, wait }
 import ./account { joined }
 import ./board
-import ./corners { code_of, gathered }
-import ./festivals { at_a_festival, let_the_day_go_by }
+import ./corners
+import ./festivals
 import ./history { cuts_something }
-import ./lobby
 import ./main { play }
 import ../share/corner { HouseBusker }
 import ./days
 import ./festival
+import ./scene_helpers {
+  at_a_festival, code_of, gathered, let_the_day_go_by, play_up_to_the_last_day,
+}
 import ./stand_in
 
 with scenarios, test_tabs
-
-// Ann and the house buskers, who pass hats, so that there are coins to count.
-fn with_the_house(names: [Str] = ["ann"]) -> (Text, List<TestClient>) {
-  (id, people) = gathered(names)
-  people[0].send(Server.lobby.set_length(id, :lunch_hour))
-  for busker in HouseBusker.all { people[0].send(Server.lobby.add_house_busker(id, busker)) }
-  (id, people)
-}
 
 fn shown_rows(tab: BrowserTab, card: Str) -> List<Text> {
   tab.texts(css("{card} tbody td"))
@@ -60,7 +54,7 @@ fn expect_standings(tab: BrowserTab, card: Str, expected: [Text]) {
 test "a festival is started on the page, which shows its orders and its standings as they grow" {
   set_time_limit(3m)
   play(() => {
-    (id, people) = with_the_house(["ann", "bo"])
+    (id, people) = gathered(["ann", "bo"], length: :lunch_hour, house: HouseBusker.all)
     [ann, bo] = people else never
     _ = ann.send(Server.days.start(id))  // So the festival's days aren't numbered as the corner's.
     let_the_day_go_by()
@@ -150,20 +144,10 @@ test "the host calls a festival off between its days, after a confirmation" {
   })
 }
 
-// Starts a festival and lets its days go by, all but the last.
-fn play_up_to_the_last_day(host: TestClient, id: Str) {
-  _ = host.send(Server.festivals.start(id))
-  standings = host.send(Server.lobby.show(id)).festival?.standings else never
-  for later in 1..standings.entrants.size {
-    let_the_day_go_by()
-    host.send(Server.festivals.start_day(id, standings.first_day + later))
-  }
-}
-
 test "after the last day everyone sees who won, and the corner and its league keep the result" {
   set_time_limit(3m)
   play(() => {
-    (id, people) = with_the_house(["ann", "bo"])
+    (id, people) = gathered(["ann", "bo"], length: :lunch_hour, house: HouseBusker.all)
     [ann, bo] = people else never
     play_up_to_the_last_day(ann, id)
     (playing, waiting) = (ann.open_tab("/corners/{id}/days/5"), bo.open_tab("/corners/{id}"))
@@ -215,7 +199,11 @@ test "past festivals are listed newest first, five to a page, and one without a 
 test "a festival of six cuts no name or heading, at any width" {
   set_time_limit(3m)
   play(() => {
-    (id, people) = with_the_house(["W".repeat(60), "Wolfgang_Amadeus", "jo"])
+    (id, people) = gathered(
+      ["W".repeat(60), "Wolfgang_Amadeus", "jo"],
+      length: :lunch_hour,
+      house: HouseBusker.all,
+    )
     play_up_to_the_last_day(people[0], id)
     let_the_day_go_by()
     tab = people[0].open_tab("/")

@@ -2,22 +2,12 @@ import tasks
 import server/scenarios { TestClient, kill, wait }
 import ./account { joined }
 import ./board
-import ./corners { code_of, gathered, id_of }
+import ./corners
 import ./lobby
 import ./main { play }
+import ./scene_helpers { at_a_festival, code_of, gathered, id_of, let_the_day_go_by }
 
 with scenarios
-
-// The first of `names` hosts, and starts a festival whose days have 3 rounds.
-pub fn at_a_festival(names: [Str]) -> (Text, List<TestClient>) {
-  (id, people) = gathered(names)
-  people[0].send(Server.lobby.set_length(id, :lunch_hour))
-  _ = people[0].send(Server.festivals.start(id))
-  (id, people)
-}
-
-// Everyone lets their time run out, so no hat is passed for them.
-pub fn let_the_day_go_by() { wait(31m) }
 
 fn order_on(client: TestClient, id: Str, number: Int) -> List<Text> {
   client.send(Server.board.show(id, number)).buskers.map(busker => busker.name)
@@ -175,9 +165,8 @@ test "each day is played in the order that was shown at the start, through resta
   set_time_limit(2m)
   size = each(4, 5, 6)
   play(() => {
-    (id, people) = gathered(["ann", "bo", "cy", "di", "ed"][..size - 1])
+    (id, people) = gathered(["ann", "bo", "cy", "di", "ed"][..size - 1], length: :lunch_hour)
     ann = people[0]
-    ann.send(Server.lobby.set_length(id, :lunch_hour))
     ann.send(Server.lobby.add_house_busker(id, :pip))
     _ = ann.send(Server.festivals.start(id))
     shown = ann.send(Server.lobby.show(id)).festival?.orders else never

@@ -5,13 +5,13 @@ import ../share/corner { HouseBusker }
 import ../share/street { Purse }
 import ../share/turn { Move }
 import ./account { joined }
-import ./board { open_tabs }
-import ./corners { gathered }
+import ./board
 import ./day { Player, Seat }
-import ./days { Scene, started }
+import ./days
 import ./game { Arrival, Game }
 import ./lobby
 import ./main { play }
+import ./scene_helpers { Scene, gathered, open_tabs, started }
 import ./stand_in
 import ./state { Corner }
 
@@ -237,8 +237,7 @@ test "no table of a corner cuts a name or a heading, at any width" {
 
 // The three house buskers and these people have finished a day. Returns the first one's phone.
 fn phone_after_a_day(names: [Str]) -> (Text, BrowserTab) {
-  (id, people) = gathered(names)
-  for busker in HouseBusker.all { people[0].send(Server.lobby.add_house_busker(id, busker)) }
+  (id, people) = gathered(names, house: HouseBusker.all)
   _ = people[0].send(Server.days.start(id))
   wait(31m)
   tab = people[0].open_tab("/corners/{id}")

@@ -9,15 +9,16 @@ import server/scenarios { becomes_true, stored_rows, wait }
 import ../share/street { Act, Purse }
 import ../share/turn { Move }
 import ./board
-import ./corners { code_of, gathered, id_of }
+import ./corners
 import ./day { Day, Seat }
-import ./days { started }
+import ./days
 import ./game { Arrival, Game }
 import ./hand { Hand }
 import ./history
 import ./lobby
 import ./main { play }
 import ./patter
+import ./scene_helpers { gathered, id_of, started }
 import ./stand_in { play_out, play_when_due }
 import ./state { Corner, State }
 

@@ -1,10 +1,11 @@
 import test_tabs { BrowserTab, css, open_tab }
 import server/scenarios { becomes_true, wait }
-import ./corners { code_of, gathered, id_of }
+import ./corners
 import ./account { join_by_form, joined, signed_in }
-import ./days { scene_of }
+import ./days
 import ./main { play }
 import ./patter
+import ./scene_helpers { code_of, gathered, id_of, scene_of }
 import ./takeover
 
 with scenarios
@@ -210,11 +211,9 @@ fn is_too_wide(tab: BrowserTab) -> Bool {
 test "every screen that shows what people have typed fits on a phone" with test_tabs {
   set_time_limit(3m)
   play(() => {
-    people = ["W".repeat(60), "M".repeat(60)].map(joined)
+    (id, people) = gathered(["W".repeat(60), "M".repeat(60)], corner: "W".repeat(40))
     [host, guest] = people else never
-    id = host.send(Server.corners.open("W".repeat(40)))
     code = code_of(host, id)
-    _ = guest.send(Server.corners.join(code))
     host.send(Server.patter.say(id, "W".repeat(200)))
     _ = host.send(Server.days.start(id))
     scene_of(id, people).play_to_the_end()

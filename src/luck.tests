@@ -3,11 +3,10 @@ import server/saved_state
 import server/scenarios
 import ./access
 import ./board
-import ./corners { gathered }
-import ./days { scene_of }
+import ./days
 import ./festivals
-import ./lobby
 import ./main { play }
+import ./scene_helpers { gathered }
 import ./stand_in
 import ./state { Corner, State }
 
@@ -15,8 +14,7 @@ import ./state { Corner, State }
 test "over many deals, every act and every order of play comes up" with scenarios {
   set_time_limit(2m)
   play(() => {
-    (id, people) = gathered(["ann", "bo"])
-    people[0].send(Server.lobby.set_length(id, :lunch_hour))
+    (id, people) = gathered(["ann", "bo"], length: :lunch_hour)
     var cards = List<Act>(), favorites = List<Act>(), host_seats = List<Int?>()
     for _ in 0..40 {
       number = people[0].send(Server.days.start(id))

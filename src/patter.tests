@@ -1,11 +1,11 @@
 import test_tabs { BrowserTab, css }
 import server/scenarios { TestClient, becomes_true, wait }
 import ./account { joined, sign_in_by_form }
-import ./board { open_tabs }
-import ./corners { gathered }
-import ./days { scene_of, started }
+import ./corners
+import ./days
 import ./lobby
 import ./main { play }
+import ./scene_helpers { gathered, open_tabs, scene_of, started }
 
 with scenarios
 
@@ -102,8 +102,7 @@ test "a remark that's being typed as a day starts is sent whole, with no notice"
   set_time_limit(3m)
   (path, width, delay) = (each("", "/days/1"), each(1280, 390), each(0ms, 150ms))
   play(() => {
-    (id, people) = gathered(["ann", "bo", "cy"])
-    people[0].send(Server.lobby.set_length(id, :lunch_hour))
+    (id, people) = gathered(["ann", "bo", "cy"], length: :lunch_hour)
     _ = people[0].send(Server.days.start(id))
     scene_of(id, people).play_to_the_end()
     tabs = people.map(person => person.open_tab("/corners/{id}{path}"))

@@ -5,24 +5,15 @@ import unicode
 import server/scenarios { TestClient, kill, start }
 import ../share/writing { Piece, is_undisturbed, written_from }
 import ./account { joined, joined_as, signed_in }
-import ./corners { code_of }
-import ./days { scene_of }
-import ./festivals { let_the_day_go_by }
+import ./days
+import ./festivals
 import ./lobby
 import ./main { play }
 import ./patter
+import ./scene_helpers { code_of, gathered, let_the_day_go_by, scene_of }
 import ./takeover
 
 with scenarios, test_tabs
-
-// The first of `names` opens a corner, and the others join it.
-fn gathered_at(corner: Str, names: [Str]) -> (Text, List<TestClient>) {
-  people = List.filled_by(names.size, at => joined_as("user{at}", names[at]))
-  id = people[0].send(Server.corners.open(corner))
-  for guest in people[1..] { _ = guest.send(Server.corners.join(code_of(people[0], id))) }
-  people[0].send(Server.lobby.set_length(id, :lunch_hour))
-  (id, people)
-}
 
 fn words_in(text: Str) -> List<Text> {
   unicode
@@ -56,7 +47,7 @@ test "a festival's orders are drawn from left to right as they're played" {
   set_time_limit(5m)
   width = each(1280, 390)
   play(() => {
-    (id, people) = gathered_at("Dock", right_to_left)
+    (id, people) = gathered(right_to_left, corner: "Dock", length: :lunch_hour)
     _ = people[0].send(Server.festivals.start(id))
     tab = people[0].open_tab("/corners/{id}")
     tab.resize(width, 800)
@@ -70,7 +61,7 @@ test "a festival's orders are drawn from left to right as they're played" {
 test "a remark comes whole after its speaker, and a corner's card has its names in order" {
   set_time_limit(3m)
   play(() => {
-    (id, people) = gathered_at("Dock", right_to_left)
+    (id, people) = gathered(right_to_left, corner: "Dock", length: :lunch_hour)
     people[2].send(Server.patter.say(id, "5 coins if you pass"))
     tab = people[0].open_tab("/corners/{id}")
     expect words_as_drawn(tab, ".remarks p", 130.0, step: 3)
@@ -83,7 +74,7 @@ test "a remark comes whole after its speaker, and a corner's card has its names 
 
 test "a right-to-left name has its own initial, and its place when the league is sorted" {
   play(() => {
-    (id, people) = gathered_at("Dock", ["דן", "Bo", "Ann דן"])
+    (id, people) = gathered(["דן", "Bo", "Ann דן"], corner: "Dock", length: :lunch_hour)
     _ = people[0].send(Server.days.start(id))
     let_the_day_go_by()
     tab = people[0].open_tab("/corners/{id}/days/1")
@@ -98,7 +89,11 @@ test "a right-to-left name has its own initial, and its place when the league is
 test "saved names that would reverse a line leave the account of a hat reading forwards" {
   set_time_limit(3m)
   play(() => {
-    (id, people) = gathered_at("Dock\u{202e}", ["Ann", "Bo\u{202e}", "Cy\u{2069}\u{202e}"])
+    (id, people) = gathered(
+      ["Ann", "Bo\u{202e}", "Cy\u{2069}\u{202e}"],
+      corner: "Dock\u{202e}",
+      length: :lunch_hour,
+    )
     kill()
     start([])
     _ = people[0].send(Server.days.start(id))
@@ -128,7 +123,7 @@ test "whatever people name themselves or their corner, or say, it disturbs no sc
   set_time_limit(3m)
   written = "Zed{each(Text(Piece.hebrew.text), written_from(Piece.all))}"
   play(() => {
-    (id, people) = gathered_at(written, [written, written])
+    (id, people) = gathered([written, written], corner: written, length: :lunch_hour)
     [host, guest] = people else never
     guest.send(Server.patter.say(id, written))
     guest.send(Server.takeover.ask(id))
@@ -160,7 +155,7 @@ test "whatever people name themselves or their corner, or say, it disturbs no sc
 
 test "a remark can't pile its accents up over the ones before it" {
   play(() => {
-    (id, people) = gathered_at("Dock", ["Ann"])
+    (id, people) = gathered(["Ann"], corner: "Dock", length: :lunch_hour)
     people[0].send(Server.patter.say(id, "y" + "\u{30a}".repeat(199)))
     expect people[0].open_tab("/corners/{id}").texts(css(".remarks p"))
       == ["Ann: y" + "\u{30a}".repeat(5)]

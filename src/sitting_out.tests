@@ -8,13 +8,16 @@ import ../share/street
 import ../share/turn { Move }
 import ./account { joined }
 import ./board
-import ./corners { code_of, gathered, id_of }
-import ./days { scene_of, started }
-import ./festivals { at_a_festival, let_the_day_go_by }
+import ./corners
+import ./days
+import ./festivals
 import ./history
 import ./lobby
 import ./main { play }
 import ./patter
+import ./scene_helpers {
+  at_a_festival, code_of, gathered, id_of, let_the_day_go_by, scene_of, started,
+}
 import ./stand_in
 import ./state { Corner, State }
 import ./takeover
@@ -292,10 +295,8 @@ fn play_around_cy(people: [TestClient], id: Str, number: Int) -> Int {
 test "nobody waits for an entrant who is sitting out, who keeps their seat and still earns" {
   set_time_limit(2m)
   play(() => {
-    (id, people) = gathered(["ann", "bo", "cy"])
+    (id, people) = gathered(["ann", "bo", "cy"], length: :lunch_hour, pace: :by_post)
     [ann, _, cy] = people else never
-    ann.send(Server.lobby.set_length(id, :lunch_hour))
-    ann.send(Server.lobby.set_pace(id, :by_post))
     _ = ann.send(Server.festivals.start(id))
     orders = ann.send(Server.lobby.show(id)).festival?.orders else never
     scene_of(id, people).play_to_the_end()

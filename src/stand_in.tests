@@ -4,13 +4,14 @@ import server/saved_state
 import server/scenarios { kill, start, wait }
 import ../share/corner { HouseBusker, Pace }
 import ./account { joined }
-import ./corners { code_of, gathered }
+import ./corners
 import ./day { Day, Seat }
-import ./days { Scene, scene_of, started }
+import ./days
 import ./hand { Hand }
 import ./lobby
 import ./main { play }
 import ./board
+import ./scene_helpers { Scene, code_of, gathered, scene_of, started }
 import ./strategy { with_a_crowd }
 
 with scenarios

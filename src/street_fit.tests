@@ -4,11 +4,11 @@ import server/scenarios { TestClient, wait }
 import ../share/street { Act }
 import ./account { joined, sign_in_by_form }
 import ./board { Board }
-import ./corners { code_of }
 import ./days
 import ./festivals
 import ./lobby
 import ./main { play }
+import ./scene_helpers { gathered }
 import ./takeover
 
 with scenarios, test_tabs
@@ -40,14 +40,6 @@ fn draw_eight(people: [TestClient], id: Str, is_wanted: fn(Board) -> Bool) -> In
       mover.send(Server.days.take_turn(id, number, turn, :perform(act)))
     }
   }
-}
-
-fn corner_of(name: Str, people: [TestClient]) -> Text {
-  id = people[0].send(Server.corners.open(name))
-  for guest in people[1..] { _ = guest.send(Server.corners.join(code_of(people[0], id))) }
-  people[0].send(Server.lobby.set_length(id, :lunch_hour))
-  people[0].send(Server.lobby.set_pace(id, :by_post))
-  id
 }
 
 fn expect_all_in_view(tab: BrowserTab, width: Int) {
@@ -87,8 +79,7 @@ test "the host sees the line, a ring of eight and her moves at once, with a requ
   set_time_limit(2m)
   width = each(1280, 390)
   play(() => {
-    people = ["ann", "bo", "cy"].map(joined)
-    id = corner_of("Market Square", people)
+    (id, people) = gathered(["ann", "bo", "cy"], length: :lunch_hour, pace: :by_post)
     people[2].send(Server.takeover.ask(id))
     number = draw_eight(people, id, day => day.buskers[day.my_seat else never].name == "ann")
     tab = opened_at("ann", "/corners/{id}/days/{number}", width)
@@ -101,8 +92,8 @@ test "so does the last of six with long names, whether or not they're on a break
   set_time_limit(2m)
   width = each(1280, 390)
   play(() => {
-    people = ["a", "b", "c", "d", "e", "f"].map(letter => joined("W".repeat(59) + letter))
-    id = corner_of("W".repeat(40), people)
+    names = ["a", "b", "c", "d", "e", "f"].map(letter => "W".repeat(59) + letter)
+    (id, people) = gathered(names, corner: "W".repeat(40), length: :lunch_hour, pace: :by_post)
     people[2].send(Server.takeover.ask(id))
     number = draw_eight(people, id, day => day.turns.size == 17)  // It has the longest prompt.
     mover = people[0].send(Server.board.show(id, number)).buskers[5].name

@@ -3,12 +3,13 @@ import test_tabs { css }
 import time
 import server/scenarios { TestClient, becomes_true, kill, start, wait }
 import ./account { joined, signed_in }
-import ./corners { gathered, id_of }
-import ./days { scene_of }
+import ./corners
+import ./days
 import ./lobby
 import ./main { play }
 import ./people
 import ./board
+import ./scene_helpers { gathered, id_of, scene_of }
 
 with scenarios
 
@@ -185,9 +186,8 @@ test "a cancellation that meets the deadline either keeps the host or is refused
 
 test "each of a corner's screens says who asked and when, and can cancel it" with test_tabs {
   play(() => {
-    (id, people) = gathered(["ann", "bo", "cy"])
+    (id, people) = gathered(["ann", "bo", "cy"], pace: :by_post)
     [ann, bo, cy] = people else never
-    ann.send(Server.lobby.set_pace(id, :by_post))
     _ = ann.send(Server.days.start(id))
     wait_until("2027-03-01T12:00:00Z")
     tabs = [
