@@ -8,6 +8,7 @@ import ./days
 import ./lobby
 import ./main { play }
 import ./scene_helpers { code_of, gathered, id_of }
+import ./state_helpers { pier, pier_with, state_with }
 
 with scenarios
 
@@ -148,18 +149,11 @@ test "only the host replaces the code, and the old one is then like any unknown 
 }
 
 test "an earlier release's short code is replaced by a long one" {
-  var before = State(), tx = saved_state.fake_tx("ann", Moment.epoch())
-  before.corners.put("1", Corner {
-    name: "Pier",
-    code: "PIERPIER",
-    host_id: "ann",
-    people: ["ann"],
-  })
-
-  var after = copy before
-  replace_code(fake_user("ann"), edit after, edit tx, "1")
+  before = state_with(Corner { ..pier_with(["ann"]), code: "PIERPIER" })
+  var after = copy before, tx = saved_state.fake_tx("ann", Moment.epoch())
+  replace_code(fake_user("ann"), edit after, edit tx, pier)
   saved_state.run_rules(before, after, edit tx)
-  expect tx.broken_rule is none and after.corners.get("1")?.code.size == 12
+  expect tx.broken_rule is none and after.corners.get(pier)?.code.size == 12
   expect invitation(fake_user("cy"), after, "PIERPIER") fails _
 }
 

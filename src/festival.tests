@@ -1,4 +1,5 @@
-// Whether these orders keep the two rules. It's written from the ticket, and knows only names.
+// Whether everyone has every place once and, with four or more, comes straight after the same
+// busker on two days at most. It's written from NOTES.md, and knows only names.
 pub fn are_fair(orders: [List<Text>]) -> Bool {
   (names, size) = (orders[0].sorted(), orders[0].size)
   var neighbors = List<(Text, Text)>()

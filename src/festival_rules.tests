@@ -1,27 +1,16 @@
 // These tests break each rule about a festival on purpose, since no mutation does.
 import server/private_rows { Private }
-import server/saved_state
 import ../share/corner { Pace }
 import ./day { Day, Player, Seat }
 import ./festival { Festival }
 import ./game { Rounds, Seats, played }
 import ./hand { Hand }
 import ./state { Corner }
+import ./state_helpers { anns_corner, broken, pier, state_with }
 
 const ann = Player.person("ann")
 const bo = Player.person("bo")
 const pip = Player.house(:pip)
-
-fn pier() -> Corner {
-  Corner {
-    name: "Pier",
-    code: "PIERPIERPIER",
-    host_id: "ann",
-    people: ["ann", "bo"],
-    house: [:pip],
-    length: :lunch_hour,
-  }
-}
 
 fn drawn() -> Festival {
   Festival { entrants: [ann, bo, pip], length: :lunch_hour, pace: :easy, first_day: 1 }
@@ -33,17 +22,16 @@ fn fresh_day(players: [Player], rounds: Rounds = 3, pace: Pace = :easy) -> Day {
 }
 
 fn deal(edit db: State, number: Int, day: Day) {
-  db.days.put(("pier", number), day)
+  db.days.put((pier, number), day)
   for at, seat in day.seats {
-    db.put_hand(("pier", at), Private(seat.player.owner(), Hand { cards: [:music; 3] }))
+    db.put_hand((pier, at), Private(seat.player.owner(), Hand { cards: [:music; 3] }))
   }
 }
 
 // The corner, once so many of its festival's days are over. With none, it has had no festival.
 fn after_days(count: Int) -> State {
-  var db = State()
-  db.corners.put("pier", pier())
-  if count > 0 { db.festivals.put(("pier", 1), drawn()) }
+  var db = state_with(anns_corner())
+  if count > 0 { db.festivals.put((pier, 1), drawn()) }
   for day in 0..count {
     deal(edit db, day + 1, Day { ..fresh_day(drawn().order(day)), game: played([:music; 9]) })
   }
@@ -51,22 +39,14 @@ fn after_days(count: Int) -> State {
   db
 }
 
-// Returns the name of the rule that stops this edit.
-fn broken(before: State, user_id: Str, make_edit: fn(edit State)) -> Text? {
-  var after = copy before, tx = saved_state.fake_tx(user_id, Moment.epoch())
-  make_edit(edit after)
-  saved_state.run_rules(before, after, edit tx)
-  tx.broken_rule.map(error => "{error.text()}")
-}
-
 fn begin(edit db: State, number: Int, festival: Festival) {
-  db.festivals.put(("pier", number), festival)
+  db.festivals.put((pier, number), festival)
   var day = fresh_day(festival.order(0), Rounds(festival.length.rounds), festival.pace)
   for edit seat in day.seats {
-    seat.is_on_break = db.corners.get("pier")?.sitting_out.has(seat.player.owner()) == true
+    seat.is_on_break = db.corners.get(pier)?.sitting_out.has(seat.player.owner()) == true
   }
 
-  deal(edit db, db.days_started("pier") + 1, day)
+  deal(edit db, db.days_started(pier) + 1, day)
 }
 
 test "only the host starts a festival, for all who are dealt in, and it's kept as long as its corner" {
@@ -87,20 +67,20 @@ test "only the host starts a festival, for all who are dealt in, and it's kept a
   }
 
   // Its first day begins at once.
-  expect broken(after_days(0), each("ann", "bo"), db => db.festivals.put(("pier", 1), drawn()))
+  expect broken(after_days(0), each("ann", "bo"), db => db.festivals.put((pier, 1), drawn()))
     == rule
 
   (after_two, after_three) =
     (Festival { ..drawn(), first_day: 3 }, Festival { ..drawn(), first_day: 4 })
   expect broken(after_days(2), "ann", db => begin(edit db, 2, after_two)) == rule
   expect broken(after_days(3), "ann", db => begin(edit db, 2, after_three)) is none
-  expect broken(after_days(3), "ann", db => db.festivals.remove(("pier", 1))) == rule
+  expect broken(after_days(3), "ann", db => db.festivals.remove((pier, 1))) == rule
 }
 
 test "a festival doesn't enter someone who is sitting out, but keeps an entrant who does so later" {
   var before = after_days(0), between_days = after_days(1)
-  resting = Corner { ..pier(), sitting_out: ["bo"] }
-  before.corners.put("pier", resting)
+  resting = Corner { ..anns_corner(), sitting_out: ["bo"] }
+  before.corners.put(pier, resting)
   without_bo = Festival { ..drawn(), entrants: [ann, pip] }
   expect broken(before, "ann", db => begin(edit db, 1, without_bo)) is none
   for festival in [drawn(), Festival { ..drawn(), entrants: [bo, pip] }] {
@@ -108,7 +88,7 @@ test "a festival doesn't enter someone who is sitting out, but keeps an entrant 
       == "only the host starts a festival, for all who are dealt in, and it's kept as long as its corner"
   }
 
-  between_days.corners.put("pier", resting)
+  between_days.corners.put(pier, resting)
   var second_day = fresh_day([bo, pip, ann])
   second_day.seats[0].is_on_break = true
   expect broken(between_days, "ann", db => deal(edit db, 2, second_day)) is none
@@ -117,7 +97,7 @@ test "a festival doesn't enter someone who is sitting out, but keeps an entrant 
 }
 
 fn broken_by_saving(before: State, user_id: Str, festival: Festival) -> Text? {
-  broken(before, user_id, db => db.festivals.put(("pier", 1), festival))
+  broken(before, user_id, db => db.festivals.put((pier, 1), festival))
 }
 
 test "a festival only changes by its host calling it off, between its days" {
@@ -131,7 +111,7 @@ test "a festival only changes by its host calling it off, between its days" {
   var in_mid_day = after_days(0), ended = after_days(1)
   begin(edit in_mid_day, 1, drawn())
   expect broken_by_saving(in_mid_day, "ann", called_off) == rule
-  ended.festivals.put(("pier", 1), called_off)
+  ended.festivals.put((pier, 1), called_off)
   expect broken_by_saving(ended, "ann", drawn()) == rule
 
   altered = each(
@@ -145,18 +125,20 @@ test "a festival only changes by its host calling it off, between its days" {
 }
 
 test "no entrant is removed while their festival is under way" {
-  smaller =
-    each(Corner { ..pier(), people: ["ann"], code: "ANOTHERCODE2" }, Corner { ..pier(), house: [] })
-  expect broken(after_days(1), "ann", db => db.corners.put("pier", smaller))
+  smaller = each(
+    Corner { ..anns_corner(), people: ["ann"], code: "ANOTHERCODE2" },
+    Corner { ..anns_corner(), house: [] },
+  )
+  expect broken(after_days(1), "ann", db => db.corners.put(pier, smaller))
     == "no entrant is removed while their festival is under way"
-  expect broken(after_days(3), "ann", db => db.corners.put("pier", smaller)) is none
-  without_bo = Corner { ..pier(), people: ["ann"] }
-  expect broken(after_days(1), "bo", db => db.corners.put("pier", without_bo)) is none
+  expect broken(after_days(3), "ann", db => db.corners.put(pier, smaller)) is none
+  without_bo = Corner { ..anns_corner(), people: ["ann"] }
+  expect broken(after_days(1), "bo", db => db.corners.put(pier, without_bo)) is none
 }
 
 test "a festival's day has its length, its pace and the order that was drawn" {
   var before = after_days(1)
-  before.corners.put("pier", Corner { ..pier(), length: :all_day, pace: :brisk })
+  before.corners.put(pier, Corner { ..anns_corner(), length: :all_day, pace: :brisk })
   expect broken(before, "ann", db => deal(edit db, 2, fresh_day([bo, pip, ann]))) is none
   for day in [
     fresh_day([ann, bo, pip]),
@@ -173,8 +155,11 @@ test "a festival's day has its length, its pace and the order that was drawn" {
 test "a festival's day starts with a break for just those who have left or are sitting out" {
   var before = after_days(1), day = fresh_day([bo, pip, ann])
   before.corners.put(
-    "pier",
-    each(Corner { ..pier(), people: ["ann"] }, Corner { ..pier(), sitting_out: ["bo"] }),
+    pier,
+    each(
+      Corner { ..anns_corner(), people: ["ann"] },
+      Corner { ..anns_corner(), sitting_out: ["bo"] },
+    ),
   )
   rule = "a day starts with a break for just those who have left or are sitting out"
   expect broken(before, "ann", db => deal(edit db, 2, day)) == rule
@@ -185,10 +170,10 @@ test "a festival's day starts with a break for just those who have left or are s
 
 test "a corner that's closed leaves no festival behind" {
   var before = after_days(3)
-  before.corners.put("pier", Corner { ..pier(), people: ["ann"] })
+  before.corners.put(pier, Corner { ..anns_corner(), people: ["ann"] })
   expect broken(before, "ann", db => {
-    db.corners.remove("pier")
-    _ = db.days.remove_range(:under("pier"))
-    db.remove_hands("pier")
+    db.corners.remove(pier)
+    _ = db.days.remove_range(:under(pier))
+    db.remove_hands(pier)
   }) == "a corner that's closed leaves nothing behind"
 }

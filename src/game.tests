@@ -1,6 +1,6 @@
 import ../share/street { Group }
 
-fn fan(favorite: Act, purse: Purse) -> Arrival { Arrival { favorite, purse } }
+pub fn fan(favorite: Act, purse: Purse) -> Arrival { Arrival { favorite, purse } }
 
 // The juggling fans have 9 coins, the music fans 6 and the magic fans 7.
 const opening_line: [Arrival; line_length] = [

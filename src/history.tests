@@ -13,7 +13,7 @@ import ./lobby
 import ./main { play }
 import ./scene_helpers { Scene, gathered, open_tabs, started }
 import ./stand_in
-import ./state { Corner }
+import ./state_helpers { pier, pier_with, state_with }
 
 with scenarios, test_tabs
 
@@ -74,17 +74,16 @@ fn short_day(players: [Player], purse: Purse, ended: Moment) -> Day {
 }
 
 test "the league ranks by wins and then by coins, and keeps two people of one name apart" {
-  var db = State()
+  var db = state_with(pier_with(["a"]))
   for (id, name) in [("a", "Sam"), ("b", "Sam"), ("c", "Cy")] { db.names.put(id, name) }
-  db.corners.put("pier", Corner { name: "Pier", code: "PIERPIER", host_id: "a", people: ["a"] })
   (a, b, c) = (Player.person("a"), Player.person("b"), Player.person("c"))
   (pip, midnight) = (Player.house(:pip), Moment.epoch())
-  db.days.put(("pier", 1), short_day([a, b, c], 1, midnight + 1h))
-  db.days.put(("pier", 2), short_day([pip, a, c], 2, midnight + 2h))
-  db.days.put(("pier", 3), short_day([c, b, a], 9, midnight + 3h))
+  db.days.put((pier, 1), short_day([a, b, c], 1, midnight + 1h))
+  db.days.put((pier, 2), short_day([pip, a, c], 2, midnight + 2h))
+  db.days.put((pier, 3), short_day([c, b, a], 9, midnight + 3h))
   db.days.put(("quay", 1), short_day([a, c, pip], 5, midnight + 4h))
 
-  history = show(fake_user("a"), db, "pier")
+  history = show(fake_user("a"), db, pier)
   expect history.records == [
     Record { id: "b", name: "Sam", days: 2, wins: 2, coins: 30 },
     Record { id: "a", name: "Sam", days: 3, wins: 2, coins: 9 },

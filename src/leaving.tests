@@ -6,13 +6,12 @@ import server/backend { fake_user }
 import server/private_rows { Private }
 import server/saved_state
 import server/scenarios { becomes_true, stored_rows, wait }
-import ../share/street { Act, Purse }
 import ../share/turn { Move }
 import ./board
 import ./corners
 import ./day { Day, Seat }
 import ./days
-import ./game { Arrival, Game }
+import ./game { Arrival, Game, fan }
 import ./hand { Hand }
 import ./history
 import ./lobby
@@ -21,21 +20,15 @@ import ./patter
 import ./scene_helpers { gathered, id_of, started }
 import ./stand_in { play_out, play_when_due }
 import ./state { Corner, State }
+import ./state_helpers { pier, pier_code, pier_with, state_with }
 
 with scenarios
 
-const pier = "pier"
-const code = "PIERPIERPIER"
-
-fn fan(favorite: Act, purse: Purse) -> Arrival { Arrival { favorite, purse } }
-
 // Bo, Cy and Ann have three rounds to play, in that order. Only magic will draw anyone.
 fn day_by_post() -> State {
-  var db = State()
-  db.corners.put(pier, Corner { name: "Pier", code, host_id: "ann", people: ["ann", "bo", "cy"] })
+  var db = state_with(pier_with(["ann", "bo", "cy"]))
   names = ["bo", "cy", "ann"]
   for seat, name in names {
-    db.names.put(name, name)
     db.put_hand((pier, seat), Private(name, Hand { cards: [:juggling, :magic, :juggling] }))
   }
 
@@ -95,7 +88,7 @@ test "someone who has left still gets their half, and that day counts for them i
 test "someone who rejoins has their seat, coins and hand, and is on a break until they end it" {
   var db = after_anns_hat()
   cy = fake_user("cy")
-  _ = corners.join(cy, edit db, code)
+  _ = corners.join(cy, edit db, pier_code)
   back = board.show(cy, db, pier, 1)
   expect back.my_seat == 1 and back.my_cards.size == 3
   expect back.my_cards[..2] == [:juggling, :juggling]

@@ -9,6 +9,7 @@ import ./main { play }
 import ./scene_helpers { gathered }
 import ./stand_in
 import ./state { Corner, State }
+import ./state_helpers { pier, pier_with, state_with }
 
 // Each act is expected on 40 cards and 80 coats, so the limits are five deviations below that.
 test "over many deals, every act and every order of play comes up" with scenarios {
@@ -84,15 +85,12 @@ test "an invitation's code has 12 characters, and each may be any of 31" {
 // These call the mutations with no server, so that they can afford enough days to judge the odds.
 
 fn new_day(edit tx: Tx) -> State {
-  var db = State()
-  people: List<Text> = ["ann", "bo", "cy"]
-  for name in people { db.names.put(name, name) }
-  db.corners.put("pier", Corner { name: "Pier", code: "PIERPIER", host_id: "ann", people })
-  _ = days.start(fake_user("ann"), edit db, edit tx, "pier")
+  var db = state_with(pier_with(["ann", "bo", "cy"]))
+  _ = days.start(fake_user("ann"), edit db, edit tx, pier)
   db
 }
 
-fn seen_by(db: State, name: Str) -> board.Board { board.show(fake_user(name), db, "pier", 1) }
+fn seen_by(db: State, name: Str) -> board.Board { board.show(fake_user(name), db, pier, 1) }
 
 test "any order of play is as likely as another, and a card says nothing about any other" {
   var tx = saved_state.fake_tx("ann", Moment.epoch()), deals = List<List<board.Board>>()
@@ -120,17 +118,8 @@ test "each entrant has the same chance of any place on a festival's first day" {
   var tx = saved_state.fake_tx("ann", Moment.epoch()), firsts = List<List<Text>>()
   people: List<Text> = ["ann", "bo", "cy"]
   for _ in 0..600 {
-    var db = State()
-    for name in people { db.names.put(name, name) }
-    db.corners.put("pier", Corner {
-      name: "Pier",
-      code: "PIERPIER",
-      host_id: "ann",
-      people,
-      house: [:pip],
-    })
-
-    _ = festivals.start(fake_user("ann"), edit db, edit tx, "pier")
+    var db = state_with(pier_with(people, house: [:pip]))
+    _ = festivals.start(fake_user("ann"), edit db, edit tx, pier)
     firsts.push(seen_by(db, "ann").buskers.map(busker => busker.name))
   }
 
@@ -147,11 +136,11 @@ test "a played card is replaced by any act, and the line by any passersby" {
     for turn in 0..14 {
       name = copy seen_by(db, "ann").buskers[turn % 3].name
       played = seen_by(db, name).my_cards[0]
-      days.take_turn(fake_user(name), edit db, edit tx, "pier", 1, turn, :perform(played))
+      days.take_turn(fake_user(name), edit db, edit tx, pier, 1, turn, :perform(played))
       swaps.push((played, seen_by(db, name).my_cards[2]))
     }
 
-    newcomers.extend(access.day(db, fake_user("ann"), "pier", 1).game.people[6..])
+    newcomers.extend(access.day(db, fake_user("ann"), pier, 1).game.people[6..])
   }
 
   expect_unrelated(swaps)

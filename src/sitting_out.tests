@@ -19,7 +19,7 @@ import ./scene_helpers {
   at_a_festival, code_of, gathered, id_of, let_the_day_go_by, scene_of, started,
 }
 import ./stand_in
-import ./state { Corner, State }
+import ./state_helpers { pier, pier_with, state_with }
 import ./takeover
 
 with scenarios
@@ -109,17 +109,10 @@ test "someone who is sitting out can take over, and both hosts go on sitting out
   })
 }
 
-// The store gives a row that was saved without a field that field's default, as this does.
+// The store gives a row that was saved without a field that field's default, as `pier_with`
+// does.
 test "nobody is sitting out on a corner that an earlier release saved" {
-  var db = State()
-  db.corners.put("pier", Corner {
-    name: "Pier",
-    code: "PIERPIER",
-    host_id: "a",
-    people: ["a", "b"],
-  })
-
-  shown = lobby.show(fake_user("a"), db, "pier")
+  shown = lobby.show(fake_user("a"), state_with(pier_with(["a", "b"])), pier)
   expect shown.line_up_size == 2 and shown.people.all(person => not person.is_sitting_out)
 }
 

@@ -12,6 +12,7 @@ import ./lobby
 import ./main { play }
 import ./board
 import ./scene_helpers { Scene, code_of, gathered, scene_of, started }
+import ./state_helpers { pier }
 import ./strategy { with_a_crowd }
 
 with scenarios
@@ -166,13 +167,13 @@ test "the server plays each house busker in their own manner, three seconds afte
     var db = State()
     seats: List<Seat> = [Seat { player: :person("ann") }, Seat { player: :house(busker) }]
     waiting = Day { seats, pace: :easy, game: with_a_crowd(15), turn_began: Moment.epoch() }
-    db.days.put(("pier", 1), waiting)
-    db.put_hand(("pier", 1), Private(seats[1].player.owner(), Hand { cards: [:magic; 3] }))
+    db.days.put((pier, 1), waiting)
+    db.put_hand((pier, 1), Private(seats[1].player.owner(), Hand { cards: [:magic; 3] }))
     expect waiting.due() == Moment.epoch() + 3s
 
     var tx = saved_state.fake_tx("", Moment.epoch() + 3s)
-    take_turn(edit db, edit tx, ("pier", 1))
-    expect db.days.get(("pier", 1)) is some(day)
+    take_turn(edit db, edit tx, (pier, 1))
+    expect db.days.get((pier, 1)) is some(day)
       and day.game.turns.size == 2
       and day.game.coins == coins
   }

@@ -1,4 +1,5 @@
-// The ticket's cases. They call the mutations with no server, so that they can set each day's pay.
+// A festival's places and winners, worked out by hand. These tests call the mutations with no
+// server, so that they can set each day's pay.
 import calls
 import server/backend { Tx, fake_user }
 import server/private_rows { Private }
@@ -14,25 +15,16 @@ import ./history
 import ./lobby
 import ./stand_in { play_out, play_when_due }
 import ./state { Corner }
+import ./state_helpers { pier, pier_code, pier_with, state_with }
 
-const pier = "pier"
-const code = "PIERPIERPIER"
 const names: List<Text> = ["ann", "bo", "cy", "di", "ed"]
 
 fn by(name: Str) -> Tx { saved_state.fake_tx(name, Moment.epoch()) }
 
 // The first of `people` hosts, and days have 3 rounds.
-fn at_a_festival(people: [Text] = names[..3]) -> State {
-  var db = State(), tx = by(people[0])
+fn state_with_a_festival(people: [Text] = names[..3]) -> State {
+  var db = state_with(pier_with(people, length: :lunch_hour)), tx = by(people[0])
   for name in names { db.names.put(name, name) }
-  db.corners.put(pier, Corner {
-    name: "Pier",
-    code,
-    host_id: people[0],
-    people,
-    length: :lunch_hour,
-  })
-
   _ = festivals.start(fake_user(people[0]), edit db, edit tx, pier)
   db
 }
@@ -110,7 +102,7 @@ fn league(db: State) -> List<Text> {
 }
 
 test "the most coins wins a festival, and equal coins and days share a place" {
-  var db = at_a_festival()
+  var db = state_with_a_festival()
   expect rows(as_of_day(db, 1)) == ["1 ann 0 = 0", "1 bo 0 = 0", "1 cy 0 = 0"]
   pay(edit db, [[10, 14, 6], [12, 3, 9]])
   expect rows(as_of_day(db, 1)) == ["1 ann 10 12* = 22", "2 bo 14* 3 = 17", "3 cy 6 9 = 15"]
@@ -143,13 +135,13 @@ fn refusals(db: State, name: Str, id: Text) -> List<Text> {
 }
 
 test "an outsider who asks for the standings is answered as if there were no such corner" {
-  db = at_a_festival()
+  db = state_with_a_festival()
   expect refusals(db, "di", pier).size == 3
     and refusals(db, "di", pier) == refusals(db, "di", "quay")
 }
 
 test "days won settle a tie in coins, and otherwise the festival is shared" {
-  var db = at_a_festival(), other = at_a_festival(["di", "ed"])
+  var db = state_with_a_festival(), other = state_with_a_festival(["di", "ed"])
   pay(edit db, [[12, 10, 6], [9, 8, 5], [4, 7, 5]])
   expect rows(as_of_day(db, 3))
     == ["1 ann 12* 9* 4 = 25 wins", "2 bo 10 8 7* = 25", "3 cy 6 5 5 = 16"]
@@ -160,7 +152,7 @@ test "days won settle a tie in coins, and otherwise the festival is shared" {
 }
 
 test "coins count for more than days in a festival, though not in the league" {
-  var db = at_a_festival()
+  var db = state_with_a_festival()
   corners.leave(fake_user("cy"), edit db, pier)
   pay(edit db, [[5, 4, 3], [5, 4, 3], [2, 8, 10]])
   expect rows(as_of_day(db, 3))
@@ -186,11 +178,11 @@ fn stack_the_deck(edit db: State) {
 }
 
 test "an entrant who has left keeps earning, and has their seat back when they rejoin" {
-  var db = at_a_festival(), tx = by("ann")
+  var db = state_with_a_festival(), tx = by("ann")
   (ann, cy) = (fake_user("ann"), fake_user("cy"))
   pay(edit db, [[10, 14, 6]])
   corners.leave(cy, edit db, pier)
-  _ = corners.join(fake_user("di"), edit db, code)
+  _ = corners.join(fake_user("di"), edit db, pier_code)
   expect as_of_day(db, 1).entrants.all(it => it.has_left == (it.name == "cy"))
 
   start_next_day(edit db)
@@ -202,7 +194,7 @@ test "an entrant who has left keeps earning, and has their seat back when they r
   expect rows(as_of_day(db, 2)).any(row => row.ends_with(" cy 6 4 = 10"))
   expect as_of_day(db, 2).entrants.all(it => not it.days[1].has_won)
 
-  _ = corners.join(cy, edit db, code)
+  _ = corners.join(cy, edit db, pier_code)
   back = board.show(cy, db, pier, 2)
   seat = back.my_seat else never
   expect back.my_cards[..2] == [:music, :music]
@@ -220,7 +212,7 @@ test "an entrant who has left keeps earning, and has their seat back when they r
 }
 
 test "a festival that's called off has no winner, and stays as it was through the next" {
-  var db = at_a_festival(), tx = by("ann")
+  var db = state_with_a_festival(), tx = by("ann")
   ann = fake_user("ann")
   pay(edit db, [[10, 14, 6], [12, 3, 9]])
   festivals.call_off(ann, edit db, pier, 1)
@@ -238,7 +230,7 @@ test "a festival that's called off has no winner, and stays as it was through th
 }
 
 test "nobody wins a festival in which no coin is taken" {
-  var db = at_a_festival()
+  var db = state_with_a_festival()
   pay(edit db, [[0, 0, 0], [0, 0, 0], [0, 0, 0]])
   expect as_of_day(db, 3).stage is :played_out
   expect rows(as_of_day(db, 3)) == ["1 ann 0 0 0 = 0", "1 bo 0 0 0 = 0", "1 cy 0 0 0 = 0"]
