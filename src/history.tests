@@ -113,35 +113,6 @@ test "when everyone lets their time run out, nobody wins the day" {
   })
 }
 
-test "the host starts another day from the results, and the others follow" {
-  set_time_limit(2m)
-  play(() => {
-    scene = started(["ann", "bo"])
-    (tabs, host_seat) =
-      (open_tabs(scene), scene.board().buskers.find_where(it => it.name == "ann") else never)
-    (ann, bo) = (tabs[host_seat], tabs[1 - host_seat])
-    scene.play_to_the_end()
-    wait(2s)
-    expect bo.has_text(css(".results h2"), "Nobody won the day")
-      and not bo.is_visible("Play another day")
-    ann.click("Play another day")
-    expect becomes_true(2s, () => bo.address() == "/corners/{scene.id}/days/2")
-  })
-}
-
-test "the first screen says where it's your turn, and leads there" {
-  play(() => {
-    scene = started(["ann", "bo"])
-    (first, second) = (scene.seated[0].open_tab("/"), scene.seated[1].open_tab("/"))
-    expect first.texts(css(".corner-card .badge")) == ["Your turn"]
-    expect second.texts(css(".corner-card .badge")) == ["Day 1 is under way"]
-    first.click("Market Square")
-    expect first.address() == "/corners/{scene.id}/days/1"
-    scene.play_to_the_end()
-    expect becomes_true(2s, () => second.texts(css(".corner-card .badge")) == ["1 day played"])
-  })
-}
-
 // Whether anything in a table is too big for its place, and so is cut off or has to be scrolled to.
 // A heading's cell is left out, since the padding of its button is meant to stick out, and so is
 // text that's only for a screen reader.

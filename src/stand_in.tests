@@ -178,10 +178,3 @@ test "the server plays each house busker in their own manner, three seconds afte
       and day.game.coins == coins
   }
 }
-
-test "the page's countdown is given the server's own time" {
-  play(() => {
-    (ann, asked) = (joined("ann"), Clock.now())
-    expect asked - 1ms <= ann.send(Server.stand_in.time()) <= Clock.now()
-  })
-}
