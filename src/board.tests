@@ -1,9 +1,9 @@
 // Playing a day through the page. The first test checks what it shows against a score sheet that it
 // keeps for itself. The sheet learns only who is in the line, and shares no code with the game.
 import test_tabs { BrowserTab, css }
-import server/scenarios { becomes_true, move_clock, wait }
+import server/scenarios { becomes_true, wait }
 import ./main { play }
-import ./scene_helpers { gathered, open_tabs, scene_of, started }
+import ./scene_helpers { gathered, open_tabs, started }
 
 with scenarios, test_tabs
 

@@ -2,7 +2,7 @@ import tasks
 import test_tabs { css, open_tab }
 import server/backend { fake_user }
 import server/saved_state
-import server/scenarios { TestClient, anonymous, kill, start }
+import server/scenarios { anonymous, kill, start }
 import ./account { join_by_form, joined }
 import ./days
 import ./lobby

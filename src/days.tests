@@ -1,10 +1,10 @@
-import calls { ExportCall }
+import calls
 import tasks
-import server/scenarios { TestClient, kill, start }
+import server/scenarios { kill, start }
 import ../share/corner { DayLength }
 import ../share/street { Act }
 import ./account { joined }
-import ./board { Board }
+import ./board
 import ./corners
 import ./lobby
 import ./main { play }

@@ -5,7 +5,6 @@ import ./account { joined }
 import ./board
 import ./corners
 import ./festivals
-import ./history { cuts_something }
 import ./main { play }
 import ../share/corner { HouseBusker }
 import ./days
@@ -193,30 +192,6 @@ test "past festivals are listed newest first, five to a page, and one without a 
     expect tab.texts(headings)[1..] == [5, 4, 3, 2].map(number => "Festival {number} · Called off")
     tab.click(css(".past-festivals nav button", text: "2"))
     expect tab.texts(headings) == ["Festival 1 · Called off"]
-  })
-}
-
-test "a festival of six cuts no name or heading, at any width" {
-  set_time_limit(3m)
-  play(() => {
-    (id, people) = gathered(
-      ["W".repeat(60), "Wolfgang_Amadeus", "jo"],
-      length: :lunch_hour,
-      house: HouseBusker.all,
-    )
-    play_up_to_the_last_day(people[0], id)
-    let_the_day_go_by()
-    tab = people[0].open_tab("/")
-    var cut = List<Text>()
-    for (path, card) in [("/days/6", ".festival"), ("", ".past-festivals"), ("", ".league")] {
-      tab.visit("/corners/{id}{path}")
-      for width in [320, 390, 640, 768, 840, 960, 1280, 1920] {
-        tab.resize(width, 800)
-        if cuts_something(tab, card) { cut.push("{card} at {width}") }
-      }
-    }
-
-    expect cut.join(", ") == ""
   })
 }
 

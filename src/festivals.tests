@@ -1,5 +1,5 @@
 import tasks
-import server/scenarios { TestClient, kill, wait }
+import server/scenarios { TestClient, kill }
 import ./account { joined }
 import ./board
 import ./corners

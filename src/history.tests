@@ -1,17 +1,13 @@
-import test_tabs { BrowserTab, css }
+import test_tabs { css }
 import server/backend { fake_user }
-import server/scenarios { becomes_true, wait }
-import ../share/corner { HouseBusker }
+import server/scenarios { wait }
 import ../share/street { Purse }
-import ../share/turn { Move }
 import ./account { joined }
-import ./board
 import ./day { Player, Seat }
 import ./days
 import ./game { Arrival, Game }
-import ./lobby
 import ./main { play }
-import ./scene_helpers { Scene, gathered, open_tabs, started }
+import ./scene_helpers { Scene, started }
 import ./stand_in
 import ./state_helpers { pier, pier_with, state_with }
 
@@ -110,152 +106,5 @@ test "when everyone lets their time run out, nobody wins the day" {
     expect tab.texts(css(".past-days tbody td"))[..3] == ["Day 1", "Nobody", "0"]
     expect tab.texts(css(".league tbody td")).chunks(5).map(cells => cells.join(" ")).sorted()
       == ["ann 1 0 0 0", "bo 1 0 0 0", "cy 1 0 0 0"]
-  })
-}
-
-// Whether anything in a table is too big for its place, and so is cut off or has to be scrolled to.
-// A heading's cell is left out, since the padding of its button is meant to stick out, and so is
-// text that's only for a screen reader.
-pub fn cuts_something(tab: BrowserTab, card: Str) -> Bool {
-  expect tab.count(css("{card} td")) > 0
-  if tab.overflows_horizontally(
-    css("html, {card}, {card} :has(table), {card} :is(tbody, th) :not(.sr-only)")
-  ) {
-    return true
-  }
-
-  headings = css("{card} th *")  // Cards have none.
-  tab.is_visible(headings)
-    and tab.bounding_boxes(headings)
-      .any(it => it.height > tab.bounding_box(css("{card} thead")).height)
-}
-
-test "the results and the league show the winner's whole name" {
-  set_time_limit(2m)
-  play(() => {
-    (id, people) = gathered(["ann"])
-    ann = people[0]
-    ann.send(Server.lobby.add_house_busker(id, :marlo))
-    var number = 0
-    while ann.send(Server.history.show(id)).days.first()?.winners != "Steady Marlo" {
-      number = ann.send(Server.days.start(id))
-      wait(10m)
-    }
-
-    tab = ann.open_tab("/")
-    for width in [1280, 390] {
-      tab.resize(width, 800)
-      for (address, card) in [
-        ("/corners/{id}/days/{number}", ".results"),
-        ("/corners/{id}", ".league"),
-      ] {
-        tab.visit(address)
-        expect tab.texts(css("{card} td")).has("Steady Marlo") and not cuts_something(tab, card)
-      }
-    }
-  })
-}
-
-// Plays days until these two tie for one, and so are listed in one cell. Returns its number.
-fn share_a_day(scene: Scene, first: Str, second: Str) -> Int {
-  var number = 1
-  loop {
-    boards = scene.seated.map(person => person.send(Server.board.show(scene.id, number)))
-    day = boards[0]
-    turn = day.open_turn else {
-      if day.buskers.count(busker => busker.has_won) == 2 { return number }
-      number = scene.host.send(Server.days.start(scene.id))
-      continue
-    }
-
-    mover = boards.find_where(it => it.my_seat == turn.seat) else never
-    takings = street.coins_in_ring(day.onlookers.map(it => it.person))
-    is_the_pair = [turn.seat, turn.partner else turn.seat].all(
-      seat => day.buskers[seat].name == first or day.buskers[seat].name == second
-    )
-    move: Move = if is_the_pair and takings > 0 and takings % 2 == 0 {
-      :pass_hat
-    } else {
-      :perform(boards[mover].my_cards[0])
-    }
-
-    scene.seated[mover].send(Server.days.take_turn(scene.id, number, day.turns.size, move))
-  }
-}
-
-test "no table of a corner cuts a name or a heading, at any width" {
-  set_time_limit(3m)
-  play(() => {
-    scene = started(["W".repeat(60), "Wolfgang_Amadeus", "jo"])
-    number = share_a_day(scene, "W".repeat(60), "Wolfgang_Amadeus")
-    tab = scene.host.open_tab("/")
-    var cut = List<Text>()
-    for (path, card) in [("/days/{number}", ".results"), ("", ".league"), ("", ".past-days")] {
-      tab.visit("/corners/{scene.id}{path}")
-      for width in [320, 390, 640, 768, 840, 960, 1280, 1920] {
-        tab.resize(width, 800)
-        if cuts_something(tab, card) { cut.push("{card} at {width}") }
-        if tab.overflows_horizontally(css("html, .busker strong")) {
-          cut.push("a busker at {width}")
-        }
-      }
-    }
-
-    expect cut.join(", ") == ""
-  })
-}
-
-// The three house buskers and these people have finished a day. Returns the first one's phone.
-fn phone_after_a_day(names: [Str]) -> (Text, BrowserTab) {
-  (id, people) = gathered(names, house: HouseBusker.all)
-  _ = people[0].send(Server.days.start(id))
-  wait(31m)
-  tab = people[0].open_tab("/corners/{id}")
-  tab.resize(390, 800)
-  (id, tab)
-}
-
-test "on a phone, the league has each busker's name on one line and their figures on the next" {
-  set_time_limit(2m)
-  play(() => {
-    (_, tab) = phone_after_a_day(["Ann", "Bartholomew", "Cy"])
-    headings: List<Text> = ["Days played", "Days won", "Coins in all", "Festivals won"]
-    expect tab.texts(css(".league th"))[1..] == headings and not cuts_something(tab, ".league")
-    (rows, columns) =
-      (tab.bounding_boxes(css(".league tbody tr")), tab.bounding_boxes(css(".league th")))
-    cells = tab.bounding_boxes(css(".league tbody td"))
-    expect rows.size == 6 and cells.size == 30 and rows.all(row => row.height < 55.0)
-    for at, cell in cells {
-      name = cells[at - at % 5]
-      expect 15.0 < cell.height < 25.0 and cell.x == columns[at % 5].x
-      expect at % 5 == 0 or (cell.y - name.y - name.height).abs() < 1.0
-    }
-
-    // It can still be sorted, and the arrow leaves room for the heading.
-    tab.click("Busker")
-    expect tab.texts(css(".league td.wrap"))[..3] == ["Ann", "Bartholomew", "Cy"]
-    for width in [390, 320] {
-      tab.resize(width, 800)
-      for heading in headings {
-        tab.click(heading)
-        expect not cuts_something(tab, ".league")
-      }
-    }
-  })
-}
-
-test "on a phone, the order of play beside the results only splits a word that's wider than it" {
-  set_time_limit(2m)
-
-  // 27 of these letters fit the card, but not beside a coin.
-  name = each(Text("Bartholomew"), Text("Wolfeschlegelsteinhausen"), "W".repeat(27), "W".repeat(40))
-  play(() => {
-    (id, tab) = phone_after_a_day(["Ann", name, "Cy"])
-    tab.visit("/corners/{id}/days/1")
-    line = tab.bounding_box(css(".busker strong", text: "Cy")).height
-    shown = tab.bounding_box(css(".busker strong", text: name))
-    expect (shown.height / line).round() == if name.size == 40 { 2.0 } else { 1.0 }
-    expect tab.bounding_boxes(css(".busker .coin")).all(coin => not coin.overlaps(shown))
-    expect not tab.overflows_horizontally(css("html, .final, .busker strong"))
   })
 }

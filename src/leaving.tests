@@ -11,7 +11,7 @@ import ./board
 import ./corners
 import ./day { Day, Seat }
 import ./days
-import ./game { Arrival, Game, fan }
+import ./game { Game, fan }
 import ./hand { Hand }
 import ./history
 import ./lobby
@@ -19,7 +19,7 @@ import ./main { play }
 import ./patter
 import ./scene_helpers { gathered, id_of, started }
 import ./stand_in { play_out, play_when_due }
-import ./state { Corner, State }
+import ./state { State }
 import ./state_helpers { pier, pier_code, pier_with, state_with }
 
 with scenarios

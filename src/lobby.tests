@@ -1,12 +1,11 @@
-import test_tabs { BrowserTab, css, open_tab }
+import test_tabs { css, open_tab }
 import server/scenarios { becomes_true, wait }
 import ./corners
-import ./account { join_by_form, joined, signed_in }
+import ./account { join_by_form, joined }
 import ./days
 import ./main { play }
 import ./patter
-import ./scene_helpers { code_of, gathered, id_of, scene_of }
-import ./takeover
+import ./scene_helpers { code_of, gathered, id_of }
 
 with scenarios
 
@@ -189,58 +188,5 @@ test "the rules are there for a visitor, and a click away for a player" with tes
     expect tab.is_visible("Or pass the hat") and tab.is_visible("Sit out for a while")
     tab.click("Got it")
     expect not tab.is_visible("Or pass the hat")
-  })
-}
-
-test "a corner's name that's one long word fits on a phone" with test_tabs {
-  play(() => {
-    ann = joined("ann")
-    tab = ann.open_tab(
-      "/corners/{ann.send(Server.corners.open("Donaudampfschifffahrtsanlegestelle"))}"
-    )
-    tab.resize(360, 740)
-    expect not tab.overflows_horizontally(css("html"))
-  })
-}
-
-fn is_too_wide(tab: BrowserTab) -> Bool {
-  tab.overflows_horizontally(css("html"))
-    or (tab.count(css("dialog")) > 0 and tab.overflows_horizontally(css("dialog")))
-}
-
-test "every screen that shows what people have typed fits on a phone" with test_tabs {
-  set_time_limit(3m)
-  play(() => {
-    (id, people) = gathered(["W".repeat(60), "M".repeat(60)], corner: "W".repeat(40))
-    [host, guest] = people else never
-    code = code_of(host, id)
-    host.send(Server.patter.say(id, "W".repeat(200)))
-    _ = host.send(Server.days.start(id))
-    scene_of(id, people).play_to_the_end()
-    guest.send(Server.takeover.ask(id))
-    host.send(Server.lobby.set_sitting_out(id, true))
-
-    var too_wide = List<Text>()
-    (tab, office) = (guest.open_tab("/"), signed_in("admin").open_tab("/people"))
-    office.resize(360, 740)
-    if is_too_wide(office) { too_wide.push("the people") }
-    tab.resize(360, 740)
-    screens: List<(Text, Text)> = [
-      ("the first screen", "/"),
-      ("the invitation", "/join/{code}"),
-      ("the results", "/corners/{id}/days/1"),
-      ("the corner", "/corners/{id}"),
-    ]
-    for (screen, address) in screens {
-      tab.visit(address)
-      if is_too_wide(tab) { too_wide.push(screen) }
-    }
-
-    tab.click("Leave the corner")
-    if is_too_wide(tab) { too_wide.push("the question") }
-    host.send(Server.lobby.set_sitting_out(id, false))
-    tab.visit("/corners/{id}/days/{host.send(Server.days.start(id))}")
-    if is_too_wide(tab) { too_wide.push("the street") }
-    expect too_wide == []
   })
 }

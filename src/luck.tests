@@ -8,7 +8,7 @@ import ./festivals
 import ./main { play }
 import ./scene_helpers { gathered }
 import ./stand_in
-import ./state { Corner, State }
+import ./state { State }
 import ./state_helpers { pier, pier_with, state_with }
 
 // Each act is expected on 40 cards and 80 coats, so the limits are five deviations below that.

@@ -2,9 +2,9 @@
 // than the page has it, so it isn't enough to compare texts.
 import test_tabs { BrowserTab, css }
 import unicode
-import server/scenarios { TestClient, kill, start }
+import server/scenarios { kill, start }
 import ../share/writing { Piece, is_undisturbed, written_from }
-import ./account { joined, joined_as, signed_in }
+import ./account { joined, signed_in }
 import ./days
 import ./festivals
 import ./lobby

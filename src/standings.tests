@@ -14,7 +14,7 @@ import ./hand { Hand }
 import ./history
 import ./lobby
 import ./stand_in { play_out, play_when_due }
-import ./state { Corner }
+import ./state
 import ./state_helpers { pier, pier_code, pier_with, state_with }
 
 const names: List<Text> = ["ann", "bo", "cy", "di", "ed"]
