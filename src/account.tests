@@ -84,3 +84,16 @@ test "nobody joins without the code that was mailed to their address" with scena
     expect anonymous().send(Server.account.sign_in("bo@example.com", "a-password")) fails _
   })
 }
+
+test "a name may have 100 characters, however many bytes they take" with scenarios, test_tabs {
+  play(() => {
+    expect joined_as("ann", "é".repeat(100)).send(Server.account.my_name()) == "é".repeat(100)
+    tab = open_tab("/")
+    tab.click("Create an account")
+    tab.type("Email", "bo@example.com")
+    tab.type("Name", "é".repeat(101))
+    tab.type("Password", "a-password")
+    tab.click("Join")
+    expect tab.is_visible("Enter a name of up to 100 characters.") and not tab.is_visible("Code")
+  })
+}

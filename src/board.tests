@@ -1,9 +1,11 @@
 // Playing a day through the page. The first test checks what it shows against a score sheet that it
 // keeps for itself. The sheet learns only who is in the line, and shares no code with the game.
 import test_tabs { BrowserTab, css }
-import server/scenarios { becomes_true, wait }
+import server/scenarios { TestClient, becomes_true, wait }
+import ../share/street { Act }
 import ./main { play }
-import ./scene_helpers { gathered, open_tabs, started }
+import ./scene_helpers { gathered, let_the_day_go_by, open_tabs, started }
+import ./days
 
 with scenarios, test_tabs
 
@@ -168,6 +170,44 @@ test "the host starts the day, and everyone who is waiting is taken to the stree
 
     bo.click("Back to the corner")
     expect bo.is_visible("Day 1 is under way.") and bo.address() == "/corners/{id}"
+  })
+}
+
+// Starts days until the first busker holds a card whose fans have `coins`. Returns that day's
+// number, the people in their order of play, and the card.
+fn deal_until_fans_have(coins: Int, people: [TestClient], id: Str) -> (Int, List<TestClient>, Act) {
+  loop {
+    number = people[0].send(Server.days.start(id))
+    seated = people.sorted_by(person => person.send(Server.board.show(id, number)).my_seat else 0)
+    day = seated[0].send(Server.board.show(id, number))
+    for card in day.my_cards {
+      fans = day.onlookers.filter(it => it.person.favorite == card)
+      if fans.sum(it => Int(it.person.purse)) == coins { return (number, seated, card) }
+    }
+
+    let_the_day_go_by()
+  }
+}
+
+test "the first busker is told to draw a crowd, and the next is offered the hat" {
+  set_time_limit(2m)
+  play(() => {
+    (id, people) = gathered(["Ann", "Bo", "Cy"], corner: "Dock", length: :lunch_hour)
+    (number, seated, act) = deal_until_fans_have(9, people, id)
+    [first, next] = seated[..2].map(it => it.open_tab("/corners/{id}/days/{number}")) else never
+    expect first.texts(css(".prompt")) == ["Your turn. Play an act to draw a crowd."]
+    expect first.is_disabled(css(".hat"))
+      and first.texts(css(".hat .forecast")) == ["Nobody to pay"]
+    expect first.texts(css("[aria-label='The day so far'] p")) == ["The street is just waking up."]
+    for tab in [first, next] {
+      expect tab.texts(css(".busker small")) == ["Playing now", "", ""]
+    }
+
+    seated[0].send(Server.days.take_turn(id, number, 0, :perform(act)))
+    wait(2s)
+    expect next.texts(css(".prompt")) == ["Your turn. Play an act, or pass the hat."]
+    expect next.texts(css(".hat .forecast span"))
+      == ["5 for you", "4 for {seated[0].send(Server.account.my_name())}"]
   })
 }
 

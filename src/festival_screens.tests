@@ -94,6 +94,26 @@ test "a festival is started on the page, which shows its orders and its standing
   })
 }
 
+test "a length and a pace that are chosen during a festival are shown as being for after it" {
+  play(() => {
+    (id, people) = gathered(["Ann", "Bo", "Cy"], corner: "Dock", length: :lunch_hour)
+    (tab, heading) = (people[0].open_tab("/corners/{id}"), css("section:has(.choices) h2"))
+    expect tab.texts(heading) == ["The next day"]
+    tab.click("A day")
+    tab.click("Start a festival")
+    expect becomes_true(2s, () => tab.is_visible("Back to the corner"))
+    tab.click("Back to the corner")
+    tab.click("All day")
+    tab.click("30 seconds")
+    wait(2s)
+    expect tab.texts(heading) == ["After the festival"]
+    expect tab.is_checked("All day") and tab.is_checked("30 seconds")
+    expect tab.has_text(css(".festival"), "Each day has 3 rounds, and a day for each turn.")
+    expect people[0].send(Server.festivals.call_off(id, 1)) fails e
+      and e.message == "A day is under way. You can call the festival off once it's over."
+  })
+}
+
 test "a leaver is warned and shown as having left, and a latecomer is told to wait" {
   set_time_limit(2m)
   play(() => {

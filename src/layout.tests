@@ -13,12 +13,89 @@ import ./lobby
 import ./main { play }
 import ./patter
 import ./scene_helpers {
-  Scene, code_of, gathered, let_the_day_go_by, play_up_to_the_last_day, scene_of, started,
+  Scene, at_a_festival, code_of, gathered, let_the_day_go_by, play_up_to_the_last_day, scene_of,
+  started,
 }
 import ./takeover
 import ./corners
 
 with scenarios, test_tabs
+
+// ## The order of the cards
+
+fn card_with(heading: Str) -> Text { css("section.card", showing: heading) }
+
+// Each of `parts` is below the one before it, in the same column, with no more than a gap between.
+fn expect_column(tab: BrowserTab, parts: [Text]) {
+  boxes = parts.map(part => tab.bounding_box(part))
+  for at in 1..boxes.size {
+    (above, below) = (boxes[at - 1], boxes[at])
+    expect below.x == above.x and 0.0 < below.y - (above.y + above.height) <= 20.0
+  }
+}
+
+fn expect_two_columns(tab: BrowserTab, left: [Text], right: [Text]) {
+  expect_column(tab, left)
+  expect_column(tab, right)
+  (first, second) = (tab.bounding_box(left[0]), tab.bounding_box(right[0]))
+  expect first.y == second.y and first.x + first.width < second.x
+}
+
+// The window is tall, since a hand that didn't fit would stick to the bottom of it.
+const tall = 2_000
+
+test "during a day, a phone has the score above the street, and the chat before the festival" {
+  play(() => {
+    (id, people) = at_a_festival(["Ann", "Bo", "Cy"])
+    people[2].send(Server.takeover.ask(id))
+    tab = people[0].open_tab("/corners/{id}/days/1")
+    [title, request, order, street, hand, festival] = [
+      "main header:has(h1)",
+      ".takeover",
+      "[aria-label=Buskers]",
+      ".street",
+      ".moves",
+      ".festival",
+    ].map(selector => css(selector)) else never
+    (diary, chat) = (card_with("The day so far"), card_with("Patter"))
+    tab.resize(390, tall)
+    expect_column(tab, [title, request, order, street, hand, diary, chat, festival])
+    tab.resize(1280, tall)
+    expect_two_columns(tab, [street, hand, festival], [request, order, diary, chat])
+  })
+}
+
+test "once a day is over, the results and the festival come before the street" {
+  play(() => {
+    (id, people) = at_a_festival(["Ann", "Bo", "Cy"])
+    let_the_day_go_by()
+    tab = people[0].open_tab("/corners/{id}/days/1")
+    [order, results, festival, street] = [
+      "[aria-label=Buskers]", ".results", ".festival", ".street",
+    ].map(selector => css(selector)) else never
+    (diary, chat) = (card_with("The day so far"), card_with("Patter"))
+    tab.resize(390, tall)
+    expect_column(tab, [order, results, festival, street, diary, chat])
+    tab.resize(1280, tall)
+    expect_two_columns(tab, [results, festival, street], [order, diary, chat])
+  })
+}
+
+test "between a festival's days, the corner has its cards in one column or two" {
+  play(() => {
+    (id, people) = at_a_festival(["Ann", "Bo", "Cy"])
+    let_the_day_go_by()
+    tab = people[0].open_tab("/corners/{id}")
+    left =
+      ["Festival · Day 1 of 3", "After the festival", "Top of the bill", "Past days"].map(card_with)
+    right = ["Buskers", "Invite your friends", "Patter"].map(card_with)
+    expect tab.count(css("main .card")) == 7
+    tab.resize(390, tall)
+    expect_column(tab, left + right)
+    tab.resize(1280, tall)
+    expect_two_columns(tab, left, right)
+  })
+}
 
 // ## The street
 // On your turn, all that you decide by has to be in view at once, with nothing on top of it.

@@ -89,6 +89,20 @@ test "a wrong code is explained, and the right one leads to the corner" with tes
   })
 }
 
+test "a full corner's invitation leads its own buskers there, and turns others away"
+    with test_tabs {
+  play(() => {
+    (id, people) = gathered(["Ann", "Bo", "Cy"], corner: "Dock", house: HouseBusker.all)
+    link: Text = "/join/{code_of(people[0], id)}"
+    (bo, di) = (people[1].open_tab(link), joined("Di").open_tab(link))
+    expect bo.is_visible("It's Ann's corner, with 6 buskers so far.")
+    expect not bo.is_visible("That corner is full.")
+    bo.click("You're already on it. Go there")
+    expect bo.address() == "/corners/{id}"
+    expect di.is_visible("That corner is full.") and di.count(css("main :is(a, button)")) == 0
+  })
+}
+
 test "someone who is removed is told, and the last to leave is warned" with test_tabs {
   play(() => {
     (id, people) = gathered(["ann", "bo"])
@@ -177,6 +191,29 @@ test "a corner isn't deleted by someone who was told that they could come back" 
     expect ann.has_text(css("dialog"), "the corner and its history will be deleted")
     ann.click("Leave")
     expect people[0].send(Server.corners.mine()).is_empty()
+  })
+}
+
+test "a corner isn't left to a newcomer by someone who was told that it would be deleted"
+    with test_tabs {
+  play(() => {
+    ((id, people), bo) = (gathered(["Ann"], corner: "Dock"), joined("Bo"))
+    (ann, code) = (people[0], code_of(people[0], id))
+    tab = ann.open_tab("/corners/{id}")
+    tab.click("Leave the corner")
+    _ = bo.send(Server.corners.join(code))
+    wait(2s)
+    tab.click("Leave")
+    expect tab.has_text(
+      css("#notices"),
+      "Someone has just joined, so the corner would stay with them.",
+    )
+
+    expect ann.send(Server.corners.remove_person(id, id_of(ann, id, "Ann"))) fails e
+      and e.message == "To go yourself, leave the corner."
+    shown = bo.send(Server.lobby.show(id))
+    expect shown.people.map(it => (it.name, it.is_host)) == [("Ann", true), ("Bo", false)]
+    expect shown.code == code
   })
 }
 
