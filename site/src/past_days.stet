@@ -23,11 +23,11 @@ pub view PastDays(id: Str, history: History) {
     data_table.table(history.records, record => record.id, record_columns, is_paged: false)
   live days = data_table.table(history.days, day => "{day.number}", day_columns)
 
-  <section class="card stack league">
+  <section class="card stack league whole-names">
     <h2>"Top of the bill"</h2>
     <data_table.Table table={@records} label="Top of the bill" cards={false}/>
   </section>
-  <section class="card stack past-days">
+  <section class="card stack past-days whole-names">
     <h2>"Past days"</h2>
     <data_table.Table table={@days} label="Past days">
       view cell(day, field) {

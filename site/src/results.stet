@@ -40,7 +40,7 @@ pub view Results(day: Board, children: view()) {
   live winners = day.buskers.filter(busker => busker.has_won)
   live unpaid = street.coins_in_ring(day.onlookers.map(onlooker => onlooker.person))
 
-  <section class="card stack results">
+  <section class="card stack results whole-names">
     <header class="row">
       <TopHat/>
       <hgroup role="status">

@@ -16,7 +16,7 @@ pub view StandingsTable(standings: Standings, label: Str) {
   live table =
     data_table.table(@rows.sorted_by(row => row.place), row => "{row.at}", columns(standings))
 
-  <data_table.Table table={@table} label={label} cards={false} class="standings">
+  <data_table.Table table={@table} label={label} cards={false} class="standings whole-names">
     view cell(row, field) {
       entrant = standings.entrants.get(row.at) else return
       if field.to_int() is some(day) {

@@ -1,0 +1,2 @@
+.sit-out { flex-wrap: nowrap; justify-content: space-between }
+.sit-out button { flex: none }

@@ -1,0 +1,1 @@
+.troupe > li { align-items: center; gap: 0.75rem; overflow-wrap: anywhere }
