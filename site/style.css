@@ -50,33 +50,6 @@ h1, h2, h3, p { overflow-wrap: anywhere }
 .notice { width: 100%; max-width: 32rem; margin-inline: auto; text-align: center }
 .notice .top-hat { width: 5rem; height: 5rem }
 
-/* Each of a corner's screens has a top and two columns, and the frame puts the talk under the second. */
-.corner-frame { display: grid; align-content: start; align-items: start; width: 100%; margin-inline: auto }
-.corner-layout, .day-layout { display: contents }
-.corner-frame:has(> .corner-top) { grid-template-columns: minmax(0, 3fr) minmax(0, 2fr); gap: 1.25rem 1rem; max-width: 76rem; padding: 2rem 2.5rem 3rem }
-.corner-frame:has(> .day) { grid-template-columns: minmax(0, 1fr) 19rem; gap: 0.75rem 1rem; max-width: 78rem; padding: 1.25rem 1rem 1rem }
-@media (width >= 60rem) {
-  .corner-frame { grid-template-rows: auto auto 1fr }
-  .corner-frame > :first-child { grid-column: 1 / -1 }
-  :is(.corner-layout, .day-layout) > :first-child { grid-row: span 2 }
-}
-@media (width < 60rem) {
-  .corner-frame:has(> .corner-top, > .day) { grid-template-columns: minmax(0, 1fr) }
-  .corner-frame:has(> .day) { gap: 0.5rem; padding: 1rem 0.5rem }
-}
-@media (width < 40rem) {
-  .corner-frame:has(> .corner-top) { padding: 1.25rem 1rem 3rem }
-  .corner-frame:has(> .in-play) { gap: 0.35rem }
-}
-
-/* The error page for a day that doesn't exist is drawn in the frame, and needs no talk. */
-.corner-frame > main + section { display: none }
-
-/* A corner. */
-.corner-top { display: grid; grid-template-columns: minmax(0, 1fr); gap: 1rem }
-.corner-top h1 { flex: auto }
-@media (width >= 40rem) { .corner-top > header { margin-bottom: 0.5rem } }
-
 .coin {
   display: inline-grid;
   place-items: center;
@@ -105,16 +78,16 @@ fieldset[name=code] { display: contents }
 
 /* Pointing at a card lifts the fans that it would draw, and fades those that it would send away. */
 @media (hover: hover) {
-  .pitch:has(.act-card.act-juggling:is(:hover, :focus-visible)) .waiting.act-juggling .body,
-  .pitch:has(.act-card.act-music:is(:hover, :focus-visible)) .waiting.act-music .body,
-  .pitch:has(.act-card.act-magic:is(:hover, :focus-visible)) .waiting.act-magic .body {
+  .main-column:has(.act-card.act-juggling:is(:hover, :focus-visible)) .waiting.act-juggling .body,
+  .main-column:has(.act-card.act-music:is(:hover, :focus-visible)) .waiting.act-music .body,
+  .main-column:has(.act-card.act-magic:is(:hover, :focus-visible)) .waiting.act-magic .body {
     translate: 0 -0.6rem;
     filter: drop-shadow(0 0 2px #fff) drop-shadow(0 0 7px var(--gold));
   }
 
-  .pitch:has(.act-card.act-juggling:is(:hover, :focus-visible)) .tired-of-juggling .body,
-  .pitch:has(.act-card.act-music:is(:hover, :focus-visible)) .tired-of-music .body,
-  .pitch:has(.act-card.act-magic:is(:hover, :focus-visible)) .tired-of-magic .body {
+  .main-column:has(.act-card.act-juggling:is(:hover, :focus-visible)) .tired-of-juggling .body,
+  .main-column:has(.act-card.act-music:is(:hover, :focus-visible)) .tired-of-music .body,
+  .main-column:has(.act-card.act-magic:is(:hover, :focus-visible)) .tired-of-magic .body {
     opacity: 0.4;
     filter: grayscale(1);
   }

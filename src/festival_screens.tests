@@ -61,7 +61,7 @@ test "a festival is started on the page, which shows its orders and its standing
     expect not watching.is_visible("Start a festival")
     hosting.click("Start a festival")
     expect becomes_true(2s, () => watching.address() == "/corners/{id}/days/2")
-    expect watching.has_text(css(".day > header"), "Day 1 of 5 · Round 1 of 3")
+    expect watching.has_text(css(".top > header"), "Day 1 of 5 · Round 1 of 3")
     orders = watching.texts(css(".orders dd"))
     expect festival.are_fair(orders.map(order => order.split_text(" → ").map(name => Text(name))))
     watching.click("Back to the corner")
@@ -78,7 +78,7 @@ test "a festival is started on the page, which shows its orders and its standing
 
     hosting.click("Start day 2 of 5")
     wait(2s)
-    expect watching.has_text(css(".day > header"), "Day 2 of 5 · Round 1 of 3")
+    expect watching.has_text(css(".top > header"), "Day 2 of 5 · Round 1 of 3")
     expect watching.texts(css(".orders [aria-current] dd")) == [copy orders[1]]
     expect watching.texts(css(".busker strong")).join(" → ").replace(" (you)", "") == orders[1]
 

@@ -533,6 +533,6 @@ test "the host is told why nothing can start, with one busker left or none" with
     tab.click("Add Penny Pip")
     expect tab.has_text(css("main .alert"), "It's a better game with three.")
     tab.click("Start a festival")
-    expect becomes_true(2s, () => tab.has_text(css(".day > header"), "Day 1 of 2"))
+    expect becomes_true(2s, () => tab.has_text(css(".top > header"), "Day 1 of 2"))
   })
 }

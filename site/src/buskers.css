@@ -13,7 +13,7 @@ strong { overflow: hidden; text-overflow: ellipsis; white-space: nowrap }
 
 /* On a small screen this is a strip above the street, so that the score is always in view. */
 @media (width < 60rem) {
-  section { order: -1; padding: 0.2rem }
+  section { padding: 0.2rem }
   h2, .busker > :global(.avatar) { display: none }
   ol { grid-template-columns: repeat(auto-fit, minmax(6.5rem, 1fr)) }
   .busker { flex-direction: row-reverse; gap: 0.35rem; min-height: 2.1rem; padding: 0.15rem 0.35rem; font-size: 0.8rem }

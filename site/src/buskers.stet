@@ -4,7 +4,7 @@ import ../../share/writing
 import ../../src/board { Board, Busker }
 
 pub view Buskers(day: Board) {
-  <section class="card" aria-label="Buskers">
+  <section class="card order-of-play" aria-label="Buskers">
     <h2>"Order of play"</h2>
     <ol class.final={day.open_turn is none}>
       for busker in day.buskers {

@@ -13,3 +13,11 @@ pub view CornerFrame(id: Text, children: view()) at "/corners/{id}" in Shell {
     <PatterBox id={id} remarks={@remarks}/>
   </main>
 }
+
+pub type ScreenKind = corner | day
+
+// Each screen in the frame is one of these. It holds three parts, whose classes are `top`,
+// `main-column` and `side-column`, and corner_frame.css places them and the chat.
+pub view Screen(kind: ScreenKind, children: view(), ...div) {
+  <div class="screen" data-kind={kind.name} ...>children()</div>
+}

@@ -7,7 +7,7 @@ import widgets/toasts
 import ../../src/corners
 import ../../src/history
 import ../../src/lobby { Lobby }
-import ./corner_frame { CornerFrame }
+import ./corner_frame { CornerFrame, Screen }
 import ./day_settings { DaySettings }
 import ./festival_card { FestivalCard }
 import ./next_day { BetweenFestivalDays, FollowNewDays, StartDay, is_in_festival }
@@ -21,17 +21,17 @@ view CornerScreen(id: Text) at "/corners/{id}" in CornerFrame {
   live history = await Server.history.show(id)
 
   <title>"{@corner.name} · Pass the Hat"</title>
-  <div class="flow corner-top">
-    <header class="row">
-      <h1>{@corner.name}</h1>
-      <LeaveButton id={id} corner={@corner}/>
-    </header>
-    <TakeoverBanner id={id} corner={@corner}/>
-    <FollowNewDays id={id} corner={@corner}/>
-    <WinnerBanner festival={@history.festivals.first()} day_number={@corner.days_started}/>
-  </div>
-  <div class="flow corner-layout">
-    <div class="stack">
+  <Screen kind={:corner} class="flow">
+    <div class="flow top">
+      <header class="row">
+        <h1>{@corner.name}</h1>
+        <LeaveButton id={id} corner={@corner}/>
+      </header>
+      <TakeoverBanner id={id} corner={@corner}/>
+      <FollowNewDays id={id} corner={@corner}/>
+      <WinnerBanner festival={@history.festivals.first()} day_number={@corner.days_started}/>
+    </div>
+    <div class="stack main-column">
       if @corner.festival is some(festival) {
         <FestivalCard festival={festival} day_number={@corner.days_started}>
           if not @corner.is_day_in_play {
@@ -51,11 +51,11 @@ view CornerScreen(id: Text) at "/corners/{id}" in CornerFrame {
       if not @history.festivals.is_empty() { <PastFestivals festivals={@history.festivals}/> }
       if not @history.days.is_empty() { <PastDays id={id} history={@history}/> }
     </div>
-    <div class="stack">
+    <div class="stack side-column">
       <Troupe id={id} corner={@corner}/>
       <InviteCard id={id} corner={@corner}/>
     </div>
-  </div>
+  </Screen>
 }
 
 view InviteCard(id: Str, corner: Lobby) {

@@ -1,28 +1,22 @@
-.day { display: grid; gap: inherit }
-.day > header { flex-wrap: nowrap; min-width: 0 }
+/* corner_frame.css says where each part goes. */
+.top { display: grid; gap: inherit }
+.top > header { flex-wrap: nowrap; min-width: 0 }
 hgroup { display: flex; flex-wrap: wrap; gap: 0 0.75rem; align-items: baseline; min-width: 0 }
 hgroup p { margin: 0 }
 h1 { min-width: 0; margin: 0; font-size: 1.4rem }
-.pitch, aside { display: grid; grid-template-columns: minmax(0, 1fr); gap: 0.75rem }
 
-/* Notices go beside the street, where they don't push it under the hand. */
 @media (width >= 60rem) {
-  aside > :global(.day-banner) { flex-direction: column; gap: 0.5rem; align-items: start }
+  .main-column, .side-column { display: grid; grid-template-columns: minmax(0, 1fr); gap: 0.75rem }
+
+  /* Notices go beside the street, where they don't push it under the hand. */
+  .side-column > :global(.day-banner) { flex-direction: column; gap: 0.5rem; align-items: start }
 }
 
-@media (width < 60rem) {
-  .day { order: -3 }
-  h1 { font-size: 1.15rem }
-  .pitch, aside { display: contents }
-  aside > :global(.day-banner) { order: -2 }
-
-  /* The talk stays near the hand. */
-  .in-play :global(.festival) { order: 1 }
-}
+@media (width < 60rem) { h1 { font-size: 1.15rem } }
 
 /* On a phone, what's above the street has to leave room for it and the hand, however long a name is. */
 @media (width < 40rem) {
-  .in-play > header { --gap: 0.25rem }
+  .in-play header { --gap: 0.25rem }
   .in-play hgroup { flex-wrap: nowrap; gap: 0.5rem }
   .in-play hgroup p { flex: none; font-size: 0.8rem }
   .in-play :is(h1, :global(.asker)) { overflow: hidden; text-overflow: ellipsis; white-space: nowrap }

@@ -2,10 +2,10 @@
 import icons { Icon }
 import ../../src/board { Board }
 import ../../src/days
-import ../../src/lobby
+import ../../src/lobby { Lobby }
 import ../../src/stand_in
 import ./buskers { Buskers }
-import ./corner_frame { CornerFrame }
+import ./corner_frame { CornerFrame, Screen }
 import ./diary { Diary }
 import ./festival_card { FestivalCard }
 import ./moves { Moves, is_my_turn }
@@ -25,55 +25,44 @@ view DayScreen(id: Text, number: Int) at "/corners/{id}/days/{number}" in Corner
     @day.buskers.first_where(busker => @day.my_seat == busker.seat and @day.open_turn is not none)
 
   <title>"{if is_my_turn(@day) { "Your turn · " } else { "" }}{@corner.name} · Pass the Hat"</title>
-  <div class="day" class.in-play={@day.open_turn is not none}>
-    <header class="row">
-      <a class="button ghost icon" href="/corners/{id}" aria-label="Back to the corner">
-        <Icon name={icons.arrow_left}/>
-      </a>
-      <hgroup>
-        <h1>{@corner.name}</h1><p>"{words.day_title(number, @day.festival)} · {progress(@day)}"</p>
-      </hgroup>
-      if @me?.is_on_break == false {
-        <BreakButton on.click={await Server.stand_in.set_on_break(id, number, true)}/>
-      }
-    </header>
-    <FollowNewDays id={id} corner={@corner} shown_day={number}/>
-    <WinnerBanner festival={@day.festival?.standings} day_number={number}/>
-  </div>
-  <div class="day-layout" class.in-play={@day.open_turn is not none}>
-    <div class="pitch">
-      if @day.open_turn is none {
-        <Results day={@day}>
-          <a class="button" href="/corners/{id}">"To the corner"</a>
-          if @corner.is_host and not @corner.is_day_in_play {
-            if @corner.festival is some(festival) {
-              <StartFestivalDay id={id} festival={festival.standings}/>
-            } else {
-              <button class="primary" on.click={_ = await Server.days.start(id)}>
-                "Play another day"
-              </button>
-            }
-          }
-        </Results>
-        if @day.festival is some(festival) {
-          <FestivalCard festival={festival} day_number={number}/>
+  <Screen kind={:day} class.in-play={@day.open_turn is not none}>
+    <div class="top">
+      <header class="row">
+        <a class="button ghost icon" href="/corners/{id}" aria-label="Back to the corner">
+          <Icon name={icons.arrow_left}/>
+        </a>
+        <hgroup>
+          <h1>{@corner.name}</h1>
+          <p>"{words.day_title(number, @day.festival)} · {progress(@day)}"</p>
+        </hgroup>
+        if @me?.is_on_break == false {
+          <BreakButton on.click={await Server.stand_in.set_on_break(id, number, true)}/>
         }
-      }
-      <StreetScene day={@day}/>
-      if @day.open_turn is some(turn) {
-        <Moves
-          id={id}
-          number={number}
-          day={@day}
-          turn={turn}
-          is_sitting_out={@corner.is_sitting_out}
-        />
-        if @day.festival is some(festival) {
-          <FestivalCard festival={festival} day_number={number}/>
+      </header>
+      <FollowNewDays id={id} corner={@corner} shown_day={number}/>
+      <WinnerBanner festival={@day.festival?.standings} day_number={number}/>
+    </div>
+    <div class="main-column">
+      for card in main_cards(@day) key card {
+        match card {
+          :results => <Results day={@day}><WhatNext id={id} corner={@corner}/></Results>
+          :street => <StreetScene day={@day}/>
+          :moves => if @day.open_turn is some(turn) {
+            <Moves
+              id={id}
+              number={number}
+              day={@day}
+              turn={turn}
+              is_sitting_out={@corner.is_sitting_out}
+            />
+          }
+          :festival_above | :festival_below => if @day.festival is some(festival) {
+            <FestivalCard festival={festival} day_number={number}/>
+          }
         }
       }
     </div>
-    <aside>
+    <aside class="side-column">
       if @me?.is_on_break == true {
         <BreakBanner on.click={await Server.stand_in.set_on_break(id, number, false)}/>
       }
@@ -81,7 +70,30 @@ view DayScreen(id: Text, number: Int) at "/corners/{id}/days/{number}" in Corner
       <Buskers day={@day}/>
       <Diary day={@day}/>
     </aside>
-  </div>
+  </Screen>
+}
+
+// The festival has a case for each side of the street. With one, the page would move the street
+// past it at sunset, and a browser may then start the street's animations again.
+type Card = results | festival_above | street | moves | festival_below
+
+fn main_cards(day: Board) -> List<Card> {
+  if day.open_turn is none {
+    [:results, :festival_above, :street]
+  } else {
+    [:street, :moves, :festival_below]
+  }
+}
+
+view WhatNext(id: Str, corner: Lobby) {
+  <a class="button" href="/corners/{id}">"To the corner"</a>
+  if corner.is_host and not corner.is_day_in_play {
+    if corner.festival is some(festival) {
+      <StartFestivalDay id={id} festival={festival.standings}/>
+    } else {
+      <button class="primary" on.click={_ = await Server.days.start(id)}>"Play another day"</button>
+    }
+  }
 }
 
 view BreakButton(...button) {

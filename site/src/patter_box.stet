@@ -28,7 +28,7 @@ pub view PatterBox(id: Str, remarks: [Said]) {
     @typed = @kept
   }
 
-  <section class="card" aria-label="Patter">
+  <section class="card patter" aria-label="Patter">
     <h2>"Patter"</h2>
     <div class="remarks" role="log" tabindex="0">
       <div>
