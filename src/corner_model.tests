@@ -225,6 +225,7 @@ fn Model.check(self, db: State, name: Str) {
   expect shown.days_started == @days and shown.is_day_in_play == not @playing.is_empty()
   expect shown.is_playing == @playing.has(name) and listed?.is_playing == shown.is_playing
   expect listed?.is_entrant == (@festival?.entrants.has(name) == true)
+  expect listed?.is_entrant == shown.is_entrant
   expect patter.list(user, db, @id).map(said => (copy said.name, said.is_yours))
     == @speakers.map(speaker => (copy speaker, speaker == name))
   if not @playing.is_empty() { @check_board(db, name) }

@@ -25,7 +25,8 @@ pub data Lobby {
   takeover: Request?,
   days_started: Int,
   is_day_in_play: Bool,
-  is_playing: Bool,    // whether you have a seat in that day
+  is_entrant: Bool,    // whether you're in the festival that's under way
+  is_playing: Bool,    // whether you have a seat in the day that's in play
   festival: Program?,  // the one that's under way
 }
 
@@ -50,6 +51,7 @@ export query show(user: User, db: State, id: Text) -> Lobby {
     takeover: takeover.request_on(db, corner),
     days_started: db.days_started(id),
     is_day_in_play: db.day_in_play(id) is not none,
+    is_entrant: db.is_entered(id, :person(user.id)),
     is_playing: db.is_playing(id, :person(user.id)),
     festival: if db.festival_under_way(id) is some(festival) {
       standings.program(db, user, id, festival.first_day)

@@ -18,7 +18,7 @@ pub data Entrant {
   place: Int,
   has_won: Bool,   // false until the last day is over
   has_left: Bool,  // false once the festival has ended
-  is_you: Bool,
+  is_you: Bool,  // The page no longer reads this, but one that was opened before a deploy may.
 }
 
 pub type Stage = under_way | played_out | called_off

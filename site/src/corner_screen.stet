@@ -10,9 +10,10 @@ import ../../src/lobby { Lobby }
 import ./corner_frame { CornerFrame, Screen }
 import ./day_settings { DaySettings }
 import ./festival_card { FestivalCard }
-import ./next_day { BetweenFestivalDays, FollowNewDays, StartDay, is_in_festival }
+import ./next_day { BetweenFestivalDays, FollowNewDays, StartDay }
 import ./past_days { PastDays }
 import ./past_festivals { PastFestivals, WinnerBanner }
+import ./still_in { still_in }
 import ./takeover { TakeoverBanner }
 import ./troupe { Troupe }
 
@@ -109,12 +110,7 @@ view LeaveButton(id: Str, corner: Lobby) {
       is_last = corner.people.size == 1
       if await dialog.confirm(
         "Leave {corner.name}?",
-        detail: leaving_warning(
-          is_last,
-          is_in_festival(corner),
-          corner.is_playing,
-          corner.is_sitting_out,
-        ),
+        detail: if is_last { deletion_warning } else { leaving_warning(corner) },
         accept: "Leave",
         is_destructive: true,
       ) {
@@ -128,17 +124,16 @@ view LeaveButton(id: Str, corner: Lobby) {
   </button>
 }
 
-// A day or a festival may start while the request is on its way, and the server doesn't refuse it
-// for that.
-table leaving_warning(
-  is_last: Bool,
-  is_entrant: Bool,
-  is_playing: Bool,
-  is_sitting_out: Bool,
-) -> Str {
-  true  | _     | _     | _     => "You're the last person here, so the corner and its history will be deleted."
-  false | true  | _     | _     => "A stand-in will play your cards for your remaining days of the festival. You'll need an invitation to come back."
-  false | false | true  | _     => "A stand-in will play your cards for the rest of the day. You'll need an invitation to come back."
-  false | false | false | true  => "You'll need an invitation to come back."
-  false | false | false | false => "You'll need an invitation to come back. If a day or a festival starts before you've gone, a stand-in will play your cards."
+const deletion_warning =
+  "You're the last person here, so the corner and its history will be deleted."
+
+fn leaving_warning(corner: Lobby) -> Str {
+  match still_in(corner.is_entrant, corner.is_playing) {
+    :festival => "A stand-in will play your cards for your remaining days of the festival. You'll need an invitation to come back."
+    :day => "A stand-in will play your cards for the rest of the day. You'll need an invitation to come back."
+    :nothing if corner.is_sitting_out => "You'll need an invitation to come back."
+    // A day or a festival may start while the request is on its way, and the server doesn't refuse
+    // it for that.
+    :nothing => "You'll need an invitation to come back. If a day or a festival starts before you've gone, a stand-in will play your cards."
+  }
 }

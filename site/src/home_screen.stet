@@ -3,6 +3,7 @@ import router
 import ../../src/corners { ListedCorner }
 import ./layout { Field, Shell }
 import ./promenade { Promenade }
+import ./still_in { StillIn, still_in }
 import ./takeover { TakeoverNotice }
 
 view HomeScreen() at "/" in Shell {
@@ -74,7 +75,9 @@ view CornerCard(corner: ListedCorner) {
         </span>
       }
       if corner.is_sitting_out and corner.activity is not :your_turn {
-        <span class="badge">{sitting_out_label(corner.is_entrant, corner.is_playing)}</span>
+        <span class="badge">
+          {sitting_out_label(still_in(corner.is_entrant, corner.is_playing))}
+        </span>
       }
       if corner.takeover is some(request) {
         <TakeoverNotice request={request} id="takeover-{corner.id}" class="alert warning takeover"/>
@@ -83,8 +86,8 @@ view CornerCard(corner: ListedCorner) {
   </li>
 }
 
-table sitting_out_label(is_entrant: Bool, is_playing: Bool) -> Str {
-  true  | _     => "Sitting out after this festival"
-  false | true  => "Sitting out after this day"
-  false | false => "You're sitting out"
+table sitting_out_label(playing: StillIn) -> Str {
+  :festival => "Sitting out after this festival"
+  :day      => "Sitting out after this day"
+  :nothing  => "You're sitting out"
 }

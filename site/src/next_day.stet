@@ -43,11 +43,6 @@ view WaitingForHost(corner: Lobby, day: Str) {
   <p class="muted">"Waiting for {host.name} to start {day}."</p>
 }
 
-// Whether this person is an entrant of the one that's under way.
-pub fn is_in_festival(corner: Lobby) -> Bool {
-  corner.festival?.standings.entrants.any(entrant => entrant.is_you) == true
-}
-
 pub view BetweenFestivalDays(id: Str, corner: Lobby, festival: Standings) {
   if corner.is_host {
     <div class="row">

@@ -1,11 +1,15 @@
 // Sitting out, and being dealt in again.
 import ../../src/lobby { Lobby }
-import ./next_day { is_in_festival }
+import ./still_in { StillIn, still_in }
 
 pub view SitOut(id: Str, corner: Lobby) {
   <div class="row sit-out">
     <span class="muted">
-      {hint(corner.is_sitting_out, is_in_festival(corner), corner.is_playing)}
+      if corner.is_sitting_out {
+        {hint(still_in(corner.is_entrant, corner.is_playing))}
+      } else {
+        "Going to be away?"
+      }
     </span>
     <button
       class="small"
@@ -16,9 +20,8 @@ pub view SitOut(id: Str, corner: Lobby) {
   </div>
 }
 
-table hint(is_sitting_out: Bool, is_entrant: Bool, is_playing: Bool) -> Str {
-  false | _     | _     => "Going to be away?"
-  true  | true  | _     => "You're still in this festival, and will sit out once it has ended. A stand-in will play your cards on any later days."
-  true  | false | true  => "You're still in this day, and will sit out once it's over."
-  true  | false | false => "You'll be left out of new days and festivals."
+table hint(playing: StillIn) -> Str {
+  :festival => "You're still in this festival, and will sit out once it has ended. A stand-in will play your cards on any later days."
+  :day      => "You're still in this day, and will sit out once it's over."
+  :nothing  => "You'll be left out of new days and festivals."
 }
