@@ -1,4 +1,5 @@
 // What a street corner is made of. Both the server and the page use these.
+import ./writing { SelfContained }
 
 pub const max_buskers = 6
 
@@ -32,6 +33,8 @@ pub table HouseBusker | title: Str       | manner: Str               | enough: I
   marlo               | "Steady Marlo"   | "waits for a fair crowd"  | 14
   zora                | "Zora the Great" | "holds out for a fortune" | 21
 }
+
+pub fn HouseBusker.shown_name(self) -> SelfContained { SelfContained(@title) }
 
 // An invitation's code is in capitals, with no letter or digit that looks like another.
 pub const code_alphabet = "ABCDEFGHJKMNPQRSTUVWXYZ23456789"

@@ -2,18 +2,15 @@
 import calls
 import server/backend { Password, Session, User }
 import ../share/joining { anyone_may_join }
-import ../share/writing { SelfContained, self_contained }
+import ../share/writing { SelfContained }
 import ./account_mail
 import ./roles { Role }
+import ./shown_name
 import ./state { database, State }
 
 pub type UserName = state.UserName
 
-pub fn name_of(db: State, user_id: Str) -> SelfContained {
-  self_contained(db.names.get(user_id) else "")
-}
-
-export query my_name(user: User, db: State) -> Text { name_of(db, user.id) }
+export query my_name(user: User, db: State) -> SelfContained { shown_name.of_person(db, user.id) }
 
 export query is_staff(user: User) -> Bool { user.role >= Role.staff.rank() }
 export query is_admin(user: User) -> Bool { user.role >= Role.admin.rank() }

@@ -2,15 +2,16 @@
 import server/backend { User }
 import ../share/street { Act, Passerby }
 import ../share/turn { Turn }
+import ../share/writing { SelfContained }
 import ./access
-import ./account
 import ./day { Day, Player }
+import ./shown_name
 import ./standings { Program }
 import ./state { Corner, State }
 
 pub data Busker {
   key seat: Int,
-  name: Text,
+  name: SelfContained,
   coins: Int,
   place: Int,
   has_won: Bool,
@@ -53,7 +54,7 @@ export query show(user: User, db: State, id: Text, number: Int) -> Board {
 fn buskers(db: State, corner: Corner, day: Day) -> List<Busker> {
   List.filled_by(day.seats.size, seat => Busker {
     seat,
-    name: name_of(db, day.seats[seat].player),
+    name: shown_name.of_player(db, day.seats[seat].player),
     coins: day.game.coins[seat],
     place: day.game.place_of(seat),
     has_won: day.game.is_won_by(seat),
@@ -61,13 +62,6 @@ fn buskers(db: State, corner: Corner, day: Day) -> List<Busker> {
     is_on_break: day.seats[seat].is_on_break,
     has_left: not day.game.is_over() and not corner.has(day.seats[seat].player),
   })
-}
-
-pub fn name_of(db: State, player: Player) -> Text {
-  match player {
-    :person(id) => account.name_of(db, id)
-    :house(busker) => busker.title
-  }
 }
 
 fn onlookers(day: Day) -> List<Onlooker> {

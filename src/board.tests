@@ -6,6 +6,7 @@ import ../share/street { Act }
 import ./main { play }
 import ./scene_helpers { gathered, let_the_day_go_by, open_tabs, started }
 import ./days
+import ./account
 
 with scenarios, test_tabs
 

@@ -214,7 +214,7 @@ fn Model.check(self, db: State, name: Str) {
   expect listed is some(mine) and mine.buskers == @buskers() and mine.days_started == @days
   expect (listed?.activity == :between_days) == @playing.is_empty()
   shown = lobby.show(user, db, @id)
-  expect shown.people.map(person => (copy person.name, person.is_host, person.is_you))
+  expect shown.people.map(person => (Text(person.name), person.is_host, person.is_you))
     == @people.map(person => (copy person, person == @host, person == name))
   expect shown.people.all(person => person.is_sitting_out == @sitting_out.has(person.name))
   expect shown.is_sitting_out == @sitting_out.has(name)
@@ -226,7 +226,7 @@ fn Model.check(self, db: State, name: Str) {
   expect shown.is_playing == @playing.has(name) and listed?.is_playing == shown.is_playing
   expect listed?.is_entrant == (@festival?.entrants.has(name) == true)
   expect listed?.is_entrant == shown.is_entrant
-  expect patter.list(user, db, @id).map(said => (copy said.name, said.is_yours))
+  expect patter.list(user, db, @id).map(said => (Text(said.name), said.is_yours))
     == @speakers.map(speaker => (copy speaker, speaker == name))
   if not @playing.is_empty() { @check_board(db, name) }
 }

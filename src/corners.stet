@@ -4,10 +4,10 @@ import server/backend { Tx, User }
 import ../share/corner { CornerName, code_length }
 import ../share/writing { SelfContained, self_contained }
 import ./access
-import ./account
 import ./corner_rules
 import ./day { Day, DayKey, Player }
 import ./luck
+import ./shown_name
 import ./state { Corner, State }
 import ./takeover { Request }
 
@@ -18,7 +18,7 @@ pub type Activity = between_days | others_turn | your_turn
 pub data ListedCorner {
   key id: Text,
   name: SelfContained,
-  buskers: List<Text>,
+  buskers: List<SelfContained>,
   days_started: Int,
   activity: Activity,
   is_sitting_out: Bool,
@@ -31,8 +31,8 @@ export query mine(user: User, db: State) -> List<ListedCorner> {
   access.own_corners(db, user).map(((id, corner)) => ListedCorner {
     id,
     name: self_contained(corner.name),
-    buskers: corner.people.map(person_id => account.name_of(db, person_id))
-      + corner.house.map(busker => Text(busker.title)),
+    buskers: corner.people.map(person_id => shown_name.of_person(db, person_id))
+      + corner.house.map(busker => busker.shown_name()),
     days_started: db.days_started(id),
     activity: match db.day_in_play(id) {
       some(day) => if day.is_turn_of(user.id) { :your_turn } else { :others_turn }
@@ -62,7 +62,7 @@ export mutation open(user: User, edit db: State, edit tx: Tx, name: CornerName) 
 // What someone sees of a corner before they join. `joined_id` is its id, if they already have.
 pub data Invitation {
   name: SelfContained,
-  host: Text,
+  host: SelfContained,
   buskers: Int,
   is_full: Bool,
   joined_id: Text?,
@@ -72,7 +72,7 @@ export query invitation(user: User, db: State, code: Text) -> Invitation {
   (id, corner) = access.invited_corner(db, code)
   Invitation {
     name: self_contained(corner.name),
-    host: account.name_of(db, corner.host_id),
+    host: shown_name.of_person(db, corner.host_id),
     buskers: corner.busker_count(),
     is_full: corner.is_full(),
     joined_id: if corner.people.has(user.id) { id } else { none },

@@ -170,7 +170,8 @@ test "each day is played in the order that was shown at the start, through resta
     ann.send(Server.lobby.add_house_busker(id, :pip))
     _ = ann.send(Server.festivals.start(id))
     shown = ann.send(Server.lobby.show(id)).festival?.orders else never
-    expect shown.size == size and festival.are_fair(shown)
+    expect shown.size == size
+      and festival.are_fair(shown.map(order => order.map(name => Text(name))))
     for day, order in shown {
       if day > 0 { ann.send(Server.festivals.start_day(id, day + 1)) }
       expect order_on(ann, id, day + 1) == order

@@ -1,17 +1,19 @@
 // A corner's finished days and festivals, and how its buskers have done over all of them.
 import fields
 import server/backend { User }
+import ../share/writing { SelfContained }
 import ./access
-import ./board
 import ./day { Day }
+import ./shown_name
 import ./standings { Standings }
 import ./state { State }
 
+// `winners` is a phrase that's ready to show, such as "Ann, Bo" or "Nobody".
 pub data PastDay { number: Int, ended: Moment, winners: Text, coins: Int }
 
 pub data Record {
   id: Text,
-  name: Text,
+  name: SelfContained,
   days: Int = 0,
   wins: Int = 0,
   coins: Int = 0,
@@ -38,9 +40,9 @@ export query show(user: User, db: State, id: Text) -> History {
 }
 
 fn past_day(db: State, number: Int, day: Day) -> PastDay {
-  var winners = List<Text>()
+  var winners = List<SelfContained>()
   for at, seat in day.seats {
-    if day.game.is_won_by(at) { winners.push(board.name_of(db, seat.player)) }
+    if day.game.is_won_by(at) { winners.push(shown_name.of_player(db, seat.player)) }
   }
 
   PastDay {
@@ -57,7 +59,7 @@ fn records(db: State, days: [(Int, Day)], festivals: [Standings]) -> List<Record
     for at, seat in day.seats {
       id = seat.player.owner()
       if not by_id.has(id) {
-        by_id[id] = Record { id, name: board.name_of(db, seat.player) }
+        by_id[id] = Record { id, name: shown_name.of_player(db, seat.player) }
       }
 
       edit record = by_id[id]

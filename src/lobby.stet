@@ -4,13 +4,19 @@ import server/backend { User }
 import ../share/corner { DayLength, HouseBusker, Pace }
 import ../share/writing { SelfContained, self_contained }
 import ./access
-import ./account
 import ./corners
+import ./shown_name
 import ./standings { Program }
 import ./state { Corner, State }
 import ./takeover { Request }
 
-pub data Person { key id: Text, name: Text, is_host: Bool, is_you: Bool, is_sitting_out: Bool }
+pub data Person {
+  key id: Text,
+  name: SelfContained,
+  is_host: Bool,
+  is_you: Bool,
+  is_sitting_out: Bool,
+}
 
 pub data Lobby {
   name: SelfContained,
@@ -39,7 +45,7 @@ export query show(user: User, db: State, id: Text) -> Lobby {
     is_sitting_out: corner.sitting_out.has(user.id),
     people: corner.people.map(person_id => Person {
       id: person_id,
-      name: account.name_of(db, person_id),
+      name: shown_name.of_person(db, person_id),
       is_host: person_id == corner.host_id,
       is_you: person_id == user.id,
       is_sitting_out: corner.sitting_out.has(person_id),

@@ -3,18 +3,18 @@ import server/backend { Tx, User }
 import ../share/corner { RemarkText }
 import ../share/writing { SelfContained, self_contained }
 import ./access
-import ./account
+import ./shown_name
 import ./state { Remark, State }
 
 const remarks_kept = 50
 
-pub data Said { key id: Text, name: Text, text: SelfContained, is_yours: Bool }
+pub data Said { key id: Text, name: SelfContained, text: SelfContained, is_yours: Bool }
 
 // The oldest comes first.
 export query list(user: User, db: State, id: Text) -> List<Said> {
   access.remarks(db, user, id).map(((remark_id, remark)) => Said {
     id: remark_id,
-    name: account.name_of(db, remark.author_id),
+    name: shown_name.of_person(db, remark.author_id),
     text: self_contained(remark.text),
     is_yours: remark.author_id == user.id,
   })

@@ -1,10 +1,11 @@
 // What a corner's buskers see of a festival: its standings, and its orders of play.
 import server/backend { User }
 import ../share/corner { DayLength, Pace }
+import ../share/writing { SelfContained }
 import ./access
-import ./board
 import ./day { Day, Player }
 import ./festival { Festival }
+import ./shown_name
 import ./state { Corner, State }
 
 // What an entrant has from one day. A day is only won once it's over.
@@ -12,13 +13,13 @@ pub data Takings { coins: Int, has_won: Bool }
 
 pub data Entrant {
   key id: Text,
-  name: Text,
+  name: SelfContained,
   days: List<Takings>,  // for each day that has begun
   total: Int,
   place: Int,
   has_won: Bool,   // false until the last day is over
   has_left: Bool,  // false once the festival has ended
-  is_you: Bool,  // The page no longer reads this, but one that was opened before a deploy may.
+  is_you: Bool,    // The page no longer reads this, but one that was opened before a deploy may.
 }
 
 pub type Stage = under_way | played_out | called_off
@@ -33,7 +34,12 @@ pub data Standings {
 }
 
 // `orders` has the names in each day's order of play.
-pub data Program { standings: Standings, length: DayLength, pace: Pace, orders: List<List<Text>> }
+pub data Program {
+  standings: Standings,
+  length: DayLength,
+  pace: Pace,
+  orders: List<List<SelfContained>>,
+}
 
 // The festival that a corner's day is part of, if there is one.
 pub fn program(db: State, user: User, id: Str, day_number: Int) -> Program? {
@@ -43,7 +49,7 @@ pub fn program(db: State, user: User, id: Str, day_number: Int) -> Program? {
   Program { standings, length: festival.length, pace: festival.pace, orders }
 }
 
-fn orders_of(festival: Festival, entrants: [Entrant]) -> List<List<Text>> {
+fn orders_of(festival: Festival, entrants: [Entrant]) -> List<List<SelfContained>> {
   List.filled_by(festival.entrants.size, day => {
     festival.order(day).map(player => copy entrants[festival.entrants.find(player) else never].name)
   })
@@ -87,14 +93,14 @@ pub fn of(db: State, user: User, id: Str, number: Int, festival: Festival) -> St
   corner = access.corner(db, user, id)
   days = access.festival_days(db, user, id, festival)
   stage = stage_of(db, id, festival)
-  names = festival.entrants.map(player => board.name_of(db, player))
+  names = festival.entrants.map(player => shown_name.of_player(db, player))
   entrants = ranked(festival.entrants, names, days, stage, corner, user)
   Standings { number, first_day: festival.first_day, days_begun: days.size, stage, entrants }
 }
 
 fn ranked(
   players: [Player],
-  names: [Text],
+  names: [SelfContained],
   days: [Day],
   stage: Stage,
   corner: Corner,

@@ -16,6 +16,7 @@ import ./lobby
 import ./stand_in { play_out, play_when_due }
 import ./state
 import ./state_helpers { pier, pier_code, pier_with, state_with }
+import ./board
 
 const names: List<Text> = ["ann", "bo", "cy", "di", "ed"]
 

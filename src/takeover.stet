@@ -2,16 +2,17 @@
 import calls
 import server/backend { Tx, User }
 import server/jobs
+import ../share/writing { SelfContained }
 import ./access
-import ./account
+import ./shown_name
 import ./state { Corner, State, Takeover, database }
 
 // A request as the corner's buskers see it. It takes effect at `due`.
-pub data Request { asker: Text, due: Moment }
+pub data Request { asker: SelfContained, due: Moment }
 
 pub fn request_on(db: State, corner: Corner) -> Request? {
   request = try corner.takeover
-  Request { asker: account.name_of(db, request.asker_id), due: request.due() }
+  Request { asker: shown_name.of_person(db, request.asker_id), due: request.due() }
 }
 
 export mutation ask(user: User, edit db: State, edit tx: Tx, id: Text) {

@@ -1,7 +1,6 @@
 // The day's buskers, in their order of play, with what each has earned.
-import avatar { Avatar }
-import ../../share/writing
 import ../../src/board { Board, Busker }
+import ./initials { Initials }
 
 pub view Buskers(day: Board) {
   <section class="card order-of-play" aria-label="Buskers">
@@ -9,7 +8,7 @@ pub view Buskers(day: Board) {
     <ol class.final={day.open_turn is none}>
       for busker in day.buskers {
         <li class="busker" aria-current={if day.open_turn?.seat == busker.seat { "true" }}>
-          <Avatar name={writing.bare(busker.name)}/>
+          <Initials name={busker.name}/>
           <div>
             <strong>
               {busker.name} if day.my_seat == busker.seat { " (you)" }

@@ -1,12 +1,11 @@
 // What the screens share.
-import avatar { Avatar }
 import tab
 import widgets/dialog
 import widgets/toasts
-import ../../share/writing
 import ../../src/account
 import ./drawings { TopHat }
 import ./how_to_play { HowToPlayButton }
+import ./initials { Initials }
 import ./sign_in { SignInAgain }
 
 // Goes around every screen.
@@ -43,7 +42,7 @@ pub view Shell(children: view()) in Layout {
       <div class="row end">
         <HowToPlayButton/>
         <a class="account-link" href="/account" aria-label="Your account">
-          <Avatar name={writing.bare(@name)}/>
+          <Initials name={@name}/>
           <span class="wide-only">{@name}</span>
         </a>
         // This waits for unfinished saves itself, and holds even if the tab is closed meanwhile.

@@ -2,6 +2,7 @@
 import fields
 import extra/data_table
 import ../../share/street
+import ../../share/writing { SelfContained }
 import ../../src/board { Board, Busker }
 import ./drawings { TopHat }
 import ./words
@@ -10,7 +11,7 @@ import ./words
 data Standing {
   seat: Int,
   place: Int,
-  name: Text,
+  name: SelfContained,
   hats: Int,
   collected: Int,
   shared: Int,

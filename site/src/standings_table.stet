@@ -1,9 +1,10 @@
 // A festival's standings: each entrant's place, their coins for each day, and their total.
 import fields
 import extra/data_table
+import ../../share/writing { SelfContained }
 import ../../src/standings { Standings }
 
-data Row { at: Int, place: Int, name: Text, total: Int }
+data Row { at: Int, place: Int, name: SelfContained, total: Int }
 
 Row is fields.Fields
 

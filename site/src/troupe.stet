@@ -1,11 +1,10 @@
 // The list of a corner's buskers, where the host adds and removes them.
-import avatar { Avatar }
 import icons { Icon }
 import widgets/dialog
 import ../../share/corner { HouseBusker, max_buskers }
-import ../../share/writing
 import ../../src/corners
 import ../../src/lobby { Lobby, Person }
+import ./initials { Initials }
 import ./sitting_out { SitOut }
 import ./takeover { AskToTakeOver }
 
@@ -45,7 +44,7 @@ pub view Troupe(id: Str, corner: Lobby) {
 
 view PersonRow(id: Str, person: Person, may_remove: Bool) {
   <li>
-    <Avatar name={writing.bare(person.name)}/>
+    <Initials name={person.name}/>
     <div>
       <strong>{person.name}</strong> if person.is_you { <span class="muted">" (you)"</span> }
     </div>
@@ -72,7 +71,7 @@ view PersonRow(id: Str, person: Person, may_remove: Bool) {
 
 view HouseRow(id: Str, busker: HouseBusker, may_remove: Bool) {
   <li>
-    <Avatar name={busker.title}/>
+    <Initials name={busker.shown_name()}/>
     <div><strong>{busker.title}</strong><small>"A house busker who {busker.manner}"</small></div>
     if may_remove {
       <RemoveButton
