@@ -6,6 +6,7 @@ import ./corners
 import ./lobby
 import ./main { play }
 import ./scene_helpers { at_a_festival, code_of, gathered, id_of, let_the_day_go_by }
+import ./days
 
 with scenarios
 

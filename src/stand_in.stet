@@ -4,9 +4,9 @@ import server/backend { Now, Tx, User }
 import server/jobs
 import ./access
 import ./day { DayKey }
-import ./days
 import ./state { database, State }
 import ./strategy
+import ./turns
 
 export mutation set_on_break(user: User, edit db: State, id: Text, number: Int, is_on_break: Bool) {
   claim if succeeds {
@@ -37,5 +37,5 @@ fn take_turn(edit db: State, edit tx: Tx, key: DayKey) {
   player = copy day.current().player
   if player is :person(_) { day.seats[day.game.current_seat()].is_on_break = true }
   move = strategy.choose(player, hand, day.game)
-  days.make_move(edit db, edit tx, key, day, hand, move)
+  turns.make_move(edit db, edit tx, key, day, hand, move)
 }
