@@ -1,7 +1,75 @@
 // How a saved corner and its talk may change. `State.rules` holds every change to these.
+import server/saved_state { Tx }
 import ../share/corner { max_buskers }
 import ./day_rules { the_server }
 import ./state { Corner, State, Takeover }
+
+// Each rule's words, and the function below that tests it.
+pub fn enforce(before: State, after: State, edit tx: Tx) {
+  nothing_is_left_behind = tx.keeps_rule(
+    "a corner that's closed leaves nothing behind",
+    leave_nothing_behind(before, after),
+  )
+  proved require nothing_is_left_behind
+
+  remarks_are_their_authors = tx.keeps_rule(
+    "people speak only for themselves, on their own corners",
+    speaks_for_self(before, after, tx.user_id),
+  )
+  proved require remarks_are_their_authors
+
+  only_the_host_changes_it = tx.keeps_rule(
+    "only its host can change a corner, though anyone can come, go, sit out or ask to take over",
+    host_decides(before, after, tx.user_id),
+  )
+  proved require only_the_host_changes_it
+
+  // Coming and going
+  players_are_not_removed = tx.keeps_rule(
+    "nobody is removed while they're playing",
+    keep_their_players(before, after, tx.user_id),
+  )
+  proved require players_are_not_removed
+
+  leavers_are_on_a_break = tx.keeps_rule(
+    "someone who leaves goes on a break, and the game is as they left it",
+    leavers_go_on_a_break(before, after, tx.user_id),
+  )
+  proved require leavers_are_on_a_break
+
+  coming_is_a_choice = tx.keeps_rule(
+    "only you can put yourself on a corner",
+    people_choose_to_come(before, after, tx.user_id),
+  )
+  proved require coming_is_a_choice
+
+  sitting_out_is_a_choice = tx.keeps_rule(
+    "only you decide whether you're sitting out",
+    people_choose_to_sit_out(before, after, tx.user_id),
+  )
+  proved require sitting_out_is_a_choice
+
+  removals_change_the_code =
+    tx.keeps_rule("a removal changes the code", people_go_fairly(before, after, tx.user_id))
+  proved require removals_change_the_code
+
+  // The host and the code
+  hosts_are_replaced_fairly = tx.keeps_rule(
+    "a host is replaced only by leaving, or by a request that has stood for a week",
+    keep_their_hosts(before, after, tx.user_id, tx.now),
+  )
+  proved require hosts_are_replaced_fairly
+
+  takeovers_are_honest = tx.keeps_rule(
+    "a request to take over is its asker's own, waits from then, and ends with its host",
+    requests_are_honest(before, after, tx.user_id, tx.now),
+  )
+  proved require takeovers_are_honest
+
+  codes_are_long =
+    tx.keeps_rule("a new code is too long to guess", new_codes_are_long(before, after))
+  proved require codes_are_long
+}
 
 pub fn are_well_formed(before: State, after: State) -> Bool {
   after.corners.all_changes(before.corners, (_, _, changed) => {
@@ -36,7 +104,7 @@ fn has_no_repeats<T: Equal>(items: [T]) -> Bool {
   }
 }
 
-pub fn host_decides(before: State, after: State, user_id: Str) -> Bool {
+fn host_decides(before: State, after: State, user_id: Str) -> Bool {
   after.corners.all_changes(before.corners, (_, old_corner, new_corner) => {
     was = old_corner else return new_corner?.host_id == user_id
     if was.host_id == user_id { return true }
@@ -56,7 +124,7 @@ fn only_acts_as_a_guest(was: Corner, now: Corner, person_id: Str) -> Bool {
 }
 
 // `host_decides` lets a host make any change, so the next five limit what they can do to others.
-pub fn people_choose_to_come(before: State, after: State, user_id: Str) -> Bool {
+fn people_choose_to_come(before: State, after: State, user_id: Str) -> Bool {
   after.corners.all_changes(before.corners, (_, was, changed) => {
     now = changed else return true
     now.people.all(id => id == user_id or (was is some(earlier) and earlier.people.has(id)))
@@ -64,7 +132,7 @@ pub fn people_choose_to_come(before: State, after: State, user_id: Str) -> Bool 
 }
 
 // Nobody is sitting out as they arrive. `is_well_formed` has it end when they go.
-pub fn people_choose_to_sit_out(before: State, after: State, user_id: Str) -> Bool {
+fn people_choose_to_sit_out(before: State, after: State, user_id: Str) -> Bool {
   after.corners.all_changes(before.corners, (_, old_corner, new_corner) => {
     now = new_corner else return true
     was = old_corner else return now.sitting_out.is_empty()
@@ -75,7 +143,7 @@ pub fn people_choose_to_sit_out(before: State, after: State, user_id: Str) -> Bo
   })
 }
 
-pub fn people_go_fairly(before: State, after: State, user_id: Str) -> Bool {
+fn people_go_fairly(before: State, after: State, user_id: Str) -> Bool {
   after.corners.all_changes(before.corners, (_, old_corner, new_corner) => {
     was = old_corner else return true
     now = new_corner else return was.people.all(id => id == user_id)
@@ -84,7 +152,7 @@ pub fn people_go_fairly(before: State, after: State, user_id: Str) -> Bool {
   })
 }
 
-pub fn keep_their_hosts(before: State, after: State, user_id: Str, time: Moment) -> Bool {
+fn keep_their_hosts(before: State, after: State, user_id: Str, time: Moment) -> Bool {
   after.corners.all_changes(before.corners, (_, old_corner, new_corner) => {
     (some(was), some(now)) = (old_corner, new_corner) else return true
     is_handed_on = was.host_id == user_id
@@ -99,7 +167,7 @@ pub fn keep_their_hosts(before: State, after: State, user_id: Str, time: Moment)
 }
 
 // A request can't be backdated, or passed to someone else, so the week above is really its own.
-pub fn requests_are_honest(before: State, after: State, user_id: Str, time: Moment) -> Bool {
+fn requests_are_honest(before: State, after: State, user_id: Str, time: Moment) -> Bool {
   after.corners.all_changes(before.corners, (_, old_corner, new_corner) => {
     now = new_corner else return true
     was = old_corner else return now.takeover is none
@@ -118,7 +186,7 @@ pub fn requests_are_honest(before: State, after: State, user_id: Str, time: Mome
 const shortest_safe_code = 12
 
 // A corner may keep a shorter code that an earlier release gave it.
-pub fn new_codes_are_long(before: State, after: State) -> Bool {
+fn new_codes_are_long(before: State, after: State) -> Bool {
   after.corners.all_new_values(
     before.corners,
     corner => corner.code,
@@ -127,7 +195,7 @@ pub fn new_codes_are_long(before: State, after: State) -> Bool {
 }
 
 // A corner that closes takes its house buskers with it.
-pub fn keep_their_players(before: State, after: State, user_id: Str) -> Bool {
+fn keep_their_players(before: State, after: State, user_id: Str) -> Bool {
   after.corners.all_changes(before.corners, (id, old_corner, new_corner) => {
     (some(was), some(day)) = (old_corner, before.day_in_play(id)) else return true
     day.seats.all(seat => {
@@ -138,7 +206,7 @@ pub fn keep_their_players(before: State, after: State, user_id: Str) -> Bool {
 }
 
 // The others then wait only three seconds for that seat, and no turn is played by leaving.
-pub fn leavers_go_on_a_break(before: State, after: State, user_id: Str) -> Bool {
+fn leavers_go_on_a_break(before: State, after: State, user_id: Str) -> Bool {
   after.corners.all_changes(before.corners, (id, old_corner, new_corner) => {
     (some(was), some(now)) = (old_corner, new_corner) else return true
     if now.people.has(user_id) or not was.people.has(user_id) { return true }
@@ -150,7 +218,7 @@ pub fn leavers_go_on_a_break(before: State, after: State, user_id: Str) -> Bool 
 }
 
 // A remark is never rewritten, and only someone on its corner can push it out.
-pub fn speaks_for_self(before: State, after: State, user_id: Str) -> Bool {
+fn speaks_for_self(before: State, after: State, user_id: Str) -> Bool {
   after.remarks.all_changes(before.remarks, ((corner_id, _), was, now) => {
     remark = now else return before.corners.get(corner_id)?.people.has(user_id) == true
     was is none
@@ -160,7 +228,7 @@ pub fn speaks_for_self(before: State, after: State, user_id: Str) -> Bool {
   })
 }
 
-pub fn leave_nothing_behind(before: State, after: State) -> Bool {
+fn leave_nothing_behind(before: State, after: State) -> Bool {
   after.corners.all_changes(before.corners, (id, _, now) => {
     now is not none
       or (after.days.count_under(id) == 0

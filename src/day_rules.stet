@@ -1,6 +1,7 @@
 // How a saved day may change. `State.rules` holds every change to these, whichever mutation or job
 // made it. game.stet proves that the coins agree with the turns that a game records.
 import server/private_rows
+import server/saved_state { Tx }
 import ../share/street
 import ./day { Day, Seat }
 import ./game { Game }
@@ -10,8 +11,82 @@ import ./state { Corner, State }
 // The `user_id` of a change that the server's own job makes.
 pub const the_server = ""
 
+// Each rule's words, and the function below that tests it.
+pub fn enforce(before: State, after: State, edit tx: Tx) {
+  // Starting a day
+  only_the_host_starts_it = tx.keeps_rule(
+    "only the host starts a day, and it's kept as long as its corner",
+    host_starts(before, after, tx.user_id, tx.now),
+  )
+  proved require only_the_host_starts_it
+
+  everyone_is_seated_and_dealt = tx.keeps_rule(
+    "a new day seats each of its buskers, with a hand of their own",
+    seats_and_deals(before, after),
+  )
+  proved require everyone_is_seated_and_dealt
+
+  the_absent_start_on_a_break = tx.keeps_rule(
+    "a day starts with a break for just those who have left or are sitting out",
+    starts_breaks_for_the_absent(before, after),
+  )
+  proved require the_absent_start_on_a_break
+
+  // Playing it
+  moves_are_in_turn = tx.keeps_rule(
+    "only the current busker moves, or the server once it's due",
+    moves_in_turn(before, after, tx.user_id, tx.now),
+  )
+  proved require moves_are_in_turn
+
+  hats_are_their_own =
+    tx.keeps_rule("nobody passes your hat for you", passes_own_hat(before, after, tx.user_id))
+  proved require hats_are_their_own
+
+  payments_stand =
+    tx.keeps_rule("nobody pays twice, and nobody loses coins", keeps_payments(before, after))
+  proved require payments_stand
+
+  terms_are_fixed = tx.keeps_rule(
+    "a day keeps its length and its buskers, and is fixed once it's over",
+    keeps_terms(before, after),
+  )
+  proved require terms_are_fixed
+
+  breaks_are_a_choice = tx.keeps_rule(
+    "a break is its busker's choice, unless they've run out of time",
+    takes_own_breaks(before, after, tx.user_id, tx.now),
+  )
+  proved require breaks_are_a_choice
+
+  leavers_are_shut_out = tx.keeps_rule(
+    "only the server and the people on a corner can change its days",
+    shuts_out_leavers(before, after, tx.user_id),
+  )
+  proved require leavers_are_shut_out
+
+  moves_match_their_record = tx.keeps_rule(
+    "a move does just what its record says, and leaves the earlier ones alone",
+    follows_the_record(before, after),
+  )
+  proved require moves_match_their_record
+
+  // The hands
+  hands_change_in_turn = tx.keeps_rule(
+    "during a day, a hand changes only with its own move",
+    changes_hands_in_turn(before, after, tx.user_id, tx.now),
+  )
+  proved require hands_change_in_turn
+
+  acts_come_from_the_hand = tx.keeps_rule(
+    "an act is a card from its busker's hand, and they keep their other cards",
+    plays_from_the_hand(before, after),
+  )
+  proved require acts_come_from_the_hand
+}
+
 // festival_rules.stet gives the length, the pace and the seats of a festival's day.
-pub fn host_starts(before: State, after: State, user_id: Str, time: Moment) -> Bool {
+fn host_starts(before: State, after: State, user_id: Str, time: Moment) -> Bool {
   after.days.all_changes(before.days, ((corner_id, number), was, now) => {
     day = now else return not after.corners.has(corner_id)
     if was is not none { return true }
@@ -26,7 +101,7 @@ pub fn host_starts(before: State, after: State, user_id: Str, time: Moment) -> B
   })
 }
 
-pub fn seats_and_deals(before: State, after: State) -> Bool {
+fn seats_and_deals(before: State, after: State) -> Bool {
   after.days.all_changes(before.days, ((corner_id, _), was, now) => {
     (none, some(day)) = (was, now) else return true
     corner = after.corners.get(corner_id) else return false
@@ -52,7 +127,7 @@ fn seats_the_line_up(day: Day, corner: Corner) -> Bool {
 }
 
 // A turn's clock starts at the move before it, and nothing else resets it.
-pub fn moves_in_turn(before: State, after: State, user_id: Str, time: Moment) -> Bool {
+fn moves_in_turn(before: State, after: State, user_id: Str, time: Moment) -> Bool {
   all_edits(before, after, (was, now) => {
     if now.game == was.game { return now.turn_began == was.turn_began }
     is_one_move = not was.game.is_over() and now.game.turns.size == was.game.turns.size + 1
@@ -61,7 +136,7 @@ pub fn moves_in_turn(before: State, after: State, user_id: Str, time: Moment) ->
 }
 
 // Without this, a change could swap a day's game for any other that's one turn longer.
-pub fn follows_the_record(before: State, after: State) -> Bool {
+fn follows_the_record(before: State, after: State) -> Bool {
   all_edits(before, after, (was, now) => now.game == was.game or is_one_turn_on(was.game, now.game))
 }
 
@@ -83,7 +158,7 @@ fn is_one_turn_on(was: Game, now: Game) -> Bool {
 
 // A break cuts a turn to three seconds, so whoever could give someone one could take their turns.
 // Your own move ends your break, and the server's move for you begins one.
-pub fn takes_own_breaks(before: State, after: State, user_id: Str, time: Moment) -> Bool {
+fn takes_own_breaks(before: State, after: State, user_id: Str, time: Moment) -> Bool {
   all_edits(before, after, (was, now) => {
     now.seats.size == was.seats.size and every at, seat in was.seats {
       is_on_break = now.seats[at].is_on_break
@@ -99,7 +174,7 @@ pub fn takes_own_breaks(before: State, after: State, user_id: Str, time: Moment)
 }
 
 // Only a festival's day can seat someone who has left or is sitting out.
-pub fn starts_breaks_for_the_absent(before: State, after: State) -> Bool {
+fn starts_breaks_for_the_absent(before: State, after: State) -> Bool {
   after.days.all_changes(before.days, ((corner_id, _), was, now) => {
     (none, some(day)) = (was, now) else return true
     after.corners.get(corner_id) is some(corner) and only_the_absent_rest(day.seats, corner)
@@ -114,13 +189,13 @@ pub fn only_the_absent_rest(seats: [Seat], corner: Corner) -> Bool {
 }
 
 // Someone who has left still has a seat, which the rules above would let them use.
-pub fn shuts_out_leavers(before: State, after: State, user_id: Str) -> Bool {
+fn shuts_out_leavers(before: State, after: State, user_id: Str) -> Bool {
   after.days.all_changes(before.days, ((corner_id, _), _, _) => {
     user_id == the_server or before.corners.get(corner_id)?.people.has(user_id) == true
   })
 }
 
-pub fn passes_own_hat(before: State, after: State, user_id: Str) -> Bool {
+fn passes_own_hat(before: State, after: State, user_id: Str) -> Bool {
   all_edits(before, after, (was, now) => {
     now.game.coins == was.game.coins
       or was.is_turn_of(user_id)
@@ -129,7 +204,7 @@ pub fn passes_own_hat(before: State, after: State, user_id: Str) -> Bool {
 }
 
 // A Game's coins add up to the purses of those who have paid, so this means that nobody pays twice.
-pub fn keeps_payments(before: State, after: State) -> Bool {
+fn keeps_payments(before: State, after: State) -> Bool {
   all_edits(before, after, (was, now) => {
     (people, coins) = (now.game.people, now.game.coins)
     people.size >= was.game.people.size
@@ -139,7 +214,7 @@ pub fn keeps_payments(before: State, after: State) -> Bool {
   })
 }
 
-pub fn keeps_terms(before: State, after: State) -> Bool {
+fn keeps_terms(before: State, after: State) -> Bool {
   all_edits(before, after, (was, now) => {
     if was.game.is_over() { return now == was }
     now.game.rounds == was.game.rounds
@@ -149,7 +224,7 @@ pub fn keeps_terms(before: State, after: State) -> Bool {
   })
 }
 
-pub fn changes_hands_in_turn(before: State, after: State, user_id: Str, time: Moment) -> Bool {
+fn changes_hands_in_turn(before: State, after: State, user_id: Str, time: Moment) -> Bool {
   after.hands().all_changes(before.hands(), ((corner_id, seat), was, now) => {
     day = before.day_in_play(corner_id) else return true
     if not after.corners.has(corner_id) { return true }
@@ -161,7 +236,7 @@ pub fn changes_hands_in_turn(before: State, after: State, user_id: Str, time: Mo
   })
 }
 
-pub fn plays_from_the_hand(before: State, after: State) -> Bool {
+fn plays_from_the_hand(before: State, after: State) -> Bool {
   after.days.all_changes(before.days, ((corner_id, _), old_day, new_day) => {
     (some(was), some(now)) = (old_day, new_day) else return true
     if now.game == was.game { return true }

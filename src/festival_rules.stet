@@ -1,11 +1,39 @@
 // How a saved festival may change, and who plays its days. `State.rules` holds every change to
 // these.
+import server/saved_state { Tx }
 import ./festival { Festival }
 import ./state { State }
 
+// Each rule's words, and the function below that tests it.
+pub fn enforce(before: State, after: State, edit tx: Tx) {
+  only_the_host_starts_it = tx.keeps_rule(
+    "only the host starts a festival, for all who are dealt in, and it's kept as long as its corner",
+    host_starts(before, after, tx.user_id),
+  )
+  proved require only_the_host_starts_it
+
+  terms_are_fixed = tx.keeps_rule(
+    "a festival only changes by its host calling it off, between its days",
+    keep_their_terms(before, after, tx.user_id),
+  )
+  proved require terms_are_fixed
+
+  days_are_as_drawn = tx.keeps_rule(
+    "a festival's day has its length, its pace and the order that was drawn",
+    set_their_days(before, after),
+  )
+  proved require days_are_as_drawn
+
+  entrants_are_not_removed = tx.keeps_rule(
+    "no entrant is removed while their festival is under way",
+    keep_their_entrants(before, after, tx.user_id),
+  )
+  proved require entrants_are_not_removed
+}
+
 // Nobody is on a corner twice, so with an entrant for each who is dealt in, nobody is entered
 // twice.
-pub fn host_starts(before: State, after: State, user_id: Str) -> Bool {
+fn host_starts(before: State, after: State, user_id: Str) -> Bool {
   after.festivals.all_changes(before.festivals, ((corner_id, number), was, now) => {
     festival = now else return not after.corners.has(corner_id)
     if was is not none { return true }
@@ -25,7 +53,7 @@ pub fn host_starts(before: State, after: State, user_id: Str) -> Bool {
 }
 
 // So one that has ended never changes, and nor do its days, which are over.
-pub fn keep_their_terms(before: State, after: State, user_id: Str) -> Bool {
+fn keep_their_terms(before: State, after: State, user_id: Str) -> Bool {
   after.festivals.all_changes(before.festivals, ((corner_id, _), old_festival, new_festival) => {
     (some(was), some(now)) = (old_festival, new_festival) else return true
     before.corners.get(corner_id)?.host_id == user_id
@@ -36,7 +64,7 @@ pub fn keep_their_terms(before: State, after: State, user_id: Str) -> Bool {
 }
 
 // So no other day can start meanwhile. `day_rules.keeps_terms` keeps each day as it began.
-pub fn set_their_days(before: State, after: State) -> Bool {
+fn set_their_days(before: State, after: State) -> Bool {
   after.days.all_changes(before.days, ((corner_id, number), was, now) => {
     (none, some(day)) = (was, now) else return true
     festival = after.festival_under_way(corner_id) else return true
@@ -48,7 +76,7 @@ pub fn set_their_days(before: State, after: State) -> Bool {
 }
 
 // They can still leave. A corner that closes takes its festival with it.
-pub fn keep_their_entrants(before: State, after: State, user_id: Str) -> Bool {
+fn keep_their_entrants(before: State, after: State, user_id: Str) -> Bool {
   after.corners.all_changes(before.corners, (id, old_corner, new_corner) => {
     (some(was), some(now)) = (old_corner, new_corner) else return true
     festival = before.festival_under_way(id) else return true

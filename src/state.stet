@@ -182,7 +182,8 @@ pub State is saved_state.Stored {
   staff_role = Role.staff.rank()  // The lowest rank for an export that takes `Staff`.
 
   // This runs after every change, whichever mutation, job or sign-up made it. If a rule is broken,
-  // nothing is saved. `stet prove` shows that no change breaks one that has a `proved require`.
+  // nothing is saved. `stet prove` shows that no change breaks one that has a `proved require`,
+  // here or in an `enforce`.
   fn rules(before: State, after: State, edit tx: saved_state.Tx) {
     // A new table won't compile until it's listed here.
     State { names, corners: _, days: _, festivals: _, hands: _, remarks: _ } = after
@@ -200,167 +201,9 @@ pub State is saved_state.Stored {
       }
     }
 
-    kept_closings = tx.keeps_rule(
-      "a corner that's closed leaves nothing behind",
-      corner_rules.leave_nothing_behind(before, after),
-    )
-    proved require kept_closings
-
-    kept_remarks = tx.keeps_rule(
-      "people speak only for themselves, on their own corners",
-      corner_rules.speaks_for_self(before, after, tx.user_id),
-    )
-    proved require kept_remarks
-
-    kept_corners = tx.keeps_rule(
-      "only its host can change a corner, though anyone can come, go, sit out or ask to take over",
-      corner_rules.host_decides(before, after, tx.user_id),
-    )
-    proved require kept_corners
-
-    kept_starts = tx.keeps_rule(
-      "only the host starts a day, and it's kept as long as its corner",
-      day_rules.host_starts(before, after, tx.user_id, tx.now),
-    )
-    proved require kept_starts
-
-    kept_turns = tx.keeps_rule(
-      "only the current busker moves, or the server once it's due",
-      day_rules.moves_in_turn(before, after, tx.user_id, tx.now),
-    )
-    proved require kept_turns
-
-    kept_hats = tx.keeps_rule(
-      "nobody passes your hat for you",
-      day_rules.passes_own_hat(before, after, tx.user_id),
-    )
-    proved require kept_hats
-
-    kept_payments = tx.keeps_rule(
-      "nobody pays twice, and nobody loses coins",
-      day_rules.keeps_payments(before, after),
-    )
-    proved require kept_payments
-
-    kept_terms = tx.keeps_rule(
-      "a day keeps its length and its buskers, and is fixed once it's over",
-      day_rules.keeps_terms(before, after),
-    )
-    proved require kept_terms
-
-    kept_seats = tx.keeps_rule(
-      "a new day seats each of its buskers, with a hand of their own",
-      day_rules.seats_and_deals(before, after),
-    )
-    proved require kept_seats
-
-    kept_breaks = tx.keeps_rule(
-      "a break is its busker's choice, unless they've run out of time",
-      day_rules.takes_own_breaks(before, after, tx.user_id, tx.now),
-    )
-    proved require kept_breaks
-
-    kept_first_breaks = tx.keeps_rule(
-      "a day starts with a break for just those who have left or are sitting out",
-      day_rules.starts_breaks_for_the_absent(before, after),
-    )
-    proved require kept_first_breaks
-
-    kept_players = tx.keeps_rule(
-      "nobody is removed while they're playing",
-      corner_rules.keep_their_players(before, after, tx.user_id),
-    )
-    proved require kept_players
-
-    kept_moving = tx.keeps_rule(
-      "someone who leaves goes on a break, and the game is as they left it",
-      corner_rules.leavers_go_on_a_break(before, after, tx.user_id),
-    )
-    proved require kept_moving
-
-    kept_out = tx.keeps_rule(
-      "only the server and the people on a corner can change its days",
-      day_rules.shuts_out_leavers(before, after, tx.user_id),
-    )
-    proved require kept_out
-
-    kept_record = tx.keeps_rule(
-      "a move does just what its record says, and leaves the earlier ones alone",
-      day_rules.follows_the_record(before, after),
-    )
-    proved require kept_record
-
-    kept_hands = tx.keeps_rule(
-      "during a day, a hand changes only with its own move",
-      day_rules.changes_hands_in_turn(before, after, tx.user_id, tx.now),
-    )
-    proved require kept_hands
-
-    kept_cards = tx.keeps_rule(
-      "an act is a card from its busker's hand, and they keep their other cards",
-      day_rules.plays_from_the_hand(before, after),
-    )
-    proved require kept_cards
-
-    kept_arrivals = tx.keeps_rule(
-      "only you can put yourself on a corner",
-      corner_rules.people_choose_to_come(before, after, tx.user_id),
-    )
-    proved require kept_arrivals
-
-    kept_choices = tx.keeps_rule(
-      "only you decide whether you're sitting out",
-      corner_rules.people_choose_to_sit_out(before, after, tx.user_id),
-    )
-    proved require kept_choices
-
-    kept_departures = tx.keeps_rule(
-      "a removal changes the code",
-      corner_rules.people_go_fairly(before, after, tx.user_id),
-    )
-    proved require kept_departures
-
-    kept_hosts = tx.keeps_rule(
-      "a host is replaced only by leaving, or by a request that has stood for a week",
-      corner_rules.keep_their_hosts(before, after, tx.user_id, tx.now),
-    )
-    proved require kept_hosts
-
-    kept_requests = tx.keeps_rule(
-      "a request to take over is its asker's own, waits from then, and ends with its host",
-      corner_rules.requests_are_honest(before, after, tx.user_id, tx.now),
-    )
-    proved require kept_requests
-
-    kept_codes = tx.keeps_rule(
-      "a new code is too long to guess",
-      corner_rules.new_codes_are_long(before, after),
-    )
-    proved require kept_codes
-
-    kept_entries = tx.keeps_rule(
-      "only the host starts a festival, for all who are dealt in, and it's kept as long as its corner",
-      festival_rules.host_starts(before, after, tx.user_id),
-    )
-    proved require kept_entries
-
-    kept_festivals = tx.keeps_rule(
-      "a festival only changes by its host calling it off, between its days",
-      festival_rules.keep_their_terms(before, after, tx.user_id),
-    )
-    proved require kept_festivals
-
-    kept_orders = tx.keeps_rule(
-      "a festival's day has its length, its pace and the order that was drawn",
-      festival_rules.set_their_days(before, after),
-    )
-    proved require kept_orders
-
-    kept_entrants = tx.keeps_rule(
-      "no entrant is removed while their festival is under way",
-      festival_rules.keep_their_entrants(before, after, tx.user_id),
-    )
-    proved require kept_entrants
+    corner_rules.enforce(before, after, edit tx)
+    day_rules.enforce(before, after, edit tx)
+    festival_rules.enforce(before, after, edit tx)
   }
 
   // This runs after every change too, and on all the rows when a new build first starts.
