@@ -140,5 +140,5 @@ pub fn overdue_hand(db: State, key: DayKey, now: Moment) -> Hand? {
   waiting = try db.days.get(key)
   if not waiting.is_overdue(now) { return none }
   stored = try db.hands().get((key.0, waiting.game.current_seat()))
-  try stored.read(private_rows.read_as(waiting.current().player.owner()))
+  try stored.read(private_rows.read_as(waiting.current().player.id()))
 }

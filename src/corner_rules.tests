@@ -26,8 +26,8 @@ test "a corner has its host, any asker and all who sit out on it, has nobody twi
   expect broken_by_saving(two, Corner { ..two, people: ["ann", "bo", "bo"] }, "bo") == rule
   expect broken_by_saving(two, Corner { ..two, house: [:pip, :zora, :pip] }, "ann") == rule
 
-  resting = Corner { ..two, sitting_out: ["bo"] }
-  expect broken_by_saving(resting, Corner { ..resting, people: ["ann"] }, "bo") == rule
+  bo_sits_out = Corner { ..two, sitting_out: ["bo"] }
+  expect broken_by_saving(bo_sits_out, Corner { ..bo_sits_out, people: ["ann"] }, "bo") == rule
 
   asked = asked_by_cy(1h)
   expect broken_by_saving(asked, Corner { ..asked, people: ["ann", "bo"] }, "cy") == rule
@@ -98,14 +98,14 @@ test "only you can put yourself on a corner" {
 test "only you decide whether you're sitting out" {
   rule = "only you decide whether you're sitting out"
   dealt_in = Corner { ..ann_and_bo(), people: ["ann", "bo", "cy"] }
-  resting = Corner { ..dealt_in, sitting_out: ["bo"] }
-  for (was, now) in [(copy dealt_in, copy resting), (copy resting, copy dealt_in)] {
+  bo_sits_out = Corner { ..dealt_in, sitting_out: ["bo"] }
+  for (was, now) in [(copy dealt_in, copy bo_sits_out), (copy bo_sits_out, copy dealt_in)] {
     expect broken_by_saving(was, now, "bo") is none
     for other in ["ann", "cy", "di", ""] { expect broken_by_saving(was, now, other) == rule }
   }
 
   removed = Corner { ..dealt_in, people: ["ann", "cy"], code: "ANOTHERCODE2" }
-  expect broken_by_saving(resting, removed, "ann") is none
+  expect broken_by_saving(bo_sits_out, removed, "ann") is none
 
   // Nobody starts out sitting out.
   expect broken_by(Corner { ..dealt_in, sitting_out: ["cy"] }, "cy") == rule

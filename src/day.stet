@@ -7,8 +7,9 @@ pub type DayKey = (Text, Int)
 
 pub type Player = person(id: Text) | house(HouseBusker)
 
-// The owner of this player's hand. No account's id has a space in it.
-pub fn Player.owner(self) -> Text {
+// Tells players apart, as the owners of hands and in the league and the standings. A house busker's
+// has a space in it, which no account's does. It's saved with each hand, so it mustn't change.
+pub fn Player.id(self) -> Text {
   match self {
     :person(id) => id
     :house(busker) => "house {busker.name}"

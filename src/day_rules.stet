@@ -5,7 +5,7 @@ import server/saved_state { Tx }
 import ../share/street
 import ./day { Day, Seat }
 import ./game { Game }
-import ./hand { Hand, keeps_the_rest }
+import ./hand { Hand, keeps_the_other_cards }
 import ./state { Corner, State }
 
 // The `user_id` of a change that the server's own job makes.
@@ -111,9 +111,7 @@ fn seats_and_deals(before: State, after: State) -> Bool {
 }
 
 pub fn is_dealt(db: State, corner_id: Str, seats: [Seat]) -> Bool {
-  every at, seat in seats {
-    db.hands().get((corner_id, at))?.owner == seat.player.owner()
-  }
+  every at, seat in seats { db.hands().get((corner_id, at))?.owner == seat.player.id() }
 }
 
 // Nobody is on a corner twice, so with a seat for each who is dealt in, nobody has two.
@@ -177,11 +175,12 @@ fn takes_own_breaks(before: State, after: State, user_id: Str, time: Moment) -> 
 fn starts_breaks_for_the_absent(before: State, after: State) -> Bool {
   after.days.all_changes(before.days, ((corner_id, _), was, now) => {
     (none, some(day)) = (was, now) else return true
-    after.corners.get(corner_id) is some(corner) and only_the_absent_rest(day.seats, corner)
+    after.corners.get(corner_id) is some(corner)
+      and only_the_absent_are_on_a_break(day.seats, corner)
   })
 }
 
-pub fn only_the_absent_rest(seats: [Seat], corner: Corner) -> Bool {
+pub fn only_the_absent_are_on_a_break(seats: [Seat], corner: Corner) -> Bool {
   seats.all(seat => {
     is_sitting_out = seat.player is :person(id) and corner.sitting_out.has(id)
     seat.is_on_break == (is_sitting_out or not corner.has(seat.player))
@@ -243,14 +242,14 @@ fn plays_from_the_hand(before: State, after: State) -> Bool {
     held = current_hand(before, corner_id, was) else return false
     kept = current_hand(after, corner_id, was) else return false
     some(:performed(act, _)) = now.game.turns.last()?.outcome else return kept == held
-    held.cards.has(act) and keeps_the_rest(held, kept, act)
+    held.cards.has(act) and keeps_the_other_cards(held, kept, act)
   })
 }
 
 // Returns none unless the current seat's hand is its player's own.
 pub fn current_hand(db: State, corner_id: Str, day: Day) -> Hand? {
   stored = try db.hands().get((corner_id, day.game.current_seat()))
-  try stored.read(private_rows.read_as(day.current().player.owner()))
+  try stored.read(private_rows.read_as(day.current().player.id()))
 }
 
 fn may_move(day: Day, user_id: Str, time: Moment) -> Bool {

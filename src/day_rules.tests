@@ -29,7 +29,7 @@ fn hand_of(owner: Str, cards: [Act; 3] = [:juggling, :music, :magic]) -> Private
   Private(owner, Hand { cards })
 }
 
-fn resting(take day: Day, seat: Int) -> Day {
+fn with_a_break(take day: Day, seat: Int) -> Day {
   day.seats[seat].is_on_break = true
   day
 }
@@ -104,7 +104,7 @@ test "a day keeps its length and its buskers, and is fixed once it's over" {
   altered = Day { ..day_of(finished), pace: :brisk }
   expect broken(state_of(finished), "ann", db => db.days.put(first_day, altered)) == rule
 
-  late_break = resting(day_of(finished), 0)
+  late_break = with_a_break(day_of(finished), 0)
   expect broken(state_of(finished), "ann", db => db.days.put(first_day, late_break)) == rule
 }
 
@@ -179,33 +179,39 @@ test "an act is a card from its busker's hand, and they keep their other cards" 
 test "a break is its busker's choice, unless they've run out of time" {
   rule = "a break is its busker's choice, unless they've run out of time"
   (game, fresh) = (played([]), day_of(played([])))
-  expect broken(state_of(game), "bo", db => db.days.put(first_day, resting(fresh, 1))) is none
+  expect broken(state_of(game), "bo", db => db.days.put(first_day, with_a_break(fresh, 1))) is none
   for seat in 0..3 {
     someone_else = each("cy", "", if seat == 0 { "bo" } else { "ann" })
     expect broken(
       state_of(game),
       someone_else,
       1h,
-      db => db.days.put(first_day, resting(fresh, seat)),
+      db => db.days.put(first_day, with_a_break(fresh, seat)),
     ) == rule
   }
 
-  expect broken(state_of(none), "ann", db => db.days.put(first_day, resting(fresh, 1)))
+  expect broken(state_of(none), "ann", db => db.days.put(first_day, with_a_break(fresh, 1)))
     == "a day starts with a break for just those who have left or are sitting out"
 
   // Only Bo can end Bo's break.
   var on_break = state_of(game)
-  on_break.days.put(first_day, resting(fresh, 1))
+  on_break.days.put(first_day, with_a_break(fresh, 1))
   expect broken(on_break, "bo", db => db.days.put(first_day, fresh)) is none
   expect broken(on_break, each("ann", ""), 1h, db => db.days.put(first_day, fresh)) == rule
 
   // Ann's own move ends her break, and the server's move for her begins one, for her alone.
   moved = Day { ..day_of(played([:music])), turn_began: Moment.epoch() + 5m }
-  expect broken(state_of(game), "ann", 5m, db => db.days.put(first_day, resting(moved, 0))) == rule
-  expect broken(state_of(game), "", 5m, db => db.days.put(first_day, resting(moved, 0))) is none
-  expect broken(state_of(game), "", 5m, db => db.days.put(first_day, moved)) == rule
-  expect broken(state_of(game), "", 5m, db => db.days.put(first_day, resting(resting(moved, 0), 1)))
+  expect broken(state_of(game), "ann", 5m, db => db.days.put(first_day, with_a_break(moved, 0)))
     == rule
+  expect broken(state_of(game), "", 5m, db => db.days.put(first_day, with_a_break(moved, 0)))
+    is none
+  expect broken(state_of(game), "", 5m, db => db.days.put(first_day, moved)) == rule
+  expect broken(
+    state_of(game),
+    "",
+    5m,
+    db => db.days.put(first_day, with_a_break(with_a_break(moved, 0), 1)),
+  ) == rule
 }
 
 // Starts the first day with these players, and deals each of them a hand.
@@ -213,7 +219,7 @@ fn seat_all(edit db: State, players: [Player]) {
   seats = players.map(player => Seat { player })
   game = played([], seats: Seats(seats.size))
   db.days.put(first_day, Day { seats, pace: :easy, game, turn_began: Moment.epoch() })
-  for at, player in players { db.put_hand((pier, at), hand_of(player.owner())) }
+  for at, player in players { db.put_hand((pier, at), hand_of(player.id())) }
 }
 
 test "a new day seats each of its buskers, with a hand of their own" {
@@ -285,7 +291,7 @@ test "someone who leaves goes on a break, and the game is as they left it" {
     (1, "bo", Corner { ..anns_corner(), people: ["ann"] }, played([:music]), collected([:music])),
   )
 
-  days = [resting(day_of(game), seat), day_of(game), day_of(one_turn_on)]
+  days = [with_a_break(day_of(game), seat), day_of(game), day_of(one_turn_on)]
   expect days.map(
     day => broken(state_of(game), user_id, db => {
       db.corners.put(pier, smaller)
@@ -300,7 +306,7 @@ test "only the server and the people on a corner can change its days" {
   rule = "only the server and the people on a corner can change its days"
   var without_bo = state_of(none)
   without_bo.corners.put(pier, Corner { ..anns_corner(), people: ["ann"] })
-  without_bo.days.put(first_day, resting(day_of(played([:music])), 1))
+  without_bo.days.put(first_day, with_a_break(day_of(played([:music])), 1))
   for game in [played([:music]), played([:music, :magic]), collected([:music])] {
     expect broken(without_bo, "bo", db => db.days.put(first_day, day_of(game))) == rule
   }

@@ -18,7 +18,7 @@ pub fn are_fair(orders: [List<Text>]) -> Bool {
 fn orders_of(names: [Str]) -> List<List<Text>> {
   entrants = names.map(name => Player.person(name))
   festival = Festival { entrants, length: :morning, pace: :easy, first_day: 1 }
-  List.filled_by(names.size, day => festival.order(day).map(player => player.owner()))
+  List.filled_by(names.size, day => festival.order(day).map(player => player.id()))
 }
 
 fn written(orders: [Str]) -> List<List<Text>> {

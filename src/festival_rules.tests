@@ -24,7 +24,7 @@ fn fresh_day(players: [Player], rounds: Rounds = 3, pace: Pace = :easy) -> Day {
 fn deal(edit db: State, number: Int, day: Day) {
   db.days.put((pier, number), day)
   for at, seat in day.seats {
-    db.put_hand((pier, at), Private(seat.player.owner(), Hand { cards: [:music; 3] }))
+    db.put_hand((pier, at), Private(seat.player.id(), Hand { cards: [:music; 3] }))
   }
 }
 
@@ -43,7 +43,7 @@ fn begin(edit db: State, number: Int, festival: Festival) {
   db.festivals.put((pier, number), festival)
   var day = fresh_day(festival.order(0), Rounds(festival.length.rounds), festival.pace)
   for edit seat in day.seats {
-    seat.is_on_break = db.corners.get(pier)?.sitting_out.has(seat.player.owner()) == true
+    seat.is_on_break = db.corners.get(pier)?.sitting_out.has(seat.player.id()) == true
   }
 
   deal(edit db, db.days_started(pier) + 1, day)
@@ -79,8 +79,8 @@ test "only the host starts a festival, for all who are dealt in, and it's kept a
 
 test "a festival doesn't enter someone who is sitting out, but keeps an entrant who does so later" {
   var before = after_days(0), between_days = after_days(1)
-  resting = Corner { ..anns_corner(), sitting_out: ["bo"] }
-  before.corners.put(pier, resting)
+  bo_sits_out = Corner { ..anns_corner(), sitting_out: ["bo"] }
+  before.corners.put(pier, bo_sits_out)
   without_bo = Festival { ..drawn(), entrants: [ann, pip] }
   expect broken(before, "ann", db => begin(edit db, 1, without_bo)) is none
   for festival in [drawn(), Festival { ..drawn(), entrants: [bo, pip] }] {
@@ -88,7 +88,7 @@ test "a festival doesn't enter someone who is sitting out, but keeps an entrant 
       == "only the host starts a festival, for all who are dealt in, and it's kept as long as its corner"
   }
 
-  between_days.corners.put(pier, resting)
+  between_days.corners.put(pier, bo_sits_out)
   var second_day = fresh_day([bo, pip, ann])
   second_day.seats[0].is_on_break = true
   expect broken(between_days, "ann", db => deal(edit db, 2, second_day)) is none

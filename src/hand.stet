@@ -9,7 +9,7 @@ pub data Hand { cards: [Act; hand_size] }
 pub fn Hand.after_playing(self, act: Act, drawn: Act) -> Hand? {
   claim (result is not none) == @cards.has(act)
   claim if result is some(next) { is_permutation(next.cards + [act], @cards + [drawn]) }
-  claim if result is some(next) { keeps_the_rest(self, next, act) }
+  claim if result is some(next) { keeps_the_other_cards(self, next, act) }
 
   [first, second, third] = @cards
   if first == act { return Hand { cards: [second, third, drawn] } }
@@ -24,7 +24,7 @@ expect Hand { cards: [:music, :magic, :music] }.after_playing(:music, :juggling)
 expect Hand { cards: [:music, :magic, :music] }.after_playing(:juggling, :music) is none
 
 // Whether `kept` still has all of `held`, apart from one `played` card.
-pub fn keeps_the_rest(held: Hand, kept: Hand, played: Act) -> Bool {
+pub fn keeps_the_other_cards(held: Hand, kept: Hand, played: Act) -> Bool {
   Act.all.all(act => {
     spent = if act == played { 1 } else { 0 }
     kept.cards.count(card => card == act) >= held.cards.count(card => card == act) - spent

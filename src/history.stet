@@ -57,7 +57,7 @@ fn records(db: State, days: [(Int, Day)], festivals: [Standings]) -> List<Record
   var by_id = Map<Text, Record>()
   for (_, day) in days {
     for at, seat in day.seats {
-      id = seat.player.owner()
+      id = seat.player.id()
       if not by_id.has(id) {
         by_id[id] = Record { id, name: shown_name.of_player(db, seat.player) }
       }

@@ -70,7 +70,7 @@ pub fn begin(
     and not saved.game.is_over()
   claim db.days.row((id, result)) is some(saved) and day_rules.is_dealt(db, id, saved.seats)
   claim db.days.row((id, result)) is some(saved)
-    and day_rules.only_the_absent_rest(saved.seats, corner)
+    and day_rules.only_the_absent_are_on_a_break(saved.seats, corner)
 
   seats = seats_for(order, corner)
   deal(edit db, edit tx, id, seats)
@@ -88,7 +88,7 @@ fn seats_for(order: [Player], corner: Corner) -> List<Seat> {
   }
 
   claim every seat in result { order.has(seat.player) }
-  claim day_rules.only_the_absent_rest(result, corner)
+  claim day_rules.only_the_absent_are_on_a_break(result, corner)
 
   order.map(player => Seat { player, is_on_break: not corner.deals_in(player) })
 }
@@ -96,12 +96,12 @@ fn seats_for(order: [Player], corner: Corner) -> List<Seat> {
 fn deal(edit db: State, edit tx: Tx, id: Str, seats: [Seat]) {
   db.remove_hands(id)
   for number, seat in seats {
-    invariant every at in 0..number { db.hands().row((id, at))?.owner == seats[at].player.owner() }
+    invariant every at in 0..number { db.hands().row((id, at))?.owner == seats[at].player.id() }
     invariant every key: (Text, Int) {
       key.0 == id or identical(db.hands().row(key), (old db).hands().row(key))
     }
 
     hand = Hand { cards: [luck.card(edit tx), luck.card(edit tx), luck.card(edit tx)] }
-    db.put_hand((id, number), Private(seat.player.owner(), hand))
+    db.put_hand((id, number), Private(seat.player.id(), hand))
   }
 }

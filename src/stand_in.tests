@@ -111,11 +111,11 @@ test "a break doesn't restart the clock, and is only for someone who is playing"
 
     expect scene.board().open_turn?.due == due
 
-    resting = Server.stand_in.set_on_break(scene.id, 1, true)
+    taking_a_break = Server.stand_in.set_on_break(scene.id, 1, true)
     _ = cy.send(Server.corners.join(code_of(scene.host, scene.id)))
-    expect cy.send(resting) fails e and e.message == "You're only watching this day."
+    expect cy.send(taking_a_break) fails e and e.message == "You're only watching this day."
     scene.play_to_the_end()
-    expect scene.host.send(resting) fails e and e.message == "The day is over."
+    expect scene.host.send(taking_a_break) fails e and e.message == "The day is over."
   })
 }
 
@@ -168,7 +168,7 @@ test "the server plays each house busker in their own manner, three seconds afte
     seats: List<Seat> = [Seat { player: :person("ann") }, Seat { player: :house(busker) }]
     waiting = Day { seats, pace: :easy, game: with_a_crowd(15), turn_began: Moment.epoch() }
     db.days.put((pier, 1), waiting)
-    db.put_hand((pier, 1), Private(seats[1].player.owner(), Hand { cards: [:magic; 3] }))
+    db.put_hand((pier, 1), Private(seats[1].player.id(), Hand { cards: [:magic; 3] }))
     expect waiting.due() == Moment.epoch() + 3s
 
     var tx = saved_state.fake_tx("", Moment.epoch() + 3s)

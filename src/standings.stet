@@ -65,7 +65,7 @@ pub fn of(db: State, user: User, id: Str, number: Int, festival: Festival) -> St
   claim if succeeds { result.entrants.size == festival.entrants.size }
   claim if succeeds {
     every at, entrant in result.entrants {
-      entrant.id == festival.entrants[at].owner()
+      entrant.id == festival.entrants[at].id()
         and entrant.days.size == result.days_begun
         and entrant.total == entrant.days.sum(day => day.coins)
         and every later, shown in entrant.days {
@@ -108,7 +108,7 @@ fn ranked(
 ) -> List<Entrant> {
   claim result.size == players.size
   claim every at, entrant in result {
-    entrant.id == players[at].owner()
+    entrant.id == players[at].id()
       and entrant.days.size == days.size
       and entrant.total == entrant.days.sum(day => day.coins)
       and every later, shown in entrant.days { are_own(shown, days[later], players[at]) }
@@ -123,7 +123,7 @@ fn ranked(
   List.filled_by(players.size, at => {
     (total, place) = (total_of(takings[at]), place_among(takings, takings[at]))
     Entrant {
-      id: players[at].owner(),
+      id: players[at].id(),
       name: names[at],
       days: takings[at],
       total,

@@ -77,7 +77,7 @@ fn pay(edit db: State, pays: [List<Int>]) {
   for coins in pays {
     if db.day_in_play(pier) is none { start_next_day(edit db) }
     day = db.day_in_play(pier) else never
-    seated = day.seats.map(seat => seat.player.owner())
+    seated = day.seats.map(seat => seat.player.id())
     game = game_paying(seated.map(name => coins[seated.sorted().find(name) else never]))
     db.days.put((pier, db.days_started(pier)), Day { ..day, game })
   }
@@ -163,7 +163,7 @@ test "coins count for more than days in a festival, though not in the league" {
 
 fn move(edit db: State, chosen: Move) {
   day = db.day_in_play(pier) else never
-  name = day.current().player.owner()
+  name = day.current().player.id()
   var tx = by(name)
   days.take_turn(fake_user(name), edit db, edit tx, pier, 2, day.game.turns.size, chosen)
 }
@@ -174,7 +174,7 @@ fn stack_the_deck(edit db: State) {
   db.days.put((pier, 2), Day { ..day, game: Game(3, 3, line_worth(9)) })
   for at, seat in day.seats {
     act = if seat.player == :person("cy") { Act.music } else { :juggling }
-    db.put_hand((pier, at), Private(seat.player.owner(), Hand { cards: [act; 3] }))
+    db.put_hand((pier, at), Private(seat.player.id(), Hand { cards: [act; 3] }))
   }
 }
 

@@ -6,7 +6,7 @@ import ../share/turn { Move }
 import ./day { Day, DayKey }
 import ./day_rules
 import ./game { Game }
-import ./hand { Hand, keeps_the_rest }
+import ./hand { Hand, keeps_the_other_cards }
 import ./luck
 import ./state { State }
 
@@ -41,8 +41,8 @@ pub fn make_move(edit db: State, edit tx: Tx, key: DayKey, take day: Day, hand: 
   }
 
   claim match move {
-    :perform(act) =>
-      day_rules.current_hand(db, key.0, old day) is some(next) and keeps_the_rest(hand, next, act)
+    :perform(act) => day_rules.current_hand(db, key.0, old day) is some(next)
+      and keeps_the_other_cards(hand, next, act)
     :pass_hat => identical(db.hands(), old db.hands())
   }
 
@@ -58,7 +58,7 @@ pub fn make_move(edit db: State, edit tx: Tx, key: DayKey, take day: Day, hand: 
   match move {
     :perform(act) => {
       next_hand = hand.after_playing(act, luck.card(edit tx)) else never
-      db.put_hand((key.0, game.current_seat()), Private(day.current().player.owner(), next_hand))
+      db.put_hand((key.0, game.current_seat()), Private(day.current().player.id(), next_hand))
       game.perform(act, luck.arrivals(edit tx))
     }
     :pass_hat => game.pass_hat()

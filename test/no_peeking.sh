@@ -59,7 +59,7 @@ refuses not-comparable <<'END'
 export query try_out(user: User, db: State, id: Text, seat: Int, a: Act, b: Act, c: Act) -> Bool {
   day = access.day(db, user, id, db.days_started(id))
   var guessed = copy db
-  guessed.put_hand((id, seat), Private(day.seats[seat].player.owner(), Hand { cards: [a, b, c] }))
+  guessed.put_hand((id, seat), Private(day.seats[seat].player.id(), Hand { cards: [a, b, c] }))
   guessed == db
 }
 END
