@@ -4,7 +4,7 @@ import ../share/street { Act, Passerby }
 import ../share/turn { Turn }
 import ../share/writing { SelfContained }
 import ./access
-import ./day { Day, Player }
+import ./day { Day }
 import ./shown_name
 import ./standings { Program }
 import ./state { Corner, State }

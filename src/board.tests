@@ -1,12 +1,12 @@
 // Playing a day through the page. The first test checks what it shows against a score sheet that it
 // keeps for itself. The sheet learns only who is in the line, and shares no code with the game.
-import test_tabs { BrowserTab, css }
+import test_tabs { BrowserTab, css, open_tab }
 import server/scenarios { TestClient, becomes_true, wait }
 import ../share/street { Act }
 import ./main { play }
 import ./scene_helpers { gathered, let_the_day_go_by, open_tabs, started }
 import ./days
-import ./account
+import ./account { join_by_form }
 
 with scenarios, test_tabs
 
@@ -274,5 +274,27 @@ test "the first screen says where it's your turn, and leads there" {
     expect first.address() == "/corners/{scene.id}/days/1"
     scene.play_to_the_end()
     expect becomes_true(2s, () => second.texts(css(".corner-card .badge")) == ["1 day played"])
+  })
+}
+
+test "a newcomer can play a first day by the steps in README.md" {
+  set_time_limit(2m)
+  play(() => {
+    tab = open_tab("/")
+    join_by_form(tab, "ann")
+    tab.type("Name your corner", "Dock")
+    for button in [
+      "Open a corner", "Add Penny Pip", "Add Steady Marlo", "Lunch hour", "Start the day",
+    ] {
+      tab.click(button)
+    }
+
+    for _ in 0..3 {
+      expect becomes_true(10s, () => tab.count(css(".act-card:enabled")) == 3)
+      tab.click(css(".act-card:first-child"))
+    }
+
+    expect becomes_true(10s, () => tab.is_visible("Play another day"))
+    expect tab.count(css(".diary li")) == 9
   })
 }
